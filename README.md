@@ -1,0 +1,3 @@
+# rota
+
+Plans a month of early, late and night shifts in the terminal.

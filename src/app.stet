@@ -1,0 +1,21 @@
+// The state of the interface, and what the supervisor can do to it. Nothing here draws.
+import ./dates { Day }
+import ./staff { Person }
+
+// The cursor is at `row` and `day`, and the screen shows the month that it's in.
+pub type App {
+  pub readonly people: List<Person>,
+  pub readonly day: Day,
+  pub readonly row: Size = 0,
+}
+
+pub fn App.new(take people: List<Person>, day: Day) -> App { App { people, day } }
+
+// The cursor stops at the edges of the month.
+pub fn App.move_days(edit self, days: Int) { @day = @day.with_day(@day.day + days) }
+
+pub fn App.move_rows(edit self, rows: Int) { @row = (@row + rows).clamp(0, @people.size - 1) }
+
+pub fn App.move_months(edit self, months: Int) {
+  if @day.plus_months(months) is some(date) and Day.of(date) is some(day) { @day = day }
+}

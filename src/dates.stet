@@ -1,0 +1,16 @@
+// Dates that can be planned, and how they're shown.
+import time { Date, YearMonth }
+import zone
+
+// The first and last years that `time` knows are left out, so that each day has one on either side.
+pub type Day = Date where 1 <= it.year <= 9998
+
+pub fn day_before(day: Day) -> Date { day.plus_days(-1) else panic("year 0 can't be planned") }
+
+pub fn days_of(month: YearMonth) -> List<Date> { month.first_day().through(month.last_day()) }
+
+pub fn month_text(date: Date) -> Text { zone.format("%B %Y", date.start_of_day()) }
+
+pub fn weekday_text(date: Date) -> Text { zone.format("%a", date.start_of_day()) }
+
+pub fn day_text(date: Date) -> Text { zone.format("%a %-d %b", date.start_of_day()) }

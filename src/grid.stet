@@ -1,0 +1,64 @@
+// Draws the grid of staff against days.
+import time { Date }
+import extra/tui { Frame, Style }
+import ./app { App }
+import ./dates
+
+const label_width = 14
+const cell_width = 3
+const heading_height = 2
+
+const muted = Style { dim: true }
+
+// A day that's on the screen, and the column that its cells start at.
+data Column { date: Date, left: Int }
+
+pub fn draw(edit frame: Frame, app: App) {
+  columns = visible_columns(app, frame.columns - label_width)
+  draw_headings(edit frame, app, columns)
+  (first, end) = window(app.people.size, app.row, frame.rows - heading_height)
+  for row in first..end {
+    draw_person(edit frame, app, row, columns, heading_height + row - first)
+  }
+}
+
+// Returns the range of `count` items to show in `room`, with the selected one near its middle.
+fn window(count: Size, selected: Int, room: Int) -> (Int, Int) {
+  size = room.clamp(0, count)
+  first = (selected - size / 2).clamp(0, count - size)
+  (first, first + size)
+}
+
+// The last day of the previous month comes first, since rest is counted from its shifts.
+fn visible_columns(app: App, width: Int) -> List<Column> {
+  days = [dates.day_before(app.day.with_day(1))] + dates.days_of(app.day.year_month())
+  (first, end) = window(days.size, app.day.day, width / cell_width)
+  List.filled_by(end - first, at => Column {
+    date: days[first + at],
+    left: label_width + at * cell_width,
+  })
+}
+
+fn draw_headings(edit frame: Frame, app: App, columns: [Column]) {
+  frame.put(0, 0, dates.month_text(app.day), Style { bold: true })
+  for column in columns {
+    style = Style {
+      color: if column.date.weekday() >= 6 { :cyan } else { :usual },
+      dim: column.date.month != app.day.month,
+      reverse: column.date == app.day,
+    }
+
+    frame.put(column.left + 1, 0, dates.weekday_text(column.date)[..2], style)
+    frame.put(column.left + 1, 1, "{column.date.day}".pad_end(2), style)
+  }
+}
+
+fn draw_person(edit frame: Frame, app: App, row: Size, columns: [Column], top: Int) {
+  is_selected = row == app.row
+  name = tui.truncate(app.people[row].name, label_width - 1)
+  frame.put(0, top, name, Style { bold: is_selected })
+  for column in columns {
+    reverse = is_selected and column.date == app.day
+    frame.put(column.left, top, " · ", Style { ..muted, reverse })
+  }
+}

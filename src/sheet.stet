@@ -1,0 +1,58 @@
+// Reads a CSV file that the supervisor keeps in a spreadsheet, and says where her mistakes are.
+import csv
+import unicode
+
+pub data Mistake { message: Text }
+
+// `number` is the one that a spreadsheet shows beside the row.
+pub type Row { file: Text, number: Size, cells: Map<Text, Text> }
+
+// Returns the rows that aren't blank. Each of `columns` has to be there, so that a misspelled
+// heading can't go unnoticed, and any other column is ignored.
+pub fn rows(file: Str, text: Str, columns: [Str]) -> List<Row> {
+  read_rows(file, text, columns) catch csv.ParseError(e) { fail Mistake { message: "{file}: {e}" } }
+}
+
+fn read_rows(file: Str, text: Str, columns: [Str]) -> List<Row> {
+  var reader = csv.named_reader(text, csv.guess_separator(text))
+  reader.rename_columns(heading => heading.trim().lower_ascii())
+  if columns.first_where(column => not reader.names.has(column)) is some(missing) {
+    fail Mistake { message: "{file}: the first row needs a column headed \"{missing}\"" }
+  }
+
+  var found = List<Row>()
+  while reader.next() {
+    if reader.row.all(cell => cell.is_blank()) { continue }
+    var row = Row { file, number: reader.row_number, cells: Map() }
+    for column in columns { row.cells[column] = unicode.trim(reader.get(column) else "") }
+    found.push(row)
+  }
+
+  found
+}
+
+pub fn Row.cell(self, column: Str) -> Str {
+  @cells.get(column) else panic("`rows` was asked for every column that's read")
+}
+
+pub fn Row.mistake(self, problem: Str) -> Mistake {
+  Mistake { message: "{@file}, row {@number}: {problem}" }
+}
+
+// The mistake of a cell that doesn't hold what its column should.
+pub fn Row.unexpected(self, column: Str, wanted: Str) -> Mistake {
+  @mistake("\"{column}\" should be {wanted}, not \"{@cell(column)}\"")
+}
+
+test "headings may be in any order or case, and blank rows are skipped" {
+  found = rows("a.csv", "\u{feff} B ;Notes;a\r\n;;\r\n 2 ;x;1\r\n", ["a", "b"])
+  expect found.size == 1 and found[0].cell("a") == "1" and found[0].cell("b") == "2"
+}
+
+test "a mistake names the row that a spreadsheet shows" {
+  found = rows("a.csv", "a,b\n\n\"1\n1\",2\n3,4\n", ["a", "b"])
+  expect found[1].mistake("wrong").message == "a.csv, row 4: wrong"
+}
+
+expect rows("a.csv", each("", "b\n1\n", "a,A\n1,2\n"), ["a"]) fails Mistake { .. }
+expect rows("a.csv", each("a,b\n1,2,3\n", "a,b\n\"1,2\n"), ["a"]) fails Mistake { .. }

@@ -1,0 +1,11 @@
+// The people who can be put on the rota.
+import ./hours { Minutes }
+
+// A week runs from Monday to Sunday.
+pub type Period = week | month
+
+// The most that a person may work in each period.
+pub data Contract { minutes: Minutes, per: Period }
+
+// Skills are held as `unicode.name_key` gives them, so that "Nurse" and "nurse" are one skill.
+pub data Person { name: Text, skills: List<Text>, contract: Contract }

@@ -1,0 +1,58 @@
+// A Session runs the view with no terminal.
+import ./helpers { day }
+import ./inputs
+
+const up = "\x1b[A"
+const down = "\x1b[B"
+const right = "\x1b[C"
+const left = "\x1b[D"
+const end = "\x1b[F"
+
+type Screen { app: App, session: ui.Session }
+
+fn Screen.new(size: (Int, Int) = (120, 24)) -> Screen {
+  app = App.new(inputs.read_staff(helpers.staff_csv), day("2027-02-01"))
+  Screen { app, session: ui.Session.new(size) }
+}
+
+// Types the keys, and returns the text that's then on the screen.
+fn Screen.press(edit self, keys: Str) -> Text {
+  @session.send_keys(keys)
+  edit app = @app
+  @session.render((edit provider) => with ui.View = edit provider { show(edit app) }).text()
+}
+
+fn screen_after(keys: Str) -> Text {
+  var screen = Screen()
+  screen.press(keys)
+}
+
+test "the grid has a row for each person, and starts from the end of the previous month" {
+  lines = screen_after("").lines()
+  expect lines[0].starts_with("February 2027  Su Mo Tu")
+  expect lines[1].starts_with("               31 1  2")
+  expect lines[2].starts_with("Ann            ·  ·  ·")
+  expect lines[5].starts_with("Di ")
+}
+
+test "the cursor stays inside the month" {
+  expect screen_after(left + up).contains("Ann, Mon 1 Feb")
+  expect screen_after(down + right).contains("Bo, Tue 2 Feb")
+  expect screen_after(end + right).contains("Ann, Sun 28 Feb")
+}
+
+test "brackets change the month" {
+  expect screen_after("]").contains("March 2027")
+  expect screen_after("[[").contains("December 2026")
+}
+
+test "a narrow screen scrolls to the cursor" {
+  var screen = Screen((50, 24))
+  expect not screen.press("").lines()[1].contains("28")
+  expect screen.press(end).lines()[1].contains("28")
+}
+
+test "a screen of any size can be drawn" {
+  var screen = Screen((each(0, 1, 20, 300), each(0, 1, 6, 100)))
+  _ = screen.press(down + end)
+}
