@@ -7,6 +7,8 @@ pub type Day = Date where 1 <= it.year <= 9998
 
 pub fn day_before(day: Day) -> Date { day.plus_days(-1) else panic("year 0 can't be planned") }
 
+pub fn day_after(day: Day) -> Date { day.plus_days(1) else panic("year 9999 can't be planned") }
+
 pub fn days_of(month: YearMonth) -> List<Date> { month.first_day().through(month.last_day()) }
 
 pub fn month_text(date: Date) -> Text { zone.format("%B %Y", date.start_of_day()) }

@@ -1,6 +1,9 @@
 // A small workplace, and other things that several modules' tests share.
 import time { Date }
+import zone
 import ./dates { Day }
+import ./inputs
+import ./shifts { Timetable }
 
 pub const staff_csv = """
   name,skills,hours,per
@@ -9,5 +12,18 @@ pub const staff_csv = """
   Cy,senior,160,month
   Di,carer,160,month
   """
+
+pub const shifts_csv = """
+  shift,start,end,from
+  early,06:00,14:00,
+  late,14:00,22:00,
+  night,22:00,06:00,
+  """
+
+// London's clocks go forward at 01:00 on 28 March 2027, and back at 02:00 on 31 October.
+pub fn timetable(text: Str = shifts_csv) -> Timetable {
+  london = zone.parse_posix("GMT0BST,M3.5.0/1,M10.5.0") else panic("that's a valid rule")
+  Timetable { times: inputs.read_shifts(text), zone: london }
+}
 
 pub fn day(text: Str) -> Day { Date.parse(text) else panic("{text} isn't a date") }

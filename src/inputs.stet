@@ -1,7 +1,9 @@
 // Reads the files in which the supervisor describes her workplace.
+import time { Date, TimeOfDay }
 import unicode
 import ./hours
 import ./sheet
+import ./shifts { Shift, ShiftTimes }
 import ./staff { Contract, Period, Person }
 
 pub fn read_staff(text: Str) -> List<Person> {
@@ -37,4 +39,44 @@ fn skill_list(cell: Str) -> List<Text> {
   }
 
   skills
+}
+
+pub fn read_shifts(text: Str) -> List<ShiftTimes> {
+  var all = List<ShiftTimes>()
+  for row in sheet.rows("shifts.csv", text, ["shift", "start", "end", "from"]) {
+    shift = shift_in(row)
+    from: Date? = if row.cell("from").is_empty() { none } else { date_in(row, "from") }
+    if all.any(other => other.shift == shift and other.from == from) {
+      fail row.mistake("the {shift.name} shift is listed twice")
+    }
+
+    all.push(ShiftTimes { shift, from, start: time_in(row, "start"), end: time_in(row, "end") })
+  }
+
+  for shift in Shift.all {
+    if not all.any(times => times.shift == shift and times.from is none) {
+      fail sheet.Mistake {
+        message: "shifts.csv: the {shift.name} shift needs a row with no \"from\" date",
+      }
+    }
+  }
+
+  all
+}
+
+fn shift_in(row: sheet.Row) -> Shift {
+  Shift.from_name(row.cell("shift").lower_ascii())
+    else fail row.unexpected("shift", "early, late or night")
+}
+
+fn date_in(row: sheet.Row, column: Str) -> Date {
+  Date.parse(row.cell(column)) else fail row.unexpected(column, "a date such as 2027-02-28")
+}
+
+// Spreadsheets often drop the zero from 07:00, or add seconds.
+fn time_in(row: sheet.Row, column: Str) -> TimeOfDay {
+  cell = row.cell(column)
+  padded = if cell.find(':') == 1 { "0{cell}" } else { "{cell}" }
+  if TimeOfDay.parse(padded) is some(found) and found.second == 0 and found.ms == 0 { return found }
+  fail row.unexpected(column, "a time from 00:00 to 23:59")
 }

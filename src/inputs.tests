@@ -1,3 +1,5 @@
+import ./helpers { shifts_csv }
+
 const staff_headings = "name,skills,hours,per\n"
 
 fn staff_mistake(rows: Str) -> Text {
@@ -23,4 +25,23 @@ test "mistakes in staff.csv are refused" {
     == `staff.csv, row 2: "per" should be week or month, not "day"`
   expect staff_mistake("Ann,,,week\n").contains(`"hours" should be`)
   expect staff_mistake(each(",,1,week\n", "A\x1bn,,1,week\n")).contains(`"name" should be`)
+}
+
+fn shifts_mistake(text: Str) -> Text {
+  _ = read_shifts(text) catch e { return e.message }
+  "no mistake"
+}
+
+test "a time may be written as a spreadsheet writes it" {
+  expect read_shifts(shifts_csv.replace("06:00", each("6:00", "06:00:00")))
+    == read_shifts(shifts_csv)
+}
+
+test "mistakes in shifts.csv are refused" {
+  expect shifts_mistake(shifts_csv + "\nLate,13:00,21:00,").contains("row 5: the late shift is")
+  expect shifts_mistake(shifts_csv + "\nday,13:00,21:00,").contains(`"shift" should be`)
+  expect shifts_mistake(shifts_csv + "\nlate,13:00,21:00,1/3/27").contains(`"from" should be`)
+  expect shifts_mistake(shifts_csv + "2027-02-01").contains("the night shift needs a row")
+  expect shifts_mistake(shifts_csv.replace("06:00", each("6", "24:00", "06:00:30", "")))
+    .contains(`"start" should be`)
 }

@@ -55,4 +55,5 @@ test "a narrow screen scrolls to the cursor" {
 test "a screen of any size can be drawn" {
   var screen = Screen((each(0, 1, 20, 300), each(0, 1, 6, 100)))
   _ = screen.press(down + end)
+  expect screen.app.row == 1
 }

@@ -1,0 +1,59 @@
+// The three shifts, and the exact minutes at which each is worked on a given day.
+import time { Date, TimeOfDay }
+import zone { LocalTime, Zone }
+import ./dates { Day }
+import ./hours { Minutes }
+
+pub table Shift | code: Char | title: Str {
+  early         | 'E'        | "Early"
+  late          | 'L'        | "Late"
+  night         | 'N'        | "Night"
+}
+
+pub fn Shift.from_code(code: Char) -> Shift? {
+  Shift.all.first_where(shift => shift.code.lower_ascii() == code.lower_ascii())
+}
+
+// A shift's times on the workplace's clocks, from a date or else from the beginning. If `end` isn't
+// after `start`, it's on the next day.
+pub data ShiftTimes { shift: Shift, from: Date?, start: TimeOfDay, end: TimeOfDay }
+
+// Minutes since 1970 in UTC, so that a difference is real time whatever the clocks did meanwhile.
+pub type Instant = Int where -10_000_000_000 <= it <= 10_000_000_000
+
+// One shift on one day. It's worked from `start` to `end`, on the dates from `day` to `last_day`.
+pub data Duty { shift: Shift, day: Day, last_day: Date, start: Instant, end: Instant }
+  where start < end
+
+pub fn Duty.minutes(self) -> Minutes { @end - @start }
+
+// `times` has an entry with no `from` for each shift.
+pub data Timetable { times: List<ShiftTimes>, zone: Zone }
+
+pub fn Timetable.times_on(self, day: Day, shift: Shift) -> ShiftTimes {
+  @times
+      .filter(times => times.shift == shift and (times.from else day) <= day)
+      .max_by(times => times.from?.day_number() else Int.min_value())
+    else panic("each shift has times from the beginning")
+}
+
+// If a change of the clocks skips or repeats the start or the end, the shift gets its longer
+// reading, which is the safer one for both rest and hours.
+pub fn Timetable.duty(self, day: Day, shift: Shift) -> Duty {
+  times = @times_on(day, shift)
+  end_day = if times.start < times.end { day } else { dates.day_after(day) }
+  (start, _) = readings(@zone, LocalTime { date: day, time: times.start })
+  (_, end) = readings(@zone, LocalTime { date: end_day, time: times.end })
+  last_day = if times.end.ms_since_midnight() == 0 { day } else { end_day }
+  Duty { shift, day, last_day, start, end }
+}
+
+// Returns the earliest and the latest instant that a time on the clock could mean.
+fn readings(clocks: Zone, local: LocalTime) -> (Instant, Instant) {
+  match clocks.to_moment(local) {
+    :unique(moment) => (instant(moment), instant(moment))
+    :ambiguous(early, late) | :skipped(early, late) => (instant(early), instant(late))
+  }
+}
+
+fn instant(moment: Moment) -> Instant { moment.seconds().floor_div(60) }
