@@ -1,11 +1,18 @@
 // Reads the files in the workplace's folder.
 import io
+import zone { Zone }
 import ./inputs
+import ./rota { Workplace }
 import ./sheet { Mistake }
-import ./staff { Person }
+import ./shifts { Timetable }
 
 fn read(folder: Path, name: Str) -> Text {
   io.read_text("{folder}/{name}") catch e { fail Mistake { message: "can't read {e}" } }
 }
 
-pub fn load(folder: Path) -> List<Person> { inputs.read_staff(read(folder, "staff.csv")) }
+pub fn load(folder: Path, clocks: Zone) -> Workplace {
+  Workplace {
+    people: inputs.read_staff(read(folder, "staff.csv")),
+    timetable: Timetable { times: inputs.read_shifts(read(folder, "shifts.csv")), zone: clocks },
+  }
+}

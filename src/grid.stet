@@ -3,6 +3,7 @@ import time { Date }
 import extra/tui { Frame, Style }
 import ./app { App }
 import ./dates
+import ./shifts { Shift }
 
 const label_width = 14
 const cell_width = 3
@@ -16,7 +17,7 @@ data Column { date: Date, left: Int }
 pub fn draw(edit frame: Frame, app: App) {
   columns = visible_columns(app, frame.columns - label_width)
   draw_headings(edit frame, app, columns)
-  (first, end) = window(app.people.size, app.row, frame.rows - heading_height)
+  (first, end) = window(app.rota.workers.size, app.row, frame.rows - heading_height)
   for row in first..end {
     draw_person(edit frame, app, row, columns, heading_height + row - first)
   }
@@ -55,10 +56,23 @@ fn draw_headings(edit frame: Frame, app: App, columns: [Column]) {
 
 fn draw_person(edit frame: Frame, app: App, row: Size, columns: [Column], top: Int) {
   is_selected = row == app.row
-  name = tui.truncate(app.people[row].name, label_width - 1)
+  name = tui.truncate(app.rota.workers[row].person.name, label_width - 1)
   frame.put(0, top, name, Style { bold: is_selected })
   for column in columns {
     reverse = is_selected and column.date == app.day
-    frame.put(column.left, top, " · ", Style { ..muted, reverse })
+    (text, style) = shift_cell(app, row, column.date)
+    dim = style.dim or column.date.month != app.day.month
+    frame.put(column.left, top, text, Style { ..style, dim, reverse })
   }
+}
+
+table shift_color(shift: Shift) -> tui.Color {
+  :early => :yellow
+  :late  => :green
+  :night => :magenta
+}
+
+fn shift_cell(app: App, row: Size, date: Date) -> (Text, Style) {
+  shift = app.rota.shift_on(row, date) else return (" · ", muted)
+  (" {shift.code} ", Style { color: shift_color(shift) })
 }

@@ -3,6 +3,7 @@ import time { Date }
 import zone
 import ./dates { Day }
 import ./inputs
+import ./rota { Workplace }
 import ./shifts { Timetable }
 
 pub const staff_csv = """
@@ -24,6 +25,10 @@ pub const shifts_csv = """
 pub fn timetable(text: Str = shifts_csv) -> Timetable {
   london = zone.parse_posix("GMT0BST,M3.5.0/1,M10.5.0") else panic("that's a valid rule")
   Timetable { times: inputs.read_shifts(text), zone: london }
+}
+
+pub fn workplace() -> Workplace {
+  Workplace { people: inputs.read_staff(staff_csv), timetable: timetable() }
 }
 
 pub fn day(text: Str) -> Day { Date.parse(text) else panic("{text} isn't a date") }

@@ -12,6 +12,7 @@ import extra/term_ui as ui
 import ./app { App }
 import ./dates { Day }
 import ./folder
+import ./rota { Rota }
 import ./view
 
 // Plans a month of early, late and night shifts.
@@ -44,11 +45,11 @@ fn main() -> u8 {
   month = options.month else local_zone.to_local(Clock.now()).date.year_month()
   first_day =
     Day.of(month.first_day()) else return io.report(2, "rota: the year has to be from 1 to 9998")
-  people = folder.load(options.folder.path()) catch e {
+  workplace = folder.load(options.folder.path(), local_zone) catch e {
     return io.report(1, "rota: {system.unquoted_line(e.message)}")
   }
 
-  var app = App.new(people, first_day)
+  var app = App.new(Rota.new(workplace), first_day)
   ending = run_on_screen(edit app) catch e {
     return io.report(1, "rota: can't use the terminal: {e}")
   }

@@ -3,7 +3,10 @@ import extra/tui
 import server/scenarios { HostProcess, becomes_true, run_command, start_command, write_file }
 import ./helpers
 
-fn write_workplace() { write_file("ward/staff.csv", helpers.staff_csv) }
+fn write_workplace() {
+  write_file("ward/staff.csv", helpers.staff_csv)
+  write_file("ward/shifts.csv", helpers.shifts_csv)
+}
 
 fn screen(program: HostProcess) -> Text {
   var pane = tui.Pane.new(80, 24, 0)

@@ -3,13 +3,15 @@ import extra/term_ui as ui
 import ./app { App }
 import ./dates
 import ./grid
+import ./shifts { Shift }
 
 // This runs again after every key, so the state may only change inside a handler.
 pub fn show(edit app: App) {
   ui.canvas((edit frame) => grid.draw(edit frame, app))
   ui.separator()
-  ui.label("{app.people[app.row].name}, {dates.day_text(app.day)}")
+  ui.label("{app.rota.workers[app.row].person.name}, {dates.day_text(app.day)}")
   movement_keys(edit app)
+  typing_keys(edit app)
   if ui.is_pressed(:char('q'), help: "quit") { ui.quit() }
   ui.key_help()
 }
@@ -23,4 +25,15 @@ fn movement_keys(edit app: App) {
   if ui.is_pressed(:down) { app.move_rows(1) }
   if ui.is_pressed(:page_up) or ui.is_pressed(:char('[')) { app.move_months(-1) }
   if ui.is_pressed(:page_down) or ui.is_pressed(:char(']')) { app.move_months(1) }
+}
+
+fn typing_keys(edit app: App) {
+  for shift in Shift.all {
+    if ui.is_pressed(:char(shift.code.lower_ascii())) or ui.is_pressed(:char(shift.code)) {
+      app.type_shift(shift)
+    }
+  }
+
+  if ui.is_pressed(:char('.')) or ui.is_pressed(:char(' ')) { app.type_shift(none) }
+  if ui.is_pressed(:delete) or ui.is_pressed(:backspace) { app.clear_cell() }
 }

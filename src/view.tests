@@ -1,17 +1,18 @@
 // A Session runs the view with no terminal.
 import ./helpers { day }
-import ./inputs
+import ./rota { Rota }
 
 const up = "\x1b[A"
 const down = "\x1b[B"
 const right = "\x1b[C"
 const left = "\x1b[D"
+const delete = "\x1b[3~"
 const end = "\x1b[F"
 
 type Screen { app: App, session: ui.Session }
 
 fn Screen.new(size: (Int, Int) = (120, 24)) -> Screen {
-  app = App.new(inputs.read_staff(helpers.staff_csv), day("2027-02-01"))
+  app = App.new(Rota.new(helpers.workplace()), day("2027-02-01"))
   Screen { app, session: ui.Session.new(size) }
 }
 
@@ -56,4 +57,13 @@ test "a screen of any size can be drawn" {
   var screen = Screen((each(0, 1, 20, 300), each(0, 1, 6, 100)))
   _ = screen.press(down + end)
   expect screen.app.row == 1
+}
+
+test "shift codes are typed along a row, and a dot or a space is a day off" {
+  expect screen_after("eL. n").lines()[2].starts_with("Ann            ·  E  L  ·  ·  N  ·")
+  expect screen_after("ee{left}{left}n{delete}").lines()[2].starts_with("Ann            ·  N  ·  ·")
+}
+
+test "the previous month's last shift is shown before the 1st" {
+  expect screen_after("[{end}n]").lines()[2].starts_with("Ann            N  ·")
 }

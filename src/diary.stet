@@ -1,0 +1,41 @@
+// The shifts that one person works, in every month.
+import time { Date }
+import ./shifts { Duty }
+
+pub type Diary { pub readonly duties: List<Duty> = [] }
+  // The shifts are in order, and there's at most one a day.
+  claim every i in 0..@duties.size {
+    every j in 0..i { @duties[j].day < @duties[i].day }
+  }
+
+pub fn Diary.new() -> Diary { Diary {} }
+
+// Returns where the day's shift is, or where it would go.
+fn Diary.position(self, day: Date) -> Size {
+  claim result <= @duties.size
+  claim every i in 0..@duties.size { (@duties[i].day < day) == (i < result) }
+
+  @duties.partition_point(duty => duty.day < day)
+}
+
+pub fn Diary.on(self, day: Date) -> Duty? {
+  claim (result is none) == every duty in @duties { duty.day != day }
+  claim if result is some(duty) { duty.day == day and @duties.has(duty) }
+
+  if @duties.get(@position(day)) is some(duty) and duty.day == day { duty } else { none }
+}
+
+pub fn Diary.clear(edit self, day: Date) {
+  at = @position(day)
+  if at < @duties.size and @duties[at].day == day { _ = @duties.remove(at) }
+}
+
+// Replaces any shift that's already on that day.
+pub fn Diary.put(edit self, duty: Duty) {
+  at = @position(duty.day)
+  if at < @duties.size and @duties[at].day == duty.day {
+    @duties[at] = duty
+  } else {
+    @duties.insert(at, duty)
+  }
+}
