@@ -11,8 +11,10 @@ fn read(folder: Path, name: Str) -> Text {
 }
 
 pub fn load(folder: Path, clocks: Zone) -> Workplace {
+  var people = inputs.read_staff(read(folder, "staff.csv"))
+  inputs.add_leave(edit people, read(folder, "leave.csv"))
   Workplace {
-    people: inputs.read_staff(read(folder, "staff.csv")),
+    people,
     timetable: Timetable { times: inputs.read_shifts(read(folder, "shifts.csv")), zone: clocks },
   }
 }

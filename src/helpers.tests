@@ -14,6 +14,8 @@ pub const staff_csv = """
   Di,carer,160,month
   """
 
+pub const leave_csv = "name,from,to\nAnn,2027-02-10,2027-02-12"
+
 pub const shifts_csv = """
   shift,start,end,from
   early,06:00,14:00,
@@ -28,7 +30,9 @@ pub fn timetable(text: Str = shifts_csv) -> Timetable {
 }
 
 pub fn workplace() -> Workplace {
-  Workplace { people: inputs.read_staff(staff_csv), timetable: timetable() }
+  var people = inputs.read_staff(staff_csv)
+  inputs.add_leave(edit people, leave_csv)
+  Workplace { people, timetable: timetable() }
 }
 
 pub fn day(text: Str) -> Day { Date.parse(text) else panic("{text} isn't a date") }

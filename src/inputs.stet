@@ -4,7 +4,7 @@ import unicode
 import ./hours
 import ./sheet
 import ./shifts { Shift, ShiftTimes }
-import ./staff { Contract, Period, Person }
+import ./staff { Contract, Leave, Period, Person }
 
 pub fn read_staff(text: Str) -> List<Person> {
   var people = List<Person>(), names = Set<Text>()
@@ -39,6 +39,19 @@ fn skill_list(cell: Str) -> List<Text> {
   }
 
   skills
+}
+
+// Leave for an unknown name is refused, since a misspelling would get someone suggested on leave.
+pub fn add_leave(edit people: List<Person>, text: Str) {
+  keys = people.map(person => unicode.name_key(person.name))
+  for row in sheet.rows("leave.csv", text, ["name", "from", "to"]) {
+    at = keys.find(unicode.name_key(row.cell("name")))
+      else fail row.unexpected("name", "someone in staff.csv")
+    first = date_in(row, "from")
+    last = if row.cell("to").is_empty() { first } else { date_in(row, "to") }
+    if last < first { fail row.mistake("the leave ends before it begins") }
+    people[at].leave.push(Leave { first, last })
+  }
 }
 
 pub fn read_shifts(text: Str) -> List<ShiftTimes> {

@@ -1,4 +1,4 @@
-import ./helpers { shifts_csv }
+import ./helpers { day, shifts_csv }
 
 const staff_headings = "name,skills,hours,per\n"
 
@@ -25,6 +25,25 @@ test "mistakes in staff.csv are refused" {
     == `staff.csv, row 2: "per" should be week or month, not "day"`
   expect staff_mistake("Ann,,,week\n").contains(`"hours" should be`)
   expect staff_mistake(each(",,1,week\n", "A\x1bn,,1,week\n")).contains(`"name" should be`)
+}
+
+fn leave_of_bo(rows: Str) -> List<Leave> {
+  var people = read_staff(helpers.staff_csv)
+  add_leave(edit people, "name,from,to\n" + rows)
+  people[1].leave
+}
+
+test "leave is a range of days, or one day" {
+  expect leave_of_bo("bo,2027-02-01,2027-03-02\nAnn,2027-02-05,\nBo,2027-01-09,\n") == [
+    Leave { first: day("2027-02-01"), last: day("2027-03-02") },
+    Leave { first: day("2027-01-09"), last: day("2027-01-09") },
+  ]
+}
+
+test "mistakes in leave.csv are refused" {
+  expect leave_of_bo(
+    each("Bob,2027-02-01,", "Bo,2027-02-02,2027-02-01", "Bo,2027-02-29,", "Bo,,")
+  ) fails sheet.Mistake { .. }
 }
 
 fn shifts_mistake(text: Str) -> Text {

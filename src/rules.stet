@@ -1,0 +1,93 @@
+// The workplace's rules on leave, rest and hours, as they apply to one person.
+import time { Date }
+import ./hours { Minutes }
+import ./shifts { Duty }
+import ./staff { Period, Person }
+
+// The rules in the spec's words. Only claims use these, and the code below is proved against them.
+
+pub spec fn keeps_leave(person: Person, duty: Duty) -> Bool {
+  every leave in person.leave { duty.last_day < leave.first or leave.last < duty.day }
+}
+
+pub spec fn keeps_rest(duties: [Duty], duty: Duty, min_rest: Int) -> Bool {
+  every other in duties {
+    if other.day != duty.day {
+      other.end + min_rest <= duty.start or duty.end + min_rest <= other.start
+    }
+  }
+}
+
+spec fn share_period(per: Period, a: Date, b: Date) -> Bool {
+  match per {
+    :week => a.day_number() - a.weekday() == b.day_number() - b.weekday()
+    :month => a.year == b.year and a.month == b.month
+  }
+}
+
+pub spec fn worked_in_period(duties: [Duty], per: Period, day: Date) -> Int {
+  duties.sum(duty => if share_period(per, duty.day, day) { duty.end - duty.start } else { 0 })
+}
+
+pub fn is_on_leave(person: Person, day: Date) -> Bool {
+  person.leave.any(leave => leave.first <= day <= leave.last)
+}
+
+pub fn breaks_leave(person: Person, duty: Duty) -> Bool {
+  claim result == not keeps_leave(person, duty)
+
+  person.leave.any(leave => leave.first <= duty.last_day and duty.day <= leave.last)
+}
+
+// The rest between a shift and `other`, which is negative if they overlap.
+pub data Rest { minutes: Int, other: Duty }
+
+// Returns the shortest rest on either side of `duty`, or none if there's no shift on another day.
+pub fn shortest_rest(duties: [Duty], duty: Duty) -> Rest? {
+  other =
+    try duties.filter(other => other.day != duty.day).min_by(other => rest_between(duty, other))
+  Rest { minutes: rest_between(duty, other), other }
+}
+
+fn rest_between(a: Duty, b: Duty) -> Int { max(a.start - b.end, b.start - a.end) }
+
+pub fn short_rest(duties: [Duty], duty: Duty, min_rest: Minutes) -> Rest? {
+  claim (result is none) == keeps_rest(duties, duty, min_rest)
+
+  if shortest_rest(duties, duty) is some(rest) and rest.minutes < min_rest { rest } else { none }
+}
+
+fn is_same_period(per: Period, a: Date, b: Date) -> Bool {
+  claim result == share_period(per, a, b)
+
+  match per {
+    :week => week_number(a) == week_number(b)
+    :month => a.year_month() == b.year_month()
+  }
+}
+
+// Day 0 was a Thursday, so its week began three days earlier.
+fn week_number(day: Date) -> Int { (day.day_number() + 3).floor_div(7) }
+
+// Returns the time worked in the week or month that has `day`. A shift counts where it starts.
+pub fn minutes_worked(duties: [Duty], per: Period, day: Date) -> Minutes {
+  claim result == worked_in_period(duties, per, day)
+
+  duties.sum(duty => if is_same_period(per, duty.day, day) { duty.minutes() } else { 0 })
+}
+
+// The rules that a shift on the rota breaks. Hours are only flagged from the shift that passes the
+// limit, since flagging the whole month would hide where the trouble starts.
+pub data Flags { breaks_leave: Bool, short_rest: Rest?, is_over_hours: Bool }
+
+pub fn flags(person: Person, duties: [Duty], duty: Duty, min_rest: Minutes) -> Flags {
+  claim result.breaks_leave == not keeps_leave(person, duty)
+  claim (result.short_rest is none) == keeps_rest(duties, duty, min_rest)
+
+  so_far = duties[..duties.partition_point(other => other.day <= duty.day)]
+  Flags {
+    breaks_leave: breaks_leave(person, duty),
+    short_rest: short_rest(duties, duty, min_rest),
+    is_over_hours: minutes_worked(so_far, person.contract.per, duty.day) > person.contract.minutes,
+  }
+}
