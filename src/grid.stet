@@ -3,19 +3,23 @@ import time { Date }
 import extra/tui { Frame, Style }
 import ./app { App }
 import ./dates
+import ./hours
+import ./rules
 import ./shifts { Shift }
 
 const label_width = 14
 const cell_width = 3
+const hours_width = 13
 const heading_height = 2
 
 const muted = Style { dim: true }
+const alarm = Style { color: :red, bold: true }
 
 // A day that's on the screen, and the column that its cells start at.
 data Column { date: Date, left: Int }
 
 pub fn draw(edit frame: Frame, app: App) {
-  columns = visible_columns(app, frame.columns - label_width)
+  columns = visible_columns(app, frame.columns - label_width - hours_width)
   draw_headings(edit frame, app, columns)
   (first, end) = window(app.rota.workers.size, app.row, frame.rows - heading_height)
   for row in first..end {
@@ -42,6 +46,8 @@ fn visible_columns(app: App, width: Int) -> List<Column> {
 
 fn draw_headings(edit frame: Frame, app: App, columns: [Column]) {
   frame.put(0, 0, dates.month_text(app.day), Style { bold: true })
+  frame.put(0, 1, "Rest {hours.words(app.rota.min_rest)}", muted)
+  frame.put(hours_left(columns), 1, "Hours", muted)
   for column in columns {
     style = Style {
       color: if column.date.weekday() >= 6 { :cyan } else { :usual },
@@ -64,7 +70,21 @@ fn draw_person(edit frame: Frame, app: App, row: Size, columns: [Column], top: I
     dim = style.dim or column.date.month != app.day.month
     frame.put(column.left, top, text, Style { ..style, dim, reverse })
   }
+
+  // A weekly contract shows the week that the cursor is in.
+  contract = app.rota.workers[row].person.contract
+  worked = app.rota.minutes_worked(row, app.day)
+  unit = if contract.per is :week { " wk" } else { "" }
+  total = "{hours.text(worked)}/{hours.text(contract.minutes)}{unit}"
+  frame.put(
+    hours_left(columns),
+    top,
+    total,
+    if worked > contract.minutes { alarm } else { Style {} },
+  )
 }
+
+fn hours_left(columns: [Column]) -> Int { label_width + columns.size * cell_width + 1 }
 
 table shift_color(shift: Shift) -> tui.Color {
   :early => :yellow
@@ -72,7 +92,23 @@ table shift_color(shift: Shift) -> tui.Color {
   :night => :magenta
 }
 
+// A broken rule has a mark as well as a color, for terminals and people that can't tell colors.
 fn shift_cell(app: App, row: Size, date: Date) -> (Text, Style) {
-  shift = app.rota.shift_on(row, date) else return (" · ", muted)
+  some(shift) = app.rota.shift_on(row, date) else {
+    is_away = rules.is_on_leave(app.rota.workers[row].person, date)
+    return if is_away { ("~~~", Style { color: :blue }) } else { (" · ", muted) }
+  }
+
+  if app.rota.flags_on(row, date) is some(flags) and marks(flags) is some((before, after)) {
+    return ("{before}{shift.code}{after}", alarm)
+  }
+
   (" {shift.code} ", Style { color: shift_color(shift) })
+}
+
+// Returns the marks on either side of a shift's code, or none if it breaks no rule.
+fn marks(flags: rules.Flags) -> (Char, Char)? {
+  before: Char = if flags.breaks_leave { '*' } else if flags.is_over_hours { '+' } else { ' ' }
+  after: Char = if flags.short_rest is none { ' ' } else { '!' }
+  if before == ' ' and after == ' ' { none } else { (before, after) }
 }

@@ -33,6 +33,11 @@ pub fn text(minutes: Minutes) -> Text {
   if minutes % 60 == 0 { "{minutes / 60}" } else { "{minutes / 60}:{(minutes % 60).zero_pad(2)}" }
 }
 
+// Writes a length as 11h or 10h 59m.
+pub fn words(minutes: Minutes) -> Text {
+  if minutes % 60 == 0 { "{minutes / 60}h" } else { "{minutes / 60}h {minutes % 60}m" }
+}
+
 expect parse("11") == 660 and parse("0") == 0
 expect parse(each("37.5", "37,5", "37.50", "37:30")) == 2250
 expect parse("7.05") == 423 and parse("7:05") == 425

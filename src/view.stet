@@ -1,7 +1,7 @@
 // What the screen shows, and what each key does.
 import extra/term_ui as ui
 import ./app { App }
-import ./dates
+import ./details
 import ./grid
 import ./shifts { Shift }
 
@@ -9,7 +9,10 @@ import ./shifts { Shift }
 pub fn show(edit app: App) {
   ui.canvas((edit frame) => grid.draw(edit frame, app))
   ui.separator()
-  ui.label("{app.rota.workers[app.row].person.name}, {dates.day_text(app.day)}")
+  ui.column(height: :fixed(details.height), () => {
+    for line in details.of_person(app.rota, app.row, app.day) { ui.label(line.text, line.style) }
+  })
+
   movement_keys(edit app)
   typing_keys(edit app)
   if ui.is_pressed(:char('q'), help: "quit") { ui.quit() }

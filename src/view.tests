@@ -7,6 +7,7 @@ const down = "\x1b[B"
 const right = "\x1b[C"
 const left = "\x1b[D"
 const delete = "\x1b[3~"
+const home = "\x1b[H"
 const end = "\x1b[F"
 
 type Screen { app: App, session: ui.Session }
@@ -31,7 +32,7 @@ fn screen_after(keys: Str) -> Text {
 test "the grid has a row for each person, and starts from the end of the previous month" {
   lines = screen_after("").lines()
   expect lines[0].starts_with("February 2027  Su Mo Tu")
-  expect lines[1].starts_with("               31 1  2")
+  expect lines[1].starts_with("Rest 11h       31 1  2")
   expect lines[2].starts_with("Ann            ·  ·  ·")
   expect lines[5].starts_with("Di ")
 }
@@ -66,4 +67,30 @@ test "shift codes are typed along a row, and a dot or a space is a day off" {
 
 test "the previous month's last shift is shown before the 1st" {
   expect screen_after("[{end}n]").lines()[2].starts_with("Ann            N  ·")
+}
+
+test "both sides of a short rest are flagged, and the cursor explains it" {
+  text = screen_after("le{left}")
+  expect text.lines()[2].starts_with("Ann            ·  L! E! ·")
+  expect text.contains("Ann, Tue 2 Feb: early 06:00–14:00 (senior, nurse)")
+  expect text.contains("! 8h of rest after the late on Mon 1 Feb. The minimum is 11h.")
+}
+
+test "a short rest from the previous month is flagged" {
+  text = screen_after("[{end}n]{home}l{left}")
+  expect text.lines()[2].starts_with("Ann            N! L! ·")
+  expect text.contains("8h of rest after the night on Sun 31 Jan")
+}
+
+test "leave is shown, and a shift that falls on it is flagged" {
+  text = screen_after(right.repeat(8) + "n.e{left}")
+  expect text.lines()[2].contains(" · *N ~~~*E ~~~ · ")
+  expect text.contains("* This shift falls on leave.")
+}
+
+test "hours are counted against the contract" {
+  text = screen_after("{down}eeee{left}")
+  expect text.lines()[3].starts_with("Bo             ·  E  E  E +E  ·")
+  expect text.lines()[3].contains("32/24 wk") and text.lines()[2].contains("0/160")
+  expect text.contains("+ 32h of 24h this week.")
 }

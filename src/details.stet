@@ -1,0 +1,57 @@
+// The lines below the grid, which explain the cell under the cursor.
+import time { TimeOfDay }
+import extra/tui { Run, Style }
+import ./dates { Day }
+import ./hours
+import ./rota { Rota }
+import ./rules { Rest }
+import ./shifts { Shift }
+
+// A cell needs a heading, and a line for each of the three rules or shifts.
+pub const height = 4
+
+fn warning(take text: Text) -> Run { Run { text, style: Style { color: :red } } }
+
+pub fn of_person(rota: Rota, row: Size, day: Day) -> List<Run> {
+  person = rota.workers[row].person
+  plan = if rota.shift_on(row, day) is some(shift) {
+    shift_text(rota, day, shift)
+  } else if rules.is_on_leave(person, day) {
+    "on leave"
+  } else {
+    "off"
+  }
+
+  skills = if person.skills.is_empty() { "no skills" } else { person.skills.join(", ") }
+  var lines: List<Run> = [Run { text: "{person.name}, {dates.day_text(day)}: {plan} ({skills})" }]
+  flags = rota.flags_on(row, day) else return lines
+  if flags.breaks_leave { lines.push(warning("* This shift falls on leave.")) }
+  if flags.short_rest is some(rest) {
+    lines.push(warning("! {rest_text(rest, day)}. The minimum is {hours.words(rota.min_rest)}."))
+  }
+
+  if flags.is_over_hours { lines.push(warning("+ {hours_text(rota, row, day, 0)}.")) }
+  lines
+}
+
+fn shift_text(rota: Rota, day: Day, shift: Shift) -> Text {
+  times = rota.timetable.times_on(day, shift)
+  "{shift.name} {clock_text(times.start)}–{clock_text(times.end)}"
+}
+
+fn clock_text(at: TimeOfDay) -> Text { "{at.hour.zero_pad(2)}:{at.minute.zero_pad(2)}" }
+
+// Describes the rest between another shift and one on `day`.
+pub fn rest_text(rest: Rest, day: Day) -> Text {
+  other = "the {rest.other.shift.name} on {dates.day_text(rest.other.day)}"
+  if rest.minutes < 0 { return "Overlaps {other} by {hours.words(-rest.minutes)}" }
+  side = if rest.other.day < day { "after" } else { "before" }
+  "{hours.words(rest.minutes)} of rest {side} {other}"
+}
+
+// Describes the hours in the week or month of `day`, with `extra` minutes added.
+pub fn hours_text(rota: Rota, row: Size, day: Day, extra: hours.Minutes) -> Text {
+  contract = rota.workers[row].person.contract
+  total = rota.minutes_worked(row, day) + extra
+  "{hours.words(total)} of {hours.words(contract.minutes)} this {contract.per.name}"
+}
