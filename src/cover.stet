@@ -19,18 +19,34 @@ pub spec fn is_arrangement(crew: [Skills], needs: [Need], posts: [Post?]) -> Boo
     and every post in 0..needs.size { posts.count(held => held == post) <= needs[post].count }
 }
 
+pub spec fn filled(posts: [Post?]) -> Int { posts.count(held => held is not none) }
+
 pub fn holders(posts: [Post?], post: Post) -> Size { posts.count(held => held == post) }
 
 // Returns each member's post. If not all of them can be filled, the earlier needs come first.
 pub fn arrange(crew: [Skills], needs: [Need]) -> List<Post?> {
   claim is_arrangement(crew, needs, result)
 
+  // No other arrangement fills more posts.
+  claim every other: [Post?] {
+    if is_arrangement(crew, needs, other) { filled(other) <= filled(result) }
+  }
+
   var posts = List<Post?>.filled(crew.size, none)
   loop {
     invariant is_arrangement(crew, needs, posts)
 
     movers = find_movers(crew, needs, posts)
-    vacancy = first_vacancy(needs, posts, movers) else return posts
+    some(vacancy) = first_vacancy(needs, posts, movers) else {
+      prove every other: [Post?] {
+        if is_arrangement(crew, needs, other) { filled(other) <= filled(posts) }
+      } by {
+        none_fills_more(crew, needs, posts, movers, other)
+      }
+
+      return posts
+    }
+
     fill(crew, needs, edit posts, movers, vacancy)
   }
 }
@@ -39,6 +55,21 @@ spec fn are_qualified(crew: [Skills], needs: [Need], movers: [Size?]) -> Bool {
   movers.size == needs.size and every post in 0..needs.size {
     if movers[post] is some(member) { member < crew.size and crew[member].has(needs[post].skill) }
   }
+}
+
+// Where there's no mover, everyone with the skill holds a post that has no mover either.
+spec fn are_complete(crew: [Skills], needs: [Need], posts: [Post?], movers: [Size?]) -> Bool {
+  every post in 0..needs.size {
+    every member in 0..crew.size {
+      if is_stuck(post, movers) and crew[member].has(needs[post].skill) {
+        is_stuck(posts[member], movers)
+      }
+    }
+  }
+}
+
+spec fn is_stuck(held: Post?, movers: [Size?]) -> Bool {
+  held is some(post) and post < movers.size and movers[post] is none
 }
 
 // A member can move if they have no post, or if someone else can move into theirs.
@@ -50,7 +81,7 @@ fn can_move(held: Post?, movers: [Size?]) -> Bool {
 // Returns, for each kind of post, a member who could move into it without leaving a gap behind.
 fn find_movers(crew: [Skills], needs: [Need], posts: [Post?]) -> List<Size?> {
   proved require is_arrangement(crew, needs, posts)
-  claim are_qualified(crew, needs, result)
+  claim are_qualified(crew, needs, result) and are_complete(crew, needs, posts, result)
 
   var movers = List<Size?>.filled(needs.size, none)
   while next_mover(crew, needs, posts, movers) is some((post, member)) {
@@ -96,4 +127,85 @@ fn fill(crew: [Skills], needs: [Need], edit posts: List<Post?>, movers: [Size?],
     member = movers[vacancy] else panic("a member only moves if their post has a mover")
     vacancy = replace(edit posts[member], vacancy) else return
   }
+}
+
+// Why the arrangement is the best. Posts that have a mover are full, so no other arrangement has
+// more people in those. And everyone who could hold one of the rest already does.
+proof fn none_fills_more(
+  crew: [Skills],
+  needs: [Need],
+  posts: [Post?],
+  movers: [Size?],
+  other: [Post?],
+) {
+  require movers.size == needs.size, is_arrangement(crew, needs, posts)
+  require are_complete(crew, needs, posts, movers)
+  require every post in 0..needs.size {
+    movers[post] is none or posts.count(held => held == post) >= needs[post].count
+  }
+
+  claim if is_arrangement(crew, needs, other) { filled(other) <= filled(posts) }
+
+  if is_arrangement(crew, needs, other) {
+    no_more_movable(other, posts, movers, movers.size)
+    no_more_stuck(other, posts, movers)
+    stuck_or_movable(other, movers)
+    stuck_or_movable(posts, movers)
+  }
+}
+
+spec fn stuck(posts: [Post?], movers: [Size?]) -> Int {
+  posts.count(held => is_stuck(held, movers))
+}
+
+// Counts the members whose post has a mover, among the posts before `end`.
+spec fn movable(posts: [Post?], movers: [Size?], end: Int) -> Int {
+  posts.count(held => held is some(post) and post < end and not is_stuck(held, movers))
+}
+
+proof fn stuck_or_movable(posts: [Post?], movers: [Size?]) {
+  require every held in posts {
+    if held is some(post) { post < movers.size }
+  }
+
+  claim filled(posts) == stuck(posts, movers) + movable(posts, movers, movers.size)
+
+  if posts.size > 0 { stuck_or_movable(posts[..posts.size - 1], movers) }
+}
+
+proof fn no_more_stuck(other: [Post?], posts: [Post?], movers: [Size?]) {
+  require other.size == posts.size
+  require every member in 0..posts.size {
+    if is_stuck(other[member], movers) { is_stuck(posts[member], movers) }
+  }
+
+  claim stuck(other, movers) <= stuck(posts, movers)
+
+  if posts.size > 0 {
+    no_more_stuck(other[..other.size - 1], posts[..posts.size - 1], movers)
+  }
+}
+
+proof fn no_more_movable(other: [Post?], posts: [Post?], movers: [Size?], end: Int) {
+  require 0 <= end <= movers.size
+  require every post in 0..end {
+    movers[post] is none or other.count(held => held == post) <= posts.count(held => held == post)
+  }
+
+  claim movable(other, movers, end) <= movable(posts, movers, end)
+
+  if end > 0 {
+    no_more_movable(other, posts, movers, end - 1)
+    one_more_post(other, movers, end - 1)
+    one_more_post(posts, movers, end - 1)
+  }
+}
+
+proof fn one_more_post(posts: [Post?], movers: [Size?], post: Int) {
+  require 0 <= post < movers.size
+  claim movable(posts, movers, post + 1)
+    == movable(posts, movers, post)
+      + if movers[post] is none { 0 } else { posts.count(held => held == post) }
+
+  if posts.size > 0 { one_more_post(posts[..posts.size - 1], movers, post) }
 }
