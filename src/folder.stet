@@ -16,5 +16,6 @@ pub fn load(folder: Path, clocks: Zone) -> Workplace {
   Workplace {
     people,
     timetable: Timetable { times: inputs.read_shifts(read(folder, "shifts.csv")), zone: clocks },
+    requirements: inputs.read_cover(read(folder, "cover.csv")),
   }
 }

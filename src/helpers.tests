@@ -14,6 +14,21 @@ pub const staff_csv = """
   Di,carer,160,month
   """
 
+// Their rows.
+pub const ann = 0
+pub const bo = 1
+pub const cy = 2
+pub const di = 3
+
+pub const cover_csv = """
+  shift,skill,needed,days
+  early,senior,1,
+  early,nurse,1,
+  early,carer,1,Mon-Fri
+  late,nurse,1,
+  night,nurse,1,
+  """
+
 pub const leave_csv = "name,from,to\nAnn,2027-02-10,2027-02-12"
 
 pub const shifts_csv = """
@@ -32,7 +47,7 @@ pub fn timetable(text: Str = shifts_csv) -> Timetable {
 pub fn workplace() -> Workplace {
   var people = inputs.read_staff(staff_csv)
   inputs.add_leave(edit people, leave_csv)
-  Workplace { people, timetable: timetable() }
+  Workplace { people, timetable: timetable(), requirements: inputs.read_cover(cover_csv) }
 }
 
 pub fn day(text: Str) -> Day { Date.parse(text) else panic("{text} isn't a date") }

@@ -2,6 +2,7 @@
 import time { Date, TimeOfDay }
 import unicode
 import ./hours
+import ./rota { Requirement }
 import ./sheet
 import ./shifts { Shift, ShiftTimes }
 import ./staff { Contract, Leave, Period, Person }
@@ -75,6 +76,49 @@ pub fn read_shifts(text: Str) -> List<ShiftTimes> {
   }
 
   all
+}
+
+pub fn read_cover(text: Str) -> List<Requirement> {
+  var all = List<Requirement>()
+  for row in sheet.rows("cover.csv", text, ["shift", "skill", "needed", "days"]) {
+    shift = shift_in(row)
+    [skill] = skill_list(row.cell("skill")) else fail row.unexpected("skill", "one skill")
+    count = post_count(row.cell("needed"))
+      else fail row.unexpected("needed", "a whole number from 0 to 65535")
+    days = weekdays(row.cell("days"))
+      else fail row.unexpected("days", "blank, or days such as Mon-Fri or Sat Sun")
+    for weekday in days {
+      if all.any(
+        other => other.shift == shift and other.skill == skill and other.weekday == weekday
+      ) {
+        fail row.mistake("an earlier row has the same shift and skill, on one of these days")
+      }
+
+      all.push(Requirement { shift, skill, weekday, count })
+    }
+  }
+
+  all
+}
+
+fn post_count(cell: Str) -> u16? { u16.of(try cell.parse_digits(10)) }
+
+const weekday_names = ["mon", "tue", "wed", "thu", "fri", "sat", "sun"]
+const day_separators = ascii_set(" ,;")
+
+// Reads days such as "Mon Wed" or "Fri-Mon" as numbers, where Monday is 1. Blank means every day.
+fn weekdays(cell: Str) -> List<Int>? {
+  lower = cell.lower_ascii()
+  var days = List<Int>()
+  for part in lower.split_in(day_separators) {
+    if part.is_empty() { continue }
+    (from, to) = part.cut('-')
+    first = try weekday_names.find(from)
+    last = try weekday_names.find(to else from)
+    for step in 0..=(last - first).floor_mod(7) { days.push_unique((first + step) % 7 + 1) }
+  }
+
+  if days.is_empty() { [1, 2, 3, 4, 5, 6, 7] } else { days }
 }
 
 fn shift_in(row: sheet.Row) -> Shift {

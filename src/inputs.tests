@@ -64,3 +64,18 @@ test "mistakes in shifts.csv are refused" {
   expect shifts_mistake(shifts_csv.replace("06:00", each("6", "24:00", "06:00:30", "")))
     .contains(`"start" should be`)
 }
+
+expect weekdays("") == [1, 2, 3, 4, 5, 6, 7] and weekdays("Fri-Mon; wed Sat") == [5, 6, 7, 1, 3]
+expect weekdays(each("Mo", "Mon-", "Mon - Fri", "1")) is none
+
+test "mistakes in cover.csv are refused" {
+  rows = each(
+    "early,nurse,-1,",
+    "early,nurse,65536,",
+    "early,,1,",
+    "early,nurse;carer,1,",
+    "early,nurse,1,weekdays",
+    "early,nurse,1,Mon-Fri\nearly,Nurse,2,Fri-Sun",
+  )
+  expect read_cover("shift,skill,needed,days\n{rows}") fails sheet.Mistake { .. }
+}

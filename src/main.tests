@@ -6,6 +6,7 @@ import ./helpers
 fn write_workplace() {
   write_file("ward/staff.csv", helpers.staff_csv)
   write_file("ward/leave.csv", helpers.leave_csv)
+  write_file("ward/cover.csv", helpers.cover_csv)
   write_file("ward/shifts.csv", helpers.shifts_csv)
 }
 

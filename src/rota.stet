@@ -8,8 +8,11 @@ import ./rules { Flags }
 import ./shifts { Shift, Timetable }
 import ./staff { Person }
 
+// The people with a skill that a shift needs on one day of the week, where Monday is 1.
+pub data Requirement { shift: Shift, skill: Text, weekday: Int, count: u16 }
+
 // What the supervisor loads.
-pub data Workplace { people: List<Person>, timetable: Timetable }
+pub data Workplace { people: List<Person>, timetable: Timetable, requirements: List<Requirement> }
 
 pub data Worker { person: Person, diary: Diary }
 
@@ -19,14 +22,30 @@ const usual_min_rest = 11 * 60
 pub type Rota {
   pub readonly workers: List<Worker>,
   pub readonly timetable: Timetable,
+  requirements: List<Requirement>,
+
+  // The skills that are ever required, in the order that their posts are filled.
+  pub readonly skills: List<Text>,
   pub min_rest: Minutes = usual_min_rest,
 }
 
 pub fn Rota.new(workplace: Workplace) -> Rota {
+  var skills = List<Text>()
+  for requirement in workplace.requirements { skills.push_unique(requirement.skill) }
   Rota {
     workers: workplace.people.map(person => Worker { person, diary: Diary.new() }),
     timetable: workplace.timetable,
+    requirements: workplace.requirements,
+    skills,
   }
+}
+
+pub fn Rota.needed(self, day: Date, shift: Shift, skill: Str) -> Size {
+  weekday = day.weekday()
+  found = @requirements.first_where(
+    it => it.shift == shift and it.weekday == weekday and it.skill == skill
+  )
+  found?.count else 0
 }
 
 pub fn Rota.shift_on(self, row: Size, day: Date) -> Shift? { @workers[row].diary.on(day)?.shift }

@@ -27,6 +27,8 @@ pub data Duty { shift: Shift, day: Day, last_day: Date, start: Instant, end: Ins
 
 pub fn Duty.minutes(self) -> Minutes { @end - @start }
 
+pub fn Duty.overlaps(self, other: Duty) -> Bool { @start < other.end and other.start < @end }
+
 // `times` has an entry with no `from` for each shift.
 pub data Timetable { times: List<ShiftTimes>, zone: Zone }
 

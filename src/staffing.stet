@@ -1,0 +1,71 @@
+// How well one shift on one day is covered.
+import time { Date }
+import ./cover { Need, Post, Skills }
+import ./rota { Rota, Worker }
+import ./rules
+import ./shifts { Shift }
+
+// `needs` has an entry for each of the rota's skills. `crew` and `posts` have one for each person,
+// and someone who isn't on the shift brings no skills to it.
+pub type Staffing {
+  pub readonly head_count: Size,
+  pub readonly needs: List<Need>,
+  pub readonly crew: List<Skills>,
+  pub readonly posts: List<Post?>,
+}
+  claim cover.is_arrangement(@crew, @needs, @posts)
+  claim every other: [Post?] {
+    if cover.is_arrangement(@crew, @needs, other) { cover.filled(other) <= cover.filled(@posts) }
+  }
+
+pub fn of(rota: Rota, day: Date, shift: Shift) -> Staffing {
+  claim result.posts.size == rota.workers.size and result.needs.size == rota.skills.size
+  claim every row, worker in rota.workers {
+    if is_present(worker, day, shift) { result.crew[row] == worker.person.skills }
+  }
+
+  claim every row in 0..rota.workers.size {
+    if result.posts[row] is some(post) {
+      is_present(rota.workers[row], day, shift)
+        and rota.workers[row].person.skills.has(rota.skills[post])
+    }
+  }
+
+  needs = rota.skills.map(skill => Need { skill, count: rota.needed(day, shift, skill) })
+  crew = rota.workers.map(worker => skills_brought(worker, day, shift))
+  head_count = rota.workers.count(worker => is_present(worker, day, shift))
+  Staffing { head_count, posts: cover.arrange(crew, needs), needs, crew }
+}
+
+fn skills_brought(worker: Worker, day: Date, shift: Shift) -> Skills {
+  if is_present(worker, day, shift) { worker.person.skills } else { [] }
+}
+
+// A shift that's been typed is no cover if the person is on leave, or still on an earlier shift.
+fn is_present(worker: Worker, day: Date, shift: Shift) -> Bool {
+  duty = worker.diary.on(day) else return false
+  duty.shift == shift
+    and not rules.breaks_leave(worker.person, duty)
+    and not worker.diary.duties.any(other => other.day < day and duty.overlaps(other))
+}
+
+// Nobody is present on two shifts that share a minute, so nobody holds a post on both.
+pub proof fn one_shift_at_a_time(worker: Worker, first: (Date, Shift), second: (Date, Shift)) {
+  require first != second
+  claim if is_present(worker, first.0, first.1) and is_present(worker, second.0, second.1) {
+    worker.diary.on(first.0) is some(a)
+      and worker.diary.on(second.0) is some(b)
+      and (a.end <= b.start or b.end <= a.start)
+  }
+}
+
+// Returns how many posts of this kind are unfilled.
+pub fn Staffing.shortage(self, post: Post) -> Size {
+  claim result + @posts.count(held => held == post) == @needs[post].count
+
+  @needs[post].count - cover.holders(@posts, post)
+}
+
+pub fn Staffing.is_short(self) -> Bool { @needs.sum(need => need.count) > @filled() }
+
+pub fn Staffing.filled(self) -> Size { @posts.count(held => held is not none) }
