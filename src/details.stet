@@ -1,18 +1,65 @@
 // The lines below the grid, which explain the cell under the cursor.
 import time { TimeOfDay }
 import extra/tui { Run, Style }
+import ./app { App }
+import ./cover { Post }
 import ./dates { Day }
 import ./hours
 import ./rota { Rota }
 import ./rules { Rest }
 import ./shifts { Shift }
+import ./staffing
 
 // A cell needs a heading, and a line for each of the three rules or shifts.
 pub const height = 4
 
 fn warning(take text: Text) -> Run { Run { text, style: Style { color: :red } } }
 
-pub fn of_person(rota: Rota, row: Size, day: Day) -> List<Run> {
+pub fn lines(app: App) -> List<Run> {
+  match app.line() {
+    :person(row) => of_person(app.rota, row, app.day)
+    :shift(shift) => of_shift(app.rota, shift, app.day)
+    :skill(post) => of_skill(app.rota, post, app.day)
+  }
+}
+
+fn of_shift(rota: Rota, shift: Shift, day: Day) -> List<Run> {
+  found = staffing.of(rota, day, shift)
+  var filled = List<Text>(), short = List<Text>()
+  for post, need in found.needs {
+    for row, held in found.posts {
+      if held == post {
+        filled.push("{rota.workers[row].person.name} ({need.skill})")
+      }
+    }
+
+    if found.shortage(post) > 0 { short.push("{found.shortage(post)} {need.skill}") }
+  }
+
+  [
+    Run { text: "{dates.day_text(day)}: {found.head_count} on the {shift_text(rota, day, shift)}" },
+    Run { text: "Posts filled: {list_or(filled, "none")}" },
+    if short.is_empty() { Run { text: "Covered" } } else { warning("Short of {short.join(", ")}") },
+  ]
+}
+
+fn of_skill(rota: Rota, post: Post, day: Day) -> List<Run> {
+  var lines: List<Run> = [Run { text: "{dates.day_text(day)}: {rota.skills[post]}" }]
+  for shift in Shift.all {
+    found = staffing.of(rota, day, shift)
+    needed = found.needs[post].count
+    text = "{shift.title}: {needed - found.shortage(post)} of {needed}"
+    lines.push(if found.shortage(post) == 0 { Run { text } } else { warning(text) })
+  }
+
+  lines
+}
+
+fn list_or(items: [Text], otherwise: Str) -> Text {
+  if items.is_empty() { otherwise } else { items.join(", ") }
+}
+
+fn of_person(rota: Rota, row: Size, day: Day) -> List<Run> {
   person = rota.workers[row].person
   plan = if rota.shift_on(row, day) is some(shift) {
     shift_text(rota, day, shift)
@@ -22,7 +69,7 @@ pub fn of_person(rota: Rota, row: Size, day: Day) -> List<Run> {
     "off"
   }
 
-  skills = if person.skills.is_empty() { "no skills" } else { person.skills.join(", ") }
+  skills = list_or(person.skills, "no skills")
   var lines: List<Run> = [Run { text: "{person.name}, {dates.day_text(day)}: {plan} ({skills})" }]
   flags = rota.flags_on(row, day) else return lines
   if flags.breaks_leave { lines.push(warning("* This shift falls on leave.")) }

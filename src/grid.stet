@@ -6,6 +6,7 @@ import ./dates
 import ./hours
 import ./rules
 import ./shifts { Shift }
+import ./staffing { Staffing }
 
 const label_width = 14
 const cell_width = 3
@@ -15,15 +16,31 @@ const heading_height = 2
 const muted = Style { dim: true }
 const alarm = Style { color: :red, bold: true }
 
-// A day that's on the screen, and the column that its cells start at.
-data Column { date: Date, left: Int }
+// A day that's on the screen, where its cells start, and how each of its shifts is covered.
+data Column { date: Date, left: Int, shifts: List<Staffing> }
 
 pub fn draw(edit frame: Frame, app: App) {
   columns = visible_columns(app, frame.columns - label_width - hours_width)
   draw_headings(edit frame, app, columns)
-  (first, end) = window(app.rota.workers.size, app.row, frame.rows - heading_height)
+
+  // The staff and the footer scroll separately, and the footer leaves the staff half of the room.
+  staff_count = app.rota.workers.size
+  room = frame.rows - heading_height - 1
+  (footer_first, footer_end) =
+    window(app.row_count() - staff_count, app.row - staff_count, max(room - staff_count, room / 2))
+  (first, end) = window(staff_count, app.row, room - (footer_end - footer_first))
   for row in first..end {
-    draw_person(edit frame, app, row, columns, heading_height + row - first)
+    draw_row(edit frame, app, row, columns, heading_height + row - first)
+  }
+
+  rule_top = heading_height + end - first
+  frame.put(0, rule_top, "─".repeat(frame.columns), muted)
+  if end - first < staff_count {
+    frame.put(1, rule_top, " {first + 1}–{end} of {staff_count} staff ", muted)
+  }
+
+  for row in footer_first..footer_end {
+    draw_row(edit frame, app, staff_count + row, columns, rule_top + 1 + row - footer_first)
   }
 }
 
@@ -41,6 +58,7 @@ fn visible_columns(app: App, width: Int) -> List<Column> {
   List.filled_by(end - first, at => Column {
     date: days[first + at],
     left: label_width + at * cell_width,
+    shifts: Shift.all.map(shift => staffing.of(app.rota, days[first + at], shift)),
   })
 }
 
@@ -60,28 +78,44 @@ fn draw_headings(edit frame: Frame, app: App, columns: [Column]) {
   }
 }
 
-fn draw_person(edit frame: Frame, app: App, row: Size, columns: [Column], top: Int) {
+fn draw_row(edit frame: Frame, app: App, row: Size, columns: [Column], top: Int) {
+  line = app.line_at(row)
   is_selected = row == app.row
-  name = tui.truncate(app.rota.workers[row].person.name, label_width - 1)
-  frame.put(0, top, name, Style { bold: is_selected })
+  label: Text = match line {
+    :person(person) => app.rota.workers[person].person.name
+    :shift(shift) => "On {shift.name}"
+    :skill(post) => "Short: {app.rota.skills[post]}"
+  }
+
+  frame.put(0, top, tui.truncate(label, label_width - 1), Style {
+    bold: is_selected,
+    underline: is_selected,
+  })
+
   for column in columns {
-    reverse = is_selected and column.date == app.day
-    (text, style) = shift_cell(app, row, column.date)
+    (text, style) = match line {
+      :person(person) => shift_cell(app, person, column.date)
+      :shift(shift) => head_count_cell(column.shifts[Int(shift)])
+      :skill(post) => shortage_cell(column.shifts.sum(shift => shift.shortage(post)))
+    }
+
     dim = style.dim or column.date.month != app.day.month
+    reverse = is_selected and column.date == app.day
     frame.put(column.left, top, text, Style { ..style, dim, reverse })
   }
 
-  // A weekly contract shows the week that the cursor is in.
+  if line is :person(person) {
+    draw_hours(edit frame, app, person, hours_left(columns), top)
+  }
+}
+
+// A weekly contract shows the week that the cursor is in.
+fn draw_hours(edit frame: Frame, app: App, row: Size, left: Int, top: Int) {
   contract = app.rota.workers[row].person.contract
   worked = app.rota.minutes_worked(row, app.day)
   unit = if contract.per is :week { " wk" } else { "" }
   total = "{hours.text(worked)}/{hours.text(contract.minutes)}{unit}"
-  frame.put(
-    hours_left(columns),
-    top,
-    total,
-    if worked > contract.minutes { alarm } else { Style {} },
-  )
+  frame.put(left, top, total, if worked > contract.minutes { alarm } else { Style {} })
 }
 
 fn hours_left(columns: [Column]) -> Int { label_width + columns.size * cell_width + 1 }
@@ -111,4 +145,18 @@ fn marks(flags: rules.Flags) -> (Char, Char)? {
   before: Char = if flags.breaks_leave { '*' } else if flags.is_over_hours { '+' } else { ' ' }
   after: Char = if flags.short_rest is none { ' ' } else { '!' }
   if before == ' ' and after == ' ' { none } else { (before, after) }
+}
+
+fn head_count_cell(shift: Staffing) -> (Text, Style) {
+  count = two_digits(shift.head_count).pad_start(2)
+  if shift.is_short() { ("{count}!", Style { color: :red }) } else { ("{count} ", Style {}) }
+}
+
+fn shortage_cell(shortage: Size) -> (Text, Style) {
+  if shortage == 0 { (" · ", muted) } else { ("-{two_digits(shortage)}".pad_end(3), alarm) }
+}
+
+// A count that doesn't fit in a cell is still given in full below the grid.
+fn two_digits(count: Size) -> Text {
+  if count < 100 { "{count}" } else { "##" }
 }

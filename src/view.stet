@@ -10,7 +10,7 @@ pub fn show(edit app: App) {
   ui.canvas((edit frame) => grid.draw(edit frame, app))
   ui.separator()
   ui.column(height: :fixed(details.height), () => {
-    for line in details.of_person(app.rota, app.row, app.day) { ui.label(line.text, line.style) }
+    for line in details.lines(app) { ui.label(line.text, line.style) }
   })
 
   movement_keys(edit app)
@@ -26,6 +26,7 @@ fn movement_keys(edit app: App) {
   if ui.is_pressed(:end) { app.move_days(31) }
   if ui.is_pressed(:up) { app.move_rows(-1) }
   if ui.is_pressed(:down) { app.move_rows(1) }
+  if ui.is_pressed(:tab) { app.switch_part() }
   if ui.is_pressed(:page_up) or ui.is_pressed(:char('[')) { app.move_months(-1) }
   if ui.is_pressed(:page_down) or ui.is_pressed(:char(']')) { app.move_months(1) }
 }

@@ -94,3 +94,22 @@ test "hours are counted against the contract" {
   expect text.lines()[3].contains("32/24 wk") and text.lines()[2].contains("0/160")
   expect text.contains("+ 32h of 24h this week.")
 }
+
+test "the footer counts each shift, and each day's shortages by skill" {
+  lines = screen_after("e{down}{left}l").lines()
+  expect lines[7].starts_with("On early       0! 1! 0!")
+  expect lines[8].starts_with("On late        0! 1  0!")
+  expect lines[10].starts_with("Short: senior -1  · -1 ")
+  expect lines[11].starts_with("Short: nurse  -3 -2 -3 ")
+  expect lines[12].starts_with("Short: carer   · -1 -1 ")
+}
+
+test "a shift in the footer says who fills which post" {
+  text = screen_after("e{left}\t")
+  expect text.contains("Mon 1 Feb: 1 on the early 06:00–14:00")
+  expect text.contains("Posts filled: Ann (senior)") and text.contains("Short of 1 nurse, 1 carer")
+}
+
+test "nothing can be typed in the footer" {
+  expect screen_after("\te{delete}\t") == screen_after("")
+}
