@@ -4,8 +4,8 @@ import time { Date }
 import ./dates { Day }
 import ./diary { Diary }
 import ./hours { Minutes }
-import ./rules { Flags }
-import ./shifts { Shift, Timetable }
+import ./rules { Flags, Objection }
+import ./shifts { Duty, Shift, Timetable }
 import ./staff { Person }
 
 // The people with a skill that a shift needs on one day of the week, where Monday is 1.
@@ -66,4 +66,20 @@ pub fn Rota.flags_on(self, row: Size, day: Date) -> Flags? {
 pub fn Rota.minutes_worked(self, row: Size, day: Date) -> Minutes {
   worker = @workers[row]
   rules.minutes_worked(worker.diary.duties, worker.person.contract.per, day)
+}
+
+// This is negative for someone who's over their limit.
+pub fn Rota.minutes_to_spare(self, row: Size, day: Date) -> Int {
+  @workers[row].person.contract.minutes - @minutes_worked(row, day)
+}
+
+pub spec fn Rota.may_work(self, row: Int, duty: Duty) -> Bool {
+  0 <= row < @workers.size
+    and rules.is_legal(@workers[row].person, @workers[row].diary.duties, duty, @min_rest)
+}
+
+pub fn Rota.objection(self, row: Size, duty: Duty) -> Objection? {
+  claim (result is none) == @may_work(row, duty)
+
+  rules.objection(@workers[row].person, @workers[row].diary.duties, duty, @min_rest)
 }

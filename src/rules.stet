@@ -1,7 +1,7 @@
 // The workplace's rules on leave, rest and hours, as they apply to one person.
 import time { Date }
 import ./hours { Minutes }
-import ./shifts { Duty }
+import ./shifts { Duty, Shift }
 import ./staff { Period, Person }
 
 // The rules in the spec's words. Only claims use these, and the code below is proved against them.
@@ -27,6 +27,15 @@ spec fn share_period(per: Period, a: Date, b: Date) -> Bool {
 
 pub spec fn worked_in_period(duties: [Duty], per: Period, day: Date) -> Int {
   duties.sum(duty => if share_period(per, duty.day, day) { duty.end - duty.start } else { 0 })
+}
+
+// Whether the person may work `duty` as well as `duties`.
+pub spec fn is_legal(person: Person, duties: [Duty], duty: Duty, min_rest: Int) -> Bool {
+  (every other in duties { other.day != duty.day })
+    and keeps_leave(person, duty)
+    and keeps_rest(duties, duty, min_rest)
+    and worked_in_period(duties, person.contract.per, duty.day) + duty.end - duty.start
+      <= person.contract.minutes
 }
 
 pub fn is_on_leave(person: Person, day: Date) -> Bool {
@@ -90,4 +99,20 @@ pub fn flags(person: Person, duties: [Duty], duty: Duty, min_rest: Minutes) -> F
     short_rest: short_rest(duties, duty, min_rest),
     is_over_hours: minutes_worked(so_far, person.contract.per, duty.day) > person.contract.minutes,
   }
+}
+
+// Why a person can't be given one more shift.
+pub type Objection = already_working(Shift) | on_leave | short_rest(Rest) | over_hours
+
+pub fn objection(person: Person, duties: [Duty], duty: Duty, min_rest: Minutes) -> Objection? {
+  claim (result is none) == is_legal(person, duties, duty, min_rest)
+
+  if duties.first_where(other => other.day == duty.day) is some(other) {
+    return :already_working(other.shift)
+  }
+
+  if breaks_leave(person, duty) { return :on_leave }
+  if short_rest(duties, duty, min_rest) is some(rest) { return :short_rest(rest) }
+  total = minutes_worked(duties, person.contract.per, duty.day) + duty.minutes()
+  if total > person.contract.minutes { :over_hours } else { none }
 }

@@ -69,3 +69,15 @@ pub fn Staffing.shortage(self, post: Post) -> Size {
 pub fn Staffing.is_short(self) -> Bool { @needs.sum(need => need.count) > @filled() }
 
 pub fn Staffing.filled(self) -> Size { @posts.count(held => held is not none) }
+
+// Returns the kind of post that would gain a holder if someone with these skills joined in `row`.
+pub fn Staffing.gain_from(self, row: Size, skills: Skills) -> Post? {
+  var crew = @crew
+  crew[row] = skills
+  posts = cover.arrange(crew, @needs)
+  for post in 0..@needs.size {
+    if cover.holders(posts, post) > cover.holders(@posts, post) { return post }
+  }
+
+  none
+}

@@ -1,0 +1,96 @@
+// The unfilled posts on a day, and who could legally fill each.
+import ./cover { Post }
+import ./dates { Day }
+import ./rota { Rota }
+import ./rules { Objection }
+import ./shifts { Duty, Shift }
+import ./staffing { Staffing }
+
+// A shift that's `short` of that many people in one kind of post.
+pub data Gap { duty: Duty, post: Post, short: Size }
+
+pub fn on(rota: Rota, day: Day) -> List<Gap> {
+  var gaps = List<Gap>()
+  for shift in Shift.all {
+    found = staffing.of(rota, day, shift)
+    for post in 0..found.needs.size {
+      short = found.shortage(post)
+      if short > 0 {
+        gaps.push(Gap { duty: rota.timetable.duty(day, shift), post, short })
+      }
+    }
+  }
+
+  gaps
+}
+
+// What adding a person to a gap's shift would do.
+pub type Effect =
+  | fills              // They have the skill, and the gap shrinks.
+  | frees_colleague    // They take over another post, whose holder moves into the gap.
+  | fills_first(Post)  // They have the skill, but a gap that comes earlier would shrink first.
+
+pub data Suggestion { row: Size, effect: Effect }
+
+spec fn is_qualified(rota: Rota, gap: Gap, row: Int) -> Bool {
+  rota.may_work(row, gap.duty)
+    and rota.skills.get(gap.post) is some(skill)
+    and rota.workers[row].person.skills.has(skill)
+}
+
+// Those who'd shrink this very gap come first, and then those with the most hours to spare.
+pub fn suggestions(rota: Rota, gap: Gap) -> List<Suggestion> {
+  // Nobody is suggested for a shift that would break their leave, rest or hours limit.
+  claim every suggestion in result {
+    suggestion.row < rota.workers.size and rota.may_work(suggestion.row, gap.duty)
+  }
+
+  // Nobody with the skill who could legally work the shift is left out.
+  claim every row in 0..rota.workers.size {
+    if is_qualified(rota, gap, row) { result.any(suggestion => suggestion.row == row) }
+  }
+
+  current = staffing.of(rota, gap.duty.day, gap.duty.shift)
+  var found = List<Suggestion>()
+  for row in 0..rota.workers.size {
+    invariant every earlier in 0..row {
+      if is_qualified(rota, gap, earlier) { found.any(suggestion => suggestion.row == earlier) }
+    }
+
+    if rota.objection(row, gap.duty) is not none { continue }
+    if effect_of(rota, current, row, gap.post) is some(effect) {
+      found.push(Suggestion { row, effect })
+    }
+  }
+
+  found.sorted_by(
+    each_one => (
+      each_one.effect is :fills_first(_),
+      -rota.minutes_to_spare(each_one.row, gap.duty.day),
+    )
+  )
+}
+
+// Returns none if the person would be no help with that post.
+fn effect_of(rota: Rota, current: Staffing, row: Size, post: Post) -> Effect? {
+  claim if rota.workers[row].person.skills.has(rota.skills[post]) { result is not none }
+
+  skills = rota.workers[row].person.skills
+  gained = current.gain_from(row, skills)
+  if not skills.has(rota.skills[post]) {
+    return if gained == post { :frees_colleague } else { none }
+  }
+
+  if gained is some(other) and other != post { :fills_first(other) } else { :fills }
+}
+
+// Returns the people who have the skill but may not work the shift, each with the reason.
+pub fn ruled_out(rota: Rota, gap: Gap) -> List<(Size, Objection)> {
+  var found = List<(Size, Objection)>()
+  for row, worker in rota.workers {
+    if not worker.person.skills.has(rota.skills[gap.post]) { continue }
+    if rota.objection(row, gap.duty) is some(objection) { found.push((row, objection)) }
+  }
+
+  found
+}
