@@ -1,14 +1,32 @@
 // The state of the interface, and what the supervisor can do to it. Nothing here draws.
 import ./cover { Post }
 import ./dates { Day }
+import ./gaps { Gap }
 import ./rota { Rota }
 import ./shifts { Shift }
 
 // The rows of the grid are the staff, and then a footer with the shifts and the skills.
 pub type Line = person(Size) | shift(Shift) | skill(Post)
 
+// The gaps under the cursor, the one of them that's shown, and the place in its list of people.
+pub data Chooser { gaps: List<Gap>, tab: Size = 0, selected: Size = 0 } where tab < gaps.size
+
+pub fn Chooser.turned(self, steps: Int) -> Chooser {
+  Chooser { gaps: @gaps, tab: (@tab + steps).floor_mod(@gaps.size) }
+}
+
+pub type Dialog = chooser(Chooser)
+
 // The cursor is at `row` and `day`, and the screen shows the month that it's in.
-pub type App { pub readonly rota: Rota, pub readonly day: Day, pub readonly row: Size = 0 }
+pub type App {
+  pub readonly rota: Rota,
+  pub readonly day: Day,
+  pub readonly row: Size = 0,
+  pub dialog: Dialog? = none,
+
+  // What the last key did, if the grid doesn't make that plain.
+  pub notice: Text = "",
+}
 
 pub fn App.new(take rota: Rota, day: Day) -> App { App { rota, day } }
 
@@ -48,4 +66,29 @@ pub fn App.type_shift(edit self, shift: Shift?) {
 
 pub fn App.clear_cell(edit self) {
   if @line() is :person(row) { @rota.set(row, @day, none) }
+}
+
+// On a person's row, these are all of the day's gaps.
+pub fn App.gaps_at_cursor(self) -> List<Gap> {
+  gaps.on(@rota, @day).filter(gap => match @line() {
+    :person(_) => true
+    :shift(shift) => gap.duty.shift == shift
+    :skill(post) => gap.post == post
+  })
+}
+
+pub fn App.open_chooser(edit self) {
+  found = @gaps_at_cursor()
+  if found.is_empty() {
+    @notice = "There's no shortage here."
+  } else {
+    @dialog = :chooser(Chooser { gaps: found })
+  }
+}
+
+pub fn App.fill_gap(edit self, gap: Gap, row: Size) {
+  @rota.set(row, gap.duty.day, gap.duty.shift)
+  @dialog = none
+  name = @rota.workers[row].person.name
+  @notice = "{name} takes the {gap.duty.shift.name} on {dates.day_text(gap.duty.day)}."
 }

@@ -4,6 +4,7 @@ import extra/tui { Run, Style }
 import ./app { App }
 import ./cover { Post }
 import ./dates { Day }
+import ./gaps
 import ./hours
 import ./rota { Rota }
 import ./rules { Rest }
@@ -44,12 +45,13 @@ fn of_shift(rota: Rota, shift: Shift, day: Day) -> List<Run> {
 }
 
 fn of_skill(rota: Rota, post: Post, day: Day) -> List<Run> {
-  var lines: List<Run> = [Run { text: "{dates.day_text(day)}: {rota.skills[post]}" }]
-  for shift in Shift.all {
-    found = staffing.of(rota, day, shift)
-    needed = found.needs[post].count
-    text = "{shift.title}: {needed - found.shortage(post)} of {needed}"
-    lines.push(if found.shortage(post) == 0 { Run { text } } else { warning(text) })
+  open = gaps.on(rota, day).filter(gap => gap.post == post)
+  verdict = if open.is_empty() { "is covered" } else { "is short. Enter picks someone" }
+  var lines: List<Run> = [Run { text: "{dates.day_text(day)}: {rota.skills[post]} {verdict}." }]
+  for gap in open {
+    names = gaps.suggestions(rota, gap).map(found => rota.workers[found.row].person.name)
+    text = "{gap.duty.shift.title}, {gap.short} short. Could take it: {list_or(names, "nobody")}"
+    lines.push(if names.is_empty() { warning(text) } else { Run { text } })
   }
 
   lines

@@ -1,7 +1,9 @@
 // What the screen shows, and what each key does.
 import extra/term_ui as ui
+import extra/tui { Style }
 import ./app { App }
 import ./details
+import ./dialogs
 import ./grid
 import ./shifts { Shift }
 
@@ -13,10 +15,18 @@ pub fn show(edit app: App) {
     for line in details.lines(app) { ui.label(line.text, line.style) }
   })
 
+  // A notice stays until the next key.
+  ui.intercept_keys(_ => {
+    app.notice.clear()
+    false
+  })
+
+  if app.notice.is_empty() { ui.key_help() } else { ui.label(app.notice, Style { bold: true }) }
   movement_keys(edit app)
   typing_keys(edit app)
+  if ui.is_pressed(:enter, help: "fill a gap") { app.open_chooser() }
   if ui.is_pressed(:char('q'), help: "quit") { ui.quit() }
-  ui.key_help()
+  dialogs.show(edit app)
 }
 
 fn movement_keys(edit app: App) {

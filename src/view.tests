@@ -8,6 +8,7 @@ const right = "\x1b[C"
 const left = "\x1b[D"
 const delete = "\x1b[3~"
 const home = "\x1b[H"
+const escape = "\x1b"
 const end = "\x1b[F"
 
 type Screen { app: App, session: ui.Session }
@@ -112,4 +113,37 @@ test "a shift in the footer says who fills which post" {
 
 test "nothing can be typed in the footer" {
   expect screen_after("\te{delete}\t") == screen_after("")
+}
+
+const to_nurses = "\t" + down.repeat(4)
+
+test "selecting a shortage lists who could take it" {
+  text = screen_after("[{end}n]{home}{to_nurses}")
+  expect text.contains("Early, 1 short. Could take it: Bo\n")
+  expect text.contains("Late, 1 short. Could take it: Bo\n")
+  expect text.contains("Night, 1 short. Could take it: Ann, Bo\n")
+}
+
+test "Enter opens the list, which says why the others are ruled out" {
+  var screen = Screen()
+  text = screen.press("[{end}n]{home}{to_nurses}\r{right}")
+  expect text.contains("Late: short of 1 nurse (gap 2 of 3)")
+  expect text.contains("Bo                8h of 24h this week")
+  expect text.contains("Ann               8h of rest after the night on Sun 31 Jan")
+  expect not screen.press(escape).contains("Who could fill")
+}
+
+test "choosing someone gives them the shift" {
+  text = screen_after("{to_nurses}\r{left}{down}\r")
+  expect text.contains("Bo takes the night on Mon 1 Feb.")
+  expect text.lines()[3].starts_with("Bo             ·  N  ·")
+}
+
+test "Enter does nothing if nobody could take the shift" {
+  text = screen_after("n{down}{left}n{left}{to_nurses}\r\r")
+  expect text.contains("Nobody could legally take it.") and text.contains("Already on the night")
+}
+
+test "a shift that's covered has no list" {
+  expect screen_after("l{left}\t{down}\r").contains("There's no shortage here.")
 }

@@ -1,0 +1,91 @@
+// The boxes that open over the grid.
+import extra/term_ui as ui
+import extra/tui { Style }
+import ./app { App, Chooser }
+import ./dates
+import ./details
+import ./gaps { Gap, Suggestion }
+import ./rota { Rota }
+import ./rules { Objection }
+
+const name_width = 18
+const max_list_height = 8
+const muted = Style { dim: true }
+
+pub fn show(edit app: App) {
+  match app.dialog else return {
+    :chooser(chooser) => choose_person(edit app, chooser)
+  }
+}
+
+fn close_at_escape(edit app: App) {
+  if ui.is_pressed(:escape, help: "close") { app.dialog = none }
+  ui.key_help()
+}
+
+fn choose_person(edit app: App, chooser: Chooser) {
+  title = "Who could fill a gap on {dates.day_text(app.day)}?"
+  ui.dialog("chooser", title, width: :fixed(78), () => {
+    gap = chooser.gaps[chooser.tab]
+    ui.label(gap_title(app.rota, chooser))
+    ui.separator()
+
+    found = gaps.suggestions(app.rota, gap)
+    if found.is_empty() {
+      ui.label("Nobody could legally take it.", Style { color: :red })
+    }
+
+    height = ui.Length.fixed(min(found.size, max_list_height))
+    selected = ui.list("people", found.size, chooser.selected, height: height, at => {
+      ui.label(suggestion_text(app.rota, gap, found[at]))
+    })
+
+    if selected != chooser.selected { app.dialog = :chooser(Chooser { ..chooser, selected }) }
+    ui.separator()
+    for (row, objection) in gaps.ruled_out(app.rota, gap) {
+      ui.label("{name_cell(app.rota, row)}{objection_text(app.rota, gap, row, objection)}", muted)
+    }
+
+    if chooser.gaps.size > 1 {
+      if ui.is_pressed(:left) { app.dialog = :chooser(chooser.turned(-1)) }
+      if ui.is_pressed(:right, help: "next gap") { app.dialog = :chooser(chooser.turned(1)) }
+    }
+
+    if found.get(selected) is some(chosen) and ui.is_pressed(:enter, help: "give them the shift") {
+      app.fill_gap(gap, chosen.row)
+    }
+
+    close_at_escape(edit app)
+  })
+}
+
+fn gap_title(rota: Rota, chooser: Chooser) -> Text {
+  gap = chooser.gaps[chooser.tab]
+  place = if chooser.gaps.size > 1 { " (gap {chooser.tab + 1} of {chooser.gaps.size})" } else { "" }
+  "{gap.duty.shift.title}: short of {gap.short} {rota.skills[gap.post]}{place}"
+}
+
+fn name_cell(rota: Rota, row: Size) -> Text {
+  name = tui.truncate(rota.workers[row].person.name, name_width - 1)
+  name + " ".repeat(name_width - tui.display_width(name))
+}
+
+fn suggestion_text(rota: Rota, gap: Gap, suggestion: Suggestion) -> Text {
+  note: Text = match suggestion.effect {
+    :fills => ""
+    :frees_colleague => ", frees a colleague"
+    :fills_first(post) => ", fills {rota.skills[post]} first"
+  }
+
+  total = details.hours_text(rota, suggestion.row, gap.duty.day, gap.duty.minutes())
+  "{name_cell(rota, suggestion.row)}{total}{note}"
+}
+
+fn objection_text(rota: Rota, gap: Gap, row: Size, objection: Objection) -> Text {
+  match objection {
+    :already_working(shift) => "Already on the {shift.name}"
+    :on_leave => "It would fall on leave"
+    :short_rest(rest) => details.rest_text(rest, gap.duty.day)
+    :over_hours => "It would make {details.hours_text(rota, row, gap.duty.day, gap.duty.minutes())}"
+  }
+}
