@@ -2,7 +2,8 @@
 import ./cover { Post }
 import ./dates { Day }
 import ./gaps { Gap }
-import ./rota { Rota }
+import ./pattern
+import ./rota { Change, Rota }
 import ./shifts { Shift }
 
 // The rows of the grid are the staff, and then a footer with the shifts and the skills.
@@ -15,7 +16,10 @@ pub fn Chooser.turned(self, steps: Int) -> Chooser {
   Chooser { gaps: @gaps, tab: (@tab + steps).floor_mod(@gaps.size) }
 }
 
-pub type Dialog = chooser(Chooser)
+// What's been typed in a dialog, and whether it was refused.
+pub data Entry { text: Text, is_refused: Bool = false }
+
+pub type Dialog = chooser(Chooser) | pattern(Entry)
 
 // The cursor is at `row` and `day`, and the screen shows the month that it's in.
 pub type App {
@@ -26,6 +30,7 @@ pub type App {
 
   // What the last key did, if the grid doesn't make that plain.
   pub notice: Text = "",
+  undo_steps: List<List<Change>> = [],
 }
 
 pub fn App.new(take rota: Rota, day: Day) -> App { App { rota, day } }
@@ -57,15 +62,31 @@ pub fn App.move_months(edit self, months: Int) {
   if @day.plus_months(months) is some(date) and Day.of(date) is some(day) { @day = day }
 }
 
+fn App.change(edit self, changes: [Change]) {
+  step = @rota.apply(changes)
+  if not step.is_empty() { @undo_steps.push(step) }
+}
+
+// The cursor goes to what was undone, which may be in another month.
+pub fn App.undo(edit self) {
+  some(step) = @undo_steps.pop() else {
+    @notice = "There's nothing to undo."
+    return
+  }
+
+  first = @rota.apply(step)[0]
+  (@row, @day) = (first.row, first.day)
+}
+
 // Fills the cell and moves on, so that a row can be typed straight through.
 pub fn App.type_shift(edit self, shift: Shift?) {
   :person(row) = @line() else return
-  @rota.set(row, @day, shift)
+  @change([Change { row, day: @day, shift }])
   @move_days(1)
 }
 
 pub fn App.clear_cell(edit self) {
-  if @line() is :person(row) { @rota.set(row, @day, none) }
+  if @line() is :person(row) { @change([Change { row, day: @day, shift: none }]) }
 }
 
 // On a person's row, these are all of the day's gaps.
@@ -87,8 +108,29 @@ pub fn App.open_chooser(edit self) {
 }
 
 pub fn App.fill_gap(edit self, gap: Gap, row: Size) {
-  @rota.set(row, gap.duty.day, gap.duty.shift)
+  @change([Change { row, day: gap.duty.day, shift: gap.duty.shift }])
   @dialog = none
   name = @rota.workers[row].person.name
   @notice = "{name} takes the {gap.duty.shift.name} on {dates.day_text(gap.duty.day)}."
+}
+
+// The pattern starts out as the week at the cursor, so Enter alone repeats that week.
+pub fn App.open_pattern(edit self) {
+  if @line() is :person(row) {
+    @dialog = :pattern(Entry { text: pattern.week_from(@rota, row, @day) })
+  } else {
+    @notice = "Move to a person's row first."
+  }
+}
+
+// Returns false if the text isn't a pattern.
+pub fn App.repeat_pattern(edit self, text: Str) -> Bool {
+  :person(row) = @line() else panic("the dialog only opens on a person's row")
+  repeated = pattern.repeat(@rota, row, @day, pattern.parse(text) else return false)
+  @change(repeated.changes)
+  if repeated.shifts_left_out > 0 {
+    @notice = "Left out {repeated.shifts_left_out.with_noun("shift", "shifts")} because of leave."
+  }
+
+  true
 }

@@ -1,7 +1,7 @@
 // The boxes that open over the grid.
 import extra/term_ui as ui
 import extra/tui { Style }
-import ./app { App, Chooser }
+import ./app { App, Chooser, Entry }
 import ./dates
 import ./details
 import ./gaps { Gap, Suggestion }
@@ -15,12 +15,34 @@ const muted = Style { dim: true }
 pub fn show(edit app: App) {
   match app.dialog else return {
     :chooser(chooser) => choose_person(edit app, chooser)
+    :pattern(entry) => ask_pattern(edit app, entry)
   }
 }
 
 fn close_at_escape(edit app: App) {
   if ui.is_pressed(:escape, help: "close") { app.dialog = none }
   ui.key_help()
+}
+
+// Draws a field and its hint, which turns red if the text is refused. Returns true at Enter.
+fn field(edit entry: Entry, hint: Str) -> Bool {
+  is_entered = ui.text_input("field", edit entry.text)
+  ui.text(hint, if entry.is_refused { Style { color: :red } } else { muted })
+  is_entered
+}
+
+fn ask_pattern(edit app: App, take entry: Entry) {
+  title = "Repeat from {dates.day_text(app.day)} to the end of the month"
+  ui.dialog("pattern", title, width: :fixed(60), () => {
+    is_entered = field(edit entry, "Type E, L, N or a dot for each day, as in EELLN.., and Enter.")
+    app.dialog = if is_entered and app.repeat_pattern(entry.text) {
+      none
+    } else {
+      :pattern(Entry { ..entry, is_refused: entry.is_refused or is_entered })
+    }
+
+    close_at_escape(edit app)
+  })
 }
 
 fn choose_person(edit app: App, chooser: Chooser) {

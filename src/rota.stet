@@ -56,6 +56,20 @@ pub fn Rota.set(edit self, row: Size, day: Day, shift: Shift?) {
   if shift is some(chosen) { diary.put(@timetable.duty(day, chosen)) } else { diary.clear(day) }
 }
 
+pub data Change { row: Size, day: Day, shift: Shift? }
+
+// Makes the changes, and returns those that would undo them. A cell that's the same needs none.
+pub fn Rota.apply(edit self, changes: [Change]) -> List<Change> {
+  var undo = List<Change>()
+  for change in changes {
+    before = @shift_on(change.row, change.day)
+    if before != change.shift { undo.push(Change { ..change, shift: before }) }
+    @set(change.row, change.day, change.shift)
+  }
+
+  undo.reversed()
+}
+
 // Returns none on a day off.
 pub fn Rota.flags_on(self, row: Size, day: Date) -> Flags? {
   worker = @workers[row]

@@ -25,6 +25,8 @@ pub fn show(edit app: App) {
   movement_keys(edit app)
   typing_keys(edit app)
   if ui.is_pressed(:enter, help: "fill a gap") { app.open_chooser() }
+  if ui.is_pressed(:char('p'), help: "pattern") { app.open_pattern() }
+  if ui.is_pressed(:char('u'), help: "undo") { app.undo() }
   if ui.is_pressed(:char('q'), help: "quit") { ui.quit() }
   dialogs.show(edit app)
 }

@@ -1,5 +1,7 @@
 // A Session runs the view with no terminal.
+import ./dates
 import ./helpers { day }
+import ./pattern
 import ./rota { Rota }
 
 const up = "\x1b[A"
@@ -146,4 +148,42 @@ test "Enter does nothing if nobody could take the shift" {
 
 test "a shift that's covered has no list" {
   expect screen_after("l{left}\t{down}\r").contains("There's no shortage here.")
+}
+
+const clear_field = "\x15"
+
+// Returns one person's month, with a character for each day.
+fn Screen.codes(self, row: Size) -> Text {
+  dates.days_of(@app.day.year_month())
+    .map(date => "{pattern.code(@app.rota.shift_on(row, date))}")
+    .join("")
+}
+
+test "p and Enter repeat the week at the cursor" {
+  var screen = Screen()
+  _ = screen.press("{down}{down}eell.n{home}p\r")
+  expect screen.codes(helpers.cy) == "EELL.N.EELL.N.EELL.N.EELL.N."
+}
+
+test "a typed pattern starts at the cursor, keeps its place through leave and stops with the month" {
+  var screen = Screen()
+  expect screen.press("lp{clear_field}nn..\r").contains("Left out 2 shifts because of leave.")
+  expect screen.codes(helpers.ann) == "LNN..NN......NN..NN..NN..NN."
+  expect screen.app.rota.workers[helpers.ann].diary.duties.size == 13
+}
+
+test "a pattern that's refused can be corrected, or given up" {
+  var screen = Screen()
+  expect screen.press("p{clear_field}eq\r").contains("Repeat from Mon 1 Feb")
+  expect not screen.press(escape).contains("Repeat from") and screen.codes(0) == ".".repeat(28)
+  _ = screen.press("{down}p{clear_field}ex\r\x7f.\r")
+  expect screen.codes(helpers.bo) == "E.".repeat(14)
+}
+
+test "u undoes a whole pattern, and goes back to where it was" {
+  var screen = Screen()
+  expect screen.press("elp{clear_field}n\r]{down}u").contains("Ann, Wed 3 Feb")
+  expect screen.codes(helpers.ann) == "EL" + ".".repeat(26)
+  expect screen.press("uuu").contains("There's nothing to undo.")
+  expect screen.codes(helpers.ann) == ".".repeat(28)
 }
