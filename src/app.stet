@@ -2,6 +2,7 @@
 import ./cover { Post }
 import ./dates { Day }
 import ./gaps { Gap }
+import ./hours
 import ./pattern
 import ./rota { Change, Rota }
 import ./shifts { Shift }
@@ -19,7 +20,7 @@ pub fn Chooser.turned(self, steps: Int) -> Chooser {
 // What's been typed in a dialog, and whether it was refused.
 pub data Entry { text: Text, is_refused: Bool = false }
 
-pub type Dialog = chooser(Chooser) | pattern(Entry)
+pub type Dialog = chooser(Chooser) | pattern(Entry) | min_rest(Entry) | help
 
 // The cursor is at `row` and `day`, and the screen shows the month that it's in.
 pub type App {
@@ -132,5 +133,14 @@ pub fn App.repeat_pattern(edit self, text: Str) -> Bool {
     @notice = "Left out {repeated.shifts_left_out.with_noun("shift", "shifts")} because of leave."
   }
 
+  true
+}
+
+pub fn App.open_min_rest(edit self) { @dialog = :min_rest(Entry { text: "" }) }
+
+// Returns false if the text isn't a number of hours.
+pub fn App.set_min_rest(edit self, text: Str) -> Bool {
+  @rota.min_rest = hours.parse(text.trim()) else return false
+  @notice = "The minimum rest is now {hours.words(@rota.min_rest)}."
   true
 }

@@ -5,6 +5,7 @@ import ./app { App, Chooser, Entry }
 import ./dates
 import ./details
 import ./gaps { Gap, Suggestion }
+import ./hours
 import ./rota { Rota }
 import ./rules { Objection }
 
@@ -16,6 +17,8 @@ pub fn show(edit app: App) {
   match app.dialog else return {
     :chooser(chooser) => choose_person(edit app, chooser)
     :pattern(entry) => ask_pattern(edit app, entry)
+    :min_rest(entry) => ask_min_rest(edit app, entry)
+    :help => show_help(edit app)
   }
 }
 
@@ -24,23 +27,52 @@ fn close_at_escape(edit app: App) {
   ui.key_help()
 }
 
-// Draws a field and its hint, which turns red if the text is refused. Returns true at Enter.
-fn field(edit entry: Entry, hint: Str) -> Bool {
-  is_entered = ui.text_input("field", edit entry.text)
-  ui.text(hint, if entry.is_refused { Style { color: :red } } else { muted })
-  is_entered
+// Asks for a line of text until `accept` returns true for it. The hint turns red after a refusal.
+fn ask(edit app: App, title: Str, hint: Str, edit entry: Entry, accept: fn(edit App, Str) -> Bool) {
+  ui.dialog("ask", title, width: :fixed(68), () => {
+    if ui.text_input("answer", edit entry.text) {
+      if accept(edit app, entry.text) { app.dialog = none } else { entry.is_refused = true }
+    }
+
+    ui.text(hint, if entry.is_refused { Style { color: :red } } else { muted })
+    close_at_escape(edit app)
+  })
 }
 
 fn ask_pattern(edit app: App, take entry: Entry) {
   title = "Repeat from {dates.day_text(app.day)} to the end of the month"
-  ui.dialog("pattern", title, width: :fixed(60), () => {
-    is_entered = field(edit entry, "Type E, L, N or a dot for each day, as in EELLN.., and Enter.")
-    app.dialog = if is_entered and app.repeat_pattern(entry.text) {
-      none
-    } else {
-      :pattern(Entry { ..entry, is_refused: entry.is_refused or is_entered })
-    }
+  hint = "Type E, L, N or a dot for each day, as in EELLN.., and Enter."
+  ask(edit app, title, hint, edit entry, (edit state, text) => state.repeat_pattern(text))
+  if app.dialog is not none { app.dialog = :pattern(entry) }
+}
 
+fn ask_min_rest(edit app: App, take entry: Entry) {
+  title = "Minimum rest between shifts, now {hours.words(app.rota.min_rest)}"
+  hint = "Type the hours, as in 11, 11.5 or 11:30, and Enter."
+  ask(edit app, title, hint, edit entry, (edit state, text) => state.set_min_rest(text))
+  if app.dialog is not none { app.dialog = :min_rest(entry) }
+}
+
+const help_lines = [
+  "e l n        Type an early, a late or a night",
+  ". or Space   Type a day off (Delete clears without moving on)",
+  "p            Repeat a pattern to the end of the month",
+  "u            Undo a change to the shifts",
+  "Enter        List who could fill a gap on this day",
+  "r            Set the minimum rest",
+  "Arrows       Move (Home and End go to the month's ends)",
+  "Tab          Go between the staff and the footer",
+  "[ ]          Previous or next month (also Page Up and Page Down)",
+  "q            Quit",
+  "",
+  " E!  short rest      *E  on leave      +E  over hours",
+  "~~~  leave            3! short shift   -2  unfilled posts",
+]
+
+fn show_help(edit app: App) {
+  ui.dialog("help", "Keys and marks", width: :fixed(70), () => {
+    for line in help_lines { ui.label(line) }
+    ui.separator()
     close_at_escape(edit app)
   })
 }

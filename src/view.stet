@@ -24,9 +24,11 @@ pub fn show(edit app: App) {
   if app.notice.is_empty() { ui.key_help() } else { ui.label(app.notice, Style { bold: true }) }
   movement_keys(edit app)
   typing_keys(edit app)
-  if ui.is_pressed(:enter, help: "fill a gap") { app.open_chooser() }
+  if ui.is_pressed(:enter, help: "fill") { app.open_chooser() }
   if ui.is_pressed(:char('p'), help: "pattern") { app.open_pattern() }
   if ui.is_pressed(:char('u'), help: "undo") { app.undo() }
+  if ui.is_pressed(:char('r'), help: "rest") { app.open_min_rest() }
+  if ui.is_pressed(:char('?'), help: "help") { app.dialog = :help }
   if ui.is_pressed(:char('q'), help: "quit") { ui.quit() }
   dialogs.show(edit app)
 }
@@ -45,7 +47,8 @@ fn movement_keys(edit app: App) {
 
 fn typing_keys(edit app: App) {
   for shift in Shift.all {
-    if ui.is_pressed(:char(shift.code.lower_ascii())) or ui.is_pressed(:char(shift.code)) {
+    lower = shift.code.lower_ascii()
+    if ui.is_pressed(:char(lower), help: shift.name) or ui.is_pressed(:char(shift.code)) {
       app.type_shift(shift)
     }
   }

@@ -187,3 +187,21 @@ test "u undoes a whole pattern, and goes back to where it was" {
   expect screen.press("uuu").contains("There's nothing to undo.")
   expect screen.codes(helpers.ann) == ".".repeat(28)
 }
+
+test "r sets the minimum rest, and the flags follow it to the minute" {
+  var screen = Screen()
+  expect screen.press("ler8\r").lines()[2].starts_with("Ann            ·  L  E  ·")
+  text = screen.press("r8:01\r")
+  expect text.lines()[2].starts_with("Ann            ·  L! E! ·")
+  expect text.lines()[1].starts_with("Rest 8h 1m") and text.contains("is now 8h 1m.")
+}
+
+test "a minimum rest that isn't a number of hours is refused" {
+  var screen = Screen()
+  expect screen.press("r" + each("", "-1", "x") + "\r").contains("Minimum rest between shifts")
+  expect screen.press(escape).lines()[1].starts_with("Rest 11h")
+}
+
+test "? explains the keys and the marks" {
+  expect screen_after("?").contains("short rest") and screen_after("?e{escape}") == screen_after("")
+}
