@@ -20,7 +20,7 @@ pub fn Chooser.turned(self, steps: Int) -> Chooser {
 // What's been typed in a dialog, and whether it was refused.
 pub data Entry { text: Text, is_refused: Bool = false }
 
-pub type Dialog = chooser(Chooser) | pattern(Entry) | min_rest(Entry) | help
+pub type Dialog = chooser(Chooser) | pattern(Entry) | min_rest(Entry) | help | quit
 
 // The cursor is at `row` and `day`, and the screen shows the month that it's in.
 pub type App {
@@ -31,6 +31,7 @@ pub type App {
 
   // What the last key did, if the grid doesn't make that plain.
   pub notice: Text = "",
+  pub readonly has_unsaved_changes: Bool = false,
   undo_steps: List<List<Change>> = [],
 }
 
@@ -65,7 +66,9 @@ pub fn App.move_months(edit self, months: Int) {
 
 fn App.change(edit self, changes: [Change]) {
   step = @rota.apply(changes)
-  if not step.is_empty() { @undo_steps.push(step) }
+  if step.is_empty() { return }
+  @undo_steps.push(step)
+  @has_unsaved_changes = true
 }
 
 // The cursor goes to what was undone, which may be in another month.
@@ -77,6 +80,7 @@ pub fn App.undo(edit self) {
 
   first = @rota.apply(step)[0]
   (@row, @day) = (first.row, first.day)
+  @has_unsaved_changes = true
 }
 
 // Fills the cell and moves on, so that a row can be typed straight through.
@@ -141,6 +145,17 @@ pub fn App.open_min_rest(edit self) { @dialog = :min_rest(Entry { text: "" }) }
 // Returns false if the text isn't a number of hours.
 pub fn App.set_min_rest(edit self, text: Str) -> Bool {
   @rota.min_rest = hours.parse(text.trim()) else return false
+  @has_unsaved_changes = true
   @notice = "The minimum rest is now {hours.words(@rota.min_rest)}."
   true
+}
+
+pub data SaveReport { is_saved: Bool, message: Text }
+
+// Returns true if the rota was saved.
+pub fn App.save(edit self, write: fn(Rota) -> SaveReport) -> Bool {
+  report = write(@rota)
+  @notice = report.message
+  if report.is_saved { @has_unsaved_changes = false }
+  report.is_saved
 }

@@ -1,7 +1,7 @@
 // The boxes that open over the grid.
 import extra/term_ui as ui
 import extra/tui { Style }
-import ./app { App, Chooser, Entry }
+import ./app { App, Chooser, Entry, SaveReport }
 import ./dates
 import ./details
 import ./gaps { Gap, Suggestion }
@@ -13,12 +13,13 @@ const name_width = 18
 const max_list_height = 8
 const muted = Style { dim: true }
 
-pub fn show(edit app: App) {
+pub fn show(edit app: App, write: fn(Rota) -> SaveReport) {
   match app.dialog else return {
     :chooser(chooser) => choose_person(edit app, chooser)
     :pattern(entry) => ask_pattern(edit app, entry)
     :min_rest(entry) => ask_min_rest(edit app, entry)
     :help => show_help(edit app)
+    :quit => confirm_quit(edit app, write)
   }
 }
 
@@ -63,6 +64,7 @@ const help_lines = [
   "Arrows       Move (Home and End go to the month's ends)",
   "Tab          Go between the staff and the footer",
   "[ ]          Previous or next month (also Page Up and Page Down)",
+  "s            Save",
   "q            Quit",
   "",
   " E!  short rest      *E  on leave      +E  over hours",
@@ -73,6 +75,17 @@ fn show_help(edit app: App) {
   ui.dialog("help", "Keys and marks", width: :fixed(70), () => {
     for line in help_lines { ui.label(line) }
     ui.separator()
+    close_at_escape(edit app)
+  })
+}
+
+fn confirm_quit(edit app: App, write: fn(Rota) -> SaveReport) {
+  ui.dialog("quit", "The rota has unsaved changes", width: :fixed(60), () => {
+    if ui.is_pressed(:char('s'), help: "save and quit") {
+      if app.save(write) { ui.quit() } else { app.dialog = none }
+    }
+
+    if ui.is_pressed(:char('d'), help: "discard and quit") { ui.quit() }
     close_at_escape(edit app)
   })
 }

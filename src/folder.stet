@@ -1,16 +1,32 @@
-// Reads the files in the workplace's folder.
+// Reads and writes the files in the workplace's folder.
 import io
 import zone { Zone }
 import ./inputs
-import ./rota { Workplace }
+import ./rota { Rota, Workplace }
+import ./saved { Months }
 import ./sheet { Mistake }
 import ./shifts { Timetable }
 
-fn read(folder: Path, name: Str) -> Text {
-  io.read_text("{folder}/{name}") catch e { fail Mistake { message: "can't read {e}" } }
+const lock_wait = 3s
+
+// What a save needs to know about rota.json.
+pub type Store {
+  pub readonly former_staff: Map<Text, Months>,
+
+  // What it may hold unless someone else has changed it. A save that fails may still have replaced
+  // the file, so there can be more than one.
+  expected: List<List<u8>>,
 }
 
-pub fn load(folder: Path, clocks: Zone) -> Workplace {
+pub data NotSaved { message: Text }
+
+fn read(folder: Path, name: Str) -> Text {
+  io.read_text("{folder}/{name}") catch e { fail unreadable(e) }
+}
+
+fn unreadable(e: io.Error) -> Mistake { Mistake { message: "can't read {e.unquoted()}" } }
+
+fn read_workplace(folder: Path, clocks: Zone) -> Workplace {
   var people = inputs.read_staff(read(folder, "staff.csv"))
   inputs.add_leave(edit people, read(folder, "leave.csv"))
   Workplace {
@@ -18,4 +34,58 @@ pub fn load(folder: Path, clocks: Zone) -> Workplace {
     timetable: Timetable { times: inputs.read_shifts(read(folder, "shifts.csv")), zone: clocks },
     requirements: inputs.read_cover(read(folder, "cover.csv")),
   }
+}
+
+// Returns none if no rota has been saved yet.
+fn read_saved(folder: Path) -> List<u8>? {
+  io.read("{folder}/rota.json") catch io.Error { reason: :missing, .. } { return none }
+}
+
+pub fn open(folder: Path, clocks: Zone) -> (Rota, Store) {
+  var plan = Rota.new(read_workplace(folder, clocks))
+  found = read_saved(folder) catch e { fail unreadable(e) }
+  contents = found else return (plan, Store { former_staff: Map(), expected: [] })
+  former_staff = saved.restore(edit plan, contents)
+  (plan, Store { former_staff, expected: [contents] })
+}
+
+// A save never overwrites what someone else has saved since the rota was opened.
+pub fn Store.save(edit self, folder: Path, plan: Rota) {
+  {
+    _lock = io.lock("{folder}/", lock_wait)
+    if read_saved(folder) is some(found) and not @expected.has(found) {
+      name = @set_aside(folder, plan)
+      fail NotSaved { message: "Someone else has changed rota.json, so yours is in {name}." }
+    }
+
+    contents = saved.encode(plan, @former_staff).into_bytes()
+    @expected.push_unique(contents)
+    io.save("{folder}/rota.json", contents)
+    @expected = [contents]
+  } catch io.Error(e) {
+    fail NotSaved { message: "Not saved: {e.unquoted()}" }
+  }
+}
+
+// Keeps work that can't go in rota.json in a new file beside it, and returns that file's name.
+pub fn Store.set_aside(self, folder: Path, plan: Rota) -> Text {
+  contents = saved.encode(plan, @former_staff)
+  var number = 0
+  loop {
+    number += 1
+    name = "unsaved-{number}.json"
+    io.save_new("{folder}/{name}", contents) catch io.Error { reason: :exists, .. } { continue }
+    return name
+  }
+}
+
+// Returns what the supervisor should be told when she opens the rota, which may be nothing.
+pub fn Store.warning(self, folder: Path) -> Text {
+  names = io.list_names(folder) catch e { return unreadable(e).message }
+  if names.first_where(name => name.starts_with("unsaved-")) is some(name) {
+    return "{name} has unsaved work. To use it, quit and rename it to rota.json."
+  }
+
+  if @former_staff.is_empty() { return "" }
+  "Not in staff.csv, so their shifts aren't counted: {@former_staff.keys().join(", ")}"
 }

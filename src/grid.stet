@@ -66,6 +66,10 @@ fn draw_headings(edit frame: Frame, app: App, columns: [Column]) {
   frame.put(0, 0, dates.month_text(app.day), Style { bold: true })
   frame.put(0, 1, "Rest {hours.words(app.rota.min_rest)}", muted)
   frame.put(hours_left(columns), 1, "Hours", muted)
+  if app.has_unsaved_changes {
+    frame.put(hours_left(columns), 0, "Unsaved", Style { bold: true })
+  }
+
   for column in columns {
     style = Style {
       color: if column.date.weekday() >= 6 { :cyan } else { :usual },

@@ -9,9 +9,9 @@ import terminal
 import time
 import zone
 import extra/term_ui as ui
-import ./app { App }
+import ./app { App, SaveReport }
 import ./dates { Day }
-import ./folder
+import ./folder { Store }
 import ./rota { Rota }
 import ./view
 
@@ -26,11 +26,23 @@ Options is cli.Cli { folder as "FOLDER", month as "MONTH" }
 // How long the program has to finish after a signal such as SIGTERM.
 const time_to_stop = 5s
 
+// The exit code, as a shell reports Ctrl-C.
+const interrupted: u8 = 130
+
+type State { app: App, store: Store }
+
+fn save(edit store: Store, path: Path, plan: Rota) -> SaveReport {
+  store.save(path, plan) catch e { return SaveReport { is_saved: false, message: e.message } }
+  SaveReport { is_saved: true, message: "Saved the rota." }
+}
+
 // Takes over the terminal, runs the view until it ends, and then puts the terminal back.
-fn run_on_screen(edit app: App) -> ui.Ending {
+fn run_on_screen(edit state: State, path: Path) -> ui.Ending {
   (ending, received) = terminal.full_screen(time_to_stop, screen => with ScreenIo = screen.io() {
-    ui.run(edit app, ui.Options { uses_mouse: false }, (edit draft, edit provider) => {
-      with ui.View = edit provider { view.show(edit draft) }
+    ui.run(edit state, ui.Options { uses_mouse: false }, (edit draft, edit provider) => {
+      with ui.View = edit provider {
+        view.show(edit draft.app, plan => save(edit draft.store, path, plan))
+      }
     })
   })
 
@@ -39,23 +51,35 @@ fn run_on_screen(edit app: App) -> ui.Ending {
   ending
 }
 
+// Ctrl-C or a closed window says neither to save nor to discard, so the work is set aside.
+fn keep_unsaved(state: State, path: Path) -> u8 {
+  if not state.app.has_unsaved_changes { return interrupted }
+  name = state.store.set_aside(path, state.app.rota) catch e {
+    return io.report(1, "rota: the unsaved changes are lost: {e}")
+  }
+
+  io.report(interrupted, "rota: the unsaved changes are in {name}")
+}
+
 fn main() -> u8 {
   options = cli.read<Options>("rota") catch e { return cli.report(e) }
   local_zone = zone.local(system.time_zone()) catch e { return io.report(2, "rota: {e}") }
   month = options.month else local_zone.to_local(Clock.now()).date.year_month()
   first_day =
     Day.of(month.first_day()) else return io.report(2, "rota: the year has to be from 1 to 9998")
-  workplace = folder.load(options.folder.path(), local_zone) catch e {
+  path = options.folder.path()
+  (plan, store) = folder.open(path, local_zone) catch e {
     return io.report(1, "rota: {system.unquoted_line(e.message)}")
   }
 
-  var app = App.new(Rota.new(workplace), first_day)
-  ending = run_on_screen(edit app) catch e {
+  var state = State { app: App.new(plan, first_day), store }
+  state.app.notice = state.store.warning(path)
+  ending = run_on_screen(edit state, path) catch e {
     return io.report(1, "rota: can't use the terminal: {e}")
   }
 
   match ending {
     :quit => 0
-    :interrupted => 130  // as a shell reports Ctrl-C
+    :interrupted => keep_unsaved(state, path)
   }
 }

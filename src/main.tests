@@ -1,7 +1,11 @@
 // These tests run the real main on a simulated machine.
+import json
 import extra/tui
-import server/scenarios { HostProcess, becomes_true, run_command, start_command, write_file }
+import server/scenarios {
+  HostProcess, becomes_true, read_file, run_command, start_command, write_file,
+}
 import ./helpers
+import ./saved
 
 fn write_workplace() {
   write_file("ward/staff.csv", helpers.staff_csv)
@@ -46,5 +50,96 @@ test "it says what stops it from starting" with scenarios {
     expect run_command("ward " + each("2027-13", "9999-12")).exit_code == 2
     piped = run_command("ward")
     expect piped.exit_code == 1 and piped.stderr.contains("can't use the terminal")
+  })
+}
+
+// Returns Ann's February in a file, up to her last shift.
+fn anns_shifts(name: Str = "rota.json") -> Text? {
+  found = json.decode_saved<saved.Saved>(try read_file("ward/{name}"))
+  codes = try (try found.people.get("Ann")).get(helpers.day("2027-02-01").year_month())
+  codes.trim_chars(".")
+}
+
+test "the shifts and the minimum rest are there the next time" with scenarios {
+  scenarios.run(main, autostart: false, () => {
+    write_workplace()
+    first = start()
+    first.type_text("lenr7:30\rqs")
+    expect first.wait_for_exit(5s) == 0
+    scenarios.power_loss()
+    second = start()
+    expect screen(second).contains("Rest 7h 30m") and screen(second).contains("·  L  E  N  ·")
+    second.type_text("eqd")
+    expect second.wait_for_exit(5s) == 0 and anns_shifts() == "LEN"
+  })
+}
+
+test "a damaged rota.json is left alone" with scenarios {
+  scenarios.run(main, autostart: false, () => {
+    write_workplace()
+    write_file("ward/rota.json", "shopping list")
+    refused = run_command("ward", has_terminal: true)
+    expect refused.exit_code == 1 and read_file("ward/rota.json") == "shopping list"
+  })
+}
+
+test "a save that fails says so, doesn't quit and can be tried again" with scenarios {
+  scenarios.run(main, autostart: false, () => {
+    write_workplace()
+    program = start()
+    press(program, "es", "Saved")
+    scenarios.set_disk_fault(:full, checks_next_run: false)
+    press(program, "eqs", "Not saved")
+    expect anns_shifts() == "E" and program.exit_code() is none
+    scenarios.set_disk_fault(:ok)
+    press(program, "s", "Saved")
+    expect anns_shifts() == "EE"
+  })
+}
+
+test "when two people save at once, one is told, and neither's work is lost" with scenarios {
+  scenarios.run(main, autostart: false, () => {
+    write_workplace()
+    programs = [start(), start()]
+    programs[0].type_text("es")
+    programs[1].type_text("ns")
+    expect becomes_true(5s, () => programs.any(program => screen(program).contains("Someone else")))
+    expect (anns_shifts(), anns_shifts("unsaved-1.json")) is (some("E"), some("N"))
+      | (some("N"), some("E"))
+  })
+}
+
+test "unsaved work is set aside after Ctrl-C or a signal" with scenarios {
+  scenarios.run(main, autostart: false, () => {
+    write_workplace()
+    first = start()
+    first.type_text("e\x03")
+    expect first.wait_for_exit(5s) == 130
+
+    second = start()
+    expect screen(second).contains("unsaved-1.json has unsaved work")
+    press(second, "n", "Unsaved")
+    second.signal(each(:term, :hup))
+    expect second.wait_for_exit(10s) is not none and read_file("ward/rota.json") is none
+    expect anns_shifts("unsaved-1.json") == "E" and anns_shifts("unsaved-2.json") == "N"
+  })
+}
+
+test "a kill, a power cut or a failing disk leaves the old rota or the new one" with scenarios {
+  scenarios.run(main, autostart: false, () => {
+    write_workplace()
+    first = start()
+    first.type_text("eqs")
+    expect first.wait_for_exit(5s) == 0
+
+    second = start()
+    press(second, "ln", "Unsaved")
+    exit_code = simulate(() => {
+      second.type_text("qs")
+      second.wait_for_exit(30s)
+    })
+
+    scenarios.power_loss()
+    expect anns_shifts() == "LN" or (exit_code != 0 and anns_shifts() == "E")
   })
 }

@@ -1,14 +1,15 @@
 // What the screen shows, and what each key does.
 import extra/term_ui as ui
 import extra/tui { Style }
-import ./app { App }
+import ./app { App, SaveReport }
 import ./details
 import ./dialogs
 import ./grid
+import ./rota { Rota }
 import ./shifts { Shift }
 
 // This runs again after every key, so the state may only change inside a handler.
-pub fn show(edit app: App) {
+pub fn show(edit app: App, write: fn(Rota) -> SaveReport) {
   ui.canvas((edit frame) => grid.draw(edit frame, app))
   ui.separator()
   ui.column(height: :fixed(details.height), () => {
@@ -21,16 +22,20 @@ pub fn show(edit app: App) {
     false
   })
 
-  if app.notice.is_empty() { ui.key_help() } else { ui.label(app.notice, Style { bold: true }) }
+  if app.notice.is_empty() { ui.key_help() } else { ui.text(app.notice, Style { bold: true }) }
   movement_keys(edit app)
   typing_keys(edit app)
   if ui.is_pressed(:enter, help: "fill") { app.open_chooser() }
   if ui.is_pressed(:char('p'), help: "pattern") { app.open_pattern() }
   if ui.is_pressed(:char('u'), help: "undo") { app.undo() }
   if ui.is_pressed(:char('r'), help: "rest") { app.open_min_rest() }
+  if ui.is_pressed(:char('s'), help: "save") { _ = app.save(write) }
   if ui.is_pressed(:char('?'), help: "help") { app.dialog = :help }
-  if ui.is_pressed(:char('q'), help: "quit") { ui.quit() }
-  dialogs.show(edit app)
+  if ui.is_pressed(:char('q'), help: "quit") {
+    if app.has_unsaved_changes { app.dialog = :quit } else { ui.quit() }
+  }
+
+  dialogs.show(edit app, write)
 }
 
 fn movement_keys(edit app: App) {

@@ -24,7 +24,11 @@ fn Screen.new(size: (Int, Int) = (120, 24)) -> Screen {
 fn Screen.press(edit self, keys: Str) -> Text {
   @session.send_keys(keys)
   edit app = @app
-  @session.render((edit provider) => with ui.View = edit provider { show(edit app) }).text()
+  @session
+    .render((edit provider) => with ui.View = edit provider {
+      show(edit app, _ => SaveReport { is_saved: true, message: "Saved" })
+    })
+    .text()
 }
 
 fn screen_after(keys: Str) -> Text {
@@ -204,4 +208,13 @@ test "a minimum rest that isn't a number of hours is refused" {
 
 test "? explains the keys and the marks" {
   expect screen_after("?").contains("short rest") and screen_after("?e{escape}") == screen_after("")
+}
+
+test "q asks first if anything is unsaved" {
+  var screen = Screen()
+  expect screen.press(each("e", "r9\r", "esu") + "q").contains("The rota has unsaved changes")
+  expect screen.press(escape).contains("Unsaved") and not screen.session.has_quit()
+  expect not screen.press("s").contains("Unsaved")
+  _ = screen.press("q")
+  expect screen.session.has_quit()
 }
