@@ -64,7 +64,7 @@ const help_lines = [
   "Arrows       Move (Home and End go to the month's ends)",
   "Tab          Go between the staff and the footer",
   "[ ]          Previous or next month (also Page Up and Page Down)",
-  "s            Save",
+  "s            Save the rota and everyone's calendar",
   "q            Quit",
   "",
   " E!  short rest      *E  on leave      +E  over hours",

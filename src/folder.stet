@@ -1,6 +1,7 @@
 // Reads and writes the files in the workplace's folder.
 import io
 import zone { Zone }
+import ./calendar
 import ./inputs
 import ./rota { Rota, Workplace }
 import ./saved { Months }
@@ -62,8 +63,29 @@ pub fn Store.save(edit self, folder: Path, plan: Rota) {
     @expected.push_unique(contents)
     io.save("{folder}/rota.json", contents)
     @expected = [contents]
+    save_calendars(folder, plan)
   } catch io.Error(e) {
     fail NotSaved { message: "Not saved: {e.unquoted()}" }
+  }
+}
+
+// Everyone gets one, even with no shifts, so that none is left showing a shift that was removed.
+// One that can't be saved doesn't hold up the others.
+fn save_calendars(folder: Path, plan: Rota) {
+  now = Clock.now()
+  var failure: io.Error? = none
+  for worker in plan.workers {
+    {
+      io.make_folders("{folder}/calendars")
+      name = calendar.file_name(worker.person.name)
+      io.save("{folder}/calendars/{name}", calendar.text(worker, now))
+    } catch e {
+      failure = e
+    }
+  }
+
+  if failure is some(e) {
+    fail NotSaved { message: "The rota is saved, but not every calendar: {e.unquoted()}" }
   }
 }
 

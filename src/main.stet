@@ -33,7 +33,10 @@ type State { app: App, store: Store }
 
 fn save(edit store: Store, path: Path, plan: Rota) -> SaveReport {
   store.save(path, plan) catch e { return SaveReport { is_saved: false, message: e.message } }
-  SaveReport { is_saved: true, message: "Saved the rota." }
+  SaveReport {
+    is_saved: true,
+    message: "Saved rota.json, and a calendar for each person in calendars/.",
+  }
 }
 
 // Takes over the terminal, runs the view until it ends, and then puts the terminal back.

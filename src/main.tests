@@ -74,6 +74,30 @@ test "the shifts and the minimum rest are there the next time" with scenarios {
   })
 }
 
+fn events_of(name: Str) -> Int? {
+  (try read_file("ward/calendars/{name}.ics")).count("BEGIN:VEVENT")
+}
+
+test "each save writes everyone's calendar, with every month's shifts" with scenarios {
+  scenarios.run(main, autostart: false, () => {
+    write_workplace()
+    program = start()
+    press(program, "e]l\x1b[Bns", "Saved")
+    expect events_of("Ann") == 2 and events_of("Bo") == 1 and events_of("Di") == 0
+    program.type_text("uqs")
+    expect program.wait_for_exit(5s) == 0 and events_of("Ann") == 2 and events_of("Bo") == 0
+  })
+}
+
+test "a calendar that can't be saved is reported, and the rest are saved" with scenarios {
+  scenarios.run(main, autostart: false, () => {
+    write_workplace()
+    write_file("ward/calendars/Ann.ics/in the way", "")
+    press(start(), "eqs", "The rota is saved, but not every calendar")
+    expect anns_shifts() == "E" and events_of("Di") == 0
+  })
+}
+
 test "a damaged rota.json is left alone" with scenarios {
   scenarios.run(main, autostart: false, () => {
     write_workplace()
@@ -141,5 +165,6 @@ test "a kill, a power cut or a failing disk leaves the old rota or the new one" 
 
     scenarios.power_loss()
     expect anns_shifts() == "LN" or (exit_code != 0 and anns_shifts() == "E")
+    expect events_of("Ann") == 2 or (exit_code != 0 and events_of("Ann") == 1)
   })
 }
