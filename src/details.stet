@@ -85,7 +85,8 @@ fn of_person(rota: Rota, row: Size, day: Day) -> List<Run> {
 
 fn shift_text(rota: Rota, day: Day, shift: Shift) -> Text {
   times = rota.timetable.times_on(day, shift)
-  "{shift.name} {clock_text(times.start)}–{clock_text(times.end)}"
+  length = hours.words(rota.timetable.duty(day, shift).minutes())
+  "{shift.name} {clock_text(times.start)}–{clock_text(times.end)}, {length}"
 }
 
 fn clock_text(at: TimeOfDay) -> Text { "{at.hour.zero_pad(2)}:{at.minute.zero_pad(2)}" }

@@ -56,7 +56,8 @@ fn ask_min_rest(edit app: App, take entry: Entry) {
 
 const help_lines = [
   "e l n        Type an early, a late or a night",
-  ". or Space   Type a day off (Delete clears without moving on)",
+  ". or Space   Type a day off",
+  "Delete       Clear this day (Backspace clears the one before)",
   "p            Repeat a pattern to the end of the month",
   "u            Undo a change to the shifts",
   "Enter        List who could fill a gap on this day",

@@ -1,16 +1,16 @@
 // Draws the grid of staff against days.
 import time { Date }
 import extra/tui { Frame, Style }
-import ./app { App }
+import ./app { App, Line }
 import ./dates
 import ./hours
 import ./rules
 import ./shifts { Shift }
 import ./staffing { Staffing }
 
-const label_width = 14
+const min_label_width = 14
 const cell_width = 3
-const hours_width = 13
+const hours_width = 15
 const heading_height = 2
 
 const muted = Style { dim: true }
@@ -20,7 +20,11 @@ const alarm = Style { color: :red, bold: true }
 data Column { date: Date, left: Int, shifts: List<Staffing> }
 
 pub fn draw(edit frame: Frame, app: App) {
-  columns = visible_columns(app, frame.columns - label_width - hours_width)
+  columns = visible_columns(app, frame.columns)
+  if columns.is_empty() {
+    return frame.put(0, 0, "The window is too narrow.", Style {})
+  }
+
   draw_headings(edit frame, app, columns)
 
   // The staff and the footer scroll separately, and the footer leaves the staff half of the room.
@@ -35,13 +39,28 @@ pub fn draw(edit frame: Frame, app: App) {
 
   rule_top = heading_height + end - first
   frame.put(0, rule_top, "─".repeat(frame.columns), muted)
-  if end - first < staff_count {
-    frame.put(1, rule_top, " {first + 1}–{end} of {staff_count} staff ", muted)
-  }
+  frame.put(1, rule_top, scroll_note(app, first, end, columns), muted)
 
   for row in footer_first..footer_end {
     draw_row(edit frame, app, staff_count + row, columns, rule_top + 1 + row - footer_first)
   }
+}
+
+// Says which part of the grid is on the screen, if that isn't all of it.
+fn scroll_note(app: App, first_row: Int, end_row: Int, columns: [Column]) -> Text {
+  var note = ""
+  staff_count = app.rota.workers.size
+  if end_row - first_row < staff_count {
+    note.add(" staff {first_row + 1}–{end_row} of {staff_count} ")
+  }
+
+  day_count = app.day.year_month().last_day().day
+  days = columns.filter(column => column.date.month == app.day.month)
+  if 0 < days.size < day_count {
+    note.add(" days {days[0].date.day}–{days[days.size - 1].date.day} of {day_count} ")
+  }
+
+  note
 }
 
 // Returns the range of `count` items to show in `room`, with the selected one near its middle.
@@ -54,7 +73,15 @@ fn window(count: Size, selected: Int, room: Int) -> (Int, Int) {
 // The last day of the previous month comes first, since rest is counted from its shifts.
 fn visible_columns(app: App, width: Int) -> List<Column> {
   days = [dates.day_before(app.day.with_day(1))] + dates.days_of(app.day.year_month())
-  (first, end) = window(days.size, app.day.day, width / cell_width)
+
+  // Long names only get more room once the whole month fits.
+  var label_width = min_label_width
+  for row in 0..app.row_count() {
+    wanted = tui.display_width(label(app, app.line_at(row))) + 1
+    label_width = max(label_width, min(wanted, width - hours_width - days.size * cell_width))
+  }
+
+  (first, end) = window(days.size, app.day.day, (width - label_width - hours_width) / cell_width)
   List.filled_by(end - first, at => Column {
     date: days[first + at],
     left: label_width + at * cell_width,
@@ -82,16 +109,18 @@ fn draw_headings(edit frame: Frame, app: App, columns: [Column]) {
   }
 }
 
-fn draw_row(edit frame: Frame, app: App, row: Size, columns: [Column], top: Int) {
-  line = app.line_at(row)
-  is_selected = row == app.row
-  label: Text = match line {
-    :person(person) => app.rota.workers[person].person.name
+fn label(app: App, line: Line) -> Text {
+  match line {
+    :person(row) => app.rota.workers[row].person.name
     :shift(shift) => "On {shift.name}"
     :skill(post) => "Short: {app.rota.skills[post]}"
   }
+}
 
-  frame.put(0, top, tui.truncate(label, label_width - 1), Style {
+fn draw_row(edit frame: Frame, app: App, row: Size, columns: [Column], top: Int) {
+  line = app.line_at(row)
+  is_selected = row == app.row
+  frame.put(0, top, tui.truncate(label(app, line), columns[0].left - 1), Style {
     bold: is_selected,
     underline: is_selected,
   })
@@ -122,7 +151,7 @@ fn draw_hours(edit frame: Frame, app: App, row: Size, left: Int, top: Int) {
   frame.put(left, top, total, if worked > contract.minutes { alarm } else { Style {} })
 }
 
-fn hours_left(columns: [Column]) -> Int { label_width + columns.size * cell_width + 1 }
+fn hours_left(columns: [Column]) -> Int { columns[0].left + columns.size * cell_width + 1 }
 
 table shift_color(shift: Shift) -> tui.Color {
   :early => :yellow

@@ -8,6 +8,10 @@ import ./grid
 import ./rota { Rota }
 import ./shifts { Shift }
 
+// This fits on one line of 80 columns, so that the grid doesn't move when a notice replaces it.
+const key_summary =
+  "e l n . type  Enter fill gap  p pattern  u undo  r rest  s save  ? help  q quit"
+
 // This runs again after every key, so the state may only change inside a handler.
 pub fn show(edit app: App, write: fn(Rota) -> SaveReport) {
   ui.canvas((edit frame) => grid.draw(edit frame, app))
@@ -22,16 +26,21 @@ pub fn show(edit app: App, write: fn(Rota) -> SaveReport) {
     false
   })
 
-  if app.notice.is_empty() { ui.key_help() } else { ui.text(app.notice, Style { bold: true }) }
+  if app.notice.is_empty() {
+    ui.label(key_summary, Style { dim: true })
+  } else {
+    ui.text(app.notice, Style { bold: true })
+  }
+
   movement_keys(edit app)
   typing_keys(edit app)
-  if ui.is_pressed(:enter, help: "fill") { app.open_chooser() }
-  if ui.is_pressed(:char('p'), help: "pattern") { app.open_pattern() }
-  if ui.is_pressed(:char('u'), help: "undo") { app.undo() }
-  if ui.is_pressed(:char('r'), help: "rest") { app.open_min_rest() }
-  if ui.is_pressed(:char('s'), help: "save") { _ = app.save(write) }
-  if ui.is_pressed(:char('?'), help: "help") { app.dialog = :help }
-  if ui.is_pressed(:char('q'), help: "quit") {
+  if ui.is_pressed(:enter) { app.open_chooser() }
+  if ui.is_pressed(:char('p')) { app.open_pattern() }
+  if ui.is_pressed(:char('u')) { app.undo() }
+  if ui.is_pressed(:char('r')) { app.open_min_rest() }
+  if ui.is_pressed(:char('s')) { _ = app.save(write) }
+  if ui.is_pressed(:char('?')) { app.dialog = :help }
+  if ui.is_pressed(:char('q')) {
     if app.has_unsaved_changes { app.dialog = :quit } else { ui.quit() }
   }
 
@@ -53,11 +62,13 @@ fn movement_keys(edit app: App) {
 fn typing_keys(edit app: App) {
   for shift in Shift.all {
     lower = shift.code.lower_ascii()
-    if ui.is_pressed(:char(lower), help: shift.name) or ui.is_pressed(:char(shift.code)) {
-      app.type_shift(shift)
-    }
+    if ui.is_pressed(:char(lower)) or ui.is_pressed(:char(shift.code)) { app.type_shift(shift) }
   }
 
   if ui.is_pressed(:char('.')) or ui.is_pressed(:char(' ')) { app.type_shift(none) }
-  if ui.is_pressed(:delete) or ui.is_pressed(:backspace) { app.clear_cell() }
+  if ui.is_pressed(:delete) { app.clear_cell() }
+  if ui.is_pressed(:backspace) {
+    app.move_days(-1)
+    app.clear_cell()
+  }
 }

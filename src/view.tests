@@ -58,7 +58,22 @@ test "brackets change the month" {
 test "a narrow screen scrolls to the cursor" {
   var screen = Screen((50, 24))
   expect not screen.press("").lines()[1].contains("28")
+  expect screen.press("").contains(" days 1–6 of 28 ")
   expect screen.press(end).lines()[1].contains("28")
+}
+
+test "a long name is shown whole if there's room" {
+  var workplace = helpers.workplace()
+  workplace.people[0].name = "Anastasia Featherstonehaugh"
+  var screen = Screen((140, 24))
+  screen.app = App.new(Rota.new(workplace), day("2027-02-01"))
+  expect screen.press("").lines()[2].starts_with("Anastasia Featherstonehaugh  ·")
+  screen.session.resize((80, 24))
+  expect screen.press("").lines()[2].starts_with("Anastasia Fe…  ·")
+}
+
+test "Backspace takes back the code that was just typed" {
+  expect screen_after("eeee{home}ll\x7f").lines()[2].starts_with("Ann            ·  L  ·  E  E  ·")
 }
 
 test "a screen of any size can be drawn" {
@@ -79,7 +94,7 @@ test "the previous month's last shift is shown before the 1st" {
 test "both sides of a short rest are flagged, and the cursor explains it" {
   text = screen_after("le{left}")
   expect text.lines()[2].starts_with("Ann            ·  L! E! ·")
-  expect text.contains("Ann, Tue 2 Feb: early 06:00–14:00 (senior, nurse)")
+  expect text.contains("Ann, Tue 2 Feb: early 06:00–14:00, 8h (senior, nurse)")
   expect text.contains("! 8h of rest after the late on Mon 1 Feb. The minimum is 11h.")
 }
 
@@ -217,4 +232,17 @@ test "q asks first if anything is unsaved" {
   expect not screen.press("s").contains("Unsaved")
   _ = screen.press("q")
   expect screen.session.has_quit()
+}
+
+test "any keys leave a screen that draws, and undo takes back every shift" (choices: List<u8>) {
+  var screen = Screen((80, 24))
+  _ = screen.press("")
+  for choice in choices.first_items(40) {
+    events = screen.session.active_events()
+    screen.session.send_event(events[choice % events.size])
+    expect screen.press("").contains("Hours")
+  }
+
+  for _ in 0..40 { screen.app.undo() }
+  expect screen.app.rota.workers.all(worker => worker.diary.duties.is_empty())
 }
