@@ -32,6 +32,12 @@ pub fn Diary.clear(edit self, day: Date) {
 
 // Replaces any shift that's already on that day.
 pub fn Diary.put(edit self, duty: Duty) {
+  claim if every other in old @duties { other.day != duty.day } {
+    any at in 0..=(old @duties).size {
+      @duties == (old @duties)[..at] + [duty] + (old @duties)[at..]
+    }
+  }
+
   at = @position(duty.day)
   if at < @duties.size and @duties[at].day == duty.day {
     @duties[at] = duty

@@ -38,6 +38,15 @@ pub spec fn is_legal(person: Person, duties: [Duty], duty: Duty, min_rest: Int) 
       <= person.contract.minutes
 }
 
+// Whether all of a person's shifts, taken together, respect their leave, rest and hours.
+pub spec fn is_lawful(person: Person, duties: [Duty], min_rest: Int) -> Bool {
+  every duty in duties {
+    keeps_leave(person, duty)
+      and keeps_rest(duties, duty, min_rest)
+      and worked_in_period(duties, person.contract.per, duty.day) <= person.contract.minutes
+  }
+}
+
 pub fn is_on_leave(person: Person, day: Date) -> Bool {
   person.leave.any(leave => leave.first <= day <= leave.last)
 }
@@ -115,4 +124,18 @@ pub fn objection(person: Person, duties: [Duty], duty: Duty, min_rest: Minutes) 
   if short_rest(duties, duty, min_rest) is some(rest) { return :short_rest(rest) }
   total = minutes_worked(duties, person.contract.per, duty.day) + duty.minutes()
   if total > person.contract.minutes { :over_hours } else { none }
+}
+
+// Taking a suggestion does no harm to the shifts around it: someone whose rota was lawful still has
+// a lawful one.
+pub proof fn a_legal_shift_does_no_harm(
+  person: Person,
+  duties: [Duty],
+  duty: Duty,
+  at: Int,
+  min_rest: Int,
+) {
+  require 0 <= at <= duties.size
+  require is_lawful(person, duties, min_rest), is_legal(person, duties, duty, min_rest)
+  claim is_lawful(person, duties[..at] + [duty] + duties[at..], min_rest)
 }
