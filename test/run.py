@@ -1,0 +1,129 @@
+#!/usr/bin/env python3
+"""Types into the built program, PROGRAM, on a pseudo-terminal, and checks the files that it saves.
+
+The rota is for twenty people with ten years of shifts, or for as many as the first argument says.
+"""
+import calendar
+import fcntl
+import json
+import os
+import pty
+import re
+import select
+import struct
+import subprocess
+import sys
+import termios
+import time
+from pathlib import Path
+
+PEOPLE = int(sys.argv[1]) if len(sys.argv) > 1 else 20
+LONDON = "GMT0BST,M3.5.0/1,M10.5.0"
+ROWS, COLUMNS = 36, 130
+DOWN = "\x1b[B"
+SKILLS = ["senior;nurse", "nurse;carer", "carer", "nurse"]
+CYCLE = "EELLN.."
+ward = Path("ward")
+
+
+def history(person):
+    months = {}
+    for year in range(2017, 2027):
+        for month in range(1, 13):
+            days = calendar.monthrange(year, month)[1]
+            months[f"{year}-{month:02}"] = "".join(CYCLE[(person + day) % 7] for day in range(days))
+    return months
+
+
+def write_workplace():
+    ward.mkdir()
+    staff = "".join(f"Person {n},{SKILLS[n % 4]},200,month\n" for n in range(PEOPLE))
+    cover = "".join(
+        f"{shift},{skill},{PEOPLE // 10},\n"
+        for shift in ["early", "late", "night"]
+        for skill in ["senior", "nurse", "carer"]
+    )
+    (ward / "staff.csv").write_text("name,skills,hours,per\n" + staff)
+    (ward / "leave.csv").write_text("name,from,to\nPerson 1,2027-03-08,2027-03-14\n")
+    (ward / "cover.csv").write_text("shift,skill,needed,days\n" + cover)
+    (ward / "shifts.csv").write_text(
+        "shift,start,end,from\nearly,06:00,14:00,\nlate,14:00,22:00,\nnight,22:00,06:00,\n"
+    )
+    people = {f"Person {n}": history(n) for n in range(PEOPLE)}
+    (ward / "rota.json").write_text(json.dumps({"min_rest_minutes": 660, "people": people}))
+
+
+def screen_text(output):
+    """Plays the output on a screen, since the program only sends the cells that have changed."""
+    rows = [[" "] * COLUMNS for _ in range(ROWS)]
+    row = column = 0
+    pieces = re.findall(r"\x1b\[([0-?]*)([@-~])|([^\x1b])", output.decode(errors="ignore"))
+    for numbers, command, char in pieces:
+        if command == "H":
+            row, column = (int(number) - 1 for number in numbers.split(";"))
+        elif command == "K":
+            start = 0 if numbers == "2" else column
+            rows[row][start:] = " " * (COLUMNS - start)
+        elif char and column < COLUMNS:
+            rows[row][column] = char
+            column += 1
+    return "\n".join("".join(cells) for cells in rows)
+
+
+def press(terminal, output, keys, expected):
+    """Types the keys, and adds to `output` until the screen shows the text."""
+    began = time.monotonic()
+    os.write(terminal, keys.encode())
+    while expected not in (text := screen_text(output)):
+        assert select.select([terminal], [], [], 30)[0], f"it didn't show {expected!r}:\n{text}"
+        output += os.read(terminal, 65536)
+    print(f"{(time.monotonic() - began) * 1000:6.0f} ms  {expected}")
+
+
+def plan_march():
+    terminal, child_end = pty.openpty()
+    fcntl.ioctl(child_end, termios.TIOCSWINSZ, struct.pack("HHHH", ROWS, COLUMNS, 0, 0))
+    program = subprocess.Popen(
+        [os.environ["PROGRAM"], str(ward), "2026-12"],
+        stdin=child_end,
+        stdout=child_end,
+        env={**os.environ, "TZ": LONDON, "TERM": "xterm"},
+    )
+    output = bytearray()
+    try:
+        press(terminal, output, "", "December")
+        press(terminal, output, DOWN, "Person 1, Tue")
+        press(terminal, output, "]]]p\x15.....nn\r", "because of leave")
+        press(terminal, output, "\t" + DOWN * 3, "Could take it")
+        press(terminal, output, "\r", "Who could fill a gap")
+        press(terminal, output, "\r", "takes the early")
+        press(terminal, output, "s", "Saved")
+        os.write(terminal, b"q")
+        while program.poll() is None:
+            if select.select([terminal], [], [], 0.1)[0]:
+                os.read(terminal, 65536)
+        assert program.returncode == 0
+    finally:
+        program.kill()
+
+
+def check_files():
+    saved = json.loads((ward / "rota.json").read_text())["people"]
+    expected = {f"Person {n}": history(n) for n in range(PEOPLE)}
+    expected["Person 1"]["2027-03"] = ".....N.............NN.....NN..."
+    expected["Person 0"]["2027-03"] = "E" + "." * 30
+    assert saved == expected
+
+    assert len(list((ward / "calendars").iterdir())) == PEOPLE
+    for name, months in saved.items():
+        text = (ward / "calendars" / f"{name}.ics").read_text()
+        assert text.count("BEGIN:VEVENT") == len("".join(months.values()).replace(".", ""))
+
+    # The clocks go forward during this night.
+    text = (ward / "calendars" / "Person 1.ics").read_text()
+    assert "DTSTART:20270327T220000Z\nDTEND:20270328T050000Z" in text
+
+
+write_workplace()
+plan_march()
+check_files()
