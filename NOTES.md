@@ -17,3 +17,30 @@
 5. No shortage is shown if the people on the shift could cover it between them.
 6. A saved rota comes back as it was saved, and a failed save never damages it.
 7. Each person's calendar has all of their shifts, and nobody else's.
+
+## Other rules that a user would notice
+- A person has one shift a day at most. It belongs to the day, week and month in which it starts.
+- A week runs from Monday to Sunday, across the ends of months. Hours are real time, with no unpaid
+  breaks, and leave doesn't use any up.
+- A shift whose end isn't after its start ends on the next day. If a change of the clocks skips or
+  repeats its start or end, it gets the longer reading.
+- There's one minimum rest, for everyone and every month. A rest of exactly the minimum is enough.
+  Both shifts around a short rest are flagged.
+- Hours are flagged from the shift that passes the limit. For a weekly contract, the Hours column
+  shows the week that the cursor is in.
+- A shift that falls on leave, or overlaps the person's earlier shift, isn't counted as cover. One
+  that only breaks the rest or hours limit is.
+- If not every post can be filled, the skills that come first in cover.csv are filled first.
+- Someone without the skill is suggested if they'd free a colleague who has it. Someone who would
+  fill a more important gap first is listed last, with a note. Otherwise, those with the most hours
+  to spare come first.
+- A pattern replaces the rest of the month on one row. A shift in it that would fall on leave becomes
+  a day off.
+- Names and skills match whatever their case. A mistake in a file, including leave for an unknown
+  name, stops the program from starting, and the message says where it is.
+- Shifts are saved under a person's name. Those of someone who's no longer in staff.csv are kept but
+  not counted, with a notice at the start, and their calendar is left as it was.
+- A person's calendar has their shifts from every month, and is rewritten at each save.
+- A save never overwrites a rota.json that someone else has changed. That work goes to a new
+  unsaved-N.json, as does unsaved work after Ctrl-C or a closed window.
+- Years from 1 to 9998 can be planned, and a shift can need up to 65,535 people with one skill.
