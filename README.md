@@ -51,7 +51,7 @@ month, and calendars/NAME.ics for each person, which a phone or a mail program c
 ## What's proved
 These hold for any staff and any rota, given each shift's start and end:
 - Nobody is suggested for a shift that would break their leave, rest or hours limit, or for a second
-  shift on one day. Adding such a legal shift never makes another of their shifts break a rule.
+  shift on one day. If all their shifts were within those rules, they still are with that one added.
 - Everyone who has the skill and could legally work the shift is suggested.
 - A shift is found to have a short rest, or to fall on leave, exactly when it does, whichever month
   the other shift is in.

@@ -34,7 +34,7 @@ pub fn arrange(crew: [Skills], needs: [Need]) -> List<Post?> {
 
   var posts = List<Post?>.filled(crew.size, none)
   loop {
-    invariant is_arrangement(crew, needs, posts)
+    invariant is_arrangement(crew, needs, posts)  // Each round fills one more post.
 
     movers = find_movers(crew, needs, posts)
     some(vacancy) = first_vacancy(needs, posts, movers) else {
@@ -197,7 +197,7 @@ proof fn no_more_movable(other: [Post?], posts: [Post?], movers: [Size?], end: I
   if end > 0 {
     no_more_movable(other, posts, movers, end - 1)
     one_more_post(other, movers, end - 1)
-    one_more_post(posts, movers, end - 1)
+    one_more_post(posts, movers, end - 1)  // Both sides grow by their holders of that post.
   }
 }
 
