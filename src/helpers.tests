@@ -50,4 +50,24 @@ pub fn workplace() -> Workplace {
   Workplace { people, timetable: timetable(), requirements: inputs.read_cover(cover_csv) }
 }
 
+const sample_staff: Str = embed "../sample/staff.csv"
+const sample_leave: Str = embed "../sample/leave.csv"
+const sample_cover: Str = embed "../sample/cover.csv"
+const sample_shifts: Str = embed "../sample/shifts.csv"
+
+// The ward of twenty in sample/.
+pub fn sample() -> Workplace {
+  var people = inputs.read_staff(sample_staff)
+  inputs.add_leave(edit people, sample_leave)
+  Workplace {
+    people,
+    timetable: timetable(sample_shifts),
+    requirements: inputs.read_cover(sample_cover),
+  }
+}
+
+// Its first two rows.
+pub const amara = 0
+pub const ben = 1
+
 pub fn day(text: Str) -> Day { Date.parse(text) else panic("{text} isn't a date") }

@@ -8,6 +8,7 @@ const up = "\x1b[A"
 const down = "\x1b[B"
 const right = "\x1b[C"
 const left = "\x1b[D"
+const backspace = "\x7f"
 const delete = "\x1b[3~"
 const home = "\x1b[H"
 const escape = "\x1b"
@@ -73,7 +74,9 @@ test "a long name is shown whole if there's room" {
 }
 
 test "Backspace takes back the code that was just typed" {
-  expect screen_after("eeee{home}ll\x7f").lines()[2].starts_with("Ann            ·  L  ·  E  E  ·")
+  expect screen_after("eeee{home}ll{backspace}")
+    .lines()[2]
+    .starts_with("Ann            ·  L  ·  E  E  ·")
 }
 
 test "a screen of any size can be drawn" {
@@ -169,8 +172,6 @@ test "a shift that's covered has no list" {
   expect screen_after("l{left}\t{down}\r").contains("There's no shortage here.")
 }
 
-const clear_field = "\x15"
-
 // Returns one person's month, with a character for each day.
 fn Screen.codes(self, row: Size) -> Text {
   dates.days_of(@app.day.year_month())
@@ -186,25 +187,87 @@ test "p and Enter repeat the week at the cursor" {
 
 test "a typed pattern starts at the cursor, keeps its place through leave and stops with the month" {
   var screen = Screen()
-  expect screen.press("lp{clear_field}nn..\r").contains("Left out 2 shifts because of leave.")
+  expect screen.press("lpnn..\r").contains("Left out 2 shifts because of leave.")
   expect screen.codes(helpers.ann) == "LNN..NN......NN..NN..NN..NN."
   expect screen.app.rota.workers[helpers.ann].diary.duties.size == 13
 }
 
 test "a pattern that's refused can be corrected, or given up" {
   var screen = Screen()
-  expect screen.press("p{clear_field}eq\r").contains("Repeat from Mon 1 Feb")
+  expect screen.press("peq\r").contains("Repeat from Mon 1 Feb")
   expect not screen.press(escape).contains("Repeat from") and screen.codes(0) == ".".repeat(28)
-  _ = screen.press("{down}p{clear_field}ex\r\x7f.\r")
+  _ = screen.press("{down}pex\r{backspace}.\r")
   expect screen.codes(helpers.bo) == "E.".repeat(14)
 }
 
 test "u undoes a whole pattern, and goes back to where it was" {
   var screen = Screen()
-  expect screen.press("elp{clear_field}n\r]{down}u").contains("Ann, Wed 3 Feb")
+  expect screen.press("elpn\r]{down}u").contains("Ann, Wed 3 Feb")
   expect screen.codes(helpers.ann) == "EL" + ".".repeat(26)
   expect screen.press("uuu").contains("There's nothing to undo.")
   expect screen.codes(helpers.ann) == ".".repeat(28)
+}
+
+// Opens the sample's February, on one person's 1st.
+fn sample_screen(row: Size) -> Screen {
+  var screen = Screen((125, 35))
+  screen.app = App.new(Rota.new(helpers.sample()), day("2027-02-01"))
+  _ = screen.press(down.repeat(row))
+  screen
+}
+
+test "the pattern in the box's own example fills every week" {
+  var screen = sample_screen(helpers.ben)
+  text = screen.press("pEELLN..\r")
+  expect screen.codes(helpers.ben) == "EELLN..".repeat(4)
+  expect text.lines()[3].contains("167/168")
+}
+
+test "a typed pattern leaves out only the week of leave" {
+  var screen = sample_screen(helpers.amara)
+  text = screen.press("pEELLN..\r")
+  expect screen.codes(helpers.amara) == "EELLN..EELLN.........EELLN.."
+  expect text.lines()[2].contains("125:15/168")
+  expect text.contains("Left out 5 shifts because of leave.")
+}
+
+test "a typed pattern replaces what the row held, and one u brings that back" {
+  var screen = sample_screen(helpers.ben)
+  expect screen.press("eell.n{home}p").contains("EELL.N.")
+  _ = screen.press("\r")
+  expect screen.codes(helpers.ben) == "EELL.N.".repeat(4)
+  _ = screen.press("pNN..\r")
+  expect screen.codes(helpers.ben) == "NN..".repeat(7)
+  _ = screen.press("u")
+  expect screen.codes(helpers.ben) == "EELL.N.".repeat(4)
+}
+
+test "a typed pattern keeps the days before the cursor" {
+  var screen = sample_screen(helpers.ben)
+  _ = screen.press("llpE.\r")
+  expect screen.codes(helpers.ben) == "LL" + "E.".repeat(13)
+}
+
+test "a refused pattern changes nothing, and stays in the box" {
+  var screen = sample_screen(helpers.ben)
+  expect screen.press("pEX\r").contains("EX")
+  expect screen.codes(helpers.ben) == ".".repeat(28)
+  _ = screen.press("{backspace}.\r")
+  expect screen.codes(helpers.ben) == "E.".repeat(14)
+}
+
+test "Escape changes nothing, and the next p starts afresh" {
+  var screen = sample_screen(helpers.ben)
+  _ = screen.press("el{home}pN{escape}")
+  expect screen.codes(helpers.ben) == "EL" + ".".repeat(26)
+  _ = screen.press("p\r")
+  expect screen.codes(helpers.ben) == "EL.....".repeat(4)
+}
+
+test "a pattern that's rubbed out counts as nothing typed" {
+  var screen = sample_screen(helpers.ben)
+  _ = screen.press("el{home}pN{backspace}\r")
+  expect screen.codes(helpers.ben) == "EL.....".repeat(4)
 }
 
 test "r sets the minimum rest, and the flags follow it to the minute" {

@@ -93,7 +93,7 @@ def plan_march():
     try:
         press(terminal, output, "", "December")
         press(terminal, output, DOWN, "Person 1, Tue")
-        press(terminal, output, "]]]p\x15.....nn\r", "because of leave")
+        press(terminal, output, "]]]p.....nn\r", "because of leave")
         press(terminal, output, "\t" + DOWN * 3, "Could take it")
         press(terminal, output, "\r", "Who could fill a gap")
         press(terminal, output, "\r", "takes the early")
