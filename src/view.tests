@@ -1,6 +1,8 @@
 // A Session runs the view with no terminal.
+import time
 import ./dates
 import ./helpers { day }
+import ./hours
 import ./pattern
 import ./rota { Rota }
 
@@ -282,6 +284,113 @@ test "a minimum rest that isn't a number of hours is refused" {
   var screen = Screen()
   expect screen.press("r" + each("", "-1", "x") + "\r").contains("Minimum rest between shifts")
   expect screen.press(escape).lines()[1].starts_with("Rest 11h")
+}
+
+// The boxes that ask for text. Each has some characters that make answers, and some that spoil
+// them.
+table Question | key: Str | title: Str             | characters: Str {
+  pattern      | "p"      | "Repeat from"          | "ElN. x"
+  min_rest     | "r"      | "Minimum rest between" | "805. x"
+}
+
+type CharacterIndex = Int where 0 <= it < 6
+type Stroke = character(CharacterIndex) | rub_out | enter
+type FebruaryIndex = Int where 0 <= it < 28
+
+// One use of a box, with the cursor on Ann's row. Escape closes it if it's still open at the end.
+data Visit {
+  question: Question,
+  cursor: FebruaryIndex,
+  strokes: List<Stroke>,
+  ends_with_enter: Bool,
+}
+
+// February, and the week of March that the seven days from its last days reach into.
+fn five_weeks() -> List<time.Date> { day("2027-02-01").through(day("2027-03-07")) }
+
+// What the answers can change: Ann's codes for those weeks, and the minimum rest.
+data Outcome { codes: List<Char>, min_rest: Int }
+
+fn Screen.outcome(self) -> Outcome {
+  Outcome {
+    codes: five_weeks().map(date => pattern.code(@app.rota.shift_on(helpers.ann, date))),
+    min_rest: @app.rota.min_rest,
+  }
+}
+
+// A plain model of what an answer does. Returns false if it should be refused.
+fn Outcome.answer(edit self, visit: Visit, typed: Str) -> Bool {
+  if visit.question is :min_rest {
+    @min_rest = hours.parse(typed.trim()) else return false
+    return true
+  }
+
+  cycle: List<Char> = if typed.is_empty() {
+    copy @codes[visit.cursor..visit.cursor + 7]
+  } else {
+    typed.replace(" ", "").upper_ascii().char_list()
+  }
+
+  if cycle.is_empty() or cycle.has('X') { return false }
+  for at in visit.cursor..28 {
+    code = cycle[(at - visit.cursor) % cycle.size]
+    date = at + 1
+    is_on_leave = 10 <= date <= 12 or (date == 9 and code == 'N')
+    @codes[at] = if is_on_leave { '.' } else { code }
+  }
+
+  true
+}
+
+// Returns what a box's field shows, or none if that box isn't on the screen.
+fn field_text(screen_text: Str, question: Question) -> Text? {
+  lines = screen_text.lines()
+  top = try lines.find_where(line => line.contains(question.title))
+  (try lines[top + 1].split_text("│").get(1)).trim()
+}
+
+fn check_visit(edit screen: Screen, edit expected: Outcome, visit: Visit) {
+  question = visit.question
+  expect field_text(screen.press(home + right.repeat(visit.cursor) + question.key), question) == ""
+
+  var typed = "", strokes = copy visit.strokes.first_items(10)
+  if visit.ends_with_enter { strokes.push(:enter) }
+  for stroke in strokes {
+    match stroke {
+      :character(at) => {
+        typed.add(question.characters[at..at + 1])
+        screen.session.send_keys(question.characters[at..at + 1])
+      }
+      :rub_out => {
+        _ = typed.pop()
+        screen.session.send_keys(backspace)
+      }
+      :enter => {
+        screen.session.send_keys("\r")
+        if expected.answer(visit, typed) { return }
+      }
+    }
+
+    expect field_text(screen.press(""), question) == typed.trim()
+    expect screen.outcome() == expected
+  }
+
+  screen.session.send_keys(escape)
+}
+
+test "a box shows and takes exactly what was typed, whatever the rota holds" (
+  held: [Shift?; 35],
+  visits: List<Visit>,
+) {
+  var plan = Rota.new(helpers.workplace()), screen = Screen((80, 24))
+  for at, date in five_weeks() { plan.set(helpers.ann, date, held[at]) }
+  screen.app = App.new(plan, day("2027-02-01"))
+  var expected = screen.outcome()
+  for visit in visits.first_items(4) {
+    check_visit(edit screen, edit expected, visit)
+    expect field_text(screen.press(""), visit.question) is none
+    expect screen.outcome() == expected
+  }
 }
 
 test "? explains the keys and the marks" {
