@@ -17,6 +17,8 @@
 5. No shortage is shown if the people on the shift could cover it between them.
 6. A saved rota comes back as it was saved, and a failed save never damages it.
 7. Each person's calendar has all of their shifts, and nobody else's.
+8. A box takes as the supervisor's answer exactly what she typed into it, with nothing added.
+9. `p` and Enter alone repeats the week at the cursor.
 
 ## Other rules that a user would notice
 - A person has one shift a day at most. It belongs to the day, week and month in which it starts.
@@ -36,6 +38,11 @@
   to spare come first.
 - A pattern replaces the rest of the month on one row. A shift in it that would fall on leave becomes
   a day off.
+- The week at the cursor is the seven days from it, even if they run into the next month.
+- Typing and then rubbing it all out counts as nothing typed. Spaces in a pattern aren't days, and a
+  pattern of only spaces is refused.
+- A refused answer stays in its box to be corrected. Escape changes nothing, and a box always opens
+  empty.
 - Names and skills match whatever their case. A mistake in a file, including leave for an unknown
   name, stops the program from starting, and the message says where it is.
 - Shifts are saved under a person's name. Those of someone who's no longer in staff.csv are kept but

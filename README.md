@@ -28,7 +28,7 @@ the footer, `2!` is a shift of two people that has an unfilled post, and `-1` is
 |-|-|
 | `e` `l` `n` `.` | Types an early, a late, a night or a day off, and moves on |
 | Delete, Backspace | Clears this day, or the one before |
-| `p` | Repeats a pattern such as `EELLN..` to the end of the month. Enter alone repeats the week at the cursor |
+| `p` | Repeats the pattern that you type, such as `EELLN..`, to the end of the month. Enter alone repeats the seven days from the cursor, which the box shows |
 | Arrows, Home, End, Tab | Move. Tab goes between the staff and the footer |
 | Enter | Lists who could fill the shortage, and why others can't. Enter again gives them the shift |
 | `[` `]` | Go to the previous or next month. Before your first month, type the end of the one before it, since rest and weekly hours are counted from there |
@@ -63,5 +63,6 @@ Turning a date and a shift code into exact minutes, including when the clocks ch
 the CSV files. Who is counted on a shift, which skill a shortage is put down to, and suggesting
 someone who'd free a colleague. A slow model checks all of those together on generated rotas.
 
-The flag for hours, patterns, undo, the screen, the calendars and saving are only tested too. Saving
-is tested through kills, power cuts, a full disk and two copies that save at once.
+The flag for hours, patterns, undo, the screen, the calendars and saving are only tested too. That
+a box takes exactly what was typed is tested on generated keys. Saving is tested through kills, power
+cuts, a full disk and two copies that save at once.

@@ -17,8 +17,8 @@ pub fn Chooser.turned(self, steps: Int) -> Chooser {
   Chooser { gaps: @gaps, tab: (@tab + steps).floor_mod(@gaps.size) }
 }
 
-// What's been typed in a dialog, and whether it was refused.
-pub data Entry { text: Text, is_refused: Bool = false }
+// What's been typed in a dialog, and whether it was refused. Only keys put text in it.
+pub data Entry { text: Text = "", is_refused: Bool = false }
 
 pub type Dialog = chooser(Chooser) | pattern(Entry) | min_rest(Entry) | help | quit
 
@@ -119,19 +119,25 @@ pub fn App.fill_gap(edit self, gap: Gap, row: Size) {
   @notice = "{name} takes the {gap.duty.shift.name} on {dates.day_text(gap.duty.day)}."
 }
 
-// The pattern starts out as the week at the cursor, so Enter alone repeats that week.
 pub fn App.open_pattern(edit self) {
-  if @line() is :person(row) {
-    @dialog = :pattern(Entry { text: pattern.week_from(@rota, row, @day) })
+  if @line() is :person(_) {
+    @dialog = :pattern(Entry {})
   } else {
     @notice = "Move to a person's row first."
   }
 }
 
-// Returns false if the text isn't a pattern.
-pub fn App.repeat_pattern(edit self, text: Str) -> Bool {
+fn App.pattern_row(self) -> Size {
   :person(row) = @line() else panic("the dialog only opens on a person's row")
-  repeated = pattern.repeat(@rota, row, @day, pattern.parse(text) else return false)
+  row
+}
+
+pub fn App.week_at_cursor(self) -> Text { pattern.week_from(@rota, @pattern_row(), @day) }
+
+// With nothing typed, this repeats the week at the cursor. Returns false if `typed` is refused.
+pub fn App.repeat_pattern(edit self, typed: Str) -> Bool {
+  codes: Text = if typed.is_empty() { @week_at_cursor() } else { typed }
+  repeated = pattern.repeat(@rota, @pattern_row(), @day, pattern.parse(codes) else return false)
   @change(repeated.changes)
   if repeated.shifts_left_out > 0 {
     @notice = "Left out {repeated.shifts_left_out.with_noun("shift", "shifts")} because of leave."
@@ -140,7 +146,7 @@ pub fn App.repeat_pattern(edit self, text: Str) -> Bool {
   true
 }
 
-pub fn App.open_min_rest(edit self) { @dialog = :min_rest(Entry { text: "" }) }
+pub fn App.open_min_rest(edit self) { @dialog = :min_rest(Entry {}) }
 
 // Returns false if the text isn't a number of hours.
 pub fn App.set_min_rest(edit self, text: Str) -> Bool {

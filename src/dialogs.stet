@@ -42,7 +42,8 @@ fn ask(edit app: App, title: Str, hint: Str, edit entry: Entry, accept: fn(edit 
 
 fn ask_pattern(edit app: App, take entry: Entry) {
   title = "Repeat from {dates.day_text(app.day)} to the end of the month"
-  hint = "Type E, L, N or a dot for each day, as in EELLN.., and Enter."
+  hint = "Type E, L, N or a dot for each day, as in EELLN.., and Enter.\n"
+    + "Enter alone repeats the seven days from the cursor: {app.week_at_cursor()}"
   ask(edit app, title, hint, edit entry, (edit state, text) => state.repeat_pattern(text))
   if app.dialog is not none { app.dialog = :pattern(entry) }
 }

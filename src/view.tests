@@ -187,6 +187,19 @@ test "p and Enter repeat the week at the cursor" {
   expect screen.codes(helpers.cy) == "EELL.N.EELL.N.EELL.N.EELL.N."
 }
 
+test "the box shows the seven days that Enter alone repeats, even past the end of the month" {
+  offer = "Enter alone repeats the seven days from the cursor:"
+  expect screen_after("eell.n{home}p").contains("{offer} EELL.N. ")
+  expect screen_after("eell.n{home}{right}pN{backspace}").contains("{offer} ELL.N.. ")
+  expect screen_after("]el[{end}np").contains("{offer} NEL.... ")
+}
+
+test "a pattern of only spaces is refused" {
+  var screen = Screen()
+  expect screen.press("e{home}p \r").contains("Repeat from")
+  expect screen.codes(helpers.ann) == "E" + ".".repeat(27)
+}
+
 test "a typed pattern starts at the cursor, keeps its place through leave and stops with the month" {
   var screen = Screen()
   expect screen.press("lpnn..\r").contains("Left out 2 shifts because of leave.")
