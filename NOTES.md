@@ -1,12 +1,7 @@
 # Notes
 
 ## Open questions about the spec
-- **Are contracted hours per week or per month?** The spec doesn't say, so each person's row says
-  which. They are a hard limit for suggestions, and aren't averaged over several weeks.
-- **Does leave begin at midnight?** It's taken to, which is the safer reading: a night shift that
-  runs into the first day of leave breaks that leave.
-- **May the supervisor type a shift that breaks a rule?** She may, and it's flagged. Only
-  suggestions are held to the rules.
+None.
 
 ## Rules that must always hold
 1. Nobody is suggested for a shift that would break their leave, rest or hours limit.
@@ -21,6 +16,9 @@
 9. `p` and Enter alone repeats the week at the cursor.
 
 ## Other rules that a user would notice
+- Contracted hours are per week or per month for each person, as a hard limit with no averaging.
+- Leave begins at midnight, so a night shift that runs into it breaks it.
+- The supervisor may type a shift that breaks a rule, and it's flagged.
 - A person has one shift a day at most. It belongs to the day, week and month in which it starts.
 - A week runs from Monday to Sunday, across the ends of months. Hours are real time, with no unpaid
   breaks, and leave doesn't use any up.
