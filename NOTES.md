@@ -33,7 +33,7 @@ None.
 - If not every post can be filled, the skills that come first in cover.csv are filled first.
 - Someone without the skill is suggested if they'd free a colleague who has it. Someone who would
   fill a more important gap first is listed last, with a note. Otherwise, those with the most hours
-  to spare come first.
+  to spare come first, and a tie keeps the order of staff.csv.
 - A pattern replaces the rest of the month on one row. A shift in it that would fall on leave becomes
   a day off.
 - The week at the cursor is the seven days from it, even if they run into the next month.

@@ -2,14 +2,14 @@
 // model that's written from the spec. Its twelve days run from a Thursday, and have the end of a
 // month and the ends of two weeks.
 import ./dates { Day }
-import ./gaps
+import ./gaps { Effect }
 import ./helpers
 import ./inputs
 import ./rota { Rota, Workplace }
 import ./shifts { Shift }
 
 const day_count = 12
-const skill_names = ["a", "b"]
+const skill_names = ["a", "b", "c"]
 
 // `next_month` is the day on which that begins. Early on the fourth day, the clocks go forward by
 // `jump` minutes.
@@ -30,18 +30,20 @@ type RestMinutes = Int where 0 <= it <= 1500
 data Spell { first: LeaveDay, length: LeaveLength }
 
 data Member {
-  has_skill: [Bool; 2],
-  limit: LimitHours,
-  is_weekly: Bool,
-  leave: [Spell?; 2],
-  shifts: [Shift?; 12],
+  has_skill: [Bool; 3],
+  limit: LimitHours = 48,
+  is_weekly: Bool = false,
+  leave: [Spell?; 2] = [none; 2],
+  shifts: [Shift?; 12] = [none; 12],
 }
+
+type Members = List<Member> where 4 <= it.size <= 10
 
 // The shifts start at 06:00, 14:00 and 22:00, and last eight hours on the clock plus `overrun`.
 data World {
   season: Season,
-  members: [Member; 4],
-  needed: [Few; 2],
+  members: Members,
+  needed: [Few; 3],
   overrun: Delay,
   min_rest: RestMinutes,
 }
@@ -106,13 +108,56 @@ fn World.is_there(self, member: Member, day: Int, shift: Shift) -> Bool {
   member.shifts[day] == shift and not member.is_away(day, shift) and not is_still_on_night
 }
 
-// The first skill's posts are filled first, by those who have no other skill if that's possible.
-fn World.shortages(self, crew: [Member]) -> [Int; 2] {
-  only_first = crew.count(member => member.has_skill == [true, false])
-  only_second = crew.count(member => member.has_skill == [false, true])
-  both = crew.count(member => member.has_skill == [true, true])
-  left = max(@needed[0] - only_first, 0)
-  [max(left - both, 0), max(@needed[1] - only_second - max(both - left, 0), 0)]
+// Tries every post for every member, and returns the least shortages, judging the earlier first.
+fn shortages(crew: [Member], needed: [Few; 3]) -> [Few; 3] {
+  member = crew.first() else return needed
+  var best = shortages(crew[1..], needed)
+  for post in 0..3 {
+    if not member.has_skill[post] or needed[post] == 0 { continue }
+    var less = needed
+    less[post] -= 1
+    left = shortages(crew[1..], less)
+    if left[..] < best[..] { best = left }
+  }
+
+  best
+}
+
+// Returns what it would do for a gap if the member joined the crew, or none if it's no help.
+fn World.effect(self, crew: [Member], member: Member, post: Size) -> Effect? {
+  before = shortages(crew, @needed)
+  after = shortages(crew + [member], @needed)
+  if after[post] < before[post] {
+    return if member.has_skill[post] { :fills } else { :frees_colleague }
+  }
+
+  if not member.has_skill[post] { return none }
+  :fills_first(
+    [0, 1, 2].find_where(other => after[other] < before[other]) else panic("one shrinks")
+  )
+}
+
+data Listing { shift: Shift, post: Size, short: Size, people: List<(Size, Effect)> }
+
+fn World.listings(self, day: Int) -> List<Listing> {
+  var listings = List<Listing>()
+  for shift in Shift.all {
+    crew = @members.filter(member => @is_there(member, day, shift))
+    for post, short in shortages(crew, @needed) {
+      if short == 0 { continue }
+      var ranked = List<(Bool, Int, Size, Effect)>()
+      for row, member in @members {
+        if not @may_take(member, day, shift) { continue }
+        effect = @effect(crew, member, post) else continue
+        ranked.push((effect is :fills_first(_), -@to_spare(member, day), row, effect))
+      }
+
+      people = ranked.sorted_by(one => (one.0, one.1, one.2)).map(one => (one.2, one.3))
+      listings.push(Listing { shift, post, short, people })
+    }
+  }
+
+  listings
 }
 
 fn World.date_of(self, day: Int) -> Day {
@@ -163,31 +208,43 @@ test "the flags on rest, leave and hours are the model's" (world: World) {
   }
 }
 
-test "the gaps, and who's listed for each, are the model's" (world: World) {
+fn listings_on(plan: Rota, day: Day) -> List<Listing> {
+  gaps.on(plan, day).map(gap => Listing {
+    shift: gap.duty.shift,
+    post: gap.post,
+    short: gap.short,
+    people: gaps.suggestions(plan, gap).map(found => (found.row, found.effect)),
+  })
+}
+
+test "the gaps, who's listed for each and their order are the model's" (world: World) {
   plan = world.rota()
   for day in 0..day_count {
-    var expected = List<(Shift, Int, Int, List<Size>)>()
-    for shift in Shift.all {
-      crew = world.members.filter(member => world.is_there(member, day, shift))
-      for post, short in world.shortages(crew) {
-        var rows = List<Size>()
-        for row, member in world.members {
-          helps = member.has_skill[post] or world.shortages(crew + [member])[post] < short
-          if helps and world.may_take(member, day, shift) { rows.push(row) }
-        }
-
-        if short > 0 { expected.push((shift, post, short, rows)) }
-      }
-    }
-
-    found = gaps.on(plan, world.date_of(day)).map(
-      gap => (
-        gap.duty.shift,
-        Int(gap.post),
-        Int(gap.short),
-        gaps.suggestions(plan, gap).map(suggestion => suggestion.row).sorted(),
-      )
-    )
-    expect found == expected
+    expect listings_on(plan, world.date_of(day)) == world.listings(day)
   }
+}
+
+fn with_skills(bits: Int) -> Member {
+  Member { has_skill: [bits % 2 == 1, bits / 2 % 2 == 1, bits >= 4] }
+}
+
+// A generated rota seldom has a chain of colleagues, so this tries every pair on the first early,
+// with someone of each mix of skills free to join them.
+fn pair_at_work(first: Int, second: Int, needed: [Few; 3]) -> World {
+  var members = [first, second, 0, 1, 2, 3, 4, 5, 6, 7].map(bits => with_skills(bits))
+  for row in 0..2 { members[row].shifts[0] = :early }
+  World { season: :spring, members, needed, overrun: 0, min_rest: 660 }
+}
+
+test "any two colleagues move over as the model's do" {
+  needed: [Few; 3] = each([1, 1, 1], [2, 1, 1], [1, 2, 1], [0, 1, 2], [2, 0, 1])
+  world = pair_at_work(each(1..8), each(1..8), needed)
+  expect listings_on(world.rota(), world.date_of(0)) == world.listings(0)
+}
+
+test "someone is suggested who'd make two colleagues move over" {
+  (a_and_b, b_and_c, row_with_only_a) = (0b011, 0b110, 3)
+  world = pair_at_work(a_and_b, b_and_c, [1, 1, 1])
+  gap = listings_on(world.rota(), world.date_of(0))[0]
+  expect gap.post == 2 and gap.people.has((row_with_only_a, :frees_colleague))
 }
