@@ -23,7 +23,7 @@ None.
 - A week runs from Monday to Sunday, across the ends of months. Hours are real time, with no unpaid
   breaks, and leave doesn't use any up.
 - A shift whose end isn't after its start ends on the next day. If a change of the clocks skips or
-  repeats its start or end, it gets the longer reading.
+  repeats its start or end, it gets the longer reading, and leave is judged on that reading.
 - There's one minimum rest, for everyone and every month. A rest of exactly the minimum is enough.
   Both shifts around a short rest are flagged.
 - Hours are flagged from the shift that passes the limit. For a weekly contract, the Hours column

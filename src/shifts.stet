@@ -21,9 +21,16 @@ pub data ShiftTimes { shift: Shift, from: Date?, start: TimeOfDay, end: TimeOfDa
 // Minutes since 1970 in UTC, so that a difference is real time whatever the clocks did meanwhile.
 pub type Instant = Int where -10_000_000_000 <= it <= 10_000_000_000
 
-// One shift on one day. It's worked from `start` to `end`, on the dates from `day` to `last_day`.
-pub data Duty { shift: Shift, day: Day, last_day: Date, start: Instant, end: Instant }
-  where start < end
+// One shift on one day. It's worked from `start` to `end`, on the dates from `first_day` to
+// `last_day`. Only a change of the clocks at midnight can make it start before its own day.
+pub data Duty {
+  shift: Shift,
+  day: Day,
+  first_day: Date,
+  last_day: Date,
+  start: Instant,
+  end: Instant,
+} where start < end
 
 pub fn Duty.minutes(self) -> Minutes { @end - @start }
 
@@ -46,15 +53,21 @@ pub fn Timetable.duty(self, day: Day, shift: Shift) -> Duty {
   end_day = if times.start < times.end { day } else { dates.day_after(day) }
   (start, _) = readings(@zone, LocalTime { date: day, time: times.start })
   (_, end) = readings(@zone, LocalTime { date: end_day, time: times.end })
-  last_day = if times.end.ms_since_midnight() == 0 { day } else { end_day }
-  Duty { shift, day, last_day, start, end }
+  Duty {
+    shift,
+    day,
+    first_day: min(@zone.to_local(start).date, day),
+    last_day: max(@zone.to_local(end - 1ms).date, day),
+    start: instant(start),
+    end: instant(end),
+  }
 }
 
-// Returns the earliest and the latest instant that a time on the clock could mean.
-fn readings(clocks: Zone, local: LocalTime) -> (Instant, Instant) {
+// Returns the earliest and the latest moment that a time on the clock could mean.
+fn readings(clocks: Zone, local: LocalTime) -> (Moment, Moment) {
   match clocks.to_moment(local) {
-    :unique(moment) => (instant(moment), instant(moment))
-    :ambiguous(early, late) | :skipped(early, late) => (instant(early), instant(late))
+    :unique(moment) => (moment, moment)
+    :ambiguous(early, late) | :skipped(early, late) => (early, late)
   }
 }
 
