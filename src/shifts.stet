@@ -39,16 +39,64 @@ pub fn Duty.overlaps(self, other: Duty) -> Bool { @start < other.end and other.s
 // `times` has an entry with no `from` for each shift.
 pub data Timetable { times: List<ShiftTimes>, zone: Zone }
 
+spec fn has_begun(times: ShiftTimes, day: Date) -> Bool {
+  if times.from is some(from) { from <= day }
+}
+
 pub fn Timetable.times_on(self, day: Day, shift: Shift) -> ShiftTimes {
+  claim @times.has(result) and result.shift == shift and has_begun(result, day)
+
+  // No later times for the shift have come into force by that day.
+  claim every other in @times {
+    if other.shift == shift and other.from is some(from) and from <= day {
+      result.from is some(since) and from <= since
+    }
+  }
+
   @times
       .filter(times => times.shift == shift and (times.from else day) <= day)
       .max_by(times => times.from?.day_number() else Int.min_value())
     else panic("each shift has times from the beginning")
 }
 
+spec fn is_first_showing(clocks: Zone, wall: LocalTime, at: Moment) -> Bool {
+  clocks.shows(at, wall) and every other: Moment {
+    if clocks.shows(other, wall) { at <= other }
+  }
+}
+
+spec fn is_last_showing(clocks: Zone, wall: LocalTime, at: Moment) -> Bool {
+  clocks.shows(at, wall) and every other: Moment {
+    if clocks.shows(other, wall) { other <= at }
+  }
+}
+
+spec fn minute_of(moment: Moment) -> Int { moment.micros().floor_div(60_000_000) }
+
 // If a change of the clocks skips or repeats the start or the end, the shift gets its longer
 // reading, which is the safer one for both rest and hours.
 pub fn Timetable.duty(self, day: Day, shift: Shift) -> Duty {
+  claim result.day == day and result.shift == shift
+  claim result.first_day <= day <= result.last_day
+
+  // It starts when the clocks first show its start on that day.
+  claim every at: Moment {
+    if is_first_showing(@zone, LocalTime { date: day, time: @times_on(day, shift).start }, at) {
+      result.start == minute_of(at) and result.first_day == min(@zone.to_local(at).date, day)
+    }
+  }
+
+  // It ends when they last show its end, which is on the next day unless it's after the start.
+  claim every date: Date, at: Moment {
+    listed = @times_on(day, shift)
+    days_later = if listed.end <= listed.start { 1 } else { 0 }
+    if date.year < 9999
+        and date.day_number() == day.day_number() + days_later
+        and is_last_showing(@zone, LocalTime { date, time: listed.end }, at) {
+      result.end == minute_of(at) and result.last_day == max(@zone.to_local(at - 1ms).date, day)
+    }
+  }
+
   times = @times_on(day, shift)
   end_day = if times.start < times.end { day } else { dates.day_after(day) }
   (start, _) = readings(@zone, LocalTime { date: day, time: times.start })
