@@ -98,7 +98,7 @@ pub fn App.clear_cell(edit self) {
 pub fn App.gaps_at_cursor(self) -> List<Gap> {
   gaps.on(@rota, @day).filter(gap => match @line() {
     :person(_) => true
-    :shift(shift) => gap.duty.shift == shift
+    :shift(shift) => gap.shift == shift
     :skill(post) => gap.post == post
   })
 }
@@ -113,10 +113,10 @@ pub fn App.open_chooser(edit self) {
 }
 
 pub fn App.fill_gap(edit self, gap: Gap, row: Size) {
-  @change([Change { row, day: gap.duty.day, shift: gap.duty.shift }])
+  @change([Change { row, day: gap.day, shift: gap.shift }])
   @dialog = none
   name = @rota.workers[row].person.name
-  @notice = "{name} takes the {gap.duty.shift.name} on {dates.day_text(gap.duty.day)}."
+  @notice = "{name} takes the {gap.shift.name} on {dates.day_text(gap.day)}."
 }
 
 pub fn App.open_pattern(edit self) {

@@ -50,7 +50,7 @@ fn of_skill(rota: Rota, post: Post, day: Day) -> List<Run> {
   var lines: List<Run> = [Run { text: "{dates.day_text(day)}: {rota.skills[post]} {verdict}." }]
   for gap in open {
     names = gaps.suggestions(rota, gap).map(found => rota.workers[found.row].person.name)
-    text = "{gap.duty.shift.title}, {gap.short} short. Could take it: {list_or(names, "nobody")}"
+    text = "{gap.shift.title}, {gap.short} short. Could take it: {list_or(names, "nobody")}"
     lines.push(if names.is_empty() { warning(text) } else { Run { text } })
   }
 

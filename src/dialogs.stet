@@ -131,12 +131,17 @@ fn choose_person(edit app: App, chooser: Chooser) {
 fn gap_title(rota: Rota, chooser: Chooser) -> Text {
   gap = chooser.gaps[chooser.tab]
   place = if chooser.gaps.size > 1 { " (gap {chooser.tab + 1} of {chooser.gaps.size})" } else { "" }
-  "{gap.duty.shift.title}: short of {gap.short} {rota.skills[gap.post]}{place}"
+  "{gap.shift.title}: short of {gap.short} {rota.skills[gap.post]}{place}"
 }
 
 fn name_cell(rota: Rota, row: Size) -> Text {
   name = tui.truncate(rota.workers[row].person.name, name_width - 1)
   name + " ".repeat(name_width - tui.display_width(name))
+}
+
+// Describes the hours that a person would have if they took the gap's shift.
+fn hours_with(rota: Rota, gap: Gap, row: Size) -> Text {
+  details.hours_text(rota, row, gap.day, rota.timetable.duty(gap.day, gap.shift).minutes())
 }
 
 fn suggestion_text(rota: Rota, gap: Gap, suggestion: Suggestion) -> Text {
@@ -146,7 +151,7 @@ fn suggestion_text(rota: Rota, gap: Gap, suggestion: Suggestion) -> Text {
     :fills_first(post) => ", fills {rota.skills[post]} first"
   }
 
-  total = details.hours_text(rota, suggestion.row, gap.duty.day, gap.duty.minutes())
+  total = hours_with(rota, gap, suggestion.row)
   "{name_cell(rota, suggestion.row)}{total}{note}"
 }
 
@@ -154,7 +159,7 @@ fn objection_text(rota: Rota, gap: Gap, row: Size, objection: Objection) -> Text
   match objection {
     :already_working(shift) => "Already on the {shift.name}"
     :on_leave => "It would fall on leave"
-    :short_rest(rest) => details.rest_text(rest, gap.duty.day)
-    :over_hours => "It would make {details.hours_text(rota, row, gap.duty.day, gap.duty.minutes())}"
+    :short_rest(rest) => details.rest_text(rest, gap.day)
+    :over_hours => "It would make {hours_with(rota, gap, row)}"
   }
 }

@@ -26,12 +26,20 @@ pub fn Diary.on(self, day: Date) -> Duty? {
 }
 
 pub fn Diary.clear(edit self, day: Date) {
+  claim every duty: Duty {
+    @duties.has(duty) == ((old @duties).has(duty) and duty.day != day)
+  }
+
   at = @position(day)
   if at < @duties.size and @duties[at].day == day { _ = @duties.remove(at) }
 }
 
 // Replaces any shift that's already on that day.
 pub fn Diary.put(edit self, duty: Duty) {
+  claim every other: Duty {
+    @duties.has(other) == (other == duty or ((old @duties).has(other) and other.day != duty.day))
+  }
+
   claim if every other in old @duties { other.day != duty.day } {
     any at in 0..=(old @duties).size {
       @duties == (old @duties)[..at] + [duty] + (old @duties)[at..]

@@ -7,7 +7,7 @@ import ./shifts { Duty, Shift }
 import ./staffing { Staffing }
 
 // A shift that's `short` of that many people in one kind of post.
-pub data Gap { duty: Duty, post: Post, short: Size }
+pub data Gap { day: Day, shift: Shift, post: Post, short: Size }
 
 pub fn on(rota: Rota, day: Day) -> List<Gap> {
   var gaps = List<Gap>()
@@ -15,9 +15,7 @@ pub fn on(rota: Rota, day: Day) -> List<Gap> {
     found = staffing.of(rota, day, shift)
     for post in 0..found.needs.size {
       short = found.shortage(post)
-      if short > 0 {
-        gaps.push(Gap { duty: rota.timetable.duty(day, shift), post, short })
-      }
+      if short > 0 { gaps.push(Gap { day, shift, post, short }) }
     }
   }
 
@@ -32,9 +30,9 @@ pub type Effect =
 
 pub data Suggestion { row: Size, effect: Effect }
 
-spec fn is_qualified(rota: Rota, gap: Gap, row: Int) -> Bool {
-  rota.may_work(row, gap.duty)
-    and rota.skills.get(gap.post) is some(skill)
+spec fn is_qualified(rota: Rota, duty: Duty, post: Post, row: Int) -> Bool {
+  rota.may_work(row, duty)
+    and rota.skills.get(post) is some(skill)
     and rota.workers[row].person.skills.has(skill)
 }
 
@@ -42,32 +40,35 @@ spec fn is_qualified(rota: Rota, gap: Gap, row: Int) -> Bool {
 pub fn suggestions(rota: Rota, gap: Gap) -> List<Suggestion> {
   // Nobody is suggested for a shift that would break their leave, rest or hours limit.
   claim every suggestion in result {
-    suggestion.row < rota.workers.size and rota.may_work(suggestion.row, gap.duty)
+    suggestion.row < rota.workers.size
+      and rota.may_work(suggestion.row, rota.timetable.duty(gap.day, gap.shift))
   }
 
   // Nobody with the skill who could legally work the shift is left out.
   claim every row in 0..rota.workers.size {
-    if is_qualified(rota, gap, row) { result.any(suggestion => suggestion.row == row) }
+    if is_qualified(rota, rota.timetable.duty(gap.day, gap.shift), gap.post, row) {
+      result.any(suggestion => suggestion.row == row)
+    }
   }
 
-  current = staffing.of(rota, gap.duty.day, gap.duty.shift)
+  duty = rota.timetable.duty(gap.day, gap.shift)
+  current = staffing.of(rota, gap.day, gap.shift)
   var found = List<Suggestion>()
   for row in 0..rota.workers.size {
     invariant every earlier in 0..row {
-      if is_qualified(rota, gap, earlier) { found.any(suggestion => suggestion.row == earlier) }
+      if is_qualified(rota, duty, gap.post, earlier) {
+        found.any(suggestion => suggestion.row == earlier)
+      }
     }
 
-    if rota.objection(row, gap.duty) is not none { continue }
+    if rota.objection(row, duty) is not none { continue }
     if effect_of(rota, current, row, gap.post) is some(effect) {
       found.push(Suggestion { row, effect })
     }
   }
 
   found.sorted_by(
-    each_one => (
-      each_one.effect is :fills_first(_),
-      -rota.minutes_to_spare(each_one.row, gap.duty.day),
-    )
+    each_one => (each_one.effect is :fills_first(_), -rota.minutes_to_spare(each_one.row, gap.day))
   )
 }
 
@@ -86,10 +87,11 @@ fn effect_of(rota: Rota, current: Staffing, row: Size, post: Post) -> Effect? {
 
 // Returns the people who have the skill but may not work the shift, each with the reason.
 pub fn ruled_out(rota: Rota, gap: Gap) -> List<(Size, Objection)> {
+  duty = rota.timetable.duty(gap.day, gap.shift)
   var found = List<(Size, Objection)>()
   for row, worker in rota.workers {
     if not worker.person.skills.has(rota.skills[gap.post]) { continue }
-    if rota.objection(row, gap.duty) is some(objection) { found.push((row, objection)) }
+    if rota.objection(row, duty) is some(objection) { found.push((row, objection)) }
   }
 
   found

@@ -4,7 +4,7 @@ const senior = 0
 const nurse = 1
 
 fn gap_on(plan: Rota, date: Str, shift: Shift, post: Post) -> Gap {
-  on(plan, day(date)).first_where(gap => gap.duty.shift == shift and gap.post == post)
+  on(plan, day(date)).first_where(gap => gap.shift == shift and gap.post == post)
     else panic("there's no such gap")
 }
 

@@ -210,7 +210,7 @@ test "the flags on rest, leave and hours are the model's" (world: World) {
 
 fn listings_on(plan: Rota, day: Day) -> List<Listing> {
   gaps.on(plan, day).map(gap => Listing {
-    shift: gap.duty.shift,
+    shift: gap.shift,
     post: gap.post,
     short: gap.short,
     people: gaps.suggestions(plan, gap).map(found => (found.row, found.effect)),

@@ -28,6 +28,10 @@ pub type Rota {
   pub readonly skills: List<Text>,
   pub min_rest: Minutes = usual_min_rest,
 }
+  // Each shift in a diary has the times that the timetable gives for its day.
+  claim every worker in @workers {
+    every duty in worker.diary.duties { duty == @timetable.duty(duty.day, duty.shift) }
+  }
 
 pub fn Rota.new(workplace: Workplace) -> Rota {
   var skills = List<Text>()
