@@ -54,24 +54,88 @@ pub fn Rota.needed(self, day: Date, shift: Shift, skill: Str) -> Size {
 
 pub fn Rota.shift_on(self, row: Size, day: Date) -> Shift? { @workers[row].diary.on(day)?.shift }
 
+// Whether all that was loaded is the same: the people, the times and the cover that's needed.
+pub spec fn Rota.has_workplace_of(self, other: Rota) -> Bool {
+  identical(self, Rota { ..other, workers: @workers, min_rest: @min_rest })
+    and @workers.size == other.workers.size
+    and every row in 0..@workers.size { @workers[row].person == other.workers[row].person }
+}
+
 // A shift of none is a day off.
 pub fn Rota.set(edit self, row: Size, day: Day, shift: Shift?) {
+  claim @has_workplace_of(old self) and @min_rest == old @min_rest
+
+  // That cell gets the shift, and every other is left alone.
+  claim every other_row in 0..@workers.size {
+    every date: Date {
+      @shift_on(other_row, date)
+        == if other_row == row and date == day {
+          shift
+        } else {
+          (old self).shift_on(other_row, date)
+        }
+    }
+  }
+
   edit diary = @workers[row].diary
   if shift is some(chosen) { diary.put(@timetable.duty(day, chosen)) } else { diary.clear(day) }
 }
 
 pub data Change { row: Size, day: Day, shift: Shift? }
 
+// What a cell that held `before` holds after the changes. The last one that names it decides.
+pub spec fn cell_after(changes: [Change], row: Int, day: Date, before: Shift?) -> Shift? {
+  last = changes.last() else return before
+  if last.row == row and last.day == day { return last.shift }
+  cell_after(changes[..changes.size - 1], row, day, before)
+}
+
+// Whether the cells are exactly those of `before` with the changes made.
+pub spec fn Rota.follows(self, before: Rota, changes: [Change]) -> Bool {
+  @workers.size == before.workers.size and every row in 0..@workers.size {
+    every day: Date {
+      @shift_on(row, day) == cell_after(changes, row, day, before.shift_on(row, day))
+    }
+  }
+}
+
 // Makes the changes, and returns those that would undo them. A cell that's the same needs none.
 pub fn Rota.apply(edit self, changes: [Change]) -> List<Change> {
+  claim @has_workplace_of(old self) and @min_rest == old @min_rest
+  claim @follows(old self, changes)
+  claim (old self).follows(self, result)
+
   var undo = List<Change>()
-  for change in changes {
+  for at, change in changes {
+    invariant @has_workplace_of(old self) and @min_rest == old @min_rest
+    invariant @follows(old self, changes[..at])
+    invariant (old self).follows(self, undo.reversed())
+
     before = @shift_on(change.row, change.day)
-    if before != change.shift { undo.push(Change { ..change, shift: before }) }
+    if before != change.shift {
+      back = Change { ..change, shift: before }
+      proof first_change_comes_first(back, undo.reversed())
+      prove (undo + [back]).reversed() == [back] + undo.reversed()
+      undo.push(back)
+    }
+
     @set(change.row, change.day, change.shift)
   }
 
   undo.reversed()
+}
+
+proof fn first_change_comes_first(first: Change, rest: [Change]) {
+  claim every row: Int, day: Date, before: Shift? {
+    cell_after([first] + rest, row, day, before) == cell_after(
+      rest,
+      row,
+      day,
+      if first.row == row and first.day == day { first.shift } else { before },
+    )
+  }
+
+  if rest.size > 0 { first_change_comes_first(first, rest[..rest.size - 1]) }
 }
 
 // Returns none on a day off.
