@@ -33,6 +33,32 @@ pub type App {
   pub notice: Text = "",
   pub readonly has_unsaved_changes: Bool = false,
   undo_steps: List<List<Change>> = [],
+
+  // The rota as it was before each change that hasn't been undone.
+  past: ProofOnly<List<Rota>> = proof_only([]),
+}
+  claim leads_back(@rota, @undo_steps, @past)
+
+  // Every change to the shifts can be undone.
+  claim every method except [undo] {
+    (identical(@past, old @past) and @rota.follows(old @rota, []))
+      or identical(@past, old @past + [old @rota])
+  }
+
+  // No change is forgotten about when the supervisor quits.
+  claim every method except [save] {
+    @has_unsaved_changes
+      or (not old @has_unsaved_changes
+        and @rota.follows(old @rota, [])
+        and @rota.min_rest == old @rota.min_rest)
+  }
+
+  claim every method { @rota.has_workplace_of(old @rota) }
+
+// Whether each step, starting with the last, leads from `now` to the rota before it.
+spec fn leads_back(now: Rota, steps: [List<Change>], past: [Rota]) -> Bool {
+  steps.size == past.size
+    and every at in 0..past.size { past[at].follows(past.get(at + 1) else now, steps[at]) }
 }
 
 pub fn App.new(take rota: Rota, day: Day) -> App { App { rota, day } }
@@ -65,32 +91,51 @@ pub fn App.move_months(edit self, months: Int) {
 }
 
 fn App.change(edit self, changes: [Change]) {
+  claim @rota.follows(old @rota, changes) and @rota.min_rest == old @rota.min_rest
+
+  spec before = @rota
   step = @rota.apply(changes)
   if step.is_empty() { return }
+  @past = proof_only(@past + [before])
   @undo_steps.push(step)
   @has_unsaved_changes = true
 }
 
 // The cursor goes to what was undone, which may be in another month.
 pub fn App.undo(edit self) {
+  // Every cell is put back as it was before the latest change that hasn't been undone.
+  claim @rota.follows((old @past).last() else old @rota, [])
+  claim identical(@past, (old @past)[..max((old @past).size - 1, 0)])
+  claim @rota.min_rest == old @rota.min_rest
+
   some(step) = @undo_steps.pop() else {
     @notice = "There's nothing to undo."
     return
   }
 
+  @past = proof_only(@past[..@past.size - 1])
   first = @rota.apply(step)[0]
   (@row, @day) = (first.row, first.day)
   @has_unsaved_changes = true
 }
 
+// Whether the cell that was under the cursor, if any, now has `shift`, and no other has changed.
+spec fn App.has_typed(self, before: App, shift: Shift?) -> Bool {
+  @rota.follows(before.rota, [Change { row: before.row, day: before.day, shift }])
+}
+
 // Fills the cell and moves on, so that a row can be typed straight through.
 pub fn App.type_shift(edit self, shift: Shift?) {
+  claim @has_typed(old self, shift)
+
   :person(row) = @line() else return
   @change([Change { row, day: @day, shift }])
   @move_days(1)
 }
 
 pub fn App.clear_cell(edit self) {
+  claim @has_typed(old self, none)
+
   if @line() is :person(row) { @change([Change { row, day: @day, shift: none }]) }
 }
 
@@ -160,6 +205,8 @@ pub data SaveReport { is_saved: Bool, message: Text }
 
 // Returns true if the rota was saved.
 pub fn App.save(edit self, write: fn(Rota) -> SaveReport) -> Bool {
+  claim result or @has_unsaved_changes == old @has_unsaved_changes
+
   report = write(@rota)
   @notice = report.message
   if report.is_saved { @has_unsaved_changes = false }
