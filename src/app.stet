@@ -158,7 +158,22 @@ pub fn App.open_chooser(edit self) {
 }
 
 pub fn App.fill_gap(edit self, gap: Gap, row: Size) {
+  // Every caller has to show that the person may work this very shift, on the rota as it is now.
+  proved require @rota.may_work(row, @rota.timetable.duty(gap.day, gap.shift))
+  claim @rota.workers[row].diary.on(gap.day) == (old @rota).timetable.duty(gap.day, gap.shift)
+  claim @rota.follows(old @rota, [Change { row, day: gap.day, shift: gap.shift }])
+
+  // Nobody whose shifts were within the rules is put outside them.
+  claim @rota.does_no_harm(old @rota)
+
+  spec before = @rota
   @change([Change { row, day: gap.day, shift: gap.shift }])
+  prove every duty in @rota.workers[row].diary.duties {
+    if duty.day == gap.day { @rota.does_no_harm(before) }
+  } by {
+    rota.giving_a_legal_shift_does_no_harm(before, @rota, row, duty)
+  }
+
   @dialog = none
   name = @rota.workers[row].person.name
   @notice = "{name} takes the {gap.shift.name} on {dates.day_text(gap.day)}."

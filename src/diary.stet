@@ -53,3 +53,26 @@ pub fn Diary.put(edit self, duty: Duty) {
     @duties.insert(at, duty)
   }
 }
+
+// The order of the days leaves only one way to list some shifts.
+pub proof fn same_shifts(a: Diary, b: Diary) {
+  require every duty in a.duties { b.duties.has(duty) }
+  require every duty in b.duties { a.duties.has(duty) }
+  claim a.duties == b.duties
+
+  same_members_sorted(a.duties, b.duties, (x, y) => x.day < y.day)
+}
+
+pub proof fn one_more_shift(before: Diary, after: Diary, added: Duty) {
+  require after.duties.has(added)
+  require every duty in before.duties { duty.day != added.day and after.duties.has(duty) }
+  require every duty in after.duties { duty == added or before.duties.has(duty) }
+  claim any at in 0..=before.duties.size {
+    after.duties == before.duties[..at] + [added] + before.duties[at..]
+  }
+
+  if after.duties.find(added) is some(at) {
+    same_members_sorted(before.duties, after.duties.without(at), (x, y) => x.day < y.day)
+    prove after.duties == before.duties[..at] + [added] + before.duties[at..]
+  }
+}

@@ -1,5 +1,7 @@
 // Who works which shift. A rota has no ends: a month is only the part of it that's on the screen,
 // so the rules see the months on either side without any special case.
+part proofs/rota
+
 import time { Date }
 import ./dates { Day }
 import ./diary { Diary }
@@ -125,19 +127,6 @@ pub fn Rota.apply(edit self, changes: [Change]) -> List<Change> {
   undo.reversed()
 }
 
-proof fn first_change_comes_first(first: Change, rest: [Change]) {
-  claim every row: Int, day: Date, before: Shift? {
-    cell_after([first] + rest, row, day, before) == cell_after(
-      rest,
-      row,
-      day,
-      if first.row == row and first.day == day { first.shift } else { before },
-    )
-  }
-
-  if rest.size > 0 { first_change_comes_first(first, rest[..rest.size - 1]) }
-}
-
 // Returns none on a day off.
 pub fn Rota.flags_on(self, row: Size, day: Date) -> Flags? {
   worker = @workers[row]
@@ -164,4 +153,16 @@ pub fn Rota.objection(self, row: Size, duty: Duty) -> Objection? {
   claim (result is none) == @may_work(row, duty)
 
   rules.objection(@workers[row].person, @workers[row].diary.duties, duty, @min_rest)
+}
+
+// Whether all of a person's shifts, taken together, respect their leave, rest and hours.
+spec fn Rota.is_lawful(self, row: Int) -> Bool {
+  0 <= row < @workers.size
+    and rules.is_lawful(@workers[row].person, @workers[row].diary.duties, @min_rest)
+}
+
+pub spec fn Rota.does_no_harm(self, before: Rota) -> Bool {
+  every row in 0..@workers.size {
+    if before.is_lawful(row) { @is_lawful(row) }
+  }
 }
