@@ -161,6 +161,13 @@ table shift_color(shift: Shift) -> tui.Color {
 
 // A broken rule has a mark as well as a color, for terminals and people that can't tell colors.
 fn shift_cell(app: App, row: Size, date: Date) -> (Text, Style) {
+  // Leave hides the mark for hours, but nothing hides a short rest.
+  claim if app.rota.flags_on(row, date) is some(flags) {
+    result.0.ends_with("!") == (flags.short_rest is not none)
+      and result.0.starts_with("*") == flags.breaks_leave
+      and result.0.starts_with("+") == (flags.is_over_hours and not flags.breaks_leave)
+  }
+
   some(shift) = app.rota.shift_on(row, date) else {
     is_away = rules.is_on_leave(app.rota.workers[row].person, date)
     return if is_away { ("~~~", Style { color: :blue }) } else { (" · ", muted) }

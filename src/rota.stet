@@ -129,6 +129,14 @@ pub fn Rota.apply(edit self, changes: [Change]) -> List<Change> {
 
 // Returns none on a day off.
 pub fn Rota.flags_on(self, row: Size, day: Date) -> Flags? {
+  claim (result is none) == (@shift_on(row, day) is none)
+  claim every duty in @workers[row].diary.duties {
+    if duty.day == day {
+      result is some(flags)
+        and flags.are_right(@workers[row].person, @workers[row].diary.duties, duty, @min_rest)
+    }
+  }
+
   worker = @workers[row]
   rules.flags(worker.person, worker.diary.duties, try worker.diary.on(day), @min_rest)
 }

@@ -29,6 +29,15 @@ pub spec fn worked_in_period(duties: [Duty], per: Period, day: Date) -> Int {
   duties.sum(duty => if share_period(per, duty.day, day) { duty.end - duty.start } else { 0 })
 }
 
+// Whether the shifts of `day`'s week or month, up to and including that day's, pass the limit.
+pub spec fn is_over_by(person: Person, duties: [Duty], day: Date) -> Bool {
+  duties.sum(duty => if duty.day <= day and share_period(person.contract.per, duty.day, day) {
+    duty.end - duty.start
+  } else {
+    0
+  }) > person.contract.minutes
+}
+
 // Whether the person may work `duty` as well as `duties`.
 pub spec fn is_legal(person: Person, duties: [Duty], duty: Duty, min_rest: Int) -> Bool {
   (every other in duties { other.day != duty.day })
@@ -98,15 +107,46 @@ pub fn minutes_worked(duties: [Duty], per: Period, day: Date) -> Minutes {
 // limit, since flagging the whole month would hide where the trouble starts.
 pub data Flags { breaks_leave: Bool, short_rest: Rest?, is_over_hours: Bool }
 
+pub spec fn Flags.are_right(
+  self,
+  person: Person,
+  duties: [Duty],
+  duty: Duty,
+  min_rest: Int,
+) -> Bool {
+  @breaks_leave == not keeps_leave(person, duty)
+    and (@short_rest is none) == keeps_rest(duties, duty, min_rest)
+    and @is_over_hours == is_over_by(person, duties, duty.day)
+}
+
 pub fn flags(person: Person, duties: [Duty], duty: Duty, min_rest: Minutes) -> Flags {
-  claim result.breaks_leave == not keeps_leave(person, duty)
-  claim (result.short_rest is none) == keeps_rest(duties, duty, min_rest)
+  proved require every i in 0..duties.size {
+    every j in 0..i { duties[j].day < duties[i].day }
+  }
+
+  claim result.are_right(person, duties, duty, min_rest)
 
   so_far = duties[..duties.partition_point(other => other.day <= duty.day)]
   Flags {
     breaks_leave: breaks_leave(person, duty),
     short_rest: short_rest(duties, duty, min_rest),
     is_over_hours: minutes_worked(so_far, person.contract.per, duty.day) > person.contract.minutes,
+  }
+}
+
+// No overwork goes unflagged, and there's no false alarm: a week or a month has a flagged shift
+// exactly when its total is over the limit.
+pub proof fn overwork_is_flagged(person: Person, duties: [Duty], day: Date) {
+  claim (worked_in_period(duties, person.contract.per, day) > person.contract.minutes)
+    == any duty in duties {
+      share_period(person.contract.per, duty.day, day) and is_over_by(person, duties, duty.day)
+    }
+
+  per = person.contract.per
+  if duties.filter(duty => share_period(per, duty.day, day)).max_by(duty => duty.day.day_number())
+      is some(latest) {
+    prove (worked_in_period(duties, per, day) > person.contract.minutes)
+      == is_over_by(person, duties, latest.day)
   }
 }
 
