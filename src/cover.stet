@@ -21,6 +21,29 @@ pub spec fn is_arrangement(crew: [Skills], needs: [Need], posts: [Post?]) -> Boo
 
 pub spec fn filled(posts: [Post?]) -> Int { posts.count(held => held is not none) }
 
+// Counts the posts that are filled among the first `end` needs.
+pub spec fn filled_before(posts: [Post?], end: Int) -> Int {
+  posts.count(held => held is some(post) and post < end)
+}
+
+spec fn is_best_before(crew: [Skills], needs: [Need], posts: [Post?], end: Int) -> Bool {
+  every other: [Post?] {
+    if is_arrangement(crew, needs, other) { filled_before(other, end) <= filled_before(posts, end) }
+  }
+}
+
+// No other arrangement fills more of the first need, or of the first two together, and so on. So a
+// shortage is never put down to one skill for the sake of a later one.
+pub spec fn favors_earlier_needs(crew: [Skills], needs: [Need], posts: [Post?]) -> Bool {
+  every end in 0..=needs.size { is_best_before(crew, needs, posts, end) }
+}
+
+spec fn is_unused_from(posts: [Post?], end: Int) -> Bool {
+  every held in posts {
+    if held is some(post) { post < end }
+  }
+}
+
 pub fn holders(posts: [Post?], post: Post) -> Size { posts.count(held => held == post) }
 
 // Returns each member's post. If not all of them can be filled, the earlier needs come first.
@@ -32,16 +55,28 @@ pub fn arrange(crew: [Skills], needs: [Need]) -> List<Post?> {
     if is_arrangement(crew, needs, other) { filled(other) <= filled(result) }
   }
 
+  claim favors_earlier_needs(crew, needs, result)
+
   var posts = List<Post?>.filled(crew.size, none)
   loop {
     invariant is_arrangement(crew, needs, posts)  // Each round fills one more post.
+    invariant every end in 0..=needs.size {
+      is_unused_from(posts, end) or is_best_before(crew, needs, posts, end)
+    }
 
     movers = find_movers(crew, needs, posts)
-    some(vacancy) = first_vacancy(needs, posts, movers) else {
+    found = first_vacancy(needs, posts, movers)
+    prove every end in 0..=(found else needs.size) { is_best_before(crew, needs, posts, end) } by {
+      if is_unused_from(posts, end) { none_fills_more(crew, needs, posts, movers, end) }
+    }
+
+    some(vacancy) = found else {
       prove every other: [Post?] {
         if is_arrangement(crew, needs, other) { filled(other) <= filled(posts) }
       } by {
-        none_fills_more(crew, needs, posts, movers, other)
+        prove is_best_before(crew, needs, posts, needs.size)
+        prove filled(other) == filled_before(other, needs.size)
+        prove filled(posts) == filled_before(posts, needs.size)
       }
 
       return posts
@@ -118,39 +153,47 @@ fn fill(crew: [Skills], needs: [Need], edit posts: List<Post?>, movers: [Size?],
   proved require is_arrangement(crew, needs, posts), are_qualified(crew, needs, movers)
   proved require first < needs.size and holders(posts, first) < needs[first].count
   claim is_arrangement(crew, needs, posts)
+  claim every end in 0..=needs.size {
+    filled_before(posts, end) >= filled_before(old posts, end)
+      and if first < end and is_unused_from(old posts, end) { is_unused_from(posts, end) }
+  }
 
   var vacancy = first
   loop {
     invariant is_arrangement(crew, needs, posts)
     invariant vacancy < needs.size and holders(posts, vacancy) < needs[vacancy].count
+    invariant every end in 0..=needs.size {
+      filled_before(posts, end) + (if vacancy < end { 1 } else { 0 })
+          >= filled_before(old posts, end)
+        and if first < end and is_unused_from(old posts, end) {
+          is_unused_from(posts, end) and vacancy < end
+        }
+    }
 
     member = movers[vacancy] else panic("a member only moves if their post has a mover")
     vacancy = replace(edit posts[member], vacancy) else return
   }
 }
 
-// Why the arrangement is the best. Posts that have a mover are full, so no other arrangement has
-// more people in those. And everyone who could hold one of the rest already does.
-proof fn none_fills_more(
-  crew: [Skills],
-  needs: [Need],
-  posts: [Post?],
-  movers: [Size?],
-  other: [Post?],
-) {
-  require movers.size == needs.size, is_arrangement(crew, needs, posts)
-  require are_complete(crew, needs, posts, movers)
-  require every post in 0..needs.size {
+// Why the arrangement is the best for the needs before `end`. Those that have a mover are full, so
+// no other arrangement has more people in them. And everyone who could hold one of the rest already
+// does.
+proof fn none_fills_more(crew: [Skills], needs: [Need], posts: [Post?], movers: [Size?], end: Int) {
+  require 0 <= end <= needs.size, movers.size == needs.size, is_arrangement(crew, needs, posts)
+  require are_complete(crew, needs, posts, movers), is_unused_from(posts, end)
+  require every post in 0..end {
     movers[post] is none or posts.count(held => held == post) >= needs[post].count
   }
 
-  claim if is_arrangement(crew, needs, other) { filled(other) <= filled(posts) }
+  claim is_best_before(crew, needs, posts, end)
 
-  if is_arrangement(crew, needs, other) {
-    no_more_movable(other, posts, movers, movers.size)
+  prove every other: [Post?] {
+    if is_arrangement(crew, needs, other) { filled_before(other, end) <= filled_before(posts, end) }
+  } by {
+    no_more_movable(other, posts, movers, end)
     no_more_stuck(other, posts, movers)
-    stuck_or_movable(other, movers)
-    stuck_or_movable(posts, movers)
+    stuck_or_movable(other, movers, end)
+    stuck_or_movable(posts, movers, end)
   }
 }
 
@@ -163,14 +206,13 @@ spec fn movable(posts: [Post?], movers: [Size?], end: Int) -> Int {
   posts.count(held => held is some(post) and post < end and not is_stuck(held, movers))
 }
 
-proof fn stuck_or_movable(posts: [Post?], movers: [Size?]) {
-  require every held in posts {
-    if held is some(post) { post < movers.size }
+proof fn stuck_or_movable(posts: [Post?], movers: [Size?], end: Int) {
+  claim filled_before(posts, end) <= stuck(posts, movers) + movable(posts, movers, end)
+  claim if is_unused_from(posts, end) {
+    filled_before(posts, end) == stuck(posts, movers) + movable(posts, movers, end)
   }
 
-  claim filled(posts) == stuck(posts, movers) + movable(posts, movers, movers.size)
-
-  if posts.size > 0 { stuck_or_movable(posts[..posts.size - 1], movers) }
+  if posts.size > 0 { stuck_or_movable(posts[..posts.size - 1], movers, end) }
 }
 
 proof fn no_more_stuck(other: [Post?], posts: [Post?], movers: [Size?]) {

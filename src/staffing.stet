@@ -17,6 +17,7 @@ pub type Staffing {
   claim every other: [Post?] {
     if cover.is_arrangement(@crew, @needs, other) { cover.filled(other) <= cover.filled(@posts) }
   }
+  claim cover.favors_earlier_needs(@crew, @needs, @posts)
 
 pub fn of(rota: Rota, day: Date, shift: Shift) -> Staffing {
   claim result.posts.size == rota.workers.size and result.needs.size == rota.skills.size
