@@ -38,6 +38,12 @@ pub spec fn favors_earlier_needs(crew: [Skills], needs: [Need], posts: [Post?]) 
   every end in 0..=needs.size { is_best_before(crew, needs, posts, end) }
 }
 
+pub spec fn is_full_before(needs: [Need], posts: [Post?], end: Int) -> Bool {
+  every post, need in needs {
+    if post < end { posts.count(held => held == post) == need.count }
+  }
+}
+
 spec fn is_unused_from(posts: [Post?], end: Int) -> Bool {
   every held in posts {
     if held is some(post) { post < end }
@@ -250,4 +256,25 @@ proof fn one_more_post(posts: [Post?], movers: [Size?], post: Int) {
       + if movers[post] is none { 0 } else { posts.count(held => held == post) }
 
   if posts.size > 0 { one_more_post(posts[..posts.size - 1], movers, post) }
+}
+
+proof fn one_more_need(posts: [Post?], post: Int) {
+  require post >= 0
+  claim filled_before(posts, post + 1)
+    == filled_before(posts, post) + posts.count(held => held == post)
+
+  if posts.size > 0 { one_more_need(posts[..posts.size - 1], post) }
+}
+
+// No need has a surplus, so the totals only match if each one is met.
+pub proof fn filled_reaches_needs(crew: [Skills], needs: [Need], posts: [Post?], end: Int) {
+  require 0 <= end <= needs.size, is_arrangement(crew, needs, posts)
+  claim filled_before(posts, end) <= needs[..end].sum(need => need.count)
+  claim (filled_before(posts, end) == needs[..end].sum(need => need.count))
+    == is_full_before(needs, posts, end)
+
+  if end > 0 {
+    filled_reaches_needs(crew, needs, posts, end - 1)
+    one_more_need(posts, end - 1)
+  }
 }

@@ -9,11 +9,31 @@ import ./staffing { Staffing }
 // A shift that's `short` of that many people in one kind of post.
 pub data Gap { day: Day, shift: Shift, post: Post, short: Size }
 
+pub spec fn is_gap(rota: Rota, day: Day, gap: Gap) -> Bool {
+  gap.day == day
+    and gap.post < rota.skills.size
+    and gap.short > 0
+    and gap.short == staffing.of(rota, day, gap.shift).shortage(gap.post)
+}
+
 pub fn on(rota: Rota, day: Day) -> List<Gap> {
+  // Every shortage is listed, and nothing else is.
+  claim every gap: Gap { result.has(gap) == is_gap(rota, day, gap) }
+
   var gaps = List<Gap>()
-  for shift in Shift.all {
+  for at, shift in Shift.all {
+    invariant every gap: Gap {
+      gaps.has(gap) == (Int(gap.shift) < at and is_gap(rota, day, gap))
+    }
+
     found = staffing.of(rota, day, shift)
     for post in 0..found.needs.size {
+      invariant every gap: Gap {
+        gaps.has(gap)
+          == ((Int(gap.shift) < at or (gap.shift == shift and gap.post < post))
+            and is_gap(rota, day, gap))
+      }
+
       short = found.shortage(post)
       if short > 0 { gaps.push(Gap { day, shift, post, short }) }
     }

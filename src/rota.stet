@@ -35,7 +35,17 @@ pub type Rota {
     every duty in worker.diary.duties { duty == @timetable.duty(duty.day, duty.shift) }
   }
 
+  // Each skill that's required has one line in the footer.
+  claim every requirement in @requirements { @skills.has(requirement.skill) }
+  claim every i in 0..@skills.size {
+    every j in 0..i { @skills[j] != @skills[i] }
+  }
+
 pub fn Rota.new(workplace: Workplace) -> Rota {
+  claim result.workers.map(worker => worker.person) == workplace.people
+  claim identical(result.timetable, workplace.timetable)
+  claim result.requirements == workplace.requirements
+
   var skills = List<Text>()
   for requirement in workplace.requirements { skills.push_unique(requirement.skill) }
   Rota {
@@ -46,7 +56,17 @@ pub fn Rota.new(workplace: Workplace) -> Rota {
   }
 }
 
+spec fn Requirement.is_for(self, day: Date, shift: Shift, skill: Str) -> Bool {
+  @shift == shift and @weekday == day.weekday() and @skill == skill
+}
+
 pub fn Rota.needed(self, day: Date, shift: Shift, skill: Str) -> Size {
+  claim if @requirements.any(listed => listed.is_for(day, shift, skill)) {
+    @requirements.any(listed => listed.is_for(day, shift, skill) and listed.count == result)
+  } else {
+    result == 0
+  }
+
   weekday = day.weekday()
   found = @requirements.first_where(
     it => it.shift == shift and it.weekday == weekday and it.skill == skill

@@ -21,8 +21,13 @@ pub type Staffing {
 
 pub fn of(rota: Rota, day: Date, shift: Shift) -> Staffing {
   claim result.posts.size == rota.workers.size and result.needs.size == rota.skills.size
+  claim result.head_count == rota.workers.count(worker => is_present(worker, day, shift))
+  claim every post, need in result.needs {
+    need.skill == rota.skills[post] and need.count == rota.needed(day, shift, need.skill)
+  }
+
   claim every row, worker in rota.workers {
-    if is_present(worker, day, shift) { result.crew[row] == worker.person.skills }
+    result.crew[row] == if is_present(worker, day, shift) { worker.person.skills } else { [] }
   }
 
   claim every row in 0..rota.workers.size {
@@ -44,6 +49,15 @@ fn skills_brought(worker: Worker, day: Date, shift: Shift) -> Skills {
 
 // A shift that's been typed is no cover if the person is on leave, or still on an earlier shift.
 fn is_present(worker: Worker, day: Date, shift: Shift) -> Bool {
+  claim result == any duty in worker.diary.duties {
+    duty.day == day
+      and duty.shift == shift
+      and rules.keeps_leave(worker.person, duty)
+      and every earlier in worker.diary.duties {
+        if earlier.day < day { earlier.end <= duty.start or duty.end <= earlier.start }
+      }
+  }
+
   duty = worker.diary.on(day) else return false
   duty.shift == shift
     and not rules.breaks_leave(worker.person, duty)
@@ -67,7 +81,23 @@ pub fn Staffing.shortage(self, post: Post) -> Size {
   @needs[post].count - cover.holders(@posts, post)
 }
 
-pub fn Staffing.is_short(self) -> Bool { @needs.sum(need => need.count) > @filled() }
+pub fn Staffing.is_short(self) -> Bool {
+  claim result == not cover.is_full_before(@needs, @posts, @needs.size)
+
+  // No shortage is shown if the people on the shift could cover it between them.
+  claim every other: [Post?] {
+    if cover.is_arrangement(@crew, @needs, other)
+        and cover.is_full_before(@needs, other, @needs.size) {
+      not result
+    }
+  } by {
+    cover.filled_reaches_needs(@crew, @needs, other, @needs.size)
+  }
+
+  proof cover.filled_reaches_needs(@crew, @needs, @posts, @needs.size)
+  prove cover.filled(@posts) == cover.filled_before(@posts, @needs.size)
+  @needs.sum(need => need.count) > @filled()
+}
 
 pub fn Staffing.filled(self) -> Size { @posts.count(held => held is not none) }
 
