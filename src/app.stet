@@ -160,8 +160,9 @@ pub fn App.open_chooser(edit self) {
 pub fn App.fill_gap(edit self, gap: Gap, row: Size) {
   // Every caller has to show that the person may work this very shift, on the rota as it is now.
   proved require @rota.may_work(row, @rota.timetable.duty(gap.day, gap.shift))
-  claim @rota.workers[row].diary.on(gap.day) == (old @rota).timetable.duty(gap.day, gap.shift)
-  claim @rota.follows(old @rota, [Change { row, day: gap.day, shift: gap.shift }])
+
+  // They get that shift, and nothing else changes.
+  claim @rota.adds(old @rota, row, (old @rota).timetable.duty(gap.day, gap.shift))
 
   // Nobody whose shifts were within the rules is put outside them.
   claim @rota.does_no_harm(old @rota)

@@ -278,3 +278,50 @@ pub proof fn filled_reaches_needs(crew: [Skills], needs: [Need], posts: [Post?],
     one_more_need(posts, end - 1)
   }
 }
+
+// Someone new with the skill for a vacant post could just take it. So the best arrangement with
+// them has more holders of that post, or of an earlier one.
+pub proof fn a_skill_fills_a_post(
+  crew: [Skills],
+  needs: [Need],
+  before: [Post?],
+  member: Size,
+  skills: Skills,
+  post: Post,
+  after: [Post?],
+) {
+  require is_arrangement(crew, needs, before), member < crew.size, post < needs.size
+  require favors_earlier_needs(crew.with_item_at(member, skills), needs, after)
+  claim if before[member] is none
+      and skills.has(needs[post].skill)
+      and before.count(held => held == post) < needs[post].count {
+    any gained in 0..=post {
+      after.count(held => held == gained) > before.count(held => held == gained)
+    }
+  }
+
+  if before[member] is none
+      and skills.has(needs[post].skill)
+      and before.count(held => held == post) < needs[post].count {
+    taken = before.with_item_at(member, post)
+    prove is_arrangement(crew.with_item_at(member, skills), needs, taken)
+    prove is_best_before(crew.with_item_at(member, skills), needs, after, post + 1)
+    prove filled_before(taken, post + 1) == filled_before(before, post + 1) + 1
+    some_post_gains(before, after, post + 1)
+  }
+}
+
+proof fn some_post_gains(before: [Post?], after: [Post?], end: Int) {
+  require end >= 0
+  claim if filled_before(after, end) > filled_before(before, end) {
+    any gained in 0..end {
+      after.count(held => held == gained) > before.count(held => held == gained)
+    }
+  }
+
+  if end > 0 {
+    some_post_gains(before, after, end - 1)
+    one_more_need(before, end - 1)
+    one_more_need(after, end - 1)
+  }
+}

@@ -50,10 +50,38 @@ pub type Effect =
 
 pub data Suggestion { row: Size, effect: Effect }
 
-spec fn is_qualified(rota: Rota, duty: Duty, post: Post, row: Int) -> Bool {
-  rota.may_work(row, duty)
-    and rota.skills.get(post) is some(skill)
-    and rota.workers[row].person.skills.has(skill)
+spec fn is_qualified(rota: Rota, row: Size, post: Post) -> Bool {
+  rota.skills.get(post) is some(skill) and rota.workers[row].person.skills.has(skill)
+}
+
+// Whether the gap's shift would be less short of `post` with that person on it.
+spec fn would_shrink(rota: Rota, gap: Gap, row: Size, post: Post) -> Bool {
+  current = staffing.of(rota, gap.day, gap.shift)
+  current.joined_by(row, rota.workers[row].person.skills).shortage(post) < current.shortage(post)
+}
+
+spec fn could_fill(rota: Rota, gap: Gap, row: Size) -> Bool {
+  rota.may_work(row, rota.timetable.duty(gap.day, gap.shift))
+    and (is_qualified(rota, row, gap.post) or would_shrink(rota, gap, row, gap.post))
+}
+
+spec fn Suggestion.is_true(self, rota: Rota, gap: Gap) -> Bool {
+  is_skilled = is_qualified(rota, @row, gap.post)
+  shrinks = would_shrink(rota, gap, @row, gap.post)
+  match @effect {
+    :fills => is_skilled and shrinks
+    :frees_colleague => not is_skilled and shrinks
+    :fills_first(post) =>
+      is_skilled and not shrinks and post < gap.post and would_shrink(rota, gap, @row, post)
+  }
+}
+
+spec fn Suggestion.may_precede(self, other: Suggestion, rota: Rota, day: Day) -> Bool {
+  if (@effect is :fills_first(_)) == (other.effect is :fills_first(_)) {
+    rota.minutes_to_spare(@row, day) >= rota.minutes_to_spare(other.row, day)
+  } else {
+    other.effect is :fills_first(_)
+  }
 }
 
 // Those who'd shrink this very gap come first, and then those with the most hours to spare.
@@ -64,21 +92,29 @@ pub fn suggestions(rota: Rota, gap: Gap) -> List<Suggestion> {
       and rota.may_work(suggestion.row, rota.timetable.duty(gap.day, gap.shift))
   }
 
-  // Nobody with the skill who could legally work the shift is left out.
+  // Nobody who could legally work the shift is left out, if they have the skill or would free a
+  // colleague who has it.
   claim every row in 0..rota.workers.size {
-    if is_qualified(rota, rota.timetable.duty(gap.day, gap.shift), gap.post, row) {
-      result.any(suggestion => suggestion.row == row)
-    }
+    if could_fill(rota, gap, row) { result.any(suggestion => suggestion.row == row) }
   }
+
+  // Each of them would do what the list says.
+  claim if is_gap(rota, gap.day, gap) {
+    every suggestion in result { suggestion.is_true(rota, gap) }
+  }
+
+  claim every at in 1..result.size { result[at - 1].may_precede(result[at], rota, gap.day) }
 
   duty = rota.timetable.duty(gap.day, gap.shift)
   current = staffing.of(rota, gap.day, gap.shift)
   var found = List<Suggestion>()
   for row in 0..rota.workers.size {
     invariant every earlier in 0..row {
-      if is_qualified(rota, duty, gap.post, earlier) {
-        found.any(suggestion => suggestion.row == earlier)
-      }
+      if could_fill(rota, gap, earlier) { found.any(suggestion => suggestion.row == earlier) }
+    }
+
+    invariant every suggestion in found {
+      suggestion.row < row and if is_gap(rota, gap.day, gap) { suggestion.is_true(rota, gap) }
     }
 
     if rota.objection(row, duty) is not none { continue }
@@ -94,15 +130,23 @@ pub fn suggestions(rota: Rota, gap: Gap) -> List<Suggestion> {
 
 // Returns none if the person would be no help with that post.
 fn effect_of(rota: Rota, current: Staffing, row: Size, post: Post) -> Effect? {
-  claim if rota.workers[row].person.skills.has(rota.skills[post]) { result is not none }
-
   skills = rota.workers[row].person.skills
-  gained = current.gain_from(row, skills)
-  if not skills.has(rota.skills[post]) {
-    return if gained == post { :frees_colleague } else { none }
+  has_skill = skills.has(rota.skills[post])
+  joined = current.joined_by(row, skills)
+  if joined.shortage(post) < current.shortage(post) {
+    return if has_skill { :fills } else { :frees_colleague }
   }
 
-  if gained is some(other) and other != post { :fills_first(other) } else { :fills }
+  if not has_skill { return none }
+  for earlier in 0..post {
+    if joined.shortage(earlier) < current.shortage(earlier) { return :fills_first(earlier) }
+  }
+
+  // This is only reached if the gap has already been filled.
+  proof cover.a_skill_fills_a_post(
+    current.crew, current.needs, current.posts, row, skills, post, joined.posts,
+  )
+  :fills
 }
 
 // Returns the people who have the skill but may not work the shift, each with the reason.

@@ -169,6 +169,10 @@ pub fn Rota.minutes_worked(self, row: Size, day: Date) -> Minutes {
 
 // This is negative for someone who's over their limit.
 pub fn Rota.minutes_to_spare(self, row: Size, day: Date) -> Int {
+  spec contract = @workers[row].person.contract
+  claim result
+    == contract.minutes - rules.worked_in_period(@workers[row].diary.duties, contract.per, day)
+
   @workers[row].person.contract.minutes - @minutes_worked(row, day)
 }
 
@@ -187,6 +191,15 @@ pub fn Rota.objection(self, row: Size, duty: Duty) -> Objection? {
 spec fn Rota.is_lawful(self, row: Int) -> Bool {
   0 <= row < @workers.size
     and rules.is_lawful(@workers[row].person, @workers[row].diary.duties, @min_rest)
+}
+
+// Whether this is `before` with one more shift on one person's row.
+pub spec fn Rota.adds(self, before: Rota, row: Size, duty: Duty) -> Bool {
+  @has_workplace_of(before)
+    and @min_rest == before.min_rest
+    and row < @workers.size
+    and @workers[row].diary.duties.has(duty)
+    and @follows(before, [Change { row, day: duty.day, shift: duty.shift }])
 }
 
 pub spec fn Rota.does_no_harm(self, before: Rota) -> Bool {

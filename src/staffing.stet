@@ -3,7 +3,7 @@ import time { Date }
 import ./cover { Need, Post, Skills }
 import ./rota { Rota, Worker }
 import ./rules
-import ./shifts { Shift }
+import ./shifts { Duty, Shift }
 
 // `needs` has an entry for each of the rota's skills. `crew` and `posts` have one for each person,
 // and someone who isn't on the shift brings no skills to it.
@@ -101,14 +101,34 @@ pub fn Staffing.is_short(self) -> Bool {
 
 pub fn Staffing.filled(self) -> Size { @posts.count(held => held is not none) }
 
-// Returns the kind of post that would gain a holder if someone with these skills joined in `row`.
-pub fn Staffing.gain_from(self, row: Size, skills: Skills) -> Post? {
+// Returns the cover as it would be if someone with these skills joined the shift in `row`.
+pub fn Staffing.joined_by(self, row: Size, skills: Skills) -> Staffing {
+  claim result.needs == @needs and result.crew == @crew.with_item_at(row, skills)
+
   var crew = @crew
   crew[row] = skills
-  posts = cover.arrange(crew, @needs)
-  for post in 0..@needs.size {
-    if cover.holders(posts, post) > cover.holders(@posts, post) { return post }
+  Staffing { head_count: @head_count + 1, posts: cover.arrange(crew, @needs), needs: @needs, crew }
+}
+
+// `joined_by` foretells just what happens when someone is given a shift that they may work.
+pub proof fn giving_a_legal_shift_joins_its_crew(before: Rota, after: Rota, row: Size, duty: Duty) {
+  require before.may_work(row, duty), after.adds(before, row, duty)
+  claim if of(before, duty.day, duty.shift) returns was
+      and of(after, duty.day, duty.shift) returns now
+      and was.joined_by(row, before.workers[row].person.skills) returns foretold {
+    now.needs == foretold.needs and now.posts == foretold.posts
   }
 
-  none
+  rota.only_one_diary_grows(before, after, row, duty)
+  if of(before, duty.day, duty.shift) returns was
+      and of(after, duty.day, duty.shift) returns now
+      and was.joined_by(row, before.workers[row].person.skills) returns foretold {
+    prove every other in 0..after.workers.size {
+      if other != row { after.workers[other] == before.workers[other] }
+    }
+
+    prove now.crew[row] == foretold.crew[row]
+    prove now.crew == foretold.crew
+    prove now.needs == foretold.needs
+  }
 }

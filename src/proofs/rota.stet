@@ -14,28 +14,12 @@ proof fn first_change_comes_first(first: Change, rest: [Change]) {
   if rest.size > 0 { first_change_comes_first(first, rest[..rest.size - 1]) }
 }
 
-// A diary is fixed by the codes in its cells. So the person's has one more shift, which the rules
-// allow, and everyone else's is the same.
 pub proof fn giving_a_legal_shift_does_no_harm(before: Rota, after: Rota, row: Size, duty: Duty) {
-  require after.has_workplace_of(before), after.min_rest == before.min_rest
-  require before.may_work(row, duty), after.workers[row].diary.duties.has(duty)
-  require after.follows(before, [Change { row, day: duty.day, shift: duty.shift }])
+  require before.may_work(row, duty), after.adds(before, row, duty)
   claim after.does_no_harm(before)
 
-  prove every anyone in 0..after.workers.size {
-    if anyone != row {
-      after.workers[anyone].diary.duties == before.workers[anyone].diary.duties
-    }
-  } by {
-    shifts_carry_over(before, after, anyone)
-    shifts_carry_over(after, before, anyone)
-    diary.same_shifts(before.workers[anyone].diary, after.workers[anyone].diary)
-  }
-
+  only_one_diary_grows(before, after, row, duty)
   worker = before.workers[row]
-  shifts_carry_over(before, after, row)
-  shifts_carry_over(after, before, row)
-  diary.one_more_shift(worker.diary, after.workers[row].diary, duty)
   prove every at in 0..=worker.diary.duties.size {
     if before.is_lawful(row) {
       rules.is_lawful(
@@ -47,6 +31,29 @@ pub proof fn giving_a_legal_shift_does_no_harm(before: Rota, after: Rota, row: S
   } by {
     rules.a_legal_shift_does_no_harm(worker.person, worker.diary.duties, duty, at, before.min_rest)
   }
+}
+
+// A diary is fixed by the codes in its cells.
+pub proof fn only_one_diary_grows(before: Rota, after: Rota, row: Size, duty: Duty) {
+  require before.may_work(row, duty), after.adds(before, row, duty)
+  claim every other in 0..after.workers.size {
+    if other != row {
+      after.workers[other].diary.duties == before.workers[other].diary.duties
+    }
+  } by {
+    shifts_carry_over(before, after, other)
+    shifts_carry_over(after, before, other)
+    diary.same_shifts(before.workers[other].diary, after.workers[other].diary)
+  }
+
+  claim any at in 0..=before.workers[row].diary.duties.size {
+    duties = before.workers[row].diary.duties
+    after.workers[row].diary.duties == duties[..at] + [duty] + duties[at..]
+  }
+
+  shifts_carry_over(before, after, row)
+  shifts_carry_over(after, before, row)
+  diary.one_more_shift(before.workers[row].diary, after.workers[row].diary, duty)
 }
 
 // The same code in the same cell is the same shift, to the minute.
