@@ -1,4 +1,5 @@
 // The state of the interface, and what the supervisor can do to it. Nothing here draws.
+import time { Date }
 import ./cover { Post }
 import ./dates { Day }
 import ./gaps { Gap }
@@ -197,6 +198,14 @@ pub fn App.week_at_cursor(self) -> Text { pattern.week_from(@rota, @pattern_row(
 
 // With nothing typed, this repeats the week at the cursor. Returns false if `typed` is refused.
 pub fn App.repeat_pattern(edit self, typed: Str) -> Bool {
+  // It only changes the cursor's row, from the cursor to the end of the month.
+  claim every row in 0..@rota.workers.size {
+    every day: Date {
+      (result and row == old @row and pattern.is_rest_of_month(old @day, day))
+        or @rota.shift_on(row, day) == (old @rota).shift_on(row, day)
+    }
+  }
+
   codes: Text = if typed.is_empty() { @week_at_cursor() } else { typed }
   repeated = pattern.repeat(@rota, @pattern_row(), @day, pattern.parse(codes) else return false)
   @change(repeated.changes)

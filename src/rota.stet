@@ -107,6 +107,8 @@ pub data Change { row: Size, day: Day, shift: Shift? }
 
 // What a cell that held `before` holds after the changes. The last one that names it decides.
 pub spec fn cell_after(changes: [Change], row: Int, day: Date, before: Shift?) -> Shift? {
+  claim result == before or any change in changes { change.row == row and change.day == day }
+
   last = changes.last() else return before
   if last.row == row and last.day == day { return last.shift }
   cell_after(changes[..changes.size - 1], row, day, before)
