@@ -1,0 +1,110 @@
+// Plans, saves and opens a folder again and again, and compares its files with a table of days.
+import system { FakeDisk }
+import ./dates { Day }
+import ./helpers
+import ./shifts { Shift }
+
+with Fs, Disk, FileInfo, FileControl = FakeDisk.new()
+
+// Names that could be taken for each other, or for a path, each with its calendar's file.
+table Name | written: Str | file: Str {
+  plain    | "Ann"        | "Ann.ics"
+  dotted   | ".Ann"       | "%2eAnn.ics"
+  slashed  | "Ann/B"      | "Ann%2fB.ics"
+  escaped  | "Ann%2fB"    | "Ann%252fB.ics"
+  accented | "Änn, 山; B" | "Änn, 山; B.ics"
+}
+
+// A week in which London's clocks go back, early on its fifth day, and then the month ends.
+const day_count = 7
+
+type DayIndex = Size where it < day_count
+
+// To restart is to save, quit, change staff.csv and open the rota again.
+type Step = set(Name, DayIndex, Shift?) | save | restart(first: Name, has_left: Name?)
+type Steps = List<Step> where it.size <= 24
+
+fn date_of(day: Int) -> Day {
+  helpers.day("2027-10-27").plus_days(day) else panic("it's in 2027")
+}
+
+// Returns the time in UTC, for an hour on the clock that's counted from the first midnight.
+fn utc(hour: Int) -> Text {
+  in_utc = if hour < 4 * 24 { hour - 1 } else { hour }
+  "{date_of(in_utc / 24)}".replace("-", "") + "T{(in_utc % 24).zero_pad(2)}0000Z"
+}
+
+data Event { start: Text, end: Text, summary: Text }
+
+fn expected_events(week: [Shift?]) -> List<Event> {
+  var events = List<Event>()
+  for day, planned in week {
+    shift = planned else continue
+    start = day * 24 + 6 + 8 * Int(shift)
+    events.push(Event { start: utc(start), end: utc(start + 8), summary: "{shift.title} shift" })
+  }
+
+  events
+}
+
+fn values(name: Name, property: Str) -> List<Text> {
+  contents = io.read_text("ward/calendars/{name.file}")
+  contents.lines().filter_map(line => line.strip_prefix("{property}:").map(value => "{value}"))
+}
+
+fn saved_events(name: Name) -> List<Event> {
+  (starts, ends) = (values(name, "DTSTART"), values(name, "DTEND"))
+  summaries = values(name, "SUMMARY")
+  expect values(name, "BEGIN").count(kind => kind == "VEVENT") == starts.size
+  List.filled_by(starts.size, at => Event {
+    start: starts[at],
+    end: ends[at],
+    summary: summaries[at],
+  })
+}
+
+fn open_with(staff: [Name]) -> (Rota, Store) {
+  rows = staff.map(name => "\"{name.written}\",nurse,160,month\n").join("")
+  io.make_folders("ward")
+  io.save("ward/staff.csv", "name,skills,hours,per\n" + rows)
+  io.save("ward/leave.csv", "name,from,to")
+  io.save("ward/cover.csv", helpers.cover_csv)
+  io.save("ward/shifts.csv", helpers.shifts_csv)
+  open("ward", helpers.timetable().zone)
+}
+
+fn check_calendars(weeks: [List<Shift?>]) {
+  expect io.list_names("ward/calendars") == Name.all.map(name => "{name.file}").sorted()
+  for name in Name.all {
+    expect saved_events(name) == expected_events(weeks[Int(name)])
+  }
+
+  // A phone that imports two of them would take events with one id for the same event.
+  ids = Name.all.flat_map(name => values(name, "UID"))
+  expect Set.of(ids).size == weeks.sum(week => week.count(shift => shift is not none))
+}
+
+test "each calendar has all of one person's shifts and nobody else's, as staff come and go" (
+  steps: Steps,
+) {
+  var staff: List<Name> = Name.all.map(name => name)
+  var weeks = List.filled(staff.size, List<Shift?>.filled(day_count, none))
+  var (plan, store) = open_with(staff)
+  store.save("ward", plan)
+  for step in steps + [:save] {
+    if step is :set(name, day, shift) {
+      plan.set(staff.find(name) else continue, date_of(day), shift)
+      weeks[Int(name)][day] = shift
+      continue
+    }
+
+    store.save("ward", plan)
+    check_calendars(weeks)
+    :restart(first, has_left) = step else continue
+    staff = [first] + Name.all.filter(name => name != first and name != has_left)
+    (plan, store) = open_with(staff)
+    for row, name in staff {
+      expect List.filled_by(day_count, day => plan.shift_on(row, date_of(day))) == weeks[Int(name)]
+    }
+  }
+}
