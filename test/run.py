@@ -107,6 +107,22 @@ def plan_march():
         program.kill()
 
 
+def events(months):
+    """Returns each shift's start and end in UTC, as the C library works them out."""
+    found = []
+    for month, codes in sorted(months.items()):
+        for day, code in enumerate(codes, 1):
+            if code != ".":
+                start = 6 + 8 * "ELN".index(code)
+                found.append((utc(month, day, start), utc(month, day, start + 8)))
+    return found
+
+
+def utc(month, day, hour):
+    seconds = time.mktime((int(month[:4]), int(month[5:]), day, hour, 0, 0, 0, 0, -1))
+    return time.strftime("%Y%m%dT%H%M%SZ", time.gmtime(seconds))
+
+
 def check_files():
     saved = json.loads((ward / "rota.json").read_text())["people"]
     expected = {f"Person {n}": history(n) for n in range(PEOPLE)}
@@ -118,12 +134,15 @@ def check_files():
     for name, months in saved.items():
         text = (ward / "calendars" / f"{name}.ics").read_text()
         assert text.count("BEGIN:VEVENT") == len("".join(months.values()).replace(".", ""))
+        assert re.findall(r"DTSTART:(.*)\nDTEND:(.*)", text) == events(months), name
 
     # The clocks go forward during this night.
     text = (ward / "calendars" / "Person 1.ics").read_text()
     assert "DTSTART:20270327T220000Z\nDTEND:20270328T050000Z" in text
 
 
+os.environ["TZ"] = LONDON
+time.tzset()
 write_workplace()
 plan_march()
 check_files()
