@@ -15,6 +15,9 @@ import ./folder { Store }
 import ./rota { Rota }
 import ./view
 
+// A file is only ever written whole, so a save that fails can't leave part of one.
+claim never uses files except [files.read, io.lock, io.make_folders, io.save, io.save_new]
+
 // Plans a month of early, late and night shifts.
 data Options {
   folder: cli.File,        // holds the workplace's files
