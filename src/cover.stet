@@ -80,9 +80,7 @@ pub fn arrange(crew: [Skills], needs: [Need]) -> List<Post?> {
       prove every other: [Post?] {
         if is_arrangement(crew, needs, other) { filled(other) <= filled(posts) }
       } by {
-        prove is_best_before(crew, needs, posts, needs.size)
-        prove filled(other) == filled_before(other, needs.size)
-        prove filled(posts) == filled_before(posts, needs.size)
+        prove filled(other) == filled_before(other, needs.size)  // Every post is before the end.
       }
 
       return posts
@@ -244,8 +242,8 @@ proof fn no_more_movable(other: [Post?], posts: [Post?], movers: [Size?], end: I
 
   if end > 0 {
     no_more_movable(other, posts, movers, end - 1)
-    one_more_post(other, movers, end - 1)
-    one_more_post(posts, movers, end - 1)  // Both sides grow by their holders of that post.
+    one_more_post(other, movers, end - 1)  // Each side grows by its holders of that post,
+    one_more_post(posts, movers, end - 1)  // and this side has at least as many.
   }
 }
 
@@ -273,10 +271,7 @@ pub proof fn filled_reaches_needs(crew: [Skills], needs: [Need], posts: [Post?],
   claim (filled_before(posts, end) == needs[..end].sum(need => need.count))
     == is_full_before(needs, posts, end)
 
-  if end > 0 {
-    filled_reaches_needs(crew, needs, posts, end - 1)
-    one_more_need(posts, end - 1)
-  }
+  if end > 0 { filled_reaches_needs(crew, needs, posts, end - 1) }
 }
 
 // Someone new with the skill for a vacant post could just take it. So the best arrangement with
@@ -321,7 +316,7 @@ proof fn some_post_gains(before: [Post?], after: [Post?], end: Int) {
 
   if end > 0 {
     some_post_gains(before, after, end - 1)
-    one_more_need(before, end - 1)
-    one_more_need(after, end - 1)
+    one_more_need(before, end - 1)  // If no earlier post gains,
+    one_more_need(after, end - 1)   // then the difference is in this one.
   }
 }

@@ -59,8 +59,6 @@ pub proof fn same_shifts(a: Diary, b: Diary) {
   require every duty in a.duties { b.duties.has(duty) }
   require every duty in b.duties { a.duties.has(duty) }
   claim a.duties == b.duties
-
-  same_members_sorted(a.duties, b.duties, (x, y) => x.day < y.day)
 }
 
 pub proof fn one_more_shift(before: Diary, after: Diary, added: Duty) {
@@ -73,6 +71,5 @@ pub proof fn one_more_shift(before: Diary, after: Diary, added: Duty) {
 
   if after.duties.find(added) is some(at) {
     same_members_sorted(before.duties, after.duties.without(at), (x, y) => x.day < y.day)
-    prove after.duties == before.duties[..at] + [added] + before.duties[at..]
   }
 }

@@ -131,7 +131,6 @@ pub fn Rota.apply(edit self, changes: [Change]) -> List<Change> {
 
   var undo = List<Change>()
   for at, change in changes {
-    invariant @has_workplace_of(old self) and @min_rest == old @min_rest
     invariant @follows(old self, changes[..at])
     invariant (old self).follows(self, undo.reversed())
 

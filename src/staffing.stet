@@ -95,7 +95,6 @@ pub fn Staffing.is_short(self) -> Bool {
   }
 
   proof cover.filled_reaches_needs(@crew, @needs, @posts, @needs.size)
-  prove cover.filled(@posts) == cover.filled_before(@posts, @needs.size)
   @needs.sum(need => need.count) > @filled()
 }
 
