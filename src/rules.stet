@@ -7,7 +7,7 @@ import ./staff { Period, Person }
 // The rules in the spec's words. Only claims use these, and the code below is proved against them.
 
 pub spec fn keeps_leave(person: Person, duty: Duty) -> Bool {
-  every leave in person.leave { duty.last_day < leave.first or leave.last < duty.first_day }
+  every leave in person.leave { duty.last_day < leave.first or leave.last < duty.first_day() }
 }
 
 pub spec fn keeps_rest(duties: [Duty], duty: Duty, min_rest: Int) -> Bool {
@@ -63,7 +63,7 @@ pub fn is_on_leave(person: Person, day: Date) -> Bool {
 pub fn breaks_leave(person: Person, duty: Duty) -> Bool {
   claim result == not keeps_leave(person, duty)
 
-  person.leave.any(leave => leave.first <= duty.last_day and duty.first_day <= leave.last)
+  person.leave.any(leave => leave.first <= duty.last_day and duty.first_day() <= leave.last)
 }
 
 // The rest between a shift and `other`, which is negative if they overlap.

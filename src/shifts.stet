@@ -21,16 +21,22 @@ pub data ShiftTimes { shift: Shift, from: Date?, start: TimeOfDay, end: TimeOfDa
 // Minutes since 1970 in UTC, so that a difference is real time whatever the clocks did meanwhile.
 pub type Instant = Int where -10_000_000_000 <= it <= 10_000_000_000
 
-// One shift on one day. It's worked from `start` to `end`, on the dates from `first_day` to
+// One shift on one day. It's worked from `start` to `end`, on the dates from `first_day()` to
 // `last_day`. Only a change of the clocks at midnight can make it start before its own day.
 pub data Duty {
   shift: Shift,
+  starts_day_before: Bool,
   day: Day,
-  first_day: Date,
   last_day: Date,
   start: Instant,
   end: Instant,
 } where start < end
+
+pub fn Duty.first_day(self) -> Date {
+  claim result.day_number() == @day.day_number() - if @starts_day_before { 1 } else { 0 }
+
+  if @starts_day_before { dates.day_before(@day) } else { @day }
+}
 
 pub fn Duty.minutes(self) -> Minutes { @end - @start }
 
@@ -77,12 +83,12 @@ spec fn minute_of(moment: Moment) -> Int { moment.micros().floor_div(60_000_000)
 // reading, which is the safer one for both rest and hours.
 pub fn Timetable.duty(self, day: Day, shift: Shift) -> Duty {
   claim result.day == day and result.shift == shift
-  claim result.first_day <= day <= result.last_day
+  claim day <= result.last_day
 
   // It starts when the clocks first show its start on that day.
   claim every at: Moment {
     if is_first_showing(@zone, LocalTime { date: day, time: @times_on(day, shift).start }, at) {
-      result.start == minute_of(at) and result.first_day == min(@zone.to_local(at).date, day)
+      result.start == minute_of(at) and result.starts_day_before == (@zone.to_local(at).date < day)
     }
   }
 
@@ -103,8 +109,8 @@ pub fn Timetable.duty(self, day: Day, shift: Shift) -> Duty {
   (_, end) = readings(@zone, LocalTime { date: end_day, time: times.end })
   Duty {
     shift,
+    starts_day_before: @zone.to_local(start).date < day,
     day,
-    first_day: min(@zone.to_local(start).date, day),
     last_day: max(@zone.to_local(end - 1ms).date, day),
     start: instant(start),
     end: instant(end),
