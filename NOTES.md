@@ -14,6 +14,8 @@ None.
 7. Each person's calendar has all of their shifts, and nobody else's.
 8. A box takes as the supervisor's answer exactly what she typed into it, with nothing added.
 9. `p` and Enter alone repeats the week at the cursor.
+10. Every shortage is listed, and filling one gives exactly the shift that was judged legal.
+11. A change leaves every other cell alone, and undo puts back exactly what was there.
 
 ## Other rules that a user would notice
 - Contracted hours are per week or per month for each person, as a hard limit with no averaging.

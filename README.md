@@ -49,20 +49,58 @@ Times are in this computer's time zone, or the one in `TZ`. Saving writes rota.j
 month, and calendars/NAME.ics for each person, which a phone or a mail program can import.
 
 ## What's proved
-These hold for any staff and any rota, given each shift's start and end:
+These hold for any staff and any rota, once the files have been read. They say that an answer is
+right, and not that the program never stops with an error.
+
+**Times**
+- A shift has the latest times in shifts.csv that apply on its day. It starts when the clocks first
+  show its start, and ends when they last show its end. That takes the time zone's rules as given,
+  and leaves out a time that the clocks skip, and an end in the year 9999.
+- Every shift on the rota has those times, and so has the shift that people are suggested for.
+
+**Flags**
+- A shift is flagged for a short rest exactly when it has one, whichever month the other shift is in.
+- It's flagged for leave exactly when there's leave on a date from its start to its end.
+- It's flagged for hours exactly when it and the earlier shifts of its week or month pass the limit.
+  So a week or a month has a flag exactly when its total is over.
+- The text of its cell has the marks for those flags, except that `*` hides `+`.
+
+**Cover**
+- Everyone on a shift is counted, unless it falls on their leave or overlaps an earlier one of theirs.
+- Each of them holds one post at most, and has the skill for it. Nobody holds posts on two shifts
+  that overlap.
+- No other way of sharing them out fills more posts. Nor does any fill more for the first skill, or
+  for the first two together, and so on. A shift isn't short if they could cover it between them.
+- A day's gaps are exactly its unfilled posts, for every shift and every skill that's required.
+
+**Suggestions**
 - Nobody is suggested for a shift that would break their leave, rest or hours limit, or for a second
-  shift on one day. If all their shifts were within those rules, they still are with that one added.
-- Everyone who has the skill and could legally work the shift is suggested.
-- A shift is found to have a short rest, or to fall on leave, exactly when it does, whichever month
-  the other shift is in.
-- On a shift, each person holds one post at most, and has the skill for it. Nobody holds posts on two
-  shifts that overlap. No other way of sharing out the people who are counted fills more posts.
+  shift on one day.
+- Everyone else is suggested if they have the skill, or if the gap would shrink because colleagues
+  could move over. Nobody else is.
+- Giving one of them the shift shrinks that gap, or else the earlier one that their note names.
+  Those with such a note come last, and otherwise those with the most hours to spare come first.
+- The shift that's given from the list is legal for that person at that moment, and nothing else on
+  the rota changes. Anyone whose shifts were all within the rules still has such a rota.
+
+**Changes**
+- Typing or clearing a code sets the cell under the cursor, and no other. A pattern changes only its
+  own row, from the cursor to the end of the month, and one that's refused changes nothing.
+- Every change to the shifts can be undone. Each undo puts every cell back as it was before the
+  latest change that's left.
+- Any change to the shifts or the minimum rest marks the rota as unsaved, and only saving clears that.
+- Files are only written by the library's calls that save a whole file or nothing.
 
 ## What's only tested
-Turning a date and a shift code into exact minutes, including when the clocks change, and reading
-the CSV files. Who is counted on a shift, which skill a shortage is put down to, and suggesting
-someone who'd free a colleague. A slow model checks all of those together on generated rotas.
-
-The flag for hours, patterns, undo, the screen, the calendars and saving are only tested too. That
-a box takes exactly what was typed is tested on generated keys. Saving is tested through kills, power
-cuts, a full disk and two copies that save at once.
+- **Reading the CSV files.** A slow model checks the whole path from them to the flags, the gaps and
+  the order of each list. Its generated rotas have three skills, chains of colleagues, spells of
+  leave, both changes of the clocks and a new year.
+- **Times that the clocks skip,** and that every minute of a shift is on a date that's checked for
+  leave. That's tried in four zones, of which three change their clocks at midnight.
+- **The screen and the keys:** which key does what, which gaps the cursor selects, the footer's sums,
+  the reasons why someone is ruled out, and where everything is drawn. That a box takes exactly what
+  was typed, and which codes a pattern puts in its days, are tested on generated keys.
+- **The calendars, and that a rota comes back as it was saved.** Both are compared with a table of
+  days after generated edits, saves and changes of staff. A script also checks ten years of the
+  built program's calendars against the C library's times.
+- **Saving,** through kills, power cuts, a full disk and two copies that save at once.
