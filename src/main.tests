@@ -149,6 +149,20 @@ test "unsaved work is set aside after Ctrl-C or a signal" with scenarios {
   })
 }
 
+test "shifts that aren't counted are pointed out, even if there's unsaved work too" with scenarios {
+  scenarios.run(main, autostart: false, () => {
+    write_workplace()
+    first = start()
+    press(first, "\x1b[Bns", "Saved")
+    first.type_text("e\x03")
+    expect first.wait_for_exit(5s) == 130
+
+    write_file("ward/staff.csv", helpers.staff_csv.replace("Bo,", "Bob,"))
+    shown = screen(start())
+    expect shown.contains("their shifts aren't counted: Bo") and shown.contains("unsaved-1.json")
+  })
+}
+
 test "a kill, a power cut or a failing disk leaves the old rota or the new one" with scenarios {
   scenarios.run(main, autostart: false, () => {
     write_workplace()
