@@ -108,3 +108,32 @@ test "each calendar has all of one person's shifts and nobody else's, as staff c
     }
   }
 }
+
+type FileCount = Size where it <= 3
+
+test "the start names everyone whose shifts aren't counted, whatever else there is to tell" (
+  has_shift: [Bool; 5],
+  has_left: [Bool; 4],
+  set_aside_count: FileCount,
+  can_list_folder: Bool,
+) {
+  var (plan, store) = open_with(Name.all)
+  for row in 0..Name.all.size {
+    if has_shift[row] { plan.set(row, date_of(0), :night) }
+  }
+
+  store.save("ward", plan)
+  for _ in 0..set_aside_count { _ = store.set_aside("ward", plan) }
+
+  // The first name stays, since it's part of the others.
+  leavers = Name.all[1..].filter(name => has_left[Int(name) - 1])
+  (_, reopened) = open_with(Name.all.filter(name => not leavers.has(name)))
+  if not can_list_folder { Fs.denied = ["ward"] }
+  warning = reopened.warning("ward")
+  for name in Name.all[1..] {
+    expect warning.contains(name.written) == (leavers.has(name) and has_shift[Int(name)])
+  }
+
+  expect warning.contains("can't read") == not can_list_folder
+  expect warning.contains("unsaved work") == (can_list_folder and set_aside_count > 0)
+}
