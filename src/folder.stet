@@ -101,13 +101,18 @@ pub fn Store.set_aside(self, folder: Path, plan: Rota) -> Text {
   }
 }
 
-// Returns what the supervisor should be told when she opens the rota, which may be nothing.
+// Returns all that the supervisor should be told when she opens the rota, which may be nothing.
 pub fn Store.warning(self, folder: Path) -> Text {
-  names = io.list_names(folder) catch e { return unreadable(e).message }
-  if names.first_where(name => name.starts_with("unsaved-")) is some(name) {
-    return "{name} has unsaved work. To use it, quit and rename it to rota.json."
-  }
+  [@former_staff_warning(), unsaved_work_warning(folder)].filter_map(warning => warning).join("\n")
+}
 
-  if @former_staff.is_empty() { return "" }
+fn Store.former_staff_warning(self) -> Text? {
+  if @former_staff.is_empty() { return none }
   "Not in staff.csv, so their shifts aren't counted: {@former_staff.keys().join(", ")}"
+}
+
+fn unsaved_work_warning(folder: Path) -> Text? {
+  names = io.list_names(folder) catch e { return unreadable(e).message }
+  name = try names.first_where(name => name.starts_with("unsaved-"))
+  "{name} has unsaved work. To use it, quit and rename it to rota.json."
 }
