@@ -163,6 +163,22 @@ test "shifts that aren't counted are pointed out, even if there's unsaved work t
   })
 }
 
+test "the start offers the latest unsaved work, and says what using it would replace"
+    with scenarios {
+  scenarios.run(main, autostart: false, () => {
+    write_workplace()
+    (first, second) = (start(), start())
+    press(first, "es", "Saved")
+    press(second, "ns", "yours is in unsaved-1.json")
+    press(second, "ns", "yours is in unsaved-2.json")
+    expect anns_shifts("unsaved-2.json") == "NN"
+
+    shown = screen(start())
+    expect shown.contains("unsaved-2.json has unsaved work")
+    expect shown.contains("That replaces the saved rota")
+  })
+}
+
 test "a kill, a power cut or a failing disk leaves the old rota or the new one" with scenarios {
   scenarios.run(main, autostart: false, () => {
     write_workplace()
