@@ -1,5 +1,6 @@
 // Plans, saves and opens a folder again and again, and compares its files with a table of days.
 import system { FakeDisk }
+import tasks
 import ./dates { Day }
 import ./helpers
 import ./shifts { Shift }
@@ -136,4 +137,32 @@ test "the start names everyone whose shifts aren't counted, whatever else there 
 
   expect warning.contains("can't read") == not can_list_folder
   expect warning.contains("unsaved work") == (can_list_folder and set_aside_count > 0)
+}
+
+// `discard` removes one of the files that were set aside, which frees its number.
+type Happening = set_aside | discard(u8) | save | keep_notes
+type Happenings = List<Happening> where it.size <= 16
+
+test "the start lists all unsaved work, latest first, and warns if using it would lose a rota" (
+  happenings: Happenings,
+) {
+  var (plan, store) = open_with(Name.all)
+  var latest_first = List<Text>()
+  for happening in happenings {
+    _ = tasks.sleep(1m)
+    match happening {
+      :set_aside => latest_first.insert(0, store.set_aside("ward", plan))
+      :discard(at) => if not latest_first.is_empty() {
+        io.remove("ward/{latest_first.remove(at % latest_first.size)}")
+      }
+      :save => store.save("ward", plan)
+      :keep_notes => io.save("ward/unsaved-notes.txt", "Ask Ann about Friday")
+    }
+  }
+
+  warning = store.warning("ward")
+  named = warning.words().filter(word => word.starts_with("unsaved-"))
+  expect named.map(word => "{word.trim_chars(ascii_set(".,"))}") == latest_first
+  expect warning.contains("replaces the saved rota")
+    == (happenings.has(:save) and not latest_first.is_empty())
 }
