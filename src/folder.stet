@@ -112,7 +112,23 @@ fn Store.former_staff_warning(self) -> Text? {
 }
 
 fn unsaved_work_warning(folder: Path) -> Text? {
-  names = io.list_names(folder) catch e { return unreadable(e).message }
-  name = try names.first_where(name => name.starts_with("unsaved-"))
-  "{name} has unsaved work. To use it, quit and rename it to rota.json."
+  entries = io.list(folder) catch e { return unreadable(e).message }
+
+  // A number is used again once its file has gone, so it only settles a tie.
+  latest_first = entries
+    .filter(entry => entry.name.starts_with("unsaved-") and entry.name.ends_with(".json"))
+    .sorted_by(entry => (entry.stat.modified, entry.name.size, entry.name[..]))
+    .reversed()
+    .map(entry => entry.name)
+  latest = try latest_first.first()
+  var warning = "{latest} has unsaved work. To use it, quit and rename it to rota.json."
+  if entries.any(entry => entry.name == "rota.json") {
+    warning.add("\nThat replaces the saved rota, which may have other work, so copy that first.")
+  }
+
+  if latest_first.size > 1 {
+    warning.add("\nOlder work is in {latest_first[1..].join(", ")}.")
+  }
+
+  warning
 }
