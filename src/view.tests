@@ -81,6 +81,18 @@ test "Backspace takes back the code that was just typed" {
     .starts_with("Ann            ·  L  ·  E  E  ·")
 }
 
+test "Backspace takes back a code on the last day, and leaves the day before" {
+  var screen = Screen()
+  _ = screen.press("{end}{left}el{backspace}")
+  expect screen.codes(helpers.ann) == ".".repeat(26) + "E."
+}
+
+test "Backspace on the 1st doesn't clear the 1st" {
+  var screen = Screen()
+  _ = screen.press("el{home}{backspace}")
+  expect screen.codes(helpers.ann) == "EL" + ".".repeat(26)
+}
+
 test "a screen of any size can be drawn" {
   var screen = Screen((each(0, 1, 20, 300), each(0, 1, 6, 100)))
   _ = screen.press(down + end)
