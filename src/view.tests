@@ -93,6 +93,37 @@ test "Backspace on the 1st doesn't clear the 1st" {
   expect screen.codes(helpers.ann) == "EL" + ".".repeat(26)
 }
 
+const grid_keys = ["e", ".", "u", left, right, home, end, up, down, "\t", "[", "]"]
+
+fn Screen.cursor(self) -> (Size, time.Date) { (@app.row, @app.day) }
+
+test "Backspace clears the code just typed, or else the month's day before, and nothing else" {
+  var plan = Rota.new(helpers.workplace()), screen = Screen((80, 24))
+  for row in 0..plan.workers.size {
+    for date in five_weeks() { plan.set(row, date, :night) }
+  }
+
+  screen.app = App.new(plan, day(each("2027-02-01", "2027-02-28")))
+  var typed_at: (Size, time.Date)? = none
+  for key in [each(grid_keys), each(grid_keys)] {
+    is_typed = key is "e" | "." and screen.app.line() is :person(_)
+    typed_at = if is_typed { screen.cursor() } else { none }
+    _ = screen.press(key)
+  }
+
+  (row, date) = screen.cursor()
+  var expected = copy screen.app.rota
+  if typed_at is some((typed_row, typed_day)) {
+    expected.set(typed_row, typed_day, none)
+  } else if date.day > 1 and row < expected.workers.size {
+    expected.set(row, dates.day_before(date), none)
+  }
+
+  _ = screen.press(backspace)
+  expect screen.app.rota.workers == expected.workers
+  expect screen.cursor() == (typed_at else (row, date.with_day(date.day - 1)))
+}
+
 test "a screen of any size can be drawn" {
   var screen = Screen((each(0, 1, 20, 300), each(0, 1, 6, 100)))
   _ = screen.press(down + end)
