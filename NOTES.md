@@ -36,6 +36,8 @@ None.
 - Someone without the skill is suggested if they'd free a colleague who has it. Someone who would
   fill a more important gap first is listed last, with a note. Otherwise, those with the most hours
   to spare come first, and a tie keeps the order of staff.csv.
+- The cursor stops at the month's edges, so a code typed past the end replaces the last day's.
+  Backspace takes back the code just typed, even on the last day, and does nothing on the 1st.
 - A pattern replaces the rest of the month on one row. A shift in it that would fall on leave becomes
   a day off.
 - The week at the cursor is the seven days from it, even if they run into the next month.

@@ -28,6 +28,9 @@ pub type App {
   pub readonly rota: Rota,
   pub readonly day: Day,
   pub readonly row: Size = 0,
+
+  // The cursor couldn't move on from the code just typed, since that was on the month's last day.
+  is_held_at_end: Bool = false,
   pub dialog: Dialog? = none,
 
   // What the last key did, if the grid doesn't make that plain.
@@ -78,17 +81,21 @@ pub fn App.line_at(self, row: Size) -> Line {
 
 pub fn App.line(self) -> Line { @line_at(@row) }
 
-// The cursor stops at the edges of the month.
-pub fn App.move_days(edit self, days: Int) { @day = @day.with_day(@day.day + days) }
+fn App.move_to(edit self, row: Size, day: Day) { (@row, @day, @is_held_at_end) = (row, day, false) }
 
-pub fn App.move_rows(edit self, rows: Int) { @row = (@row + rows).clamp(0, @row_count() - 1) }
+// The cursor stops at the edges of the month.
+pub fn App.move_days(edit self, days: Int) { @move_to(@row, @day.with_day(@day.day + days)) }
+
+pub fn App.move_rows(edit self, rows: Int) {
+  @move_to((@row + rows).clamp(0, @row_count() - 1), @day)
+}
 
 pub fn App.switch_part(edit self) {
-  @row = if @line() is :person(_) { @rota.workers.size } else { 0 }
+  @move_to(if @line() is :person(_) { @rota.workers.size } else { 0 }, @day)
 }
 
 pub fn App.move_months(edit self, months: Int) {
-  if @day.plus_months(months) is some(date) and Day.of(date) is some(day) { @day = day }
+  if @day.plus_months(months) is some(date) and Day.of(date) is some(day) { @move_to(@row, day) }
 }
 
 fn App.change(edit self, changes: [Change]) {
@@ -116,7 +123,7 @@ pub fn App.undo(edit self) {
 
   @past = proof_only(@past[..@past.size - 1])
   first = @rota.apply(step)[0]
-  (@row, @day) = (first.row, first.day)
+  @move_to(first.row, first.day)
   @has_unsaved_changes = true
 }
 
@@ -130,14 +137,23 @@ pub fn App.type_shift(edit self, shift: Shift?) {
   claim @has_typed(old self, shift)
 
   :person(row) = @line() else return
-  @change([Change { row, day: @day, shift }])
+  day = @day
+  @change([Change { row, day, shift }])
   @move_days(1)
+  @is_held_at_end = @day == day
 }
 
 pub fn App.clear_cell(edit self) {
   claim @has_typed(old self, none)
 
   if @line() is :person(row) { @change([Change { row, day: @day, shift: none }]) }
+}
+
+// Takes back the code that was just typed, or else clears the day before, if it's in this month.
+pub fn App.rub_out(edit self) {
+  if @day.day == 1 { return }
+  @move_days(if @is_held_at_end { 0 } else { -1 })
+  @clear_cell()
 }
 
 // On a person's row, these are all of the day's gaps.

@@ -67,8 +67,5 @@ fn typing_keys(edit app: App) {
 
   if ui.is_pressed(:char('.')) or ui.is_pressed(:char(' ')) { app.type_shift(none) }
   if ui.is_pressed(:delete) { app.clear_cell() }
-  if ui.is_pressed(:backspace) {
-    app.move_days(-1)
-    app.clear_cell()
-  }
+  if ui.is_pressed(:backspace) { app.rub_out() }
 }
