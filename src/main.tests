@@ -89,6 +89,16 @@ test "each save writes everyone's calendar, with every month's shifts" with scen
   })
 }
 
+test "a change of case in staff.csv leaves no calendar with old shifts" with scenarios {
+  scenarios.run(main, autostart: false, () => {
+    write_workplace()
+    press(start(), "ns", "Saved")
+    write_file("ward/staff.csv", helpers.staff_csv.replace("Ann", "ANN"))
+    press(start(), "ees", "Saved")
+    expect events_of("ANN") == 2 and events_of("Ann") == 2
+  })
+}
+
 test "a calendar that can't be saved is reported, and the rest are saved" with scenarios {
   scenarios.run(main, autostart: false, () => {
     write_workplace()
