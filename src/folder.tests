@@ -48,15 +48,15 @@ fn expected_events(week: [Shift?]) -> List<Event> {
   events
 }
 
-fn values(name: Name, property: Str) -> List<Text> {
-  contents = io.read_text("ward/calendars/{name.file}")
+fn values(file: Str, property: Str) -> List<Text> {
+  contents = io.read_text("ward/calendars/{file}")
   contents.lines().filter_map(line => line.strip_prefix("{property}:").map(value => "{value}"))
 }
 
-fn saved_events(name: Name) -> List<Event> {
-  (starts, ends) = (values(name, "DTSTART"), values(name, "DTEND"))
-  summaries = values(name, "SUMMARY")
-  expect values(name, "BEGIN").count(kind => kind == "VEVENT") == starts.size
+fn saved_events(file: Str) -> List<Event> {
+  (starts, ends) = (values(file, "DTSTART"), values(file, "DTEND"))
+  summaries = values(file, "SUMMARY")
+  expect values(file, "BEGIN").count(kind => kind == "VEVENT") == starts.size
   List.filled_by(starts.size, at => Event {
     start: starts[at],
     end: ends[at],
@@ -64,8 +64,10 @@ fn saved_events(name: Name) -> List<Event> {
   })
 }
 
-fn open_with(staff: [Name]) -> (Rota, Store) {
-  rows = staff.map(name => "\"{name.written}\",nurse,160,month\n").join("")
+fn open_with(staff: [Name]) -> (Rota, Store) { open_with_names(staff.map(name => name.written)) }
+
+fn open_with_names(names: [Str]) -> (Rota, Store) {
+  rows = names.map(name => "\"{name}\",nurse,160,month\n").join("")
   io.make_folders("ward")
   io.save("ward/staff.csv", "name,skills,hours,per\n" + rows)
   io.save("ward/leave.csv", "name,from,to")
@@ -77,11 +79,11 @@ fn open_with(staff: [Name]) -> (Rota, Store) {
 fn check_calendars(weeks: [List<Shift?>]) {
   expect io.list_names("ward/calendars") == Name.all.map(name => "{name.file}").sorted()
   for name in Name.all {
-    expect saved_events(name) == expected_events(weeks[Int(name)])
+    expect saved_events(name.file) == expected_events(weeks[Int(name)])
   }
 
   // A phone that imports two of them would take events with one id for the same event.
-  ids = Name.all.flat_map(name => values(name, "UID"))
+  ids = Name.all.flat_map(name => values(name.file, "UID"))
   expect Set.of(ids).size == weeks.sum(week => week.count(shift => shift is not none))
 }
 
@@ -107,6 +109,32 @@ test "each calendar has all of one person's shifts and nobody else's, as staff c
     for row, name in staff {
       expect List.filled_by(day_count, day => plan.shift_on(row, date_of(day))) == weeks[Int(name)]
     }
+  }
+}
+
+// Ways to write one person's name. Without its accent, it's someone else's.
+table Spelling | written: Str {
+  usual        | "Zoë/Bς"
+  capitals     | "ZOË/BΣ"
+  small        | "zoë/bς"
+  decomposed   | "Zoe\u{308}/Bς"
+}
+
+type Sessions = List<(Spelling, Shift?)> where it.size <= 6
+
+test "every file that has been a person's calendar has their shifts, however they're respelled" (
+  sessions: Sessions,
+) {
+  var files = Set<Text>()
+  for (spelling, shift) in sessions {
+    var (plan, store) = open_with_names([spelling.written, "Zoe/Bς"])
+    plan.set(0, date_of(0), shift)
+    plan.set(1, date_of(1), :late)
+    store.save("ward", plan)
+    _ = files.add(calendar.file_name(spelling.written))
+    expect io.list_names("ward/calendars").size == files.size + 1
+    for file in files { expect saved_events(file) == expected_events([shift]) }
+    expect saved_events("Zoe%2fBς.ics") == expected_events([none, :late])
   }
 }
 
