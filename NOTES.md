@@ -49,7 +49,8 @@ None.
   name, stops the program from starting, and the message says where it is.
 - Shifts are saved under a person's name. Those of someone who's no longer in staff.csv are kept but
   not counted, with a notice at the start, and their calendar is left as it was.
-- A person's calendar has their shifts from every month, and is rewritten at each save.
+- A person's calendar has their shifts from every month, and is rewritten at each save. So is
+  any file from when their name was written in another case.
 - A save never overwrites a rota.json that someone else has changed. That work goes to a new
   unsaved-N.json, as does unsaved work after Ctrl-C or a closed window.
 - Years from 1 to 9998 can be planned, and a shift can need up to 65,535 people with one skill.

@@ -20,6 +20,11 @@ pub fn file_name(person: Str) -> Text {
   name + ".ics"
 }
 
+// Returns whose calendar a file is, as `unicode.name_key` gives their name.
+pub fn owner_of(file: Str) -> Text? {
+  unicode.name_key(try (try file.strip_suffix(".ics")).percent_decode())
+}
+
 // Times are in UTC, so they mean the same on a phone in any zone. An event's id depends only on the
 // person and the day, so a shift that's changed replaces the old one when it's imported again.
 pub fn text(worker: Worker, now: Moment) -> Text {

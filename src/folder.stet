@@ -1,5 +1,6 @@
 // Reads and writes the files in the workplace's folder.
 import io
+import unicode
 import zone { Zone }
 import ./calendar
 import ./inputs
@@ -70,17 +71,28 @@ pub fn Store.save(edit self, folder: Path, plan: Rota) {
 }
 
 // Everyone gets one, even with no shifts, so that none is left showing a shift that was removed.
+// For the same reason, one from when their name was in another case is rewritten too.
 // One that can't be saved doesn't hold up the others.
 fn save_calendars(folder: Path, plan: Rota) {
   now = Clock.now()
-  var failure: io.Error? = none
+  var failure: io.Error? = none, files = Map<Text, List<Text>>()
+  {
+    io.make_folders("{folder}/calendars")
+    for name in io.list_names("{folder}/calendars") {
+      if calendar.owner_of(name) is some(owner) { files.get_or_insert(owner, []).push(name) }
+    }
+  } catch e {
+    failure = e
+  }
+
   for worker in plan.workers {
-    {
-      io.make_folders("{folder}/calendars")
-      name = calendar.file_name(worker.person.name)
-      io.save("{folder}/calendars/{name}", calendar.text(worker, now))
-    } catch e {
-      failure = e
+    edit names = files.get_or_insert(unicode.name_key(worker.person.name), [])
+    names.push_unique(calendar.file_name(worker.person.name))
+    contents = calendar.text(worker, now)
+    for name in names {
+      io.save("{folder}/calendars/{name}", contents) catch e {
+        if failure is none { failure = e }
+      }
     }
   }
 
