@@ -27,6 +27,11 @@ test "mistakes in staff.csv are refused" {
   expect staff_mistake(each(",,1,week\n", "A\x1bn,,1,week\n")).contains(`"name" should be`)
 }
 
+test "skills on separate lines of a cell aren't taken for one skill" {
+  expect staff_mistake("Ann,\"senior\nnurse\",160,month\n")
+    .starts_with(`staff.csv, row 2: "skills" should be`)
+}
+
 fn leave_of_bo(rows: Str) -> List<Leave> {
   var people = read_staff(helpers.staff_csv)
   add_leave(edit people, "name,from,to\n" + rows)
