@@ -32,6 +32,36 @@ test "skills on separate lines of a cell aren't taken for one skill" {
     .starts_with(`staff.csv, row 2: "skills" should be`)
 }
 
+// What may come between two words in a cell of skills.
+table Joint      | written: Str | is_separator: Bool | is_hidden: Bool {
+  semicolon      | ";"          | true               | false
+  comma          | ","          | true               | false
+  space          | " "          | false              | false
+  tab            | "\t"         | false              | true
+  line_feed      | "\n"         | false              | true
+  cr_lf          | "\r\n"       | false              | true
+  line_separator | "\u{2028}"   | false              | true
+}
+
+test "a skill is read as it looks on one line, or refused, in both files" (
+  first: Joint,
+  rest: List<Joint>,
+) {
+  joints = [first] + rest.first_items(2)
+  words = "first{joints.map(joint => joint.written).join("")}aid"
+  staff = "{staff_headings}Ann,\"{words}\",160,month"
+  cover = "shift,skill,needed,days\nearly,\"{words}\",1,"
+  if joints.any(joint => joint.is_separator) {
+    expect read_staff(staff)[0].skills == ["first", "aid"]
+    expect read_cover(cover) fails sheet.Mistake { .. }
+  } else if joints.any(joint => joint.is_hidden) {
+    expect read_staff(staff) fails sheet.Mistake { .. }
+    expect read_cover(cover) fails sheet.Mistake { .. }
+  } else {
+    expect read_staff(staff)[0].skills == [words] and read_cover(cover)[0].skill == words
+  }
+}
+
 fn leave_of_bo(rows: Str) -> List<Leave> {
   var people = read_staff(helpers.staff_csv)
   add_leave(edit people, "name,from,to\n" + rows)
