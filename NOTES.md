@@ -46,7 +46,8 @@ None.
 - A refused answer stays in its box to be corrected. Escape changes nothing, and a box always opens
   empty.
 - Names and skills match whatever their case. A mistake in a file, including leave for an unknown
-  name, stops the program from starting, and the message says where it is.
+  name or a line break inside a skill, stops the program from starting, and the message says where
+  it is.
 - Shifts are saved under a person's name. Those of someone who's no longer in staff.csv are kept but
   not counted, with a notice at the start, and their calendar is left as it was.
 - A person's calendar has their shifts from every month, and is rewritten at each save. So is

@@ -11,7 +11,7 @@ pub fn read_staff(text: Str) -> List<Person> {
   var people = List<Person>(), names = Set<Text>()
   for row in sheet.rows("staff.csv", text, ["name", "skills", "hours", "per"]) {
     name = row.cell("name")
-    if name.is_empty() or name.chars.any(char => char.is_unsafe_to_print()) {
+    if name.is_empty() or not is_one_line(name) {
       fail row.unexpected("name", "a name on one line")
     }
 
@@ -20,7 +20,7 @@ pub fn read_staff(text: Str) -> List<Person> {
       else fail row.unexpected("hours", "a number such as 160, 37.5 or 37:30")
     per = Period.from_name(row.cell("per").lower_ascii())
       else fail row.unexpected("per", "week or month")
-    skills = skill_list(row.cell("skills"))
+    skills = skills_in(row, "skills")
     people.push(Person { name, skills, contract: Contract { minutes, per } })
   }
 
@@ -31,14 +31,18 @@ pub fn read_staff(text: Str) -> List<Person> {
   people
 }
 
+fn is_one_line(text: Str) -> Bool { not text.chars.any(char => char.is_unsafe_to_print()) }
+
 const skill_separators = ascii_set(",;")
 
-fn skill_list(cell: Str) -> List<Text> {
+// A line break could be between two skills or inside one, so it needs a separator beside it.
+fn skills_in(row: sheet.Row, column: Str) -> List<Text> {
   var skills = List<Text>()
-  for skill in cell.split_in(skill_separators) {
+  for skill in row.cell(column).split_in(skill_separators) {
     if not skill.is_blank() { skills.push_unique(unicode.name_key(skill)) }
   }
 
+  if not skills.all(skill => is_one_line(skill)) { fail row.unexpected(column, "on one line") }
   skills
 }
 
@@ -82,7 +86,7 @@ pub fn read_cover(text: Str) -> List<Requirement> {
   var all = List<Requirement>()
   for row in sheet.rows("cover.csv", text, ["shift", "skill", "needed", "days"]) {
     shift = shift_in(row)
-    [skill] = skill_list(row.cell("skill")) else fail row.unexpected("skill", "one skill")
+    [skill] = skills_in(row, "skill") else fail row.unexpected("skill", "one skill")
     count = post_count(row.cell("needed"))
       else fail row.unexpected("needed", "a whole number from 0 to 65535")
     days = weekdays(row.cell("days"))
