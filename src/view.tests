@@ -3,8 +3,9 @@ import time
 import ./dates
 import ./helpers { day }
 import ./hours
+import ./inputs
 import ./pattern
-import ./rota { Rota }
+import ./rota { Rota, Workplace }
 
 const up = "\x1b[A"
 const down = "\x1b[B"
@@ -13,6 +14,8 @@ const left = "\x1b[D"
 const backspace = "\x7f"
 const delete = "\x1b[3~"
 const home = "\x1b[H"
+const page_up = "\x1b[5~"
+const page_down = "\x1b[6~"
 const escape = "\x1b"
 const end = "\x1b[F"
 
@@ -215,6 +218,33 @@ test "Enter does nothing if nobody could take the shift" {
 
 test "a shift that's covered has no list" {
   expect screen_after("l{left}\t{down}\r").contains("There's no shortage here.")
+}
+
+// Opens the list for the only gap on 1 February, among nurses who are free and others on leave.
+fn list_of_nurses(free: [Text], away: [Text], size: (Int, Int) = (80, 24)) -> Screen {
+  staff = (away + free).map(name => "\n{name},nurse,160,month").join("")
+  leave = away.map(name => "\n{name},2027-02-01,").join("")
+  var people = inputs.read_staff("name,skills,hours,per{staff}"), screen = Screen(size)
+  inputs.add_leave(edit people, "name,from,to{leave}")
+  requirements = inputs.read_cover("shift,skill,needed,days\nearly,nurse,1,")
+  plan = Rota.new(Workplace { people, timetable: helpers.timetable(), requirements })
+  screen.app = App.new(plan, day("2027-02-01"))
+  _ = screen.press("\t\r")
+  screen
+}
+
+fn numbered(prefix: Str, count: Size) -> List<Text> {
+  List.filled_by(count, at => "{prefix} {at.zero_pad(2)}")
+}
+
+test "the reasons can be read to the end in a window that's too short for them" {
+  var screen = list_of_nurses(["Ann", "Bo", "Cy"], numbered("Away", 17))
+  expect screen.press(page_down).contains("Away 16           It would fall on leave")
+}
+
+test "the list tells apart two long names that begin alike" {
+  var screen = list_of_nurses(["Mohammed Abdul Rahman", "Mohammed Abdul Rahim"], [])
+  expect screen.press(down).contains("Mohammed Abdul Rahim")
 }
 
 // Returns one person's month, with a character for each day.
