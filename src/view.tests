@@ -247,6 +247,29 @@ test "the list tells apart two long names that begin alike" {
   expect screen.press(down).contains("Mohammed Abdul Rahim")
 }
 
+test "every reason and name in the list can be reached, and Enter gives the shift to the one shown" {
+  free = numbered("Maria Fernanda Gonzalez", each(0, 1, 10))
+  away = numbered("Away", each(0, 1, 10, 30))
+  if free.is_empty() and away.is_empty() { return }  // An empty staff.csv is refused.
+  var screen = list_of_nurses(free, away, (80, each(18, 24, 35)))
+  for key in [page_down, page_up] {
+    var pages = screen.press("")
+    for _ in 0..8 { pages.add(screen.press(key)) }
+    for name in away {
+      expect pages.contains("{name}           It would fall on leave")
+    }
+  }
+
+  for at, name in free {
+    shown = screen.press(if at == 0 { "" } else { down })
+    expect free.filter(other => shown.contains(other)) == [name]
+  }
+
+  expect screen.press("").contains("escape close")
+  last = free.last() else return
+  expect screen.press("\r").contains("{last} takes the early")
+}
+
 // Returns one person's month, with a character for each day.
 fn Screen.codes(self, row: Size) -> Text {
   dates.days_of(@app.day.year_month())
