@@ -30,7 +30,7 @@ the footer, `2!` is a shift of two people that has an unfilled post, and `-1` is
 | Delete, Backspace | Clears this day, or the one before |
 | `p` | Repeats the pattern that you type, such as `EELLN..`, to the end of the month. Enter alone repeats the seven days from the cursor, which the box shows |
 | Arrows, Home, End, Tab | Move. Tab goes between the staff and the footer |
-| Enter | Lists who could fill the shortage, and why others can't. Enter again gives them the shift |
+| Enter | Lists who could fill the shortage, and why others can't. Enter again gives them the shift. Page Down and Page Up scroll the reasons if they don't fit |
 | `[` `]` | Go to the previous or next month. Before your first month, type the end of the one before it, since rest and weekly hours are counted from there |
 | `r` | Sets the minimum rest, which starts at 11 hours |
 | `u` `s` `?` `q` | Undo, save, help and quit |

@@ -11,6 +11,10 @@ import ./rules { Objection }
 
 const name_width = 18
 const max_list_height = 8
+
+// The border, the gap, two rules, who Enter picks and the keys.
+const chooser_other_rows = 7
+
 const muted = Style { dim: true }
 
 pub fn show(edit app: App, write: fn(Rota) -> SaveReport) {
@@ -62,6 +66,7 @@ const help_lines = [
   "p            Repeat a pattern to the end of the month",
   "u            Undo a change to the shifts",
   "Enter        List who could fill a gap on this day",
+  "Page Down    In that list, scroll the reasons why others can't",
   "r            Set the minimum rest",
   "Arrows       Move (Home and End go to the month's ends)",
   "Tab          Go between the staff and the footer",
@@ -92,39 +97,62 @@ fn confirm_quit(edit app: App, write: fn(Rota) -> SaveReport) {
   })
 }
 
+// The box is as tall as its contents. In a shorter window, the reasons give way, and scroll.
 fn choose_person(edit app: App, chooser: Chooser) {
   title = "Who could fill a gap on {dates.day_text(app.day)}?"
-  ui.dialog("chooser", title, width: :fixed(78), () => {
-    gap = chooser.gaps[chooser.tab]
+  gap = chooser.gaps[chooser.tab]
+  ruled_out = gaps.ruled_out(app.rota, gap)
+  list_height = min(gaps.suggestions(app.rota, gap).size, max_list_height)
+  height = chooser_other_rows + list_height + ruled_out.size
+  ui.dialog("chooser", title, width: :fixed(78), height: :fixed(height), () => {
     ui.label(gap_title(app.rota, chooser))
     ui.separator()
 
+    // They're found again in here, so that `fill_gap` is proved against the rota as it is now.
     found = gaps.suggestions(app.rota, gap)
-    if found.is_empty() {
-      ui.label("Nobody could legally take it.", Style { color: :red })
-    }
-
-    height = ui.Length.fixed(min(found.size, max_list_height))
-    selected = ui.list("people", found.size, chooser.selected, height: height, at => {
+    selected = ui.list("people", found.size, chooser.selected, height: :fixed(list_height), at => {
       ui.label(suggestion_text(app.rota, gap, found[at]))
     })
 
     if selected != chooser.selected { app.dialog = :chooser(Chooser { ..chooser, selected }) }
-    ui.separator()
-    for (row, objection) in gaps.ruled_out(app.rota, gap) {
-      ui.label("{name_cell(app.rota, row)}{objection_text(app.rota, gap, row, objection)}", muted)
+    if found.get(selected) is some(chosen) {
+      // The list cuts a long name short.
+      ui.label("Enter gives the shift to {app.rota.workers[chosen.row].person.name}.")
+      if ui.is_pressed(:enter) { app.fill_gap(gap, chosen.row) }
+    } else {
+      ui.label("Nobody could legally take it.", Style { color: :red })
     }
 
+    ui.separator()
+    show_reasons(app.rota, gap, ruled_out)
     if chooser.gaps.size > 1 {
       if ui.is_pressed(:left) { app.dialog = :chooser(chooser.turned(-1)) }
       if ui.is_pressed(:right, help: "next gap") { app.dialog = :chooser(chooser.turned(1)) }
     }
 
-    if found.get(selected) is some(chosen) and ui.is_pressed(:enter, help: "give them the shift") {
-      app.fill_gap(gap, chosen.row)
-    }
-
     close_at_escape(edit app)
+  })
+}
+
+fn show_reasons(rota: Rota, gap: Gap, ruled_out: [(Size, Objection)]) {
+  name = "reasons for {gap.shift.name} {gap.post}"  // So another gap starts at the top.
+  ui.with_size((_, rows) => {
+    ui.scroll_list(name, ruled_out.size, takes_focus: false, at => {
+      (row, objection) = ruled_out[at]
+      ui.label("{name_cell(rota, row)}{objection_text(rota, gap, row, objection)}", muted)
+    })
+
+    // The list of people has the focus, and would otherwise take these keys.
+    if ruled_out.size <= rows { return }
+    ui.intercept_keys(event => {
+      match event {
+        :key(:page_down, :plain) => ui.scroll_by(name, rows)
+        :key(:page_up, :plain) => ui.scroll_by(name, -rows)
+        else => return false
+      }
+
+      true
+    })
   })
 }
 

@@ -254,7 +254,7 @@ test "every reason and name in the list can be reached, and Enter gives the shif
   var screen = list_of_nurses(free, away, (80, each(18, 24, 35)))
   for key in [page_down, page_up] {
     var pages = screen.press("")
-    for _ in 0..8 { pages.add(screen.press(key)) }
+    for _ in away { pages.add(screen.press(key)) }
     for name in away {
       expect pages.contains("{name}           It would fall on leave")
     }
