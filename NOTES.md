@@ -1,7 +1,22 @@
 # Notes
 
 ## Open questions about the spec
-None.
+1. **Should a skill in staff.csv that cover.csv never names get a warning?** It gets none, since a
+   person may have skills that the ward doesn't need. So a nurse written as `nruse` fills no post.
+2. **Should a line break be refused in every column?** A note may run over several lines. So two
+   lone `"` marks in a notes column, typed in a text editor, make the rows between them part of one
+   note, and any leave in those rows is missed. Refusing would stop that, and such notes too.
+3. **Should a calendar cancel a shift that's been removed?** It just leaves it out, so a phone that
+   imported the earlier file may keep it. Cancelling means remembering every shift ever saved.
+4. **Should the start say when the calendars are out of date?** They're only written by a save. After
+   a change to shifts.csv, a renamed unsaved-N.json or a save that was killed, they're stale until
+   the next one, and quitting doesn't ask.
+5. **Should the CSV files be read again when they change?** Leave that's added while the program is
+   open isn't seen until it's restarted, so that person can still be suggested.
+6. **Should a calendar use the longer reading of a start that the clocks skip?** It does, so 02:00 in
+   New York on 14 March 2027 is given as 01:00. The alternative is 03:00, when the clocks jump.
+7. **Should a shift count as cover if it only overlaps one that falls on leave?** Neither counts, so
+   an early after a night on the last day of leave shows as a shortage until the night is removed.
 
 ## Rules that must always hold
 1. Nobody is suggested for a shift that would break their leave, rest or hours limit.
@@ -53,5 +68,6 @@ None.
 - A person's calendar has their shifts from every month, and is rewritten at each save. So is
   any file from when their name was written in another case.
 - A save never overwrites a rota.json that someone else has changed. That work goes to a new
-  unsaved-N.json, as does unsaved work after Ctrl-C or a closed window.
+  unsaved-N.json, as does unsaved work after Ctrl-C or a closed window. The start lists those files,
+  latest first, and warns that using one replaces the saved rota. Nothing merges them.
 - Years from 1 to 9998 can be planned, and a shift can need up to 65,535 people with one skill.

@@ -94,12 +94,16 @@ right, and not that the program never stops with an error.
 ## What's only tested
 - **Reading the CSV files.** A slow model checks the whole path from them to the flags, the gaps and
   the order of each list. Its generated rotas have three skills, chains of colleagues, spells of
-  leave, both changes of the clocks and a new year.
+  leave, both changes of the clocks and a new year. That skills rank in the order of cover.csv is
+  tested on examples.
 - **Times that the clocks skip,** and that every minute of a shift is on a date that's checked for
   leave. That's tried in four zones, of which three change their clocks at midnight.
-- **The screen and the keys:** which key does what, which gaps the cursor selects, the footer's sums,
-  the reasons why someone is ruled out, and where everything is drawn. That a box takes exactly what
-  was typed, and which codes a pattern puts in its days, are tested on generated keys.
+- **The screen and the keys:** which key does what, which day Backspace clears, which gaps the cursor
+  selects, the footer's sums, the reasons why someone is ruled out, and where everything is drawn.
+  That a box takes exactly what was typed, and which codes a pattern puts in its days, are tested on
+  generated keys.
+- **The notices at the start,** of shifts that aren't counted and of unsaved work, on generated
+  folders.
 - **The calendars, and that a rota comes back as it was saved.** Both are compared with a table of
   days after generated edits, saves and changes of staff. A script also checks ten years of the
   built program's calendars against the C library's times.
