@@ -50,10 +50,10 @@ pub fn workplace() -> Workplace {
   Workplace { people, timetable: timetable(), requirements: inputs.read_cover(cover_csv) }
 }
 
-const sample_staff: Str = embed "../sample/staff.csv"
-const sample_leave: Str = embed "../sample/leave.csv"
-const sample_cover: Str = embed "../sample/cover.csv"
-const sample_shifts: Str = embed "../sample/shifts.csv"
+pub const sample_staff: Str = embed "../sample/staff.csv"
+pub const sample_leave: Str = embed "../sample/leave.csv"
+pub const sample_cover: Str = embed "../sample/cover.csv"
+pub const sample_shifts: Str = embed "../sample/shifts.csv"
 
 // The ward of twenty in sample/.
 pub fn sample() -> Workplace {

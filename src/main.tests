@@ -208,3 +208,100 @@ test "a kill, a power cut or a failing disk leaves the old rota or the new one" 
     expect events_of("Ann") == 2 or (exit_code != 0 and events_of("Ann") == 1)
   })
 }
+
+fn write_sample() {
+  write_file("ward/staff.csv", helpers.sample_staff)
+  write_file("ward/leave.csv", helpers.sample_leave)
+  write_file("ward/cover.csv", helpers.sample_cover)
+  write_file("ward/shifts.csv", helpers.sample_shifts)
+}
+
+fn add_row(name: Str, row: Str) {
+  contents = read_file("ward/{name}") else panic("{name} has been written")
+  write_file("ward/{name}", "{contents}{row}\n")
+}
+
+// Types the keys, and returns the screen once it has settled.
+fn screen_after(program: HostProcess, keys: Str) -> Text {
+  program.type_text(keys)
+  scenarios.wait(200ms)
+  screen(program)
+}
+
+const down = "\x1b[B"
+const left = "\x1b[D"
+const escape = "\x1b"
+const list_title = "Who could fill"
+
+// Returns the names that a list of the sample's people offers, in order.
+fn listed(shown: Str) -> List<Text> {
+  shown.lines()
+    .filter(line => line.contains("│") and line.contains("h this ") and not line.contains("would"))
+    .map(line => line.split_text("│").list()[1].words().list()[..2].join(" "))
+}
+
+test "leave that's added while the program is open is seen by the next key" with scenarios {
+  scenarios.run(main, autostart: false, () => {
+    write_sample()
+    program = start()
+    press(program, "{down}e", "Unsaved")
+    add_row("leave.csv", "Amara Okafor,2027-02-01,\nBen Whitlock,2027-02-01,")
+    shown = screen_after(program, left)
+    expect shown.contains("Ben Whitlock   · *E  ·") and shown.contains("On early       0! 0!")
+    expect shown.contains("read again")
+
+    list = screen_after(program, "\r")
+    expect list.contains("Early: short of 1 senior")
+    expect listed(list) == ["Carmen Ruiz", "Dev Patel", "Elin Berg", "Farid Haddad"]
+
+    _ = screen_after(program, escape)
+    undone = screen_after(program, "u")
+    expect undone.contains("Amara Okafor   · ~~~ ·") and undone.contains("Ben Whitlock   · ~~~ ·")
+  })
+}
+
+test "a list that was open when the leave changed gives nobody a shift" with scenarios {
+  scenarios.run(main, autostart: false, () => {
+    write_sample()
+    program = start()
+    press(program, "\r", "Enter gives the shift to Amara Okafor.")
+    add_row("leave.csv", "Amara Okafor,2027-02-01,")
+    shown = screen_after(program, "\r")
+    expect not shown.contains(list_title) and shown.contains("On early       0! 0!")
+    expect shown.contains("read again") and shown.contains("nobody was given a shift")
+    program.type_text("q")
+    expect program.wait_for_exit(1s) == 0
+  })
+}
+
+test "no list opens while leave.csv has a mistake, and the last good leave stays" with scenarios {
+  scenarios.run(main, autostart: false, () => {
+    write_sample()
+    program = start()
+    add_row("leave.csv", "Nobody Known,2027-02-01,")
+    shown = screen_after(program, "\r")
+    expect not shown.contains(list_title) and shown.contains("leave.csv, row 8")
+    expect shown.contains("Grace Liu     ~~~~~~")
+    expect screen_after(program, "es").contains("Saved") and events_of("Amara Okafor") == 1
+
+    write_file("ward/leave.csv", helpers.sample_leave)
+    press(program, "\r", list_title)
+  })
+}
+
+test "no list opens once staff.csv has changed, until a restart" with scenarios {
+  scenarios.run(main, autostart: false, () => {
+    write_sample()
+    program = start()
+    write_file("ward/staff.csv", helpers.sample_staff)
+    press(program, "\r", list_title)
+    _ = screen_after(program, escape)
+
+    amara = "Amara Okafor,senior; nurse,"
+    write_file("ward/staff.csv", helpers.sample_staff.replace("{amara}168", "{amara}4"))
+    shown = screen_after(program, "\r")
+    expect not shown.contains(list_title) and shown.contains("staff.csv")
+    expect shown.contains("Save, quit and start again")
+    press(start(), "\r", "Amara Okafor      It would make 8h of 4h this month")
+  })
+}
