@@ -11,11 +11,9 @@
 4. **Should the start say when the calendars are out of date?** They're only written by a save. After
    a change to shifts.csv, a renamed unsaved-N.json or a save that was killed, they're stale until
    the next one, and quitting doesn't ask.
-5. **Should the CSV files be read again when they change?** Leave that's added while the program is
-   open isn't seen until it's restarted, so that person can still be suggested.
-6. **Should a calendar use the longer reading of a start that the clocks skip?** It does, so 02:00 in
+5. **Should a calendar use the longer reading of a start that the clocks skip?** It does, so 02:00 in
    New York on 14 March 2027 is given as 01:00. The alternative is 03:00, when the clocks jump.
-7. **Should a shift count as cover if it only overlaps one that falls on leave?** Neither counts, so
+6. **Should a shift count as cover if it only overlaps one that falls on leave?** Neither counts, so
    an early after a night on the last day of leave shows as a shortage until the night is removed.
 
 ## Rules that must always hold
@@ -31,6 +29,10 @@
 9. `p` and Enter alone repeats the week at the cursor.
 10. Every shortage is listed, and filling one gives exactly the shift that was judged legal.
 11. A change leaves every other cell alone, and undo puts back exactly what was there.
+12. Nobody is suggested, or given a shift from a list, against the leave that's in leave.csv at that
+    moment. The files are looked at before each key acts.
+13. Reading the leave again never changes a shift or loses work, and undo never brings back the old
+    leave.
 
 ## Other rules that a user would notice
 - Contracted hours are per week or per month for each person, as a hard limit with no averaging.
@@ -63,6 +65,10 @@
 - Names and skills match whatever their case. A mistake in a file, including leave for an unknown
   name or a line break inside a skill, stops the program from starting, and the message says where
   it is.
+- Any change to the contents of leave.csv counts, even to a note. It doesn't make the rota unsaved.
+- While no list can open, the footer names nobody who could take a shift either. The reason is shown
+  when it's first found, and again at Enter.
+- The key that finds a list out of date only closes it, except that Ctrl-C still stops the program.
 - Shifts are saved under a person's name. Those of someone who's no longer in staff.csv are kept but
   not counted, with a notice at the start, and their calendar is left as it was.
 - A person's calendar has their shifts from every month, and is rewritten at each save. So is

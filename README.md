@@ -36,7 +36,7 @@ the footer, `2!` is a shift of two people that has an unfilled post, and `-1` is
 | `u` `s` `?` `q` | Undo, save, help and quit |
 
 ## The folder
-You keep four files in it, as CSV in UTF-8, and they're read at the start. sample/ has one of each.
+You keep four files in it, as CSV in UTF-8. sample/ has one of each.
 
 | File | Columns |
 |-|-|
@@ -44,6 +44,12 @@ You keep four files in it, as CSV in UTF-8, and they're read at the start. sampl
 | leave.csv | `name`, `from` and `to`, as in 2027-02-15. Both days count, and a blank `to` means one day |
 | cover.csv | `shift`, `skill`, `needed` and `days` (Mon-Fri, Sat Sun, or blank for all). List the most important skill first |
 | shifts.csv | `shift`, `start`, `end` and `from`. Leave `from` blank, and add a row with a date if the times change |
+
+You can change leave.csv while the program is open, and it's read again at your next key. If it then
+has a mistake or can't be read, the last good leave stays, and nobody is suggested until it's put
+right. The other three are only read at the start, so once one has changed, nobody is suggested until
+you save, quit and start again. Enter says which file it is. Any of these changes closes a list
+that's open, without giving anyone a shift. Typing, patterns, undo and saving always work.
 
 Times are in this computer's time zone, or the one in `TZ`. Saving writes rota.json, which has every
 month, and calendars/NAME.ics for each person, which a phone or a mail program can import.

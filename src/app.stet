@@ -7,6 +7,7 @@ import ./hours
 import ./pattern
 import ./rota { Change, Rota }
 import ./shifts { Shift }
+import ./sources { News }
 
 // The rows of the grid are the staff, and then a footer with the shifts and the skills.
 pub type Line = person(Size) | shift(Shift) | skill(Post)
@@ -35,6 +36,10 @@ pub type App {
 
   // What the last key did, if the grid doesn't make that plain.
   pub notice: Text = "",
+
+  // What was found in the files at the last key. Nobody is suggested while there's an obstacle.
+  pub readonly has_new_leave: Bool = false,
+  pub readonly obstacle: Text? = none,
   pub readonly has_unsaved_changes: Bool = false,
   undo_steps: List<List<Change>> = [],
 
@@ -57,7 +62,8 @@ pub type App {
         and @rota.min_rest == old @rota.min_rest)
   }
 
-  claim every method { @rota.has_workplace_of(old @rota) }
+  // Only the files change the leave, so undo never brings back the old leave.
+  claim every method except [catch_up] { @rota.has_workplace_of(old @rota) }
 
 // Whether each step, starting with the last, leads from `now` to the rota before it.
 spec fn leads_back(now: Rota, steps: [List<Change>], past: [Rota]) -> Bool {
@@ -156,6 +162,32 @@ pub fn App.rub_out(edit self) {
   @clear_cell()
 }
 
+// Takes in what has changed in the files. Returns true if that closed a list of people.
+pub fn App.catch_up(edit self, news: News) -> Bool {
+  claim if news.leave is some(leave) {
+    @rota.has_leave(old @rota, leave)
+  } else {
+    identical(@rota, old @rota)
+  }
+
+  // No work is lost, and none is made.
+  claim @undo_steps == old @undo_steps and @has_unsaved_changes == old @has_unsaved_changes
+
+  // No list outlasts the files that it was made from.
+  claim @obstacle == news.obstacle
+  claim if news.leave is not none or news.obstacle is not none { @dialog is not some(:chooser(_)) }
+
+  if news.leave is some(leave) { @rota.set_leave(leave) }
+  if news.obstacle is some(message) and news.obstacle != @obstacle { @notice = message }
+  (@has_new_leave, @obstacle) = (news.leave is not none, news.obstacle)
+  if @dialog is not some(:chooser(_)) or (not @has_new_leave and @obstacle is none) { return false }
+
+  @dialog = none
+  if not @notice.is_empty() { @notice.add("\n") }
+  @notice.add("So the list was closed, and nobody was given a shift.")
+  true
+}
+
 // On a person's row, these are all of the day's gaps.
 pub fn App.gaps_at_cursor(self) -> List<Gap> {
   gaps.on(@rota, @day).filter(gap => match @line() {
@@ -166,8 +198,12 @@ pub fn App.gaps_at_cursor(self) -> List<Gap> {
 }
 
 pub fn App.open_chooser(edit self) {
+  claim if @obstacle is not none { @dialog == old @dialog }
+
   found = @gaps_at_cursor()
-  if found.is_empty() {
+  if @obstacle is some(message) {
+    @notice = message
+  } else if found.is_empty() {
     @notice = "There's no shortage here."
   } else {
     @dialog = :chooser(Chooser { gaps: found })

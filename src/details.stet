@@ -20,7 +20,7 @@ pub fn lines(app: App) -> List<Run> {
   match app.line() {
     :person(row) => of_person(app.rota, row, app.day)
     :shift(shift) => of_shift(app.rota, shift, app.day)
-    :skill(post) => of_skill(app.rota, post, app.day)
+    :skill(post) => of_skill(app.rota, post, app.day, can_suggest: app.obstacle is none)
   }
 }
 
@@ -44,11 +44,17 @@ fn of_shift(rota: Rota, shift: Shift, day: Day) -> List<Run> {
   ]
 }
 
-fn of_skill(rota: Rota, post: Post, day: Day) -> List<Run> {
+fn of_skill(rota: Rota, post: Post, day: Day, can_suggest: Bool) -> List<Run> {
   open = gaps.on(rota, day).filter(gap => gap.post == post)
-  verdict = if open.is_empty() { "is covered" } else { "is short. Enter picks someone" }
+  advice = if can_suggest { "Enter picks someone" } else { "Enter says why nobody is suggested" }
+  verdict: Text = if open.is_empty() { "is covered" } else { "is short. {advice}" }
   var lines: List<Run> = [Run { text: "{dates.day_text(day)}: {rota.skills[post]} {verdict}." }]
   for gap in open {
+    if not can_suggest {
+      lines.push(Run { text: "{gap.shift.title}, {gap.short} short." })
+      continue
+    }
+
     names = gaps.suggestions(rota, gap).map(found => rota.workers[found.row].person.name)
     text = "{gap.shift.title}, {gap.short} short. Could take it: {list_or(names, "nobody")}"
     lines.push(if names.is_empty() { warning(text) } else { Run { text } })

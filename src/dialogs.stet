@@ -99,7 +99,9 @@ fn confirm_quit(edit app: App, write: fn(Rota) -> SaveReport) {
 
 // The box is as tall as its contents. In a shorter window, the reasons give way, and scroll.
 fn choose_person(edit app: App, chooser: Chooser) {
-  title = "Who could fill a gap on {dates.day_text(app.day)}?"
+  // A tall box hides the notices.
+  news = if app.has_new_leave { " The leave was read again." } else { "" }
+  title = "Who could fill a gap on {dates.day_text(app.day)}?{news}"
   gap = chooser.gaps[chooser.tab]
   ruled_out = gaps.ruled_out(app.rota, gap)
   list_height = min(gaps.suggestions(app.rota, gap).size, max_list_height)

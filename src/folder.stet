@@ -1,13 +1,10 @@
-// Reads and writes the files in the workplace's folder.
+// Reads and writes the files that the program keeps in the workplace's folder.
 import io
 import unicode
-import zone { Zone }
 import ./calendar
-import ./inputs
 import ./rota { Rota, Workplace }
 import ./saved { Months }
-import ./sheet { Mistake }
-import ./shifts { Timetable }
+import ./sources { unreadable }
 
 const lock_wait = 3s
 
@@ -22,29 +19,13 @@ pub type Store {
 
 pub data NotSaved { message: Text }
 
-fn read(folder: Path, name: Str) -> Text {
-  io.read_text("{folder}/{name}") catch e { fail unreadable(e) }
-}
-
-fn unreadable(e: io.Error) -> Mistake { Mistake { message: "can't read {e.unquoted()}" } }
-
-fn read_workplace(folder: Path, clocks: Zone) -> Workplace {
-  var people = inputs.read_staff(read(folder, "staff.csv"))
-  inputs.add_leave(edit people, read(folder, "leave.csv"))
-  Workplace {
-    people,
-    timetable: Timetable { times: inputs.read_shifts(read(folder, "shifts.csv")), zone: clocks },
-    requirements: inputs.read_cover(read(folder, "cover.csv")),
-  }
-}
-
 // Returns none if no rota has been saved yet.
 fn read_saved(folder: Path) -> List<u8>? {
   io.read("{folder}/rota.json") catch io.Error { reason: :missing, .. } { return none }
 }
 
-pub fn open(folder: Path, clocks: Zone) -> (Rota, Store) {
-  var plan = Rota.new(read_workplace(folder, clocks))
+pub fn open(folder: Path, workplace: Workplace) -> (Rota, Store) {
+  var plan = Rota.new(workplace)
   found = read_saved(folder) catch e { fail unreadable(e) }
   contents = found else return (plan, Store { former_staff: Map(), expected: [] })
   former_staff = saved.restore(edit plan, contents)

@@ -73,7 +73,7 @@ fn open_with_names(names: [Str]) -> (Rota, Store) {
   io.save("ward/leave.csv", "name,from,to")
   io.save("ward/cover.csv", helpers.cover_csv)
   io.save("ward/shifts.csv", helpers.shifts_csv)
-  open("ward", helpers.timetable().zone)
+  open("ward", sources.read_workplace("ward", helpers.timetable().zone).0)
 }
 
 fn check_calendars(weeks: [List<Shift?>]) {

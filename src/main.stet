@@ -13,6 +13,7 @@ import ./app { App, SaveReport }
 import ./dates { Day }
 import ./folder { Store }
 import ./rota { Rota }
+import ./sources { Sources }
 import ./view
 
 // A file is only ever written whole, so a save that fails can't leave part of one.
@@ -32,7 +33,13 @@ const time_to_stop = 5s
 // The exit code, as a shell reports Ctrl-C.
 const interrupted: u8 = 130
 
-type State { app: App, store: Store }
+type State { app: App, store: Store, sources: Sources }
+
+fn open(path: Path, clocks: zone.Zone, first_day: Day) -> State {
+  (workplace, files) = sources.read_workplace(path, clocks)
+  (plan, store) = folder.open(path, workplace)
+  State { app: App.new(plan, first_day), store, sources: files }
+}
 
 fn save(edit store: Store, path: Path, plan: Rota) -> SaveReport {
   store.save(path, plan) catch e { return SaveReport { is_saved: false, message: e.message } }
@@ -47,7 +54,11 @@ fn run_on_screen(edit state: State, path: Path) -> ui.Ending {
   (ending, received) = terminal.full_screen(time_to_stop, screen => with ScreenIo = screen.io() {
     ui.run(edit state, ui.Options { uses_mouse: false }, (edit draft, edit provider) => {
       with ui.View = edit provider {
-        view.show(edit draft.app, plan => save(edit draft.store, path, plan))
+        view.show(
+          edit draft.app,
+          look: () => draft.sources.look_again(path),
+          write: plan => save(edit draft.store, path, plan),
+        )
       }
     })
   })
@@ -74,11 +85,10 @@ fn main() -> u8 {
   first_day =
     Day.of(month.first_day()) else return io.report(2, "rota: the year has to be from 1 to 9998")
   path = options.folder.path()
-  (plan, store) = folder.open(path, local_zone) catch e {
+  var state = open(path, local_zone, first_day) catch e {
     return io.report(1, "rota: {system.unquoted_line(e.message)}")
   }
 
-  var state = State { app: App.new(plan, first_day), store }
   state.app.notice = state.store.warning(path)
   ending = run_on_screen(edit state, path) catch e {
     return io.report(1, "rota: can't use the terminal: {e}")

@@ -282,7 +282,8 @@ test "no list opens while leave.csv has a mistake, and the last good leave stays
     shown = screen_after(program, "\r")
     expect not shown.contains(list_title) and shown.contains("leave.csv, row 8")
     expect shown.contains("Grace Liu     ~~~~~~")
-    expect screen_after(program, "es").contains("Saved") and events_of("Amara Okafor") == 1
+    press(program, "es", "Saved")
+    expect events_of("Amara Okafor") == 1
 
     write_file("ward/leave.csv", helpers.sample_leave)
     press(program, "\r", list_title)
@@ -435,5 +436,54 @@ test "whatever happens to the files between keys, only those free in them now ar
       if model.given.size < before.given.size { shown = screen_after(program, to_shortage) }
       model.check(shown)
     }
+  })
+}
+
+test "a pattern keeps clear of leave that was added while its box was open" with scenarios {
+  scenarios.run(main, autostart: false, () => {
+    write_sample()
+    program = start()
+    press(program, "{down}pe", "Repeat from")
+    add_row("leave.csv", "Ben Whitlock,2027-02-02,2027-02-03")
+    shown = screen_after(program, "\r")
+    expect shown.contains("Ben Whitlock   ·  E ~~~~~~ E ")
+    expect shown.contains("read again") and shown.contains("Left out 2 shifts because of leave.")
+  })
+}
+
+test "Enter says what the start would of leave.csv, even if staff.csv has changed" with scenarios {
+  scenarios.run(main, autostart: false, () => {
+    write_sample()
+    program = start()
+    add_row("staff.csv", "Tom New,nurse,168,month")
+    add_row("leave.csv", "Tom New,2027-02-01,")
+    shown = screen_after(program, "\r")
+    expect shown.contains("staff.csv has changed") and not shown.contains("leave.csv")
+
+    add_row("leave.csv", "Nobody Known,2027-02-01,")
+    press(program, "\r", run_command("ward").stderr.trim().trim_prefix("rota: ")[..70])
+  })
+}
+
+test "Ctrl-C still stops the program when it finds that a list is out of date" with scenarios {
+  scenarios.run(main, autostart: false, () => {
+    write_sample()
+    program = start()
+    press(program, "\r", list_title)
+    add_row("leave.csv", "Amara Okafor,2027-02-01,")
+    program.type_text("\x03")
+    expect program.wait_for_exit(5s) == 130
+  })
+}
+
+test "the notice of new leave can be seen when Enter opens a list as tall as the window"
+    with scenarios {
+  scenarios.run(main, autostart: false, () => {
+    write_sample()
+    for number in 0..20 { add_row("staff.csv", "Away {number},senior,168,month") }
+    program = start()
+    for number in 0..20 { add_row("leave.csv", "Away {number},2027-02-01,") }
+    shown = screen_after(program, "\r")
+    expect shown.contains(list_title) and shown.contains("read again")
   })
 }

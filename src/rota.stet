@@ -8,7 +8,7 @@ import ./diary { Diary }
 import ./hours { Minutes }
 import ./rules { Flags, Objection }
 import ./shifts { Duty, Shift, Timetable }
-import ./staff { Person }
+import ./staff { Leave, Person }
 
 // The people with a skill that a shift needs on one day of the week, where Monday is 1.
 pub data Requirement { shift: Shift, skill: Text, weekday: Int, count: u16 }
@@ -81,6 +81,23 @@ pub spec fn Rota.has_workplace_of(self, other: Rota) -> Bool {
   identical(self, Rota { ..other, workers: @workers, min_rest: @min_rest })
     and @workers.size == other.workers.size
     and every row in 0..@workers.size { @workers[row].person == other.workers[row].person }
+}
+
+// Whether this is `before` with each row's leave replaced, and with nothing else changed.
+pub spec fn Rota.has_leave(self, before: Rota, leave: [List<Leave>]) -> Bool {
+  identical(self, Rota { ..before, workers: @workers })
+    and @workers.size == before.workers.size == leave.size
+    and every row in 0..@workers.size {
+      @workers[row].person == Person { ..before.workers[row].person, leave: leave[row] }
+        and @workers[row].diary == before.workers[row].diary
+    }
+}
+
+pub fn Rota.set_leave(edit self, leave: [List<Leave>]) {
+  require leave.size == @workers.size
+  claim @has_leave(old self, leave)
+
+  for row in 0..@workers.size { @workers[row].person.leave = leave[row] }
 }
 
 // A shift of none is a day off.

@@ -7,29 +7,37 @@ import ./dialogs
 import ./grid
 import ./rota { Rota }
 import ./shifts { Shift }
+import ./sources { News }
 
 // This fits on one line of 80 columns, so that the grid doesn't move when a notice replaces it.
 const key_summary =
   "e l n . type  Enter fill gap  p pattern  u undo  r rest  s save  ? help  q quit"
 
 // This runs again after every key, so the state may only change inside a handler.
-pub fn show(edit app: App, write: fn(Rota) -> SaveReport) {
+pub fn show(edit app: App, look: fn() -> News, write: fn(Rota) -> SaveReport) {
   ui.canvas((edit frame) => grid.draw(edit frame, app))
   ui.separator()
   ui.column(height: :fixed(details.height), () => {
     for line in details.lines(app) { ui.label(line.text, line.style) }
   })
 
-  // A notice stays until the next key.
-  ui.intercept_keys(_ => {
+  // A notice stays until the next key, and the files are looked at before each key acts.
+  ui.intercept_keys(event => {
     app.notice.clear()
-    false
+    has_closed_list = app.catch_up(look())
+
+    // The key was meant for that list, unless it stops the program.
+    has_closed_list and event is not :key(:char('c'), :ctrl)
   })
 
-  if app.notice.is_empty() {
-    ui.label(key_summary, Style { dim: true })
-  } else {
+  if app.has_new_leave {
+    ui.label("The leave was read again from leave.csv.", Style { bold: true })
+  }
+
+  if not app.notice.is_empty() {
     ui.text(app.notice, Style { bold: true })
+  } else if not app.has_new_leave {
+    ui.label(key_summary, Style { dim: true })
   }
 
   movement_keys(edit app)

@@ -32,7 +32,7 @@ fn Screen.press(edit self, keys: Str) -> Text {
   edit app = @app
   @session
     .render((edit provider) => with ui.View = edit provider {
-      show(edit app, _ => SaveReport { is_saved: true, message: "Saved" })
+      show(edit app, () => News {}, _ => SaveReport { is_saved: true, message: "Saved" })
     })
     .text()
 }
