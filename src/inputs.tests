@@ -114,3 +114,9 @@ test "mistakes in cover.csv are refused" {
   )
   expect read_cover("shift,skill,needed,days\n{rows}") fails sheet.Mistake { .. }
 }
+
+test "ditto marks for skills don't lose a person" {
+  expect read_staff(
+    "name,hours,per,skills\nAnn,160,month,nurse\nBo,160,month,\"\nCy,160,month,\""
+  ) fails sheet.Mistake { .. }
+}

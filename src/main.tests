@@ -487,3 +487,25 @@ test "the notice of new leave can be seen when Enter opens a list as tall as the
     expect shown.contains(list_title) and shown.contains("read again")
   })
 }
+
+test "ditto marks in a notes column are refused, and lose no leave" with scenarios {
+  scenarios.run(main, autostart: false, () => {
+    write_sample()
+    dittos = """
+      name,from,to,notes
+      Hugo Martin,2027-02-12,,annual
+      Grace Liu,2027-02-08,,"
+      Amara Okafor,2027-02-01,2027-02-07,"
+      """
+    write_file("ward/leave.csv", dittos)
+    refused = run_command("ward 2027-02")
+    expect refused.exit_code == 1 and refused.stderr.contains("leave.csv, row 3")
+    expect refused.stderr.contains("stray quote mark")
+
+    write_file("ward/leave.csv", dittos.replace("\"", "\"annual, agreed\""))
+    shown = screen(start())
+    expect shown.contains("Amara Okafor   · {"~~~".repeat(7)} · ")
+    expect shown.contains("Grace Liu     {" · ".repeat(8)}~~~ · ")
+    expect shown.contains("Hugo Martin   {" · ".repeat(12)}~~~ · ")
+  })
+}
