@@ -120,3 +120,71 @@ test "ditto marks for skills don't lose a person" {
     "name,hours,per,skills\nAnn,160,month,nurse\nBo,160,month,\"\nCy,160,month,\""
   ) fails sheet.Mistake { .. }
 }
+
+// Each file, with a column of notes. Every row gives one record.
+table File | lines: Str {
+  staff    | "name,skills,hours,per,notes A,x,1,week, B,x,1,week,a C,,1,week, D,x,1,week,"
+  leave    | "name,from,to,notes Ann,2027-02-01,, Bo,2027-02-01,,a Cy,2027-02-01,, Di,2027-02-01,,"
+  cover    | "shift,skill,needed,days,notes late,w,1,Mon, late,x,1,Mon,a late,y,1,Mon, late,z,1,Mon,"
+  shifts   | "shift,start,end,from,notes late,1:00,2:00,2027-02-01, late,1:00,2:00,,a early,1:00,2:00,, night,1:00,2:00,,"
+}
+
+// Returns its cells, with the first `turns` columns moved to the end.
+fn File.cells(self, turns: Size) -> List<List<Text>> {
+  @lines.words().map(line => {
+    cells = line.split(',').map(cell => "{cell}")
+    List.filled_by(cells.size, at => cells[(at + turns) % cells.size])
+  })
+}
+
+fn File.count_records(self, cells: [List<Text>], separator: Str) -> Size {
+  text = cells.map(row => row.join(separator)).join("\r\n")
+  match self {
+    :staff => read_staff(text).size
+    :cover => read_cover(text).size
+    :shifts => read_shifts(text).size
+    :leave => {
+      var people = read_staff(helpers.staff_csv)
+      add_leave(edit people, text)
+      people.flat_map(person => person.leave).size
+    }
+  }
+}
+
+test "wherever two stray quote marks are, every row is read or the file is refused" {
+  (file, separator) = (each(File.all), each(",", ";", "\t", "|"))
+  cells = file.cells(each(0..5))
+  expect file.count_records(cells, separator) == 4
+  width = cells[0].size
+  for second in 0..cells.size * width {
+    for first in 0..second / width * width {
+      (row, column) = (first / width, first % width)
+      var marked = copy cells
+      marked[row][column] = "\""
+      marked[second / width][second % width] = "\""
+      needs_advice = row == 0 or cells[0][column] == "notes"
+      count = file.count_records(marked, separator) catch e {
+        if needs_advice {
+          expect e.message.starts_with("{file.name}.csv, row {row + 1}: ")
+          expect e.message.contains("stray quote mark")
+        }
+
+        continue
+      }
+
+      expect count == 4 and not needs_advice
+    }
+  }
+}
+
+test "a heading or a note may hold anything but a line break" {
+  (file, row) = (each(File.all), each(0, 2))
+  note = each("\n", "a\r\nb", "a\rb", "a\n", "a, b; c, d, \"\"e\"\"\tf")
+  var cells = file.cells(0)
+  cells[row][cells[0].size - 1] = "\"{note}\""
+  if note.has('\n') or note.has('\r') {
+    expect file.count_records(cells, ",") fails sheet.Mistake { .. }
+  } else {
+    expect file.count_records(cells, ",") == 4
+  }
+}
