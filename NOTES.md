@@ -3,9 +3,10 @@
 ## Open questions about the spec
 1. **Should a skill in staff.csv that cover.csv never names get a warning?** It gets none, since a
    person may have skills that the ward doesn't need. So a nurse written as `nruse` fills no post.
-2. **Should a line break be refused in every column?** A note may run over several lines. So two
-   lone `"` marks in a notes column, typed in a text editor, make the rows between them part of one
-   note, and any leave in those rows is missed. Refusing would stop that, and such notes too.
+2. **Should a line break be refused in the columns that are read, too?** Ditto marks for `skills` can
+   swallow a person's row, just as they did in a note. So such a cell is refused if it has a line
+   break and enough separators to hold a row. That also refuses four skills that really are written
+   over several lines with the file's own separator. Fewer, as in `senior;` above `nurse`, still work.
 3. **Should a calendar cancel a shift that's been removed?** It just leaves it out, so a phone that
    imported the earlier file may keep it. Cancelling means remembering every shift ever saved.
 4. **Should the start say when the calendars are out of date?** They're only written by a save. After
@@ -33,6 +34,7 @@
     moment. The files are looked at before each key acts.
 13. Reading the leave again never changes a shift or loses work, and undo never brings back the old
     leave.
+14. No row of the supervisor's files is silently lost.
 
 ## Other rules that a user would notice
 - Contracted hours are per week or per month for each person, as a hard limit with no averaging.

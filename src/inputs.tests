@@ -151,7 +151,7 @@ fn File.count_records(self, cells: [List<Text>], separator: Str) -> Size {
   }
 }
 
-test "wherever two stray quote marks are, every row is read or the file is refused" {
+test "two stray quote marks on different rows are refused, wherever they are" {
   (file, separator) = (each(File.all), each(",", ";", "\t", "|"))
   cells = file.cells(each(0..5))
   expect file.count_records(cells, separator) == 4
@@ -162,9 +162,8 @@ test "wherever two stray quote marks are, every row is read or the file is refus
       var marked = copy cells
       marked[row][column] = "\""
       marked[second / width][second % width] = "\""
-      needs_advice = row == 0 or cells[0][column] == "notes"
       count = file.count_records(marked, separator) catch e {
-        if needs_advice {
+        if row == 0 or cells[0][column] == "notes" {
           expect e.message.starts_with("{file.name}.csv, row {row + 1}: ")
           expect e.message.contains("stray quote mark")
         }
@@ -172,7 +171,7 @@ test "wherever two stray quote marks are, every row is read or the file is refus
         continue
       }
 
-      expect count == 4 and not needs_advice
+      panic("it read {count} of the 4 rows in {marked}")
     }
   }
 }

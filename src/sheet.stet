@@ -14,8 +14,10 @@ pub fn rows(file: Str, text: Str, columns: [Str]) -> List<Row> {
 }
 
 fn read_rows(file: Str, text: Str, columns: [Str]) -> List<Row> {
-  var reader = csv.named_reader(text, csv.guess_separator(text))
-  reader.rename_columns(heading => heading.trim().lower_ascii())
+  separator = csv.guess_separator(text)
+  check_line_breaks(file, text, separator, columns)
+  var reader = csv.named_reader(text, separator)
+  reader.rename_columns(column_name)
   if columns.first_where(column => not reader.names.has(column)) is some(missing) {
     fail Mistake { message: "{file}: the first row needs a column headed \"{missing}\"" }
   }
@@ -31,13 +33,36 @@ fn read_rows(file: Str, text: Str, columns: [Str]) -> List<Row> {
   found
 }
 
+fn column_name(heading: Str) -> Text { heading.trim().lower_ascii() }
+
+// Two stray quote marks make the rows between them part of one cell. So a cell may only run over
+// several lines if its column is read, and it has too few separators to hold a row.
+fn check_line_breaks(file: Str, text: Str, separator: csv.Separator, columns: [Str]) {
+  // This reader takes rows of any length, since stray marks may have changed that too.
+  var reader = csv.reader(text, separator), names = List<Text>()
+  while reader.next() {
+    for at, cell in reader.row {
+      if not cell.has('\n') and not cell.has('\r') { continue }
+      is_read = names.get(at) is some(name) and columns.has(name)
+      if not is_read or cell.split(separator).count() >= columns.size {
+        problem = "a cell runs over several lines. Look for a stray quote mark (\")"
+        fail mistake_at(file, reader.row_number, problem)
+      }
+    }
+
+    if names.is_empty() { names = reader.row.map(heading => column_name(heading)) }
+  }
+}
+
+fn mistake_at(file: Str, row_number: Size, problem: Str) -> Mistake {
+  Mistake { message: "{file}, row {row_number}: {problem}" }
+}
+
 pub fn Row.cell(self, column: Str) -> Str {
   @cells.get(column) else panic("`rows` was asked for every column that's read")
 }
 
-pub fn Row.mistake(self, problem: Str) -> Mistake {
-  Mistake { message: "{@file}, row {@number}: {problem}" }
-}
+pub fn Row.mistake(self, problem: Str) -> Mistake { mistake_at(@file, @number, problem) }
 
 // The mistake of a cell that doesn't hold what its column should.
 pub fn Row.unexpected(self, column: Str, wanted: Str) -> Mistake {
@@ -52,6 +77,15 @@ test "headings may be in any order or case, and blank rows are skipped" {
 test "a mistake names the row that a spreadsheet shows" {
   found = rows("a.csv", "a,b\n\n\"1\n1\",2\n3,4\n", ["a", "b"])
   expect found[1].mistake("wrong").message == "a.csv, row 4: wrong"
+}
+
+test "a line break is reported at the row where its cell begins, even if the row is blank" {
+  _ = rows("a.csv", "\na,b,notes\n\n\"1\n1\",2,\n,,\"\n\"\n", ["a", "b"]) catch e {
+    expect e.message.starts_with("a.csv, row 5: a cell runs over several lines")
+    return
+  }
+
+  panic("it wasn't refused")
 }
 
 expect rows("a.csv", each("", "b\n1\n", "a,A\n1,2\n"), ["a"]) fails Mistake { .. }
