@@ -509,3 +509,34 @@ test "ditto marks in a notes column are refused, and lose no leave" with scenari
     expect shown.contains("Hugo Martin   {" · ".repeat(12)}~~~ · ")
   })
 }
+
+// Starts the program, and returns whether it has a notice in place of the keys.
+fn starts_with_notice() -> Bool { not screen(start()).contains("? help  q quit") }
+
+test "the start says when the calendars are out of date, and s rewrites them" with scenarios {
+  scenarios.run(main, autostart: false, settings: ["TZ=GMT0BST,M3.5.0/1,M10.5.0"], () => {
+    write_sample()
+    first = start()
+    first.type_text("eelqs")
+    expect first.wait_for_exit(5s) == 0 and not starts_with_notice()
+
+    add_row("shifts.csv", "early,06:00,14:00,2027-02-02")
+    amaras = "ward/calendars/Amara Okafor.ics"
+    stale = read_file(amaras)
+    second = start()
+    expect screen(second).contains("The calendars are out of date. Press s to rewrite them.")
+    expect read_file(amaras) == stale
+
+    press(second, "s", "Saved")
+    expect read_file(amaras) is some(text)
+      and text.contains("DTSTART:20270201T070000Z")
+      and text.contains("DTSTART:20270202T060000Z")
+    expect not starts_with_notice()
+
+    scenarios.main_host().edit_disk(disk => {
+      expect disk.files.swap_remove("ward/calendars/Ben Whitlock.ics") is not none
+    })
+
+    expect screen(start()).contains("The calendars are out of date.")
+  })
+}
