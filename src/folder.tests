@@ -66,13 +66,13 @@ fn saved_events(file: Str) -> List<Event> {
 
 fn open_with(staff: [Name]) -> (Rota, Store) { open_with_names(staff.map(name => name.written)) }
 
-fn open_with_names(names: [Str]) -> (Rota, Store) {
+fn open_with_names(names: [Str], shifts_csv: Str = helpers.shifts_csv) -> (Rota, Store) {
   rows = names.map(name => "\"{name}\",nurse,160,month\n").join("")
   io.make_folders("ward")
   io.save("ward/staff.csv", "name,skills,hours,per\n" + rows)
   io.save("ward/leave.csv", "name,from,to")
   io.save("ward/cover.csv", helpers.cover_csv)
-  io.save("ward/shifts.csv", helpers.shifts_csv)
+  io.save("ward/shifts.csv", shifts_csv)
   open("ward", sources.read_workplace("ward", helpers.timetable().zone).0)
 }
 
@@ -193,4 +193,72 @@ test "the start lists all unsaved work, latest first, and warns if using it woul
   expect named.map(word => "{word.trim_chars(ascii_set(".,"))}") == latest_first
   expect warning.contains("replaces the saved rota")
     == (happenings.has(:save) and not latest_first.is_empty())
+}
+
+// What can happen to a folder between two starts.
+type Mishap =
+  | save(Shift?)         // The first person's shift is set, and saved.
+  | use_unsaved(Shift?)  // The same, but it's set aside and renamed to rota.json.
+  | move_the_early
+  | respell(Spelling)
+  | hire_or_dismiss
+  | remove_calendar(u8)
+  | cut_calendar(u8, u8)
+  | add_to_calendar(u8)
+
+type Mishaps = List<Mishap> where it.size <= 8
+
+// Returns each calendar, without the times at which it was saved.
+fn calendars_on_disk() -> Map<Text, List<Text>> {
+  var found = Map<Text, List<Text>>()
+  for path, contents in Fs.files {
+    if not path.ends_with(".ics") { continue }
+    lines = contents.utf8_lossy().split('\n').map(line => "{line}")
+    found[path] = lines.filter(line => not line.starts_with("DTSTAMP:"))
+  }
+
+  found
+}
+
+test "the start says that the calendars are out of date exactly when a save would change one" (
+  mishaps: Mishaps,
+) {
+  var spelling = Spelling.usual, has_colleague = true, shifts: Text = helpers.shifts_csv
+  var (plan, store) = open_with_names([spelling.written, "Bo"])
+  expect not store.warning("ward").contains("out of date")
+  for mishap in [Mishap.save(:early)] + mishaps {
+    _ = tasks.sleep(1m)
+    files = calendars_on_disk().keys()
+    match mishap {
+      :save(shift) => {
+        plan.set(0, date_of(0), shift)
+        store.save("ward", plan)
+      }
+      :use_unsaved(shift) => {
+        plan.set(0, date_of(0), shift)
+        io.rename("ward/{store.set_aside("ward", plan)}", "ward/rota.json")
+      }
+      :move_the_early => shifts = helpers.shifts_csv.replace("early,06:00", "early,05:59")
+      :respell(other) => spelling = other
+      :hire_or_dismiss => has_colleague = not has_colleague
+      :remove_calendar(_) | :cut_calendar(_, _) | :add_to_calendar(_) if files.is_empty() => {}
+      :remove_calendar(at) => _ = Fs.files.swap_remove(files[at % files.size])
+      :cut_calendar(at, size) => Fs.files[files[at % files.size]].truncate(size)
+      :add_to_calendar(at) => Fs.files[files[at % files.size]].push(0xff)
+    }
+
+    names = [spelling.written, "Bo"]
+    staff = names[..if has_colleague { 2 } else { 1 }]
+    (plan, store) = open_with_names(staff, shifts)
+    (on_disk, changes) = (copy Fs.files, Fs.changes_tried)
+    is_said = store.warning("ward").contains("out of date")
+    expect Fs.changes_tried == changes
+
+    // A save is tried, and then taken back.
+    before = calendars_on_disk()
+    store.save("ward", plan)
+    expect is_said == (calendars_on_disk() != before)
+    Fs.files = on_disk
+    (plan, store) = open_with_names(staff, shifts)
+  }
 }
