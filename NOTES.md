@@ -9,12 +9,9 @@
    over several lines with the file's own separator. Fewer, as in `senior;` above `nurse`, still work.
 3. **Should a calendar cancel a shift that's been removed?** It just leaves it out, so a phone that
    imported the earlier file may keep it. Cancelling means remembering every shift ever saved.
-4. **Should the start say when the calendars are out of date?** They're only written by a save. After
-   a change to shifts.csv, a renamed unsaved-N.json or a save that was killed, they're stale until
-   the next one, and quitting doesn't ask.
-5. **Should a calendar use the longer reading of a start that the clocks skip?** It does, so 02:00 in
+4. **Should a calendar use the longer reading of a start that the clocks skip?** It does, so 02:00 in
    New York on 14 March 2027 is given as 01:00. The alternative is 03:00, when the clocks jump.
-6. **Should a shift count as cover if it only overlaps one that falls on leave?** Neither counts, so
+5. **Should a shift count as cover if it only overlaps one that falls on leave?** Neither counts, so
    an early after a night on the last day of leave shows as a shortage until the night is removed.
 
 ## Rules that must always hold
@@ -74,7 +71,8 @@
 - Shifts are saved under a person's name. Those of someone who's no longer in staff.csv are kept but
   not counted, with a notice at the start, and their calendar is left as it was.
 - A person's calendar has their shifts from every month, and is rewritten at each save. So is
-  any file from when their name was written in another case.
+  any file from when their name was written in another case. If there's a saved rota, the start says
+  when any of those files is missing, can't be read or isn't what a save would write.
 - A save never overwrites a rota.json that someone else has changed. That work goes to a new
   unsaved-N.json, as does unsaved work after Ctrl-C or a closed window. The start lists those files,
   latest first, and warns that using one replaces the saved rota. Nothing merges them.

@@ -55,7 +55,9 @@ you save, quit and start again. Enter says which file it is. Any of these change
 that's open, without giving anyone a shift. Typing, patterns, undo and saving always work.
 
 Times are in this computer's time zone, or the one in `TZ`. Saving writes rota.json, which has every
-month, and calendars/NAME.ics for each person, which a phone or a mail program can import.
+month, and calendars/NAME.ics for each person, which a phone or a mail program can import. If the
+calendars no longer match the saved rota, as after a change to shifts.csv, the start says so, and `s`
+rewrites them.
 
 ## What's proved
 These hold for any staff and any rota, once the files have been read. They say that an answer is

@@ -36,11 +36,12 @@ pub fn text(worker: Worker, now: Moment) -> Text {
     "X-WR-CALNAME:Shifts for {escaped(worker.person.name)}",
   ]
 
+  saved_at = stamp(now)
   for duty in worker.diary.duties {
     lines.append([
       "BEGIN:VEVENT",
       "UID:rota-{duty.day}-{owner}",
-      "DTSTAMP:{stamp(now)}",
+      "DTSTAMP:{saved_at}",
       "DTSTART:{stamp(moment(duty.start))}",
       "DTEND:{stamp(moment(duty.end))}",
       "SUMMARY:{duty.shift.title} shift",
@@ -50,6 +51,17 @@ pub fn text(worker: Worker, now: Moment) -> Text {
 
   lines.push("END:VCALENDAR")
   lines.map(line => folded(line)).join("")
+}
+
+// Whether a file holds what `text` would give, apart from the time of saving.
+pub fn is_current(worker: Worker, contents: [u8]) -> Bool {
+  expected = text(worker, Moment.epoch())
+  if contents.size != expected.size { return false }
+  var found = contents.split('\n')
+  expected.bytes.split('\n').all(
+    wanted => found.next() is some(line)
+      and (line == wanted or (line.starts_with("DTSTAMP:") and wanted.starts_with("DTSTAMP:")))
+  )
 }
 
 fn moment(at: Instant) -> Moment { Moment.from_seconds(at * 60) }

@@ -51,26 +51,40 @@ pub fn Store.save(edit self, folder: Path, plan: Rota) {
   }
 }
 
+// The files in calendars/, under the names that `calendar.owner_of` gives.
+type Calendars { by_owner: Map<Text, List<Text>> = Map() }
+
+fn list_calendars(folder: Path) -> Calendars {
+  var found = Calendars {}
+  for name in io.list_names("{folder}/calendars") {
+    if calendar.owner_of(name) is some(owner) { found.by_owner.get_or_insert(owner, []).push(name) }
+  }
+
+  found
+}
+
+// Returns a person's file, and any from when their name was in another case.
+fn Calendars.files_of(self, person: Str) -> List<Text> {
+  var names: List<Text> = @by_owner.get(unicode.name_key(person)) else []
+  names.push_unique(calendar.file_name(person))
+  names
+}
+
 // Everyone gets one, even with no shifts, so that none is left showing a shift that was removed.
-// For the same reason, one from when their name was in another case is rewritten too.
 // One that can't be saved doesn't hold up the others.
 fn save_calendars(folder: Path, plan: Rota) {
   now = Clock.now()
-  var failure: io.Error? = none, files = Map<Text, List<Text>>()
+  var failure: io.Error? = none, calendars = Calendars {}
   {
     io.make_folders("{folder}/calendars")
-    for name in io.list_names("{folder}/calendars") {
-      if calendar.owner_of(name) is some(owner) { files.get_or_insert(owner, []).push(name) }
-    }
+    calendars = list_calendars(folder)
   } catch e {
     failure = e
   }
 
   for worker in plan.workers {
-    edit names = files.get_or_insert(unicode.name_key(worker.person.name), [])
-    names.push_unique(calendar.file_name(worker.person.name))
     contents = calendar.text(worker, now)
-    for name in names {
+    for name in calendars.files_of(worker.person.name) {
       io.save("{folder}/calendars/{name}", contents) catch e {
         if failure is none { failure = e }
       }
@@ -95,8 +109,32 @@ pub fn Store.set_aside(self, folder: Path, plan: Rota) -> Text {
 }
 
 // Returns all that the supervisor should be told when she opens the rota, which may be nothing.
-pub fn Store.warning(self, folder: Path) -> Text {
-  [@former_staff_warning(), unsaved_work_warning(folder)].filter_map(warning => warning).join("\n")
+pub fn Store.warning(self, folder: Path, plan: Rota) -> Text {
+  warnings = [
+    @former_staff_warning(),
+    unsaved_work_warning(folder),
+    @calendars_warning(folder, plan),
+  ]
+  warnings.filter_map(warning => warning).join("\n")
+}
+
+fn Store.calendars_warning(self, folder: Path, plan: Rota) -> Text? {
+  has_saved_rota = not @expected.is_empty()
+  if not has_saved_rota or are_calendars_current(folder, plan) { return none }
+  "The calendars are out of date. Press s to rewrite them."
+}
+
+// One that can't be read is no more fit to send out than one that's missing.
+fn are_calendars_current(folder: Path, plan: Rota) -> Bool {
+  calendars = list_calendars(folder) catch _ { return false }
+  for worker in plan.workers {
+    for name in calendars.files_of(worker.person.name) {
+      contents = io.read("{folder}/calendars/{name}") catch _ { return false }
+      if not calendar.is_current(worker, contents) { return false }
+    }
+  }
+
+  true
 }
 
 fn Store.former_staff_warning(self) -> Text? {

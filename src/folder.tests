@@ -156,9 +156,9 @@ test "the start names everyone whose shifts aren't counted, whatever else there 
 
   // The first name stays, since it's part of the others.
   leavers = Name.all[1..].filter(name => has_left[Int(name) - 1])
-  (_, reopened) = open_with(Name.all.filter(name => not leavers.has(name)))
+  (restored, reopened) = open_with(Name.all.filter(name => not leavers.has(name)))
   if not can_list_folder { Fs.denied = ["ward"] }
-  warning = reopened.warning("ward")
+  warning = reopened.warning("ward", restored)
   for name in Name.all[1..] {
     expect warning.contains(name.written) == (leavers.has(name) and has_shift[Int(name)])
   }
@@ -188,7 +188,7 @@ test "the start lists all unsaved work, latest first, and warns if using it woul
     }
   }
 
-  warning = store.warning("ward")
+  warning = store.warning("ward", plan)
   named = warning.words().filter(word => word.starts_with("unsaved-"))
   expect named.map(word => "{word.trim_chars(ascii_set(".,"))}") == latest_first
   expect warning.contains("replaces the saved rota")
@@ -225,7 +225,7 @@ test "the start says that the calendars are out of date exactly when a save woul
 ) {
   var spelling = Spelling.usual, has_colleague = true, shifts: Text = helpers.shifts_csv
   var (plan, store) = open_with_names([spelling.written, "Bo"])
-  expect not store.warning("ward").contains("out of date")
+  expect not store.warning("ward", plan).contains("out of date")
   for mishap in [Mishap.save(:early)] + mishaps {
     _ = tasks.sleep(1m)
     files = calendars_on_disk().keys()
@@ -251,7 +251,7 @@ test "the start says that the calendars are out of date exactly when a save woul
     staff = names[..if has_colleague { 2 } else { 1 }]
     (plan, store) = open_with_names(staff, shifts)
     (on_disk, changes) = (copy Fs.files, Fs.changes_tried)
-    is_said = store.warning("ward").contains("out of date")
+    is_said = store.warning("ward", plan).contains("out of date")
     expect Fs.changes_tried == changes
 
     // A save is tried, and then taken back.

@@ -89,7 +89,7 @@ fn main() -> u8 {
     return io.report(1, "rota: {system.unquoted_line(e.message)}")
   }
 
-  state.app.notice = state.store.warning(path)
+  state.app.notice = state.store.warning(path, state.app.rota)
   ending = run_on_screen(edit state, path) catch e {
     return io.report(1, "rota: can't use the terminal: {e}")
   }
