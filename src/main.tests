@@ -540,3 +540,17 @@ test "the start says when the calendars are out of date, and s rewrites them" wi
     expect screen(start()).contains("The calendars are out of date.")
   })
 }
+
+test "the start names a skill that's never needed, and one that nobody has" with scenarios {
+  scenarios.run(main, autostart: false, () => {
+    write_sample()
+    expect not starts_with_notice()
+
+    write_file("ward/staff.csv", helpers.sample_staff.replace("Grace Liu,nurse", "Grace Liu,nruse"))
+    add_row("cover.csv", "night,midwife,1,")
+    program = start()
+    expect screen(program).contains(`cover.csv never names "nruse" (Grace Liu).`)
+    expect screen(program).contains(`Nobody has "midwife", which cover.csv needs.`)
+    press(program, "e", "Amara Okafor   ·  E ")
+  })
+}
