@@ -262,3 +262,44 @@ test "the start says that the calendars are out of date exactly when a save woul
     (plan, store) = open_with_names(staff, shifts)
   }
 }
+
+const skills = ["nurse", "nruse", "first aid"]
+
+// How cover.csv names a skill.
+type Demand = unnamed | none_needed | needed_on_sundays
+
+test "the start names exactly the skills that one file has and the other lacks" (
+  holds: [[Bool; 3]; 2],
+  demands: [Demand; 3],
+) {
+  names = ["Ann", "Bo"]
+  var staff = "name,skills,hours,per", cover = "shift,skill,needed,days"
+  for row, name in names {
+    held = [0, 1, 2].filter(at => holds[row][at]).map(at => skills[at].upper_ascii())
+    staff.add("\n{name},{held.join(";")},160,month")
+  }
+
+  for at, skill in skills {
+    if demands[at] is not :unnamed { cover.add("\nearly,{skill},0,") }
+    if demands[at] is :needed_on_sundays { cover.add("\nnight,{skill},1,Sun") }
+  }
+
+  _ = open_with_names(names)
+  io.save("ward/staff.csv", staff)
+  io.save("ward/cover.csv", cover)
+  (plan, store) = open("ward", sources.read_workplace("ward", helpers.timetable().zone).0)
+  warnings = store.warning("ward", plan).lines()
+  for at, skill in skills {
+    holders = [0, 1].filter(row => holds[row][at]).map(row => names[row])
+    said = warnings.filter(line => line.contains(skill))
+    if demands[at] is :unnamed and not holders.is_empty() {
+      expect said is [line]
+        and line.starts_with("cover.csv never names")
+        and line.contains("\"{skill}\" ({holders.join(", ")})")
+    } else if demands[at] is :needed_on_sundays and holders.is_empty() {
+      expect said is [line] and line.starts_with("Nobody has")
+    } else {
+      expect said.is_empty()
+    }
+  }
+}

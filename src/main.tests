@@ -230,6 +230,7 @@ fn screen_after(program: HostProcess, keys: Str) -> Text {
 
 const down = "\x1b[B"
 const left = "\x1b[D"
+const page_down = "\x1b[6~"
 const escape = "\x1b"
 const list_title = "Who could fill"
 
@@ -552,5 +553,33 @@ test "the start names a skill that's never needed, and one that nobody has" with
     expect screen(program).contains(`cover.csv never names "nruse" (Grace Liu).`)
     expect screen(program).contains(`Nobody has "midwife", which cover.csv needs.`)
     press(program, "e", "Amara Okafor   ·  E ")
+  })
+}
+
+test "however many skills there are to name, all can be read, and the grid stays usable"
+    with scenarios {
+  scenarios.run(main, autostart: false, () => {
+    write_sample()
+    count = each(1, 15, 100)
+    for number in 0..count {
+      add_row("staff.csv", "Extra{number},skill{number},168,month")
+    }
+
+    program = start()
+    var pages = ""
+    loop {
+      shown = screen_after(program, "")
+      expect shown.contains("February 2027") and shown.contains("On early")
+      expect shown.contains("Amara Okafor   · ") and shown.contains("Ben Whitlock   · ")
+      pages.add(shown)
+      if not shown.contains("Page Down") or screen_after(program, page_down) == shown { break }
+    }
+
+    for number in 0..count {
+      expect pages.contains("\"skill{number}\"") and pages.contains("(Extra{number})")
+    }
+
+    typed = screen_after(program, "e")
+    expect typed.contains("Amara Okafor   ·  E ") and typed.contains("? help  q quit")
   })
 }
