@@ -1,17 +1,15 @@
 # Notes
 
 ## Open questions about the spec
-1. **Should a skill in staff.csv that cover.csv never names get a warning?** It gets none, since a
-   person may have skills that the ward doesn't need. So a nurse written as `nruse` fills no post.
-2. **Should a line break be refused in the columns that are read, too?** Ditto marks for `skills` can
+1. **Should a line break be refused in the columns that are read, too?** Ditto marks for `skills` can
    swallow a person's row, just as they did in a note. So such a cell is refused if it has a line
    break and enough separators to hold a row. That also refuses four skills that really are written
    over several lines with the file's own separator. Fewer, as in `senior;` above `nurse`, still work.
-3. **Should a calendar cancel a shift that's been removed?** It just leaves it out, so a phone that
+2. **Should a calendar cancel a shift that's been removed?** It just leaves it out, so a phone that
    imported the earlier file may keep it. Cancelling means remembering every shift ever saved.
-4. **Should a calendar use the longer reading of a start that the clocks skip?** It does, so 02:00 in
+3. **Should a calendar use the longer reading of a start that the clocks skip?** It does, so 02:00 in
    New York on 14 March 2027 is given as 01:00. The alternative is 03:00, when the clocks jump.
-5. **Should a shift count as cover if it only overlaps one that falls on leave?** Neither counts, so
+4. **Should a shift count as cover if it only overlaps one that falls on leave?** Neither counts, so
    an early after a night on the last day of leave shows as a shortage until the night is removed.
 
 ## Rules that must always hold
@@ -64,6 +62,9 @@
 - Names and skills match whatever their case. A mistake in a file, including leave for an unknown
   name or a line break inside a skill, stops the program from starting, and the message says where
   it is.
+- A skill that cover.csv only lists with 0 needed counts as named, and nobody has to have it.
+- A notice stays until the next key, and leaves the grid half of its rows. Page Down and Page Up
+  scroll a longer one, and don't change the month until it has gone.
 - Any change to the contents of leave.csv counts, even to a note. It doesn't make the rota unsaved.
 - While no list can open, the footer names nobody who could take a shift either. The reason is shown
   when it's first found, and again at Enter.

@@ -48,6 +48,9 @@ You keep four files in it, as CSV in UTF-8. sample/ has one of each.
 Any other column is ignored, so you can keep notes there. A note has to be on one line, and so does a
 heading, since two stray quote marks would otherwise make the rows between them part of it.
 
+The start names each skill in staff.csv that cover.csv never names, with who has it, and each that
+cover.csv needs and nobody has, in case one is misspelled. These are only notices.
+
 You can change leave.csv while the program is open, and it's read again at your next key. If it then
 has a mistake or can't be read, the last good leave stays, and nobody is suggested until it's put
 right. The other three are only read at the start, so once one has changed, nobody is suggested until

@@ -114,6 +114,8 @@ pub fn Store.warning(self, folder: Path, plan: Rota) -> Text {
     @former_staff_warning(),
     unsaved_work_warning(folder),
     @calendars_warning(folder, plan),
+    missing_skills_warning(plan),
+    unnamed_skills_warning(plan),
   ]
   warnings.filter_map(warning => warning).join("\n")
 }
@@ -135,6 +137,18 @@ fn are_calendars_current(folder: Path, plan: Rota) -> Bool {
   }
 
   true
+}
+
+fn missing_skills_warning(plan: Rota) -> Text? {
+  skills = plan.missing_skills().map(skill => "\"{skill}\"")
+  if skills.is_empty() { return none }
+  "Nobody has {skills.join(" or ")}, which cover.csv needs."
+}
+
+fn unnamed_skills_warning(plan: Rota) -> Text? {
+  skills = plan.unnamed_skills().map((skill, names) => "\"{skill}\" ({names.join(", ")})")
+  if skills.is_empty() { return none }
+  "cover.csv never names {skills.join(", ")}."
 }
 
 fn Store.former_staff_warning(self) -> Text? {

@@ -74,6 +74,26 @@ pub fn Rota.needed(self, day: Date, shift: Shift, skill: Str) -> Size {
   found?.count else 0
 }
 
+// Returns the skills that someone has and no requirement names, each with the names of who has it.
+pub fn Rota.unnamed_skills(self) -> Map<Text, List<Text>> {
+  var holders = Map<Text, List<Text>>()
+  for worker in @workers {
+    for skill in worker.person.skills {
+      if not @skills.has(skill) { holders.get_or_insert(skill, []).push(worker.person.name) }
+    }
+  }
+
+  holders
+}
+
+// Returns the skills that some shift needs and nobody has.
+pub fn Rota.missing_skills(self) -> List<Text> {
+  @skills.filter(
+    skill => @requirements.any(listed => listed.skill == skill and listed.count > 0)
+      and not @workers.any(worker => worker.person.skills.has(skill))
+  )
+}
+
 pub fn Rota.shift_on(self, row: Size, day: Date) -> Shift? { @workers[row].diary.on(day)?.shift }
 
 // Whether all that was loaded is the same: the people, the times and the cover that's needed.

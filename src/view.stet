@@ -1,6 +1,6 @@
 // What the screen shows, and what each key does.
 import extra/term_ui as ui
-import extra/tui { Style }
+import extra/tui { Run, Style }
 import ./app { App, SaveReport }
 import ./details
 import ./dialogs
@@ -13,32 +13,33 @@ import ./sources { News }
 const key_summary =
   "e l n . type  Enter fill gap  p pattern  u undo  r rest  s save  ? help  q quit"
 
+const bold = Style { bold: true }
+const muted = Style { dim: true }
+
 // This runs again after every key, so the state may only change inside a handler.
 pub fn show(edit app: App, look: fn() -> News, write: fn(Rota) -> SaveReport) {
-  ui.canvas((edit frame) => grid.draw(edit frame, app))
-  ui.separator()
-  ui.column(height: :fixed(details.height), () => {
-    for line in details.lines(app) { ui.label(line.text, line.style) }
+  var page_rows: Size? = none
+  ui.with_size((columns, rows) => {
+    ui.canvas((edit frame) => grid.draw(edit frame, app))
+    ui.separator()
+    ui.column(height: :fixed(details.height), () => {
+      for line in details.lines(app) { ui.label(line.text, line.style) }
+    })
+
+    // The grid keeps half of the rows that are left, however much there is to say.
+    page_rows = show_notices(app, columns, room: max((rows - details.height - 1) / 2, 2))
   })
 
-  // A notice stays until the next key, and the files are looked at before each key acts.
   ui.intercept_keys(event => {
-    app.notice.clear()
+    // A notice stays until the next key that doesn't scroll it.
+    is_scrolled = page_rows is some(rows) and scroll_notice(event, rows)
+    if not is_scrolled { app.notice.clear() }
+
+    // The files are looked at before each key acts. If that closes a list, the key was meant for
+    // the list, unless it stops the program.
     has_closed_list = app.catch_up(look())
-
-    // The key was meant for that list, unless it stops the program.
-    has_closed_list and event is not :key(:char('c'), :ctrl)
+    is_scrolled or (has_closed_list and event is not :key(:char('c'), :ctrl))
   })
-
-  if app.has_new_leave {
-    ui.label("The leave was read again from leave.csv.", Style { bold: true })
-  }
-
-  if not app.notice.is_empty() {
-    ui.text(app.notice, Style { bold: true })
-  } else if not app.has_new_leave {
-    ui.label(key_summary, Style { dim: true })
-  }
 
   movement_keys(edit app)
   typing_keys(edit app)
@@ -53,6 +54,36 @@ pub fn show(edit app: App, look: fn() -> News, write: fn(Rota) -> SaveReport) {
   }
 
   dialogs.show(edit app, write)
+}
+
+// Returns how many rows of the notice are shown, if that isn't all of them.
+fn show_notices(app: App, columns: Size, room: Size) -> Size? {
+  if app.has_new_leave { ui.label("The leave was read again from leave.csv.", bold) }
+  if app.notice.is_empty() {
+    if not app.has_new_leave { ui.label(key_summary, muted) }
+    return none
+  }
+
+  if tui.wrap([Run { text: app.notice }], columns).size <= room {
+    ui.text(app.notice, bold)
+    return none
+  }
+
+  rows = room - 1
+  ui.scroll("notice", takes_focus: false, height: :fixed(rows), () => ui.text(app.notice, bold))
+  ui.label("Page Down and Page Up scroll these notices.", muted)
+  rows
+}
+
+// Returns false if the key isn't one that scrolls.
+fn scroll_notice(event: tui.Event, rows: Size) -> Bool {
+  match event {
+    :key(:page_down, :plain) => ui.scroll_by("notice", rows)
+    :key(:page_up, :plain) => ui.scroll_by("notice", -rows)
+    else => return false
+  }
+
+  true
 }
 
 fn movement_keys(edit app: App) {
