@@ -92,9 +92,14 @@ def plan_march():
     output = bytearray()
     try:
         press(terminal, output, "", "December")
+        press(terminal, output, "", "calendars are out of date")
         press(terminal, output, DOWN, "Person 1, Tue")
         press(terminal, output, "]]]p.....nn\r", "because of leave")
         press(terminal, output, "\t" + DOWN * 3, "Could take it")
+        press(terminal, output, "\r", "Who could fill a gap")
+        with (ward / "leave.csv").open("a") as leave:
+            leave.write("Person 0,2027-03-01,\n")
+        press(terminal, output, "\r", "nobody was given a shift")
         press(terminal, output, "\r", "Who could fill a gap")
         press(terminal, output, "\r", "takes the early")
         press(terminal, output, "s", "Saved")
@@ -127,7 +132,7 @@ def check_files():
     saved = json.loads((ward / "rota.json").read_text())["people"]
     expected = {f"Person {n}": history(n) for n in range(PEOPLE)}
     expected["Person 1"]["2027-03"] = ".....N.............NN.....NN..."
-    expected["Person 0"]["2027-03"] = "E" + "." * 30
+    expected["Person 4"]["2027-03"] = "E" + "." * 30
     assert saved == expected
 
     assert len(list((ward / "calendars").iterdir())) == PEOPLE
