@@ -5,12 +5,6 @@
    swallow a person's row, just as they did in a note. So such a cell is refused if it has a line
    break and enough separators to hold a row. That also refuses four skills that really are written
    over several lines with the file's own separator. Fewer, as in `senior;` above `nurse`, still work.
-2. **Should a calendar cancel a shift that's been removed?** It just leaves it out, so a phone that
-   imported the earlier file may keep it. Cancelling means remembering every shift ever saved.
-3. **Should a calendar use the longer reading of a start that the clocks skip?** It does, so 02:00 in
-   New York on 14 March 2027 is given as 01:00. The alternative is 03:00, when the clocks jump.
-4. **Should a shift count as cover if it only overlaps one that falls on leave?** Neither counts, so
-   an early after a night on the last day of leave shows as a shortage until the night is removed.
 
 ## Rules that must always hold
 1. Nobody is suggested for a shift that would break their leave, rest or hours limit.
@@ -39,13 +33,14 @@
 - A week runs from Monday to Sunday, across the ends of months. Hours are real time, with no unpaid
   breaks, and leave doesn't use any up.
 - A shift whose end isn't after its start ends on the next day. If a change of the clocks skips or
-  repeats its start or end, it gets the longer reading, and leave is judged on that reading.
+  repeats its start or end, it gets the longer reading, and leave and calendars go by that reading.
 - There's one minimum rest, for everyone and every month. A rest of exactly the minimum is enough.
   Both shifts around a short rest are flagged.
 - Hours are flagged from the shift that passes the limit. For a weekly contract, the Hours column
   shows the week that the cursor is in.
 - A shift that falls on leave, or overlaps the person's earlier shift, isn't counted as cover. One
-  that only breaks the rest or hours limit is.
+  that only breaks the rest or hours limit is. So if the earlier of two that overlap falls on leave,
+  neither counts until one is removed.
 - If not every post can be filled, the skills that come first in cover.csv are filled first.
 - Someone without the skill is suggested if they'd free a colleague who has it. Someone who would
   fill a more important gap first is listed last, with a note. Otherwise, those with the most hours
@@ -60,12 +55,13 @@
 - A refused answer stays in its box to be corrected. Escape changes nothing, and a box always opens
   empty.
 - Names and skills match whatever their case. A mistake in a file, including leave for an unknown
-  name or a line break inside a skill, stops the program from starting, and the message says where
-  it is.
+  name or a line break inside a skill, a heading or an ignored column, stops the program from
+  starting, and the message says where it is.
 - A skill that cover.csv only lists with 0 needed counts as named, and nobody has to have it.
 - A notice stays until the next key, and leaves the grid half of its rows. Page Down and Page Up
   scroll a longer one, and don't change the month until it has gone.
 - Any change to the contents of leave.csv counts, even to a note. It doesn't make the rota unsaved.
+  It's read against the staff from the start, so leave for someone new holds it all up until a restart.
 - While no list can open, the footer names nobody who could take a shift either. The reason is shown
   when it's first found, and again at Enter.
 - The key that finds a list out of date only closes it, except that Ctrl-C still stops the program.

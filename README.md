@@ -62,6 +62,9 @@ month, and calendars/NAME.ics for each person, which a phone or a mail program c
 calendars no longer match the saved rota, as after a change to shifts.csv, the start says so, and `s`
 rewrites them.
 
+A shift that's been removed is simply left out of the file, and a phone may keep it. So tell staff to
+import their file into a calendar of its own, and to replace that calendar each time.
+
 ## What's proved
 These hold for any staff and any rota, once the files have been read. They say that an answer is
 right, and not that the program never stops with an error.
@@ -103,21 +106,27 @@ right, and not that the program never stops with an error.
 - Every change to the shifts can be undone. Each undo puts every cell back as it was before the
   latest change that's left.
 - Any change to the shifts or the minimum rest marks the rota as unsaved, and only saving clears that.
+- Taking in new leave gives each row the leave that was read for it, and closes any list that's open.
+  It changes no shift, nothing that can be undone, and not whether the rota is unsaved. Nothing else
+  changes the leave, so undo never brings back the old. Noticing the change is only tested.
 - Files are only written by the library's calls that save a whole file or nothing.
 
 ## What's only tested
 - **Reading the CSV files.** A slow model checks the whole path from them to the flags, the gaps and
   the order of each list. Its generated rotas have three skills, chains of colleagues, spells of
   leave, both changes of the clocks and a new year. That skills rank in the order of cover.csv is
-  tested on examples.
+  tested on examples. Two stray quote marks are tried in every pair of cells on different rows of a
+  small example of each file.
+- **Changes to the files while the program is open.** That each key sees them, and that nobody is
+  suggested while one has a mistake or needs a restart, is tested on generated changes and keys.
 - **Times that the clocks skip,** and that every minute of a shift is on a date that's checked for
   leave. That's tried in four zones, of which three change their clocks at midnight.
 - **The screen and the keys:** which key does what, which day Backspace clears, which gaps the cursor
   selects, the footer's sums, the reasons why someone is ruled out, and where everything is drawn.
   That a box takes exactly what was typed, and which codes a pattern puts in its days, are tested on
   generated keys.
-- **The notices at the start,** of shifts that aren't counted and of unsaved work, on generated
-  folders.
+- **The notices at the start,** of shifts that aren't counted, unsaved work, calendars that are out of
+  date and skills that don't match, on generated folders.
 - **The calendars, and that a rota comes back as it was saved.** Both are compared with a table of
   days after generated edits, saves and changes of staff. A script also checks ten years of the
   built program's calendars against the C library's times.
