@@ -40,6 +40,7 @@ pub type App {
   // What was found in the files at the last key. Nobody is suggested while there's an obstacle.
   pub readonly has_new_leave: Bool = false,
   pub readonly obstacle: Text? = none,
+
   pub readonly has_unsaved_changes: Bool = false,
   undo_steps: List<List<Change>> = [],
 
