@@ -1,13 +1,14 @@
 # Notes
 
 ## Open questions about the spec
-1. **Should a line break be refused in the columns that are read, too?** Ditto marks for `skills` can
-   swallow a person's row, just as they did in a note. So such a cell is refused if it has a line
-   break and enough separators to hold a row. That also refuses four skills that really are written
-   over several lines with the file's own separator. Fewer, as in `senior;` above `nurse`, still work.
+1. **Should a fill give up posts for the sake of an earlier skill?** It aims to fill as many as it can,
+   with earlier skills first, and the two can clash when hours run out: four senior nights take about
+   as long as five nurse earlies. So a post counts for more the earlier its skill is in cover.csv, but
+   never for as much as two others.
 
 ## Rules that must always hold
-1. Nobody is suggested for a shift that would break their leave, rest or hours limit.
+1. Nobody is suggested, or given a shift by a fill, against their leave, rest, hours or the limits on
+   shifts in a row.
 2. Nobody who could legally fill a gap is left off its list.
 3. Every short rest is flagged. Rest is counted in exact minutes, across midnight, from the previous
    month and through a change of the clocks.
@@ -19,11 +20,16 @@
 9. `p` and Enter alone repeats the week at the cursor.
 10. Every shortage is listed, and filling one gives exactly the shift that was judged legal.
 11. A change leaves every other cell alone, and undo puts back exactly what was there.
-12. Nobody is suggested, or given a shift from a list, against the leave that's in leave.csv at that
-    moment. The files are looked at before each key acts.
+12. Nobody is suggested, or given a shift from a list or by a fill, against the leave that's in
+    leave.csv at that moment. The files are looked at before each key acts.
 13. Reading the leave again never changes a shift or loses work, and undo never brings back the old
     leave.
 14. No row of the supervisor's files is silently lost.
+15. Every run that's over a limit is flagged, whichever month it began in.
+16. A fill never changes or removes a shift that was there, and one undo takes all of it back.
+17. No shift that a fill adds is spare, and afterwards nobody is on the list of any shortage left on
+    its days.
+18. The same files, rota and cursor day always give the same fill.
 
 ## Other rules that a user would notice
 - Contracted hours are per week or per month for each person, as a hard limit with no averaging.
@@ -38,13 +44,23 @@
   Both shifts around a short rest are flagged.
 - Hours are flagged from the shift that passes the limit. For a weekly contract, the Hours column
   shows the week that the cursor is in.
+- A run is consecutive dates on which a person starts a shift, or a night, across the ends of months.
+  Every shift counts, flagged or not. The details and the reasons give the whole run's length.
+- The limits on days and nights in a row are for everyone and every month. Like the minimum rest,
+  setting them makes the rota unsaved, and isn't undone. An older saved rota opens with 6 and 4.
+- Nobody is suggested for a shift that would be part of a run over a limit, even at its start or by
+  joining two. That reason comes after the others, and days come before nights.
 - A shift that falls on leave, or overlaps the person's earlier shift, isn't counted as cover. One
-  that only breaks the rest or hours limit is. So if the earlier of two that overlap falls on leave,
-  neither counts until one is removed.
+  that only breaks the limit on rest, hours or shifts in a row is. So if the earlier of two that overlap
+  falls on leave, neither counts until one is removed.
 - If not every post can be filled, the skills that come first in cover.csv are filled first.
 - Someone without the skill is suggested if they'd free a colleague who has it. Someone who would
   fill a more important gap first is listed last, with a note. Otherwise, those with the most hours
   to spare come first, and a tie keeps the order of staff.csv.
+- A fill that adds nothing leaves nothing to undo, and doesn't make the rota unsaved. Undoing one
+  takes the cursor to the first shift that it added.
+- A fill shares out hours over the whole month, counting the shifts that were there. A weekly contract
+  counts as a seventh of its hours for each day, and leave doesn't lower anyone's share.
 - The cursor stops at the month's edges, so a code typed past the end replaces the last day's.
   Backspace takes back the code just typed, even on the last day, and does nothing on the 1st.
 - A pattern replaces the rest of the month on one row. A shift in it that would fall on leave becomes
@@ -57,13 +73,15 @@
 - Names and skills match whatever their case. A mistake in a file, including leave for an unknown
   name or a line break inside a skill, a heading or an ignored column, stops the program from
   starting, and the message says where it is.
+- A cell that's read is refused if it has a line break and enough separators to hold a row, even if
+  that's really four skills. Fewer, as in `senior;` above `nurse`, still work.
 - A skill that cover.csv only lists with 0 needed counts as named, and nobody has to have it.
 - A notice stays until the next key, and leaves the grid half of its rows. Page Down and Page Up
   scroll a longer one, and don't change the month until it has gone.
 - Any change to the contents of leave.csv counts, even to a note. It doesn't make the rota unsaved.
   It's read against the staff from the start, so leave for someone new holds it all up until a restart.
-- While no list can open, the footer names nobody who could take a shift either. The reason is shown
-  when it's first found, and again at Enter.
+- While no list can open, the footer names nobody who could take a shift either, and `f` changes
+  nothing. The reason is shown when it's first found, and again at Enter or `f`.
 - The key that finds a list out of date only closes it, except that Ctrl-C still stops the program.
 - Shifts are saved under a person's name. Those of someone who's no longer in staff.csv are kept but
   not counted, with a notice at the start, and their calendar is left as it was.
