@@ -60,7 +60,7 @@ pub type App {
     @has_unsaved_changes
       or (not old @has_unsaved_changes
         and @rota.follows(old @rota, [])
-        and @rota.min_rest == old @rota.min_rest)
+        and @rota.has_limits_of(old @rota))
   }
 
   // Only the files change the leave, so undo never brings back the old leave.
@@ -106,7 +106,7 @@ pub fn App.move_months(edit self, months: Int) {
 }
 
 fn App.change(edit self, changes: [Change]) {
-  claim @rota.follows(old @rota, changes) and @rota.min_rest == old @rota.min_rest
+  claim @rota.follows(old @rota, changes) and @rota.has_limits_of(old @rota)
 
   spec before = @rota
   step = @rota.apply(changes)
@@ -121,7 +121,7 @@ pub fn App.undo(edit self) {
   // Every cell is put back as it was before the latest change that hasn't been undone.
   claim @rota.follows((old @past).last() else old @rota, [])
   claim identical(@past, (old @past)[..max((old @past).size - 1, 0)])
-  claim @rota.min_rest == old @rota.min_rest
+  claim @rota.has_limits_of(old @rota)
 
   some(step) = @undo_steps.pop() else {
     @notice = "There's nothing to undo."

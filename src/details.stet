@@ -8,10 +8,11 @@ import ./gaps
 import ./hours
 import ./rota { Rota }
 import ./rules { Rest }
+import ./runs { LongRun }
 import ./shifts { Shift }
 import ./staffing
 
-// A cell needs a heading, and a line for each of the three rules or shifts.
+// A cell needs a heading, and a line for each of the three shifts, or for up to three marks.
 pub const height = 4
 
 fn warning(take text: Text) -> Run { Run { text, style: Style { color: :red } } }
@@ -85,8 +86,20 @@ fn of_person(rota: Rota, row: Size, day: Day) -> List<Run> {
     lines.push(warning("! {rest_text(rest, day)}. The minimum is {hours.words(rota.min_rest)}."))
   }
 
-  if flags.is_over_hours { lines.push(warning("+ {hours_text(rota, row, day, 0)}.")) }
+  if flags.is_over_hours {
+    // The two shortest share a line if all four rules are broken.
+    text = "+ {hours_text(rota, row, day, 0)}."
+    is_crowded = lines.size == height - 1 and not flags.long_runs.is_empty()
+    if is_crowded { lines[1].text.add(" {text}") } else { lines.push(warning(text)) }
+  }
+
+  long_runs = flags.long_runs.map(run => "{run_text(rota, run)}.")
+  if not long_runs.is_empty() { lines.push(warning("> {long_runs.join(" ")}")) }
   lines
+}
+
+fn run_text(rota: Rota, run: LongRun) -> Text {
+  "{run.length.with_noun(run.kind.noun)} in a row. The limit is {rota.run_limits.on(run.kind)}"
 }
 
 fn shift_text(rota: Rota, day: Day, shift: Shift) -> Text {

@@ -74,8 +74,8 @@ const help_lines = [
   "s            Save the rota and everyone's calendar",
   "q            Quit",
   "",
-  " E!  short rest      *E  on leave      +E  over hours",
-  "~~~  leave            3! short shift   -2  unfilled posts",
+  " E! short rest          *E on leave      +E over hours   ~~~ leave",
+  " E> too many in a row   3! short shift   -2 unfilled posts",
 ]
 
 fn show_help(edit app: App) {

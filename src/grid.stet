@@ -161,9 +161,10 @@ table shift_color(shift: Shift) -> tui.Color {
 
 // A broken rule has a mark as well as a color, for terminals and people that can't tell colors.
 fn shift_cell(app: App, row: Size, date: Date) -> (Text, Style) {
-  // Leave hides the mark for hours, but nothing hides a short rest.
+  // Leave hides the mark for hours, and a short rest hides the one for a long run.
   claim if app.rota.flags_on(row, date) is some(flags) {
     result.0.ends_with("!") == (flags.short_rest is not none)
+      and result.0.ends_with(">") == (not flags.long_runs.is_empty() and flags.short_rest is none)
       and result.0.starts_with("*") == flags.breaks_leave
       and result.0.starts_with("+") == (flags.is_over_hours and not flags.breaks_leave)
   }
@@ -183,7 +184,14 @@ fn shift_cell(app: App, row: Size, date: Date) -> (Text, Style) {
 // Returns the marks on either side of a shift's code, or none if it breaks no rule.
 fn marks(flags: rules.Flags) -> (Char, Char)? {
   before: Char = if flags.breaks_leave { '*' } else if flags.is_over_hours { '+' } else { ' ' }
-  after: Char = if flags.short_rest is none { ' ' } else { '!' }
+  after: Char = if flags.short_rest is not none {
+    '!'
+  } else if flags.long_runs.is_empty() {
+    ' '
+  } else {
+    '>'
+  }
+
   if before == ' ' and after == ' ' { none } else { (before, after) }
 }
 

@@ -6,6 +6,7 @@ import ./gaps { Effect }
 import ./helpers
 import ./inputs
 import ./rota { Rota, Workplace }
+import ./runs { Kind, LongRun, RunLimits }
 import ./shifts { Shift }
 
 const day_count = 12
@@ -25,6 +26,7 @@ type Few = Size where it <= 2
 type Delay = Int where 0 <= it <= 90
 type LimitHours = Int where 0 <= it <= 48
 type RestMinutes = Int where 0 <= it <= 1500
+type MostInARow = Int where 0 <= it <= 6
 
 // Two spells of leave may overlap, and be in either order.
 data Spell { first: LeaveDay, length: LeaveLength }
@@ -46,6 +48,8 @@ data World {
   needed: [Few; 3],
   overrun: Delay,
   min_rest: RestMinutes,
+  most_days: MostInARow = 6,
+  most_nights: MostInARow = 4,
 }
 
 fn World.span(self, day: Int, shift: Shift) -> (Int, Int) {
@@ -92,6 +96,24 @@ fn World.to_spare(self, member: Member, day: Int, last: Int = day_count) -> Int 
   }
 
   left
+}
+
+// Returns each run that's over a limit, with the day that it starts on.
+fn World.long_runs(self, shifts: [Shift?]) -> List<(Int, LongRun)> {
+  var found = List<(Int, LongRun)>()
+  for kind in Kind.all {
+    var first = 0
+    for run in shifts.split_where(shift => shift is none or (kind is :nights and shift != :night)) {
+      if 0 < @most(kind) < run.size { found.push((first, LongRun { kind, length: run.size })) }
+      first += run.size + 1
+    }
+  }
+
+  found
+}
+
+fn World.most(self, kind: Kind) -> Int {
+  if kind is :days { @most_days } else { @most_nights }
 }
 
 fn World.may_take(self, member: Member, day: Int, shift: Shift) -> Bool {
@@ -188,6 +210,7 @@ fn World.rota(self) -> Rota {
   requirements = inputs.read_cover(cover)
   var plan = Rota.new(Workplace { people, timetable: helpers.timetable(times), requirements })
   plan.min_rest = @min_rest
+  plan.run_limits = RunLimits { days: @most_days, nights: @most_nights }
   for row, member in @members {
     for day, shift in member.shifts { plan.set(row, @date_of(day), shift) }
   }
@@ -195,7 +218,7 @@ fn World.rota(self) -> Rota {
   plan
 }
 
-test "the flags on rest, leave and hours are the model's" (world: World) {
+test "the flags on rest, leave, hours and runs are the model's" (world: World) {
   plan = world.rota()
   for row, member in world.members {
     for day, planned in member.shifts {
@@ -204,6 +227,9 @@ test "the flags on rest, leave and hours are the model's" (world: World) {
       expect (flags.short_rest is none) == world.is_rested(member, day, shift)
       expect flags.breaks_leave == member.is_away(day, shift)
       expect flags.is_over_hours == (world.to_spare(member, day, last: day) < 0)
+      passed = world.long_runs(member.shifts)
+        .filter(((first, run)) => first + world.most(run.kind) <= day < first + run.length)
+      expect flags.long_runs == passed.map(((_, run)) => run)
     }
   }
 }

@@ -7,6 +7,7 @@ import ./dates { Day }
 import ./diary { Diary }
 import ./hours { Minutes }
 import ./rules { Flags, Objection }
+import ./runs { RunLimits }
 import ./shifts { Duty, Shift, Timetable }
 import ./staff { Leave, Person }
 
@@ -29,6 +30,7 @@ pub type Rota {
   // The skills that are ever required, in the order that their posts are filled.
   pub readonly skills: List<Text>,
   pub min_rest: Minutes = usual_min_rest,
+  pub run_limits: RunLimits = RunLimits {},
 }
   // Each shift in a diary has the times that the timetable gives for its day.
   claim every worker in @workers {
@@ -98,9 +100,14 @@ pub fn Rota.shift_on(self, row: Size, day: Date) -> Shift? { @workers[row].diary
 
 // Whether all that was loaded is the same: the people, the times and the cover that's needed.
 pub spec fn Rota.has_workplace_of(self, other: Rota) -> Bool {
-  identical(self, Rota { ..other, workers: @workers, min_rest: @min_rest })
+  identical(self, Rota { ..other, workers: @workers, min_rest: @min_rest, run_limits: @run_limits })
     and @workers.size == other.workers.size
     and every row in 0..@workers.size { @workers[row].person == other.workers[row].person }
+}
+
+// Whether all that's set from the keys is the same.
+pub spec fn Rota.has_limits_of(self, other: Rota) -> Bool {
+  @min_rest == other.min_rest and @run_limits == other.run_limits
 }
 
 // Whether this is `before` with each row's leave replaced, and with nothing else changed.
@@ -122,7 +129,7 @@ pub fn Rota.set_leave(edit self, leave: [List<Leave>]) {
 
 // A shift of none is a day off.
 pub fn Rota.set(edit self, row: Size, day: Day, shift: Shift?) {
-  claim @has_workplace_of(old self) and @min_rest == old @min_rest
+  claim @has_workplace_of(old self) and @has_limits_of(old self)
 
   // That cell gets the shift, and every other is left alone.
   claim every other_row in 0..@workers.size {
@@ -162,7 +169,7 @@ pub spec fn Rota.follows(self, before: Rota, changes: [Change]) -> Bool {
 
 // Makes the changes, and returns those that would undo them. A cell that's the same needs none.
 pub fn Rota.apply(edit self, changes: [Change]) -> List<Change> {
-  claim @has_workplace_of(old self) and @min_rest == old @min_rest
+  claim @has_workplace_of(old self) and @has_limits_of(old self)
   claim @follows(old self, changes)
   claim (old self).follows(self, result)
 
@@ -191,12 +198,18 @@ pub fn Rota.flags_on(self, row: Size, day: Date) -> Flags? {
   claim every duty in @workers[row].diary.duties {
     if duty.day == day {
       result is some(flags)
-        and flags.are_right(@workers[row].person, @workers[row].diary.duties, duty, @min_rest)
+        and flags.are_right(
+          @workers[row].person,
+          @workers[row].diary.duties,
+          duty,
+          @min_rest,
+          @run_limits,
+        )
     }
   }
 
   worker = @workers[row]
-  rules.flags(worker.person, worker.diary.duties, try worker.diary.on(day), @min_rest)
+  rules.flags(worker.person, worker.diary.duties, try worker.diary.on(day), @min_rest, @run_limits)
 }
 
 // Returns the time that a person works in their contract's week or month that has `day`.
@@ -234,7 +247,7 @@ spec fn Rota.is_lawful(self, row: Int) -> Bool {
 // Whether this is `before` with one more shift on one person's row.
 pub spec fn Rota.adds(self, before: Rota, row: Size, duty: Duty) -> Bool {
   @has_workplace_of(before)
-    and @min_rest == before.min_rest
+    and @has_limits_of(before)
     and row < @workers.size
     and @workers[row].diary.duties.has(duty)
     and @follows(before, [Change { row, day: duty.day, shift: duty.shift }])

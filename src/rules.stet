@@ -1,6 +1,7 @@
-// The workplace's rules on leave, rest and hours, as they apply to one person.
+// The workplace's rules on leave, rest, hours and shifts in a row, as they apply to one person.
 import time { Date }
 import ./hours { Minutes }
+import ./runs { Kind, LongRun, RunLimits }
 import ./shifts { Duty, Shift }
 import ./staff { Period, Person }
 
@@ -105,7 +106,12 @@ pub fn minutes_worked(duties: [Duty], per: Period, day: Date) -> Minutes {
 
 // The rules that a shift on the rota breaks. Hours are only flagged from the shift that passes the
 // limit, since flagging the whole month would hide where the trouble starts.
-pub data Flags { breaks_leave: Bool, short_rest: Rest?, is_over_hours: Bool }
+pub data Flags {
+  breaks_leave: Bool,
+  short_rest: Rest?,
+  is_over_hours: Bool,
+  long_runs: List<LongRun>,
+}
 
 pub spec fn Flags.are_right(
   self,
@@ -113,24 +119,32 @@ pub spec fn Flags.are_right(
   duties: [Duty],
   duty: Duty,
   min_rest: Int,
+  run_limits: RunLimits,
 ) -> Bool {
   @breaks_leave == not keeps_leave(person, duty)
     and (@short_rest is none) == keeps_rest(duties, duty, min_rest)
     and @is_over_hours == is_over_by(person, duties, duty.day)
+    and every kind: Kind {
+      @long_runs.any(run => run.kind == kind) == runs.is_past_limit(duties, duty, kind, run_limits)
+    }
 }
 
-pub fn flags(person: Person, duties: [Duty], duty: Duty, min_rest: Minutes) -> Flags {
-  proved require every i in 0..duties.size {
-    every j in 0..i { duties[j].day < duties[i].day }
-  }
-
-  claim result.are_right(person, duties, duty, min_rest)
+pub fn flags(
+  person: Person,
+  duties: [Duty],
+  duty: Duty,
+  min_rest: Minutes,
+  run_limits: RunLimits,
+) -> Flags {
+  proved require runs.are_in_order(duties)
+  claim result.are_right(person, duties, duty, min_rest, run_limits)
 
   so_far = duties[..duties.partition_point(other => other.day <= duty.day)]
   Flags {
     breaks_leave: breaks_leave(person, duty),
     short_rest: short_rest(duties, duty, min_rest),
     is_over_hours: minutes_worked(so_far, person.contract.per, duty.day) > person.contract.minutes,
+    long_runs: runs.passed_by(duties, duty, run_limits),
   }
 }
 

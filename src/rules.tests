@@ -93,6 +93,6 @@ test "a week runs from Monday to Sunday, across the end of a month" {
 
 test "hours are flagged from the shift that passes the limit" {
   duties = [1, 2, 3, 4, 8].map(number => duty("2027-02-0{number}", :early))
-  expect duties.map(each_duty => flags(ann, duties, each_duty, 0).is_over_hours)
+  expect duties.map(each_duty => flags(ann, duties, each_duty, 0, RunLimits {}).is_over_hours)
     == [false, false, true, true, false]
 }

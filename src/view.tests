@@ -168,6 +168,31 @@ test "hours are counted against the contract" {
   expect text.contains("+ 32h of 24h this week.")
 }
 
+test "each shift of a run after the limit is flagged, and still counts as cover" {
+  var screen = sample_screen(helpers.ben)
+  text = screen.press("eeeeeeee{left}")
+  expect text.lines()[3].starts_with("Ben Whitlock   ·  E  E  E  E  E  E  E> E> · ")
+  expect text.contains("On early       0! 1! 1! 1! 1! 1! 1! 1! 1! 0!")
+  expect text.contains("> 8 days in a row. The limit is 6.")
+}
+
+test "a run that began in another month and year is flagged" {
+  text = screen_after("[[{end}{left}{left}nnn]{home}nn{left}")
+  expect text.lines()[2].starts_with("Ann            N  N  N> · ")
+  expect text.contains("> 5 nights in a row. The limit is 4.")
+}
+
+test "a short rest hides a long run's mark, but the details give every rule that's broken" {
+  var workplace = helpers.workplace(), screen = Screen((80, 24))
+  workplace.people[helpers.ann].contract.minutes = 40 * 60
+  screen.app = App.new(Rota.new(workplace), day("2027-02-04"))
+  text = screen.press("nnnnnnne{left}{left}")
+  expect text.lines()[2].contains(" N  N  N  N  N>*N>*N!*E!")
+  expect text.contains("* This shift falls on leave. + 64h of 40h this month.")
+  expect text.contains("! 0h of rest before the early on Thu 11 Feb. The minimum is 11h.")
+  expect text.contains("> 8 days in a row. The limit is 6. 7 nights in a row. The limit is 4.")
+}
+
 test "the footer counts each shift, and each day's shortages by skill" {
   lines = screen_after("e{down}{left}l").lines()
   expect lines[7].starts_with("On early       0! 1! 0!")

@@ -1,0 +1,86 @@
+// The limits on shifts in a row. A run is consecutive dates on which a person starts a shift, or a
+// night, whichever months they're in.
+import time { Date }
+import ./shifts { Duty, Shift }
+
+pub table Kind | noun: Str {
+  days         | "day"
+  nights       | "night"
+}
+
+pub fn Kind.counts(self, shift: Shift) -> Bool { self is :days or shift is :night }
+
+// 0 means no limit.
+pub type Limit = Int where 0 <= it <= 31
+
+pub data RunLimits { days: Limit = 6, nights: Limit = 4 }
+
+pub fn RunLimits.on(self, kind: Kind) -> Limit {
+  match kind {
+    :days => @days
+    :nights => @nights
+  }
+}
+
+// The rules in the ticket's words. Only claims use these, and they give each date by its number.
+
+spec fn works_on(duties: [Duty], kind: Kind, day: Int) -> Bool {
+  any duty in duties { duty.day.day_number() == day and kind.counts(duty.shift) }
+}
+
+// Whether the limit had already been reached by the day before `duty`.
+pub spec fn is_past_limit(duties: [Duty], duty: Duty, kind: Kind, limits: RunLimits) -> Bool {
+  day = duty.day.day_number()
+  limits.on(kind) > 0
+    and kind.counts(duty.shift)
+    and every earlier in day - limits.on(kind)..day { works_on(duties, kind, earlier) }
+}
+
+pub spec fn are_in_order(duties: [Duty]) -> Bool {
+  every i in 0..duties.size {
+    every j in 0..i { duties[j].day < duties[i].day }
+  }
+}
+
+fn is_worked(duties: [Duty], kind: Kind, day: Int) -> Bool {
+  proved require are_in_order(duties)
+  claim result == works_on(duties, kind, day)
+
+  at = duties.partition_point(duty => duty.day.day_number() < day)
+  duties.get(at) is some(duty) and duty.day.day_number() == day and kind.counts(duty.shift)
+}
+
+// The numbers of a run's first and last days.
+data Span { first: Int, last: Int }
+
+// Returns the run that `day` is in, or would be in if it were worked.
+fn span_around(duties: [Duty], kind: Kind, day: Date) -> Span {
+  proved require are_in_order(duties)
+
+  var first: Int = day.day_number(), last: Int = day.day_number()
+  while is_worked(duties, kind, first - 1) { first -= 1 }
+  while is_worked(duties, kind, last + 1) { last += 1 }
+  Span { first, last }
+}
+
+// A run that's over its limit, and its whole length.
+pub data LongRun { kind: Kind, length: Int }
+
+// Returns the runs in which `duty` comes after the limit.
+pub fn passed_by(duties: [Duty], duty: Duty, limits: RunLimits) -> List<LongRun> {
+  proved require are_in_order(duties)
+  claim every kind: Kind {
+    result.any(run => run.kind == kind) == is_past_limit(duties, duty, kind, limits)
+  }
+
+  var found = List<LongRun>()
+  for kind in Kind.all {
+    if limits.on(kind) == 0 or not kind.counts(duty.shift) { continue }
+    span = span_around(duties, kind, duty.day)
+    if duty.day.day_number() - span.first >= limits.on(kind) {
+      found.push(LongRun { kind, length: span.last - span.first + 1 })
+    }
+  }
+
+  found
+}
