@@ -98,7 +98,7 @@ fn of_person(rota: Rota, row: Size, day: Day) -> List<Run> {
   lines
 }
 
-fn run_text(rota: Rota, run: LongRun) -> Text {
+pub fn run_text(rota: Rota, run: LongRun) -> Text {
   "{run.length.with_noun(run.kind.noun)} in a row. The limit is {rota.run_limits.on(run.kind)}"
 }
 

@@ -191,5 +191,6 @@ fn objection_text(rota: Rota, gap: Gap, row: Size, objection: Objection) -> Text
     :on_leave => "It would fall on leave"
     :short_rest(rest) => details.rest_text(rest, gap.day)
     :over_hours => "It would make {hours_with(rota, gap, row)}"
+    :long_run(run) => "It would make {details.run_text(rota, run)}"
   }
 }

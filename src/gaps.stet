@@ -86,7 +86,7 @@ spec fn Suggestion.may_precede(self, other: Suggestion, rota: Rota, day: Day) ->
 
 // Those who'd shrink this very gap come first, and then those with the most hours to spare.
 pub fn suggestions(rota: Rota, gap: Gap) -> List<Suggestion> {
-  // Nobody is suggested for a shift that would break their leave, rest or hours limit.
+  // Nobody is suggested for a shift that would break their leave, rest, hours or a limit on runs.
   claim every suggestion in result {
     suggestion.row < rota.workers.size
       and rota.may_work(suggestion.row, rota.timetable.duty(gap.day, gap.shift))

@@ -1,4 +1,5 @@
 import ./helpers { ann, bo, cy, day }
+import ./runs { LongRun }
 
 const senior = 0
 const nurse = 1
@@ -50,6 +51,39 @@ test "the extra hour of the night when the clocks go back counts" {
   for date in ["2027-10-25", "2027-10-26"] { plan.set(bo, day(date), :late) }
   expect nurses_for(plan, "2027-10-29", :night) == [ann, bo]
   expect nurses_for(plan, "2027-10-30", :night) == [ann]
+}
+
+fn reasons(plan: Rota, date: Str, shift: Shift) -> List<(Size, Objection)> {
+  ruled_out(plan, gap_on(plan, date, shift, nurse))
+}
+
+fn nights(length: Int) -> Objection { :long_run(LongRun { kind: :nights, length }) }
+
+test "a run may reach its limit, but not pass it at either end, in any month" {
+  var plan = empty_rota()
+  for date in ["2027-02-27", "2027-02-28", "2027-03-01"] { plan.set(ann, day(date), :night) }
+  expect reasons(plan, each("2027-02-26", "2027-03-02"), :night).is_empty()
+  plan.set(ann, day("2027-03-02"), :night)
+  expect reasons(plan, each("2027-02-26", "2027-03-03"), :night) == [(ann, nights(5))]
+  expect reasons(plan, "2027-02-26", :late).is_empty()
+}
+
+test "a shift that's flagged still counts towards a run" {
+  var plan = empty_rota()
+  for date in day("2027-02-09").through(day("2027-02-12")) { plan.set(ann, date, :night) }
+  expect reasons(plan, "2027-02-13", :night) == [(ann, nights(5))]
+}
+
+test "the older reasons come before a long run" {
+  var plan = empty_rota()
+  plan.run_limits.days = 3
+  for date in day("2027-02-01").through(day("2027-02-03")) {
+    for row in [ann, bo] { plan.set(row, date, :late) }
+  }
+
+  expect reasons(plan, "2027-02-04", :early)[0].1 is :short_rest(_)
+  expect reasons(plan, "2027-02-04", :late)
+    == [(ann, :long_run(LongRun { kind: :days, length: 4 })), (bo, :over_hours)]
 }
 
 test "nobody is suggested for a second shift on one day" {

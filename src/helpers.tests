@@ -66,8 +66,9 @@ pub fn sample() -> Workplace {
   }
 }
 
-// Its first two rows.
+// Its first three rows.
 pub const amara = 0
 pub const ben = 1
+pub const carmen = 2
 
 pub fn day(text: Str) -> Day { Date.parse(text) else panic("{text} isn't a date") }

@@ -118,10 +118,13 @@ fn World.most(self, kind: Kind) -> Int {
 
 fn World.may_take(self, member: Member, day: Int, shift: Shift) -> Bool {
   (start, end) = @span(day, shift)
+  var taken = member.shifts
+  taken[day] = shift
   member.shifts[day] is none
     and not member.is_away(day, shift)
     and @is_rested(member, day, shift)
     and end - start <= @to_spare(member, day)
+    and not @long_runs(taken).any(((first, run)) => first <= day < first + run.length)
 }
 
 fn World.is_there(self, member: Member, day: Int, shift: Shift) -> Bool {

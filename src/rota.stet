@@ -229,19 +229,26 @@ pub fn Rota.minutes_to_spare(self, row: Size, day: Date) -> Int {
 
 pub spec fn Rota.may_work(self, row: Int, duty: Duty) -> Bool {
   0 <= row < @workers.size
-    and rules.is_legal(@workers[row].person, @workers[row].diary.duties, duty, @min_rest)
+    and rules.is_legal(
+      @workers[row].person,
+      @workers[row].diary.duties,
+      duty,
+      @min_rest,
+      @run_limits,
+    )
 }
 
 pub fn Rota.objection(self, row: Size, duty: Duty) -> Objection? {
   claim (result is none) == @may_work(row, duty)
 
-  rules.objection(@workers[row].person, @workers[row].diary.duties, duty, @min_rest)
+  worker = @workers[row]
+  rules.objection(worker.person, worker.diary.duties, duty, @min_rest, @run_limits)
 }
 
-// Whether all of a person's shifts, taken together, respect their leave, rest and hours.
+// Whether all of a person's shifts, taken together, respect every rule.
 spec fn Rota.is_lawful(self, row: Int) -> Bool {
   0 <= row < @workers.size
-    and rules.is_lawful(@workers[row].person, @workers[row].diary.duties, @min_rest)
+    and rules.is_lawful(@workers[row].person, @workers[row].diary.duties, @min_rest, @run_limits)
 }
 
 // Whether this is `before` with one more shift on one person's row.

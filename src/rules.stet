@@ -40,20 +40,34 @@ pub spec fn is_over_by(person: Person, duties: [Duty], day: Date) -> Bool {
 }
 
 // Whether the person may work `duty` as well as `duties`.
-pub spec fn is_legal(person: Person, duties: [Duty], duty: Duty, min_rest: Int) -> Bool {
+pub spec fn is_legal(
+  person: Person,
+  duties: [Duty],
+  duty: Duty,
+  min_rest: Int,
+  run_limits: RunLimits,
+) -> Bool {
   (every other in duties { other.day != duty.day })
     and keeps_leave(person, duty)
     and keeps_rest(duties, duty, min_rest)
     and worked_in_period(duties, person.contract.per, duty.day) + duty.end - duty.start
       <= person.contract.minutes
+    and runs.keeps_limits(duties, duty, run_limits)
 }
 
-// Whether all of a person's shifts, taken together, respect their leave, rest and hours.
-pub spec fn is_lawful(person: Person, duties: [Duty], min_rest: Int) -> Bool {
+// Whether all of a person's shifts, taken together, respect every rule.
+pub spec fn is_lawful(
+  person: Person,
+  duties: [Duty],
+  min_rest: Int,
+  run_limits: RunLimits,
+) -> Bool {
   every duty in duties {
     keeps_leave(person, duty)
       and keeps_rest(duties, duty, min_rest)
       and worked_in_period(duties, person.contract.per, duty.day) <= person.contract.minutes
+      and not runs.is_past_limit(duties, duty, :days, run_limits)
+      and not runs.is_past_limit(duties, duty, :nights, run_limits)
   }
 }
 
@@ -165,10 +179,22 @@ pub proof fn overwork_is_flagged(person: Person, duties: [Duty], day: Date) {
 }
 
 // Why a person can't be given one more shift.
-pub type Objection = already_working(Shift) | on_leave | short_rest(Rest) | over_hours
+pub type Objection =
+  | already_working(Shift)
+  | on_leave
+  | short_rest(Rest)
+  | over_hours
+  | long_run(LongRun)
 
-pub fn objection(person: Person, duties: [Duty], duty: Duty, min_rest: Minutes) -> Objection? {
-  claim (result is none) == is_legal(person, duties, duty, min_rest)
+pub fn objection(
+  person: Person,
+  duties: [Duty],
+  duty: Duty,
+  min_rest: Minutes,
+  run_limits: RunLimits,
+) -> Objection? {
+  proved require runs.are_in_order(duties)
+  claim (result is none) == is_legal(person, duties, duty, min_rest, run_limits)
 
   if duties.first_where(other => other.day == duty.day) is some(other) {
     return :already_working(other.shift)
@@ -177,7 +203,8 @@ pub fn objection(person: Person, duties: [Duty], duty: Duty, min_rest: Minutes) 
   if breaks_leave(person, duty) { return :on_leave }
   if short_rest(duties, duty, min_rest) is some(rest) { return :short_rest(rest) }
   total = minutes_worked(duties, person.contract.per, duty.day) + duty.minutes()
-  if total > person.contract.minutes { :over_hours } else { none }
+  if total > person.contract.minutes { return :over_hours }
+  :long_run(try runs.made_by(duties, duty, run_limits))
 }
 
 // Taking a suggestion does no harm to the shifts around it: someone whose rota was lawful still has
@@ -188,8 +215,10 @@ pub proof fn a_legal_shift_does_no_harm(
   duty: Duty,
   at: Int,
   min_rest: Int,
+  run_limits: RunLimits,
 ) {
   require 0 <= at <= duties.size
-  require is_lawful(person, duties, min_rest), is_legal(person, duties, duty, min_rest)
-  claim is_lawful(person, duties[..at] + [duty] + duties[at..], min_rest)
+  require is_lawful(person, duties, min_rest, run_limits)
+  require is_legal(person, duties, duty, min_rest, run_limits)
+  claim is_lawful(person, duties[..at] + [duty] + duties[at..], min_rest, run_limits)
 }

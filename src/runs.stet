@@ -36,6 +36,23 @@ pub spec fn is_past_limit(duties: [Duty], duty: Duty, kind: Kind, limits: RunLim
     and every earlier in day - limits.on(kind)..day { works_on(duties, kind, earlier) }
 }
 
+// Whether `duty` is part of no run that's over a limit. So in every stretch of days that has it and
+// is one longer than the limit, some other day breaks the run.
+pub spec fn keeps_limit(duties: [Duty], duty: Duty, kind: Kind, limits: RunLimits) -> Bool {
+  day = duty.day.day_number()
+  if limits.on(kind) > 0 and kind.counts(duty.shift) {
+    every first in day - limits.on(kind)..=day {
+      any other in first..=first + limits.on(kind) {
+        other != day and not works_on(duties, kind, other)
+      }
+    }
+  }
+}
+
+pub spec fn keeps_limits(duties: [Duty], duty: Duty, limits: RunLimits) -> Bool {
+  keeps_limit(duties, duty, :days, limits) and keeps_limit(duties, duty, :nights, limits)
+}
+
 pub spec fn are_in_order(duties: [Duty]) -> Bool {
   every i in 0..duties.size {
     every j in 0..i { duties[j].day < duties[i].day }
@@ -52,6 +69,8 @@ fn is_worked(duties: [Duty], kind: Kind, day: Int) -> Bool {
 
 // The numbers of a run's first and last days.
 data Span { first: Int, last: Int }
+
+fn Span.length(self) -> Int { @last - @first + 1 }
 
 // Returns the run that `day` is in, or would be in if it were worked.
 fn span_around(duties: [Duty], kind: Kind, day: Date) -> Span {
@@ -78,9 +97,26 @@ pub fn passed_by(duties: [Duty], duty: Duty, limits: RunLimits) -> List<LongRun>
     if limits.on(kind) == 0 or not kind.counts(duty.shift) { continue }
     span = span_around(duties, kind, duty.day)
     if duty.day.day_number() - span.first >= limits.on(kind) {
-      found.push(LongRun { kind, length: span.last - span.first + 1 })
+      found.push(LongRun { kind, length: span.length() })
     }
   }
 
   found
+}
+
+// Returns a run over its limit that `duty` would be part of, if it were worked as well as `duties`.
+pub fn made_by(duties: [Duty], duty: Duty, limits: RunLimits) -> LongRun? {
+  proved require are_in_order(duties)
+  claim (result is none) == keeps_limits(duties, duty, limits)
+
+  long_run(duties, duty, :days, limits) else long_run(duties, duty, :nights, limits)
+}
+
+fn long_run(duties: [Duty], duty: Duty, kind: Kind, limits: RunLimits) -> LongRun? {
+  proved require are_in_order(duties)
+  claim (result is none) == keeps_limit(duties, duty, kind, limits)
+
+  if limits.on(kind) == 0 or not kind.counts(duty.shift) { return none }
+  span = span_around(duties, kind, duty.day)
+  if span.length() > limits.on(kind) { LongRun { kind, length: span.length() } } else { none }
 }

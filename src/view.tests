@@ -359,6 +359,31 @@ test "the pattern in the box's own example fills every week" {
   expect text.lines()[3].contains("167/168")
 }
 
+// Ben has four nights up to 1 February, and Carmen has three earlies on each side of the 4th.
+fn screen_with_runs() -> Screen {
+  var screen = sample_screen(helpers.ben)
+  _ = screen.press("[{end}{left}{left}nnn]{home}n{down}{home}eee.eee{home}")
+  screen
+}
+
+// Returns the list for the senior's post on the night of the 2nd, and for the early on the 4th.
+fn Screen.senior_lists(edit self) -> (Text, Text) {
+  _ = @press(up.repeat(30) + "\t" + down.repeat(3) + home)
+  night = @press("{right}\r{left}")
+  _ = @press(escape)
+  early = @press("{right}{right}\r")
+  _ = @press(escape)
+  expect night.contains("Night: short of 1 senior") and early.contains("Early: short of 1 senior")
+  (night, early)
+}
+
+test "someone is ruled out of a shift that would lengthen a run too far, or join two" {
+  var screen = screen_with_runs()
+  (night, early) = screen.senior_lists()
+  expect night.contains("Ben Whitlock      It would make 5 nights in a row. The limit is 4")
+  expect early.contains("Carmen Ruiz       It would make 7 days in a row. The limit is 6")
+}
+
 test "a typed pattern leaves out only the week of leave" {
   var screen = sample_screen(helpers.amara)
   text = screen.press("pEELLN..\r")

@@ -26,10 +26,13 @@ pub proof fn giving_a_legal_shift_does_no_harm(before: Rota, after: Rota, row: S
         worker.person,
         worker.diary.duties[..at] + [duty] + worker.diary.duties[at..],
         before.min_rest,
+        before.run_limits,
       )
     }
   } by {
-    rules.a_legal_shift_does_no_harm(worker.person, worker.diary.duties, duty, at, before.min_rest)
+    rules.a_legal_shift_does_no_harm(
+      worker.person, worker.diary.duties, duty, at, before.min_rest, before.run_limits,
+    )
   }
 }
 
