@@ -6,6 +6,7 @@ import ./gaps { Gap }
 import ./hours
 import ./pattern
 import ./rota { Change, Rota }
+import ./runs
 import ./shifts { Shift }
 import ./sources { News }
 
@@ -22,7 +23,13 @@ pub fn Chooser.turned(self, steps: Int) -> Chooser {
 // What's been typed in a dialog, and whether it was refused. Only keys put text in it.
 pub data Entry { text: Text = "", is_refused: Bool = false }
 
-pub type Dialog = chooser(Chooser) | pattern(Entry) | min_rest(Entry) | help | quit
+pub type Dialog =
+  | chooser(Chooser)
+  | pattern(Entry)
+  | min_rest(Entry)
+  | run_limits(Entry)
+  | help
+  | quit
 
 // The cursor is at `row` and `day`, and the screen shows the month that it's in.
 pub type App {
@@ -276,6 +283,16 @@ pub fn App.set_min_rest(edit self, text: Str) -> Bool {
   @rota.min_rest = hours.parse(text.trim()) else return false
   @has_unsaved_changes = true
   @notice = "The minimum rest is now {hours.words(@rota.min_rest)}."
+  true
+}
+
+pub fn App.open_run_limits(edit self) { @dialog = :run_limits(Entry {}) }
+
+// Returns false if the text isn't two limits.
+pub fn App.set_run_limits(edit self, text: Str) -> Bool {
+  @rota.run_limits = runs.parse(text) else return false
+  @has_unsaved_changes = true
+  @notice = "The limits in a row are now: {@rota.run_limits.words()}."
   true
 }
 

@@ -22,6 +22,7 @@ pub fn show(edit app: App, write: fn(Rota) -> SaveReport) {
     :chooser(chooser) => choose_person(edit app, chooser)
     :pattern(entry) => ask_pattern(edit app, entry)
     :min_rest(entry) => ask_min_rest(edit app, entry)
+    :run_limits(entry) => ask_run_limits(edit app, entry)
     :help => show_help(edit app)
     :quit => confirm_quit(edit app, write)
   }
@@ -59,15 +60,23 @@ fn ask_min_rest(edit app: App, take entry: Entry) {
   if app.dialog is not none { app.dialog = :min_rest(entry) }
 }
 
+fn ask_run_limits(edit app: App, take entry: Entry) {
+  title = "Limits in a row, now {app.rota.run_limits.words()}"
+  hint = "Type the most days and then nights, as in 6 4, and Enter.\n"
+    + "Each is a whole number up to 31, and 0 means no limit."
+  ask(edit app, title, hint, edit entry, (edit state, text) => state.set_run_limits(text))
+  if app.dialog is not none { app.dialog = :run_limits(entry) }
+}
+
 const help_lines = [
-  "e l n        Type an early, a late or a night",
-  ". or Space   Type a day off",
+  "e l n .      Type an early, a late, a night or a day off (Space)",
   "Delete       Clear this day (Backspace clears the one before)",
   "p            Repeat a pattern to the end of the month",
   "u            Undo a change to the shifts",
   "Enter        List who could fill a gap on this day",
   "Page Down    In that list, scroll the reasons why others can't",
   "r            Set the minimum rest",
+  "d            Set the limits on days and nights in a row",
   "Arrows       Move (Home and End go to the month's ends)",
   "Tab          Go between the staff and the footer",
   "[ ]          Previous or next month (also Page Up and Page Down)",

@@ -232,6 +232,7 @@ const down = "\x1b[B"
 const left = "\x1b[D"
 const page_down = "\x1b[6~"
 const escape = "\x1b"
+const london = "TZ=GMT0BST,M3.5.0/1,M10.5.0"
 const list_title = "Who could fill"
 
 // Returns the names that a list of the sample's people offers, in order.
@@ -515,7 +516,7 @@ test "ditto marks in a notes column are refused, and lose no leave" with scenari
 fn starts_with_notice() -> Bool { not screen(start()).contains("? help  q quit") }
 
 test "the start says when the calendars are out of date, and s rewrites them" with scenarios {
-  scenarios.run(main, autostart: false, settings: ["TZ=GMT0BST,M3.5.0/1,M10.5.0"], () => {
+  scenarios.run(main, autostart: false, settings: [london], () => {
     write_sample()
     first = start()
     first.type_text("eelqs")
@@ -581,5 +582,30 @@ test "however many skills there are to name, all can be read, and the grid stays
 
     typed = screen_after(program, "e")
     expect typed.contains("Amara Okafor   ·  E ") and typed.contains("? help  q quit")
+  })
+}
+
+test "the limits on shifts in a row are there the next time" with scenarios {
+  scenarios.run(main, autostart: false, settings: [london], () => {
+    write_sample()
+    first = start()
+    first.type_text("{down}eeeeeeeed7 4\rqs")
+    expect first.wait_for_exit(5s) == 0
+    shown = screen(start())
+    expect shown.contains("Ben Whitlock   ·  E  E  E  E  E  E  E  E> · ")
+    expect shown.contains("Limits in a row: 7 days, 4 nights")
+  })
+}
+
+test "a rota from before there were limits opens with 6 and 4, and as it was saved" with scenarios {
+  scenarios.run(main, autostart: false, settings: [london], () => {
+    write_sample()
+    press(start(), "{down}nnnnns", "Saved")
+    older = `{"min_rest_minutes":660,"people":{"Ben Whitlock":{"2027-02":"NNNNN......................."}}}`
+    write_file("ward/rota.json", older)
+    shown = screen(start())
+    expect shown.contains("Limits in a row: 6 days, 4 nights")
+    expect shown.contains("Ben Whitlock   ·  N  N  N  N  N> · ")
+    expect not shown.contains("Unsaved") and not starts_with_notice()
   })
 }

@@ -22,6 +22,29 @@ pub fn RunLimits.on(self, kind: Kind) -> Limit {
   }
 }
 
+// Reads the limit on days and then the one on nights, as in "6 4".
+pub fn parse(text: Str) -> RunLimits? {
+  [days, nights] = text.words().list() else return none
+  RunLimits {
+    days: try Limit.of(try days.parse_digits(10)),
+    nights: try Limit.of(try nights.parse_digits(10)),
+  }
+}
+
+expect parse(each("31 0", " 31   0 ")) == RunLimits { days: 31, nights: 0 }
+expect parse(each("", "7", "7 4 1", "7 32", "32 4", "7 -1", "+7 4", "6.5 4", "6,4")) is none
+
+// Writes them as "6 days, 4 nights".
+pub fn RunLimits.words(self) -> Text {
+  Kind.all
+    .map(kind => if @on(kind) == 0 {
+      "no limit on {kind.name}"
+    } else {
+      @on(kind).with_noun(kind.noun)
+    })
+    .join(", ")
+}
+
 // The rules in the ticket's words. Only claims use these, and they give each date by its number.
 
 spec fn works_on(duties: [Duty], kind: Kind, day: Int) -> Bool {

@@ -7,19 +7,34 @@ import ./diary { Diary }
 import ./hours { Minutes }
 import ./pattern
 import ./rota { Rota }
+import ./runs { Limit, RunLimits }
 import ./sheet { Mistake }
 
 // Each month has a code for every day, as in "EELLN..". A month with no shifts is left out.
 pub type Months = Map<YearMonth, Text>
 
-pub data Saved { min_rest_minutes: Minutes, people: Map<Text, Months> }
+// The defaults are for a rota that was saved before there were limits on shifts in a row.
+pub data Saved {
+  min_rest_minutes: Minutes,
+  max_days_in_a_row: Limit = 6,
+  max_nights_in_a_row: Limit = 4,
+  people: Map<Text, Months>,
+}
+
 pub Saved is Json { is_saved = true }
 
 // `former_staff` are kept as they were, so that a slip in staff.csv can't erase anyone's shifts.
 pub fn encode(plan: Rota, former_staff: Map<Text, Months>) -> Text {
   var people = Map.of(plan.workers, worker => (worker.person.name, months_of(worker.diary)))
   for name, months in former_staff { people[name] = months }
-  json.pretty(json.encode(Saved { min_rest_minutes: plan.min_rest, people })) + "\n"
+  saved = Saved {
+    min_rest_minutes: plan.min_rest,
+    max_days_in_a_row: plan.run_limits.days,
+    max_nights_in_a_row: plan.run_limits.nights,
+    people,
+  }
+
+  json.pretty(json.encode(saved)) + "\n"
 }
 
 fn months_of(shifts: Diary) -> Months {
@@ -38,6 +53,7 @@ fn months_of(shifts: Diary) -> Months {
 pub fn restore(edit plan: Rota, contents: [u8]) -> Map<Text, Months> {
   saved = json.decode_saved<Saved>(contents) catch e { fail mistake("{e}") }
   plan.min_rest = saved.min_rest_minutes
+  plan.run_limits = RunLimits { days: saved.max_days_in_a_row, nights: saved.max_nights_in_a_row }
   staff = plan.workers.map(worker => unicode.name_key(worker.person.name))
   var former_staff = Map<Text, Months>(), names = Set<Text>()
   for name, months in saved.people {

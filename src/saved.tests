@@ -13,15 +13,21 @@ fn restored(contents: Str) -> Rota {
 
 fn file_with(people: Str) -> Text { `{"min_rest_minutes":600,"people":{` + people + "}}" }
 
-test "a rota comes back as it was saved" (min_rest: Minutes, cells: List<(Row, Offset, Shift?)>) {
+test "a rota comes back as it was saved" (
+  min_rest: Minutes,
+  run_limits: RunLimits,
+  cells: List<(Row, Offset, Shift?)>,
+) {
   var plan = Rota.new(helpers.workplace())
-  plan.min_rest = min_rest
+  (plan.min_rest, plan.run_limits) = (min_rest, run_limits)
   for (row, offset, shift) in cells {
     plan.set(row, day("2026-12-01").plus_days(offset) else panic("that's in 2028"), shift)
   }
 
   back = restored(encode(plan, Map()))
-  expect back.workers == plan.workers and back.min_rest == min_rest
+  expect back.workers == plan.workers
+    and back.min_rest == min_rest
+    and back.run_limits == run_limits
 }
 
 test "a month is saved as a code for each day" {
@@ -48,6 +54,7 @@ test "a damaged file is refused" {
   contents = each(
     "",
     `{"min_rest_minutes":-1,"people":{}}`,
+    `{"min_rest_minutes":600,"max_nights_in_a_row":32,"people":{}}`,
     file_with(`"Ann":{},"ANN":{}`),
     file_with(`"Ann":{"2027-02":"` + month + `"}`),
     file_with(`"Ann":{"2027-01":"X` + month[1..] + `"}`),

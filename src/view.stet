@@ -10,8 +10,7 @@ import ./shifts { Shift }
 import ./sources { News }
 
 // This fits on one line of 80 columns, so that the grid doesn't move when a notice replaces it.
-const key_summary =
-  "e l n . type  Enter fill gap  p pattern  u undo  r rest  s save  ? help  q quit"
+const key_summary = "e l n . type  Enter fill  p pattern  u undo  r d rules  s save  ? help  q quit"
 
 const bold = Style { bold: true }
 const muted = Style { dim: true }
@@ -21,7 +20,7 @@ pub fn show(edit app: App, look: fn() -> News, write: fn(Rota) -> SaveReport) {
   var page_rows: Size? = none
   ui.with_size((columns, rows) => {
     ui.canvas((edit frame) => grid.draw(edit frame, app))
-    ui.separator()
+    show_run_limits(app.rota)
     ui.column(height: :fixed(details.height), () => {
       for line in details.lines(app) { ui.label(line.text, line.style) }
     })
@@ -47,6 +46,7 @@ pub fn show(edit app: App, look: fn() -> News, write: fn(Rota) -> SaveReport) {
   if ui.is_pressed(:char('p')) { app.open_pattern() }
   if ui.is_pressed(:char('u')) { app.undo() }
   if ui.is_pressed(:char('r')) { app.open_min_rest() }
+  if ui.is_pressed(:char('d')) { app.open_run_limits() }
   if ui.is_pressed(:char('s')) { _ = app.save(write) }
   if ui.is_pressed(:char('?')) { app.dialog = :help }
   if ui.is_pressed(:char('q')) {
@@ -54,6 +54,14 @@ pub fn show(edit app: App, look: fn() -> News, write: fn(Rota) -> SaveReport) {
   }
 
   dialogs.show(edit app, write)
+}
+
+// They're on the line under the grid, since the headings have no room.
+fn show_run_limits(rota: Rota) {
+  ui.canvas(height: :fixed(1), (edit frame) => {
+    frame.put(0, 0, "─".repeat(frame.columns), muted)
+    frame.put(1, 0, " Limits in a row: {rota.run_limits.words()} ", muted)
+  })
 }
 
 // Returns how many rows of the notice are shown, if that isn't all of them.

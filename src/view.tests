@@ -431,6 +431,25 @@ test "a pattern that's rubbed out counts as nothing typed" {
   expect screen.codes(helpers.ben) == "EL.....".repeat(4)
 }
 
+test "d sets the limits on shifts in a row, and the flags follow them" {
+  var screen = sample_screen(helpers.ben)
+  expect screen.press("eeeeeeee").contains("Limits in a row: 6 days, 4 nights")
+  text = screen.press("d7 4\r")
+  expect text.lines()[3].starts_with("Ben Whitlock   ·  E  E  E  E  E  E  E  E> · ")
+  expect text.contains("Limits in a row: 7 days, 4 nights")
+  unlimited = screen.press("d0 1\r")
+  expect unlimited.contains("Limits in a row: no limit on days, 1 night")
+  expect not unlimited.contains(">")
+}
+
+test "anything but two limits is refused, saying what's wanted" {
+  var screen = Screen((80, 24))
+  text = screen.press("d" + each("", "7", "7 32", "7 -1", "6.5 4") + "\r")
+  expect text.contains("Each is a whole number up to 31, and 0 means no limit.")
+  expect screen.app.dialog is some(:run_limits(entry)) and entry.is_refused
+  expect screen.press(escape) == Screen((80, 24)).press("")
+}
+
 test "r sets the minimum rest, and the flags follow it to the minute" {
   var screen = Screen()
   expect screen.press("ler8\r").lines()[2].starts_with("Ann            ·  L  E  ·")
@@ -450,6 +469,7 @@ test "a minimum rest that isn't a number of hours is refused" {
 table Question | key: Str | title: Str             | characters: Str {
   pattern      | "p"      | "Repeat from"          | "ElN. x"
   min_rest     | "r"      | "Minimum rest between" | "805. x"
+  run_limits   | "d"      | "Limits in a row, now" | "30 2 -"
 }
 
 type CharacterIndex = Int where 0 <= it < 6
@@ -467,13 +487,14 @@ data Visit {
 // February, and the week of March that the seven days from its last days reach into.
 fn five_weeks() -> List<time.Date> { day("2027-02-01").through(day("2027-03-07")) }
 
-// What the answers can change: Ann's codes for those weeks, and the minimum rest.
-data Outcome { codes: List<Char>, min_rest: Int }
+// What the answers can change: Ann's codes for those weeks, the minimum rest and the other limits.
+data Outcome { codes: List<Char>, min_rest: Int, run_limits: List<Int> }
 
 fn Screen.outcome(self) -> Outcome {
   Outcome {
     codes: five_weeks().map(date => pattern.code(@app.rota.shift_on(helpers.ann, date))),
     min_rest: @app.rota.min_rest,
+    run_limits: [@app.rota.run_limits.days, @app.rota.run_limits.nights],
   }
 }
 
@@ -481,6 +502,16 @@ fn Screen.outcome(self) -> Outcome {
 fn Outcome.answer(edit self, visit: Visit, typed: Str) -> Bool {
   if visit.question is :min_rest {
     @min_rest = hours.parse(typed.trim()) else return false
+    return true
+  }
+
+  if visit.question is :run_limits {
+    numbers = typed.words().filter_map(word => word.to_int())
+    if typed.contains("-") or numbers.size != 2 or numbers.any(number => number > 31) {
+      return false
+    }
+
+    @run_limits = numbers
     return true
   }
 
@@ -558,7 +589,8 @@ test "? explains the keys and the marks" {
 
 test "q asks first if anything is unsaved" {
   var screen = Screen()
-  expect screen.press(each("e", "r9\r", "esu") + "q").contains("The rota has unsaved changes")
+  expect screen.press(each("e", "r9\r", "d7 4\r", "esu") + "q")
+    .contains("The rota has unsaved changes")
   expect screen.press(escape).contains("Unsaved") and not screen.session.has_quit()
   expect not screen.press("s").contains("Unsaved")
   _ = screen.press("q")
