@@ -2,6 +2,7 @@
 import time { Date }
 import ./cover { Post }
 import ./dates { Day }
+import ./fill
 import ./gaps { Gap }
 import ./hours
 import ./pattern
@@ -239,6 +240,22 @@ pub fn App.fill_gap(edit self, gap: Gap, row: Size) {
   @dialog = none
   name = @rota.workers[row].person.name
   @notice = "{name} takes the {gap.shift.name} on {dates.day_text(gap.day)}."
+}
+
+// Fills the shortages from the cursor's day, as one change.
+pub fn App.fill_month(edit self) {
+  if @obstacle is some(message) {
+    @notice = message
+    return
+  }
+
+  spec before = @rota
+  step = fill.rest_of_month(edit @rota, @day)
+  @notice = fill.report(@rota, @day, added: step.size)
+  if step.is_empty() { return }
+  @past = proof_only(@past + [before])
+  @undo_steps.push(step)
+  @has_unsaved_changes = true
 }
 
 pub fn App.open_pattern(edit self) {

@@ -11,8 +11,17 @@ pub fn day_after(day: Day) -> Date { day.plus_days(1) else panic("year 9999 can'
 
 pub fn days_of(month: YearMonth) -> List<Date> { month.first_day().through(month.last_day()) }
 
+pub fn to_month_end(first: Day) -> List<Day> {
+  List.filled_by(
+    first.year_month().last_day().day - first.day + 1,
+    at => first.with_day(first.day + at),
+  )
+}
+
 pub fn month_text(date: Date) -> Text { zone.format("%B %Y", date.start_of_day()) }
 
 pub fn weekday_text(date: Date) -> Text { zone.format("%a", date.start_of_day()) }
 
 pub fn day_text(date: Date) -> Text { zone.format("%a %-d %b", date.start_of_day()) }
+
+pub fn short_text(date: Date) -> Text { zone.format("%-d %b", date.start_of_day()) }

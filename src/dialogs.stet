@@ -72,6 +72,7 @@ const help_lines = [
   "e l n .      Type an early, a late, a night or a day off (Space)",
   "Delete       Clear this day (Backspace clears the one before)",
   "p            Repeat a pattern to the end of the month",
+  "f            Fill the shortages from this day to the month's end",
   "u            Undo a change to the shifts",
   "Enter        List who could fill a gap on this day",
   "Page Down    In that list, scroll the reasons why others can't",
@@ -82,7 +83,6 @@ const help_lines = [
   "[ ]          Previous or next month (also Page Up and Page Down)",
   "s            Save the rota and everyone's calendar",
   "q            Quit",
-  "",
   " E! short rest          *E on leave      +E over hours   ~~~ leave",
   " E> too many in a row   3! short shift   -2 unfilled posts",
 ]

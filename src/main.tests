@@ -609,3 +609,31 @@ test "a rota from before there were limits opens with 6 and 4, and as it was sav
     expect not shown.contains("Unsaved") and not starts_with_notice()
   })
 }
+
+test "f adds nothing while leave.csv has a mistake, and then goes by the new leave" with scenarios {
+  scenarios.run(main, autostart: false, settings: [london], () => {
+    write_sample()
+    program = start()
+    add_row("leave.csv", "Nobody Known,2027-02-01,")
+    refused = screen_after(program, "f")
+    expect refused.contains("leave.csv, row 8") and not refused.contains("Unsaved")
+    expect screen_after(program, "\r") == refused and screen_after(program, "f") == refused
+
+    write_file("ward/leave.csv", helpers.sample_leave + "Ben Whitlock,2027-02-01,2027-02-07")
+    shown = screen_after(program, "f")
+    expect shown.contains("Added ") and shown.contains("Unsaved")
+    expect shown.contains("Ben Whitlock   · {"~~~".repeat(7)}")
+  })
+}
+
+test "f adds nothing once a file that's only read at the start has changed" with scenarios {
+  scenarios.run(main, autostart: false, () => {
+    write_sample()
+    program = start()
+    name = each("staff.csv", "cover.csv", "shifts.csv")
+    add_row(name, "")
+    refused = screen_after(program, "f")
+    expect refused.contains("{name} has changed") and not refused.contains("Unsaved")
+    expect screen_after(program, "\r") == refused
+  })
+}

@@ -2,6 +2,7 @@
 // model that's written from the spec. Its twelve days run from a Thursday, and have the end of a
 // month and the ends of two weeks.
 import ./dates { Day }
+import ./fill
 import ./gaps { Effect }
 import ./helpers
 import ./inputs
@@ -250,6 +251,47 @@ test "the gaps, who's listed for each and their order are the model's" (world: W
   plan = world.rota()
   for day in 0..day_count {
     expect listings_on(plan, world.date_of(day)) == world.listings(day)
+  }
+}
+
+fn World.unfilled(self, day: Int, shift: Shift) -> Int {
+  shortages(@members.filter(member => @is_there(member, day, shift)), @needed).sum()
+}
+
+// Returns the world with the shifts that are on `plan`.
+fn World.with_shifts_of(self, plan: Rota) -> World {
+  var changed = copy self
+  for row in 0..@members.size {
+    for day in 0..day_count {
+      changed.members[row].shifts[day] = plan.shift_on(row, @date_of(day))
+    }
+  }
+
+  changed
+}
+
+test "a fill only adds shifts that the model allows and needs, and leaves its lists empty" (
+  world: World,
+  cursor: u8,
+) {
+  first = cursor % world.season.next_month
+  var plan = world.rota()
+  _ = fill.rest_of_month(edit plan, world.date_of(first))
+  filled = world.with_shifts_of(plan)
+  for row, member in filled.members {
+    for day, held in member.shifts {
+      if held == world.members[row].shifts[day] { continue }
+      expect world.members[row].shifts[day] is none and first <= day < world.season.next_month
+      shift = held else panic("it differs from a day off")
+      var without = copy filled
+      without.members[row].shifts[day] = none
+      expect without.may_take(without.members[row], day, shift)
+      expect without.unfilled(day, shift) > filled.unfilled(day, shift)
+    }
+  }
+
+  for day in first..world.season.next_month {
+    expect filled.listings(day).all(listing => listing.people.is_empty())
   }
 }
 

@@ -10,7 +10,8 @@ import ./shifts { Shift }
 import ./sources { News }
 
 // This fits on one line of 80 columns, so that the grid doesn't move when a notice replaces it.
-const key_summary = "e l n . type  Enter fill  p pattern  u undo  r d rules  s save  ? help  q quit"
+const key_summary =
+  "e l n . type  Enter f fill  p pattern  u undo  r d rules  s save  ? help  q quit"
 
 const bold = Style { bold: true }
 const muted = Style { dim: true }
@@ -43,6 +44,7 @@ pub fn show(edit app: App, look: fn() -> News, write: fn(Rota) -> SaveReport) {
   movement_keys(edit app)
   typing_keys(edit app)
   if ui.is_pressed(:enter) { app.open_chooser() }
+  if ui.is_pressed(:char('f')) { app.fill_month() }
   if ui.is_pressed(:char('p')) { app.open_pattern() }
   if ui.is_pressed(:char('u')) { app.undo() }
   if ui.is_pressed(:char('r')) { app.open_min_rest() }

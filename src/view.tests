@@ -384,6 +384,36 @@ test "someone is ruled out of a shift that would lengthen a run too far, or join
   expect early.contains("Carmen Ruiz       It would make 7 days in a row. The limit is 6")
 }
 
+test "a fill gives nobody a shift that makes a run too long, and they can have it with no limits" {
+  var screen = screen_with_runs()
+  typed = copy screen.app.rota.workers
+  _ = screen.press("f")
+  expect screen.codes(helpers.ben)[1] != 'N' and screen.codes(helpers.carmen)[3] == '.'
+  _ = screen.press("ud0 0\r")
+  expect screen.app.rota.workers == typed
+  (night, early) = screen.senior_lists()
+  expect night.contains("Ben Whitlock      19h 30m of 168h this month")
+  expect early.contains("Carmen Ruiz       56h of 168h this month")
+}
+
+test "f works on any row and leaves the cursor, and u goes to the first shift that it added" {
+  var screen = Screen()
+  _ = screen.press(right.repeat(24) + each(down, "\t"))
+  cursor = screen.cursor()
+  expect screen.press("f").contains(" unfilled from 25 to 28 Feb, the first on ")
+  expect screen.cursor() == cursor and screen.app.has_unsaved_changes
+  _ = screen.press("]u")
+  expect screen.app.rota.workers.all(worker => worker.diary.duties.is_empty())
+  expect screen.app.day == day("2027-02-25")
+}
+
+test "a fill that adds nothing leaves nothing to undo, and nothing unsaved" {
+  var screen = Screen()
+  text = screen.press("fsf")
+  expect text.contains("Added 0 shifts.") and not text.contains("Unsaved")
+  expect screen.press("uu").contains("There's nothing to undo.")
+}
+
 test "a typed pattern leaves out only the week of leave" {
   var screen = sample_screen(helpers.amara)
   text = screen.press("pEELLN..\r")
@@ -584,6 +614,8 @@ test "a box shows and takes exactly what was typed, whatever the rota holds" (
 }
 
 test "? explains the keys and the marks" {
+  help = Screen((80, 24)).press("?")
+  expect ["f            Fill", "d            Set", "E> too many"].all(line => help.contains(line))
   expect screen_after("?").contains("short rest") and screen_after("?e{escape}") == screen_after("")
 }
 
