@@ -2,16 +2,22 @@
 import ./dates { Day }
 import ./gaps
 import ./rota { Change, Rota }
+import ./search
 import ./shifts { Shift }
 
 // Returns the changes that take it all back, with the earliest day's last.
 pub fn rest_of_month(edit rota: Rota, first: Day) -> List<Change> {
   var undo = List<Change>()
+  for proposal in search.propose(rota, first) {
+    give_if_legal(edit rota, proposal.row, proposal.day, proposal.shift, edit undo)
+  }
+
   take_suggestions(edit rota, first, edit undo)
   undo.sorted_by(change => (-change.day.day, -change.row))
 }
 
-// Gives each gap to the first person on its list, until every list is empty.
+// Gives each gap to the first person on its list, until every list is empty. That finds what the
+// search has missed, such as someone who'd make several colleagues move over.
 fn take_suggestions(edit rota: Rota, first: Day, edit undo: List<Change>) {
   for day in dates.to_month_end(first) {
     while first_suggestion(rota, day) is some((row, shift)) {

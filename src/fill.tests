@@ -29,6 +29,13 @@ test "one nurse is given all of her hours, and never more than 6 days in a row" 
   expect codes(plan, 0).count("E") == 21 and not codes(plan, 0).contains("EEEEEEE")
 }
 
+test "an earlier skill comes first, even if its post is on a later day" {
+  var plan = ward("Ann,senior; nurse,8,month", "early,senior,1,Sun\nearly,nurse,1,Mon")
+  expect fill_from(edit plan)
+    == "Added 1 shift. 7 posts are unfilled from 1 to 28 Feb, the first on Mon 1 Feb."
+  expect plan.workers[0].diary.duties.map(duty => duty.day.weekday()) == [7]
+}
+
 test "nothing is added if nobody has the hours or the skill, or if nobody is needed" {
   var plan = ward(each("Ann,nurse,0,month", "Ann,,168,month"), "night,nurse,65535,Sun")
   expect fill_from(edit plan)

@@ -2,6 +2,7 @@
 // model that's written from the spec. Its twelve days run from a Thursday, and have the end of a
 // month and the ends of two weeks.
 import ./dates { Day }
+import ./draft { Draft, Seat }
 import ./fill
 import ./gaps { Effect }
 import ./helpers
@@ -292,6 +293,29 @@ test "a fill only adds shifts that the model allows and needs, and leaves its li
 
   for day in first..world.season.next_month {
     expect filled.listings(day).all(listing => listing.people.is_empty())
+  }
+}
+
+type SeatChoice { row: u8, day: u8, shift: Shift, post: Few }
+
+// A fill tests each shift again, so a slip in the draft's rules would only show as a poorer rota.
+test "a draft lets people take just the seats that the model does" (
+  world: World,
+  choices: List<SeatChoice>,
+) {
+  var now = copy world, month = Draft.new(world.rota(), world.date_of(0))
+  for choice in choices {
+    (row, day) = (choice.row % now.members.size, choice.day % now.season.next_month)
+    if world.members[row].shifts[day] is not none { continue }
+    seat = Seat { day: now.date_of(day).day - 1, shift: choice.shift, post: choice.post }
+    month.set(row, seat.day, none)
+    now.members[row].shifts[day] = none
+    member = now.members[row]
+    is_allowed = member.has_skill[seat.post] and now.may_take(member, day, seat.shift)
+    expect month.can_take(row, seat) == is_allowed
+    if not is_allowed { continue }
+    month.set(row, seat.day, seat)
+    now.members[row].shifts[day] = seat.shift
   }
 }
 
