@@ -36,6 +36,17 @@ test "an earlier skill comes first, even if its post is on a later day" {
   expect plan.workers[0].diary.duties.map(duty => duty.day.weekday()) == [7]
 }
 
+test "shifts are moved to make room, until every post in the sample is filled" {
+  var plan = Rota.new(helpers.sample())
+  expect fill_from(edit plan) == "Added 300 shifts. No post is unfilled from 1 to 28 Feb."
+}
+
+test "someone's hours are saved for the posts that nobody else could fill" {
+  var plan =
+    ward("Ann,senior; nurse,32,month\nBo,senior,32,month", "early,senior,1,Mon\nearly,nurse,1,Sun")
+  expect fill_from(edit plan).starts_with("Added 8 shifts. No post is unfilled")
+}
+
 test "nothing is added if nobody has the hours or the skill, or if nobody is needed" {
   var plan = ward(each("Ann,nurse,0,month", "Ann,,168,month"), "night,nurse,65535,Sun")
   expect fill_from(edit plan)
