@@ -7,6 +7,7 @@ import arrays
 import ./cover { Post }
 import ./dates { Day }
 import ./rota { Rota }
+import ./rules
 import ./runs { Kind, RunLimits }
 import ./shifts { Duty, Shift }
 import ./staffing
@@ -36,6 +37,7 @@ data Member {
 
   // For each week that the month touches, or else for the month.
   minutes_to_spare: List<Int>,
+  minutes_worked: Int,
 }
 
 fn Member.shift_on(self, day: Int) -> Shift? { @shifts[margin + day] }
@@ -111,6 +113,7 @@ fn member_of(rota: Rota, row: Size, days: [Day], take cells: List<Cell>) -> Memb
     minutes_to_spare: days
       .filter(day => day.day == 1 or (is_weekly and day.weekday() == 1))
       .map(day => rota.minutes_to_spare(row, day)),
+    minutes_worked: rules.minutes_worked(rota.workers[row].diary.duties, :month, days[0]),
   }
 }
 
@@ -129,6 +132,11 @@ pub fn Draft.is_open(self, seat: Seat) -> Bool {
 
 pub fn Draft.seat_of(self, row: Size, day: Size) -> Seat? { @members[row].cells[day].seat }
 
+// The day may be in the month before or after.
+pub fn Draft.shift_on(self, row: Size, day: Int) -> Shift? { @members[row].shift_on(day) }
+
+pub fn Draft.minutes_worked(self, row: Size) -> Int { @members[row].minutes_worked }
+
 // Returns none unless the person has a shift that day which isn't on the rota.
 pub fn Draft.added_shift(self, row: Size, day: Size) -> Shift? {
   cell = @members[row].cells[day]
@@ -139,6 +147,11 @@ pub fn Draft.added_shift(self, row: Size, day: Size) -> Shift? {
 pub fn Draft.suits(self, row: Size, seat: Seat) -> Bool {
   member = @members[row]
   member.has_skill[seat.post] and member.cells[seat.day].allows[Int(seat.shift)]
+}
+
+// Whether the person could have that as their day. A kept shift can't become a day off.
+pub fn Draft.could_have(self, row: Size, day: Size, seat: Seat?) -> Bool {
+  if seat is some(wanted) { @suits(row, wanted) } else { not @members[row].cells[day].is_kept }
 }
 
 pub fn Draft.can_take(self, row: Size, seat: Seat) -> Bool {
@@ -206,4 +219,5 @@ fn Draft.count(edit self, row: Size, seat: Seat, sign: Int) {
   if @members[row].cells[seat.day].is_kept { return }
   (period, minutes) = (@period(@members[row], seat.day), @minutes(seat))
   @members[row].minutes_to_spare[period] -= sign * minutes
+  @members[row].minutes_worked += sign * minutes
 }

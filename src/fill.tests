@@ -2,6 +2,8 @@ import ./helpers { day }
 import ./inputs
 import ./pattern
 import ./rota { Workplace }
+import ./runs { RunLimits }
+import ./staffing
 
 // A workplace with the sample's shifts, and these rows in staff.csv and cover.csv.
 fn ward(staff: Str, cover: Str) -> Rota {
@@ -59,4 +61,89 @@ test "the first and the last month that can be planned can be filled" {
   var plan = ward("Ann,nurse,999999999999,month", "night,nurse,1,")
   first = each("0001-01-01", "9998-12-01")
   expect fill_from(edit plan, first).starts_with("Added 25 shifts. 6 posts are unfilled")
+}
+
+// The standard that the owner set for the sample's February.
+fn check_standard(plan: Rota, first: Str) {
+  days = dates.to_month_end(day(first))
+  var lone_days = 0
+  for row, worker in plan.workers {
+    contract = worker.person.contract
+    contracted = contract.minutes * if contract.per is :week { 4 } else { 1 }
+    expect 2 * worker.diary.duties.sum(duty => duty.minutes()) >= contracted
+
+    month = codes(plan, row, first)
+    expect month.count("N") <= 8
+    expect days.any(date => date.weekday() == 6 and month[date.day - 1..].starts_with(".."))
+    lone_days += month.split('.').list().count(block => block.size == 1)
+    for date in days {
+      flags = plan.flags_on(row, date) else continue
+      expect not flags.breaks_leave and not flags.is_over_hours
+      expect flags.short_rest is none and flags.long_runs.is_empty()
+    }
+  }
+
+  expect lone_days <= 30
+}
+
+test "the sample's month is fit to hand out, and so are those in which the clocks change" {
+  first = each("2027-02-01", "2027-03-01", "2027-10-01")
+  var plan = Rota.new(helpers.sample())
+  expect fill_from(edit plan, first).contains("No post is unfilled")
+  check_standard(plan, first)
+}
+
+test "weekly and monthly contracts get like shares, counting the shifts that were there" {
+  var plan =
+    ward("Ann,nurse,160,month\nBo,nurse,40,week\nCy,nurse,80,month", "late,nurse,1,Mon-Fri")
+  for date in day("2027-02-01").through(day("2027-02-05")) { plan.set(0, date, :late) }
+  _ = fill_from(edit plan, "2027-02-08")
+  expect plan.workers.map(worker => worker.diary.duties.size) == [8, 8, 4]
+}
+
+test "a ward that's short of staff doesn't get all its gaps at weekends" {
+  var plan = ward("Ann,nurse,168,month", "early,nurse,1,")
+  _ = fill_from(edit plan)
+  expect plan.workers[0].diary.duties.count(duty => duty.day.weekday() >= 6) == 6
+}
+
+type Hours = Int where 0 <= it <= 200
+type RestMinutes = Int where 0 <= it <= 4000
+type Offset = Int where -10 <= it <= 40
+type Few = Int where 0 <= it <= 2
+type Cursor = Int where 1 <= it <= 31
+data Nurse { is_senior: Bool, hours: Hours, is_weekly: Bool, shifts: List<(Offset, Shift)> }
+
+// The model only sees a week of a fill. This goes by the real rules, over up to a whole month.
+test "each shift that the search proposes is legal, and fills one more post" (
+  nurses: [Nurse; 3],
+  needed: [Few; 3],
+  min_rest: RestMinutes,
+  run_limits: RunLimits,
+  cursor: Cursor,
+) {
+  var staff = "", cover = "early,senior,1,\nnight,senior,1,Sat Sun"
+  for row, nurse in nurses {
+    skills = if nurse.is_senior { "senior;nurse" } else { "nurse" }
+    contract = if nurse.is_weekly { "{nurse.hours / 4},week" } else { "{nurse.hours},month" }
+    staff.add("{row},{skills},{contract}\n")
+  }
+
+  for shift in Shift.all { cover.add("\n{shift.name},nurse,{needed[Int(shift)]},") }
+  var plan = ward(staff, cover)
+  (plan.min_rest, plan.run_limits) = (min_rest, run_limits)
+  october = day("2027-10-01")
+  for row, nurse in nurses {
+    for (offset, shift) in nurse.shifts {
+      plan.set(row, october.plus_days(offset) else panic("that's in 2027"), shift)
+    }
+  }
+
+  for proposal in search.propose(plan, october.with_day(cursor)) {
+    expect proposal.day.day >= cursor
+    expect plan.objection(proposal.row, plan.timetable.duty(proposal.day, proposal.shift)) is none
+    before = staffing.of(plan, proposal.day, proposal.shift).filled()
+    plan.set(proposal.row, proposal.day, proposal.shift)
+    expect staffing.of(plan, proposal.day, proposal.shift).filled() == before + 1
+  }
 }

@@ -66,9 +66,10 @@ pub fn sample() -> Workplace {
   }
 }
 
-// Its first three rows.
+// Some of its rows.
 pub const amara = 0
 pub const ben = 1
 pub const carmen = 2
+pub const grace = 6
 
 pub fn day(text: Str) -> Day { Date.parse(text) else panic("{text} isn't a date") }

@@ -1,10 +1,11 @@
 // Looks for a good way to fill the rest of a month. It hands out the posts as they come, and then
-// tries many small changes at random, and keeps those that leave the month no worse.
+// tries many small changes at random, as in simulated annealing. No change is kept that fills less.
 //
 // The seed and the number of tries are fixed, so the same rota always gets the same answer.
 import random { Rng }
 import ./dates { Day }
 import ./draft { Draft, Seat }
+import ./fairness { Fairness }
 import ./rota { Rota }
 import ./shifts { Shift }
 
@@ -12,6 +13,13 @@ const tries_per_cell = 400
 
 // How many people are asked to take a seat, so that a try costs no more in a large workplace.
 const most_asked = 12
+
+// How much less fair a change may leave the month, at the first try and at the last. Allowing for
+// that early on lets the search get out of a month that no one change would improve.
+const first_slack = 6.0
+const last_slack = 0.3
+
+const longest_swap = 7
 
 pub data Proposal { row: Size, day: Day, shift: Shift }
 
@@ -21,17 +29,9 @@ pub fn propose(rota: Rota, first: Day) -> List<Proposal> {
   if seats.is_empty() { return [] }
 
   search.hand_out(seats)
-  for _ in 0..tries_per_cell * rota.workers.size * (search.month.days.size - search.first) {
-    worth = search.month.worth
-    seat = search.rng.choice(seats) else panic("there are some")
-    if not search.month.is_open(seat) { continue }
-    if search.make_room_for(seat) and search.month.worth >= worth {
-      search.keep()
-    } else {
-      search.take_back()
-    }
-  }
-
+  tries = tries_per_cell * rota.workers.size * (search.month.days.size - search.first)
+  search.fill_more(seats, tries)
+  search.make_fairer(seats, tries, Fairness.new(rota, search.month), rota.workers.size)
   search.hand_out(seats)
   var proposals = List<Proposal>()
   for row in 0..rota.workers.size {
@@ -99,6 +99,63 @@ fn Search.hand_out(edit self, seats: [Seat]) {
   }
 }
 
+// Makes one change at random. Takes it back and returns false if it breaks a rule or fills less.
+fn Search.try_change(edit self, seats: [Seat]) -> Bool {
+  worth = @month.worth
+  seat = @rng.choice(seats) else panic("there are some")
+  is_legal = if @month.is_open(seat) and @rng.chance(0.5) {
+    @make_room_for(seat)
+  } else {
+    @swap_from(seat)
+  }
+
+  if is_legal and @month.worth >= worth { return true }
+  @take_back()
+  false
+}
+
+// Fairness is left out at first, so that it can't stand in the way of filling a post.
+fn Search.fill_more(edit self, seats: [Seat], tries: Size) {
+  var open = seats.filter(seat => @month.is_open(seat))
+  for done in 0..tries {
+    if done % seats.size == 0 { open = seats.filter(seat => @month.is_open(seat)) }
+    if open.is_empty() { return }
+    if @try_change(if @rng.chance(0.5) { open } else { seats }) { @keep() }
+  }
+}
+
+fn Search.make_fairer(
+  edit self,
+  seats: [Seat],
+  tries: Size,
+  fairness: Fairness,
+  staff_count: Size,
+) {
+  var costs = List.filled_by(staff_count, row => fairness.cost(@month, row))
+  var changed = List<(Size, F64)>()
+  for done in 0..tries {
+    worth = @month.worth
+    if not @try_change(seats) { continue }
+
+    var rise = 0.0
+    changed.clear()
+    for step in @steps {
+      if changed.any(((row, _)) => row == step.row) { continue }
+      cost = fairness.cost(@month, step.row)
+      changed.push((step.row, cost))
+      rise += cost - costs[step.row]
+    }
+
+    slack = first_slack + (last_slack - first_slack) * F64(done) / F64(tries)
+    if @month.worth > worth or rise <= slack * @rng.float() {
+      for (row, cost) in changed { costs[row] = cost }
+      @keep()
+    } else {
+      @take_back()
+    }
+  }
+}
+
 fn Search.any_holder(edit self, post: Size) -> Size {
   @rng.choice(@month.holders[post]) else panic("only seats that someone could hold are tried")
 }
@@ -113,15 +170,9 @@ fn Search.make_room_for(edit self, seat: Seat) -> Bool {
 
   // What's in the way is on that day, on one close by for rest and runs, or on any for hours.
   @set(row, seat.day, none)
-  reach = @rng.between(1, 3)
-  for day in [
-    seat.day - reach,
-    seat.day - 1,
-    seat.day + 1,
-    seat.day + reach,
-    @any_day(),
-    @any_day(),
-  ] {
+  side = if @rng.chance(0.5) { 1 } else { -1 }
+  close_by = seat.day + side * @rng.between(1, 3)
+  for day in [close_by, seat.day + side, seat.day - side, @any_day(), @any_day()] {
     if @month.can_take(row, seat) { break }
     if @first <= day < @month.days.size and @month.added_shift(row, day) is not none {
       @set(row, day, none)
@@ -133,6 +184,31 @@ fn Search.make_room_for(edit self, seat: Seat) -> Bool {
   for at in 0..given_up {
     freed = @steps[at].before else continue
     _ = @give(row, freed) or @offer(freed, most_asked)
+  }
+
+  true
+}
+
+// Two people with the seat's skill exchange what they can of a few days, from the seat's day.
+// Returns false if that would break a rule.
+fn Search.swap_from(edit self, seat: Seat) -> Bool {
+  (one, other) = (@any_holder(seat.post), @any_holder(seat.post))
+  if one == other { return false }
+  for day in seat.day..min(seat.day + @rng.between(1, longest_swap), @month.days.size) {
+    (ones, others) = (@month.seat_of(one, day), @month.seat_of(other, day))
+    if ones != others
+        and @month.could_have(one, day, others)
+        and @month.could_have(other, day, ones) {
+      @set(one, day, none)
+      @set(other, day, none)
+    }
+  }
+
+  for at in 0..@steps.size {
+    step = @steps[at]
+    if not @give(if step.row == one { other } else { one }, step.before else continue) {
+      return false
+    }
   }
 
   true
