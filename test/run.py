@@ -2,9 +2,12 @@
 """Types into the built program, PROGRAM, on a pseudo-terminal, and checks the files that it saves.
 
 The rota is for twenty people with ten years of shifts, or for as many as the first argument says.
+It also times a fill of the sample, and of ten times the sample.
 """
 import calendar
+import contextlib
 import fcntl
+import functools
 import json
 import os
 import pty
@@ -23,6 +26,7 @@ ROWS, COLUMNS = 36, 130
 DOWN = "\x1b[B"
 SKILLS = ["senior;nurse", "nurse;carer", "carer", "nurse"]
 CYCLE = "EELLN.."
+SAMPLE = Path(__file__).resolve().parent.parent / "sample"
 ward = Path("ward")
 
 
@@ -71,38 +75,30 @@ def screen_text(output):
 
 
 def press(terminal, output, keys, expected):
-    """Types the keys, and adds to `output` until the screen shows the text."""
+    """Types the keys, and adds to `output` until the screen shows the text. Returns the time."""
     began = time.monotonic()
     os.write(terminal, keys.encode())
     while expected not in (text := screen_text(output)):
         assert select.select([terminal], [], [], 30)[0], f"it didn't show {expected!r}:\n{text}"
         output += os.read(terminal, 65536)
-    print(f"{(time.monotonic() - began) * 1000:6.0f} ms  {expected}")
+    seconds = time.monotonic() - began
+    print(f"{seconds * 1000:6.0f} ms  {expected}")
+    return seconds
 
 
-def plan_march():
+@contextlib.contextmanager
+def running(folder, month):
+    """Starts the program, and gives `press` for its terminal. It has to quit cleanly at the end."""
     terminal, child_end = pty.openpty()
     fcntl.ioctl(child_end, termios.TIOCSWINSZ, struct.pack("HHHH", ROWS, COLUMNS, 0, 0))
     program = subprocess.Popen(
-        [os.environ["PROGRAM"], str(ward), "2026-12"],
+        [os.environ["PROGRAM"], str(folder), month],
         stdin=child_end,
         stdout=child_end,
         env={**os.environ, "TZ": LONDON, "TERM": "xterm"},
     )
-    output = bytearray()
     try:
-        press(terminal, output, "", "December")
-        press(terminal, output, "", "calendars are out of date")
-        press(terminal, output, DOWN, "Person 1, Tue")
-        press(terminal, output, "]]]p.....nn\r", "because of leave")
-        press(terminal, output, "\t" + DOWN * 3, "Could take it")
-        press(terminal, output, "\r", "Who could fill a gap")
-        with (ward / "leave.csv").open("a") as leave:
-            leave.write("Person 0,2027-03-01,\n")
-        press(terminal, output, "\r", "nobody was given a shift")
-        press(terminal, output, "\r", "Who could fill a gap")
-        press(terminal, output, "\r", "takes the early")
-        press(terminal, output, "s", "Saved")
+        yield functools.partial(press, terminal, bytearray())
         os.write(terminal, b"q")
         while program.poll() is None:
             if select.select([terminal], [], [], 0.1)[0]:
@@ -110,6 +106,42 @@ def plan_march():
         assert program.returncode == 0
     finally:
         program.kill()
+
+
+def plan_march():
+    with running(ward, "2026-12") as keys:
+        keys("", "December")
+        keys("", "calendars are out of date")
+        keys(DOWN, "Person 1, Tue")
+        keys("]]]p.....nn\r", "because of leave")
+        keys("\t" + DOWN * 3, "Could take it")
+        keys("\r", "Who could fill a gap")
+        with (ward / "leave.csv").open("a") as leave:
+            leave.write("Person 0,2027-03-01,\n")
+        keys("\r", "nobody was given a shift")
+        keys("\r", "Who could fill a gap")
+        keys("\r", "takes the early")
+        assert keys("f", "unfilled from 1 to 31 Mar") < 10
+        keys("us", "Saved")
+
+
+def fill_sample(name, copies, most_seconds):
+    """Fills February for that many times the sample's staff and cover, and returns rota.json."""
+    folder = Path(name)
+    folder.mkdir()
+    for source in SAMPLE.glob("*.csv"):
+        heading, *rows = source.read_text().splitlines()
+        if source.stem in ["staff", "leave"]:
+            rows = [row.replace(",", f" {n},", 1) for n in range(copies) for row in rows]
+        elif source.stem == "cover":
+            rows = [re.sub(r"\d+", lambda count: str(int(count[0]) * copies), row) for row in rows]
+        (folder / source.name).write_text("\n".join([heading, *rows]))
+
+    with running(folder, "2027-02") as keys:
+        keys("", "February")
+        assert keys("f", f"Added {300 * copies:,} shifts. No post is unfilled") < most_seconds
+        keys("s", "Saved")
+    return (folder / "rota.json").read_text()
 
 
 def events(months):
@@ -151,3 +183,5 @@ time.tzset()
 write_workplace()
 plan_march()
 check_files()
+assert fill_sample("once", 1, most_seconds=2) == fill_sample("again", 1, most_seconds=2)
+fill_sample("tenfold", 10, most_seconds=10)
