@@ -226,7 +226,7 @@ pub fn App.fill_gap(edit self, gap: Gap, row: Size) {
   // They get that shift, and nothing else changes.
   claim @rota.adds(old @rota, row, (old @rota).timetable.duty(gap.day, gap.shift))
 
-  // Nobody whose shifts were within the rules is put outside them.
+  // No shift that was within the rules is put outside them.
   claim @rota.does_no_harm(old @rota)
 
   spec before = @rota
@@ -244,14 +244,23 @@ pub fn App.fill_gap(edit self, gap: Gap, row: Size) {
 
 // Fills the shortages from the cursor's day, as one change.
 pub fn App.fill_month(edit self) {
+  claim fill.only_adds(old @rota, @rota, @day) and @rota.does_no_harm(old @rota)
+  claim @day == old @day and @row == old @row
+  claim if @obstacle is none {
+    fill.leaves_empty_lists(@rota, @day)
+  } else {
+    identical(@rota, old @rota) and @notice == @obstacle
+  }
+
   if @obstacle is some(message) {
     @notice = message
     return
   }
 
+  (filled, step) = fill.rest_of_month(@rota, @day)
+  @notice = fill.report(filled, @day, added: step.size)
   spec before = @rota
-  step = fill.rest_of_month(edit @rota, @day)
-  @notice = fill.report(@rota, @day, added: step.size)
+  @rota = filled
   if step.is_empty() { return }
   @past = proof_only(@past + [before])
   @undo_steps.push(step)

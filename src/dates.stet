@@ -12,10 +12,20 @@ pub fn day_after(day: Day) -> Date { day.plus_days(1) else panic("year 9999 can'
 pub fn days_of(month: YearMonth) -> List<Date> { month.first_day().through(month.last_day()) }
 
 pub fn to_month_end(first: Day) -> List<Day> {
-  List.filled_by(
-    first.year_month().last_day().day - first.day + 1,
-    at => first.with_day(first.day + at),
-  )
+  claim every day: Day {
+    result.has(day)
+      == (day.year == first.year and day.month == first.month and day.day >= first.day)
+  }
+
+  count = first.year_month().last_day().day - first.day + 1
+  days: List<Day> = List.filled_by(count, at => first.with_day(first.day + at))
+  prove every day: Day {
+    if day.year == first.year and day.month == first.month and day.day >= first.day {
+      days[day.day - first.day] == day
+    }
+  }
+
+  days
 }
 
 pub fn month_text(date: Date) -> Text { zone.format("%B %Y", date.start_of_day()) }

@@ -4,6 +4,7 @@ import ./pattern
 import ./rota { Workplace }
 import ./runs { RunLimits }
 import ./staffing
+import ./shifts { Shift }
 
 // A workplace with the sample's shifts, and these rows in staff.csv and cover.csv.
 fn ward(staff: Str, cover: Str) -> Rota {
@@ -16,8 +17,9 @@ fn ward(staff: Str, cover: Str) -> Rota {
 
 // Fills from the date, and returns the notice.
 fn fill_from(edit plan: Rota, date: Str = "2027-02-01") -> Text {
-  added = rest_of_month(edit plan, day(date)).size
-  report(plan, day(date), added)
+  (filled, undo) = rest_of_month(plan, day(date))
+  plan = filled
+  report(plan, day(date), undo.size)
 }
 
 // Returns one person's month, with a character for each day.

@@ -65,6 +65,15 @@ spec fn could_fill(rota: Rota, gap: Gap, row: Size) -> Bool {
     and (is_qualified(rota, row, gap.post) or would_shrink(rota, gap, row, gap.post))
 }
 
+// Whether nobody is on the list of any of the day's shortages.
+pub spec fn are_lists_empty(rota: Rota, day: Day) -> Bool {
+  every gap: Gap {
+    if is_gap(rota, day, gap) {
+      every row in 0..rota.workers.size { not could_fill(rota, gap, row) }
+    }
+  }
+}
+
 spec fn Suggestion.is_true(self, rota: Rota, gap: Gap) -> Bool {
   is_skilled = is_qualified(rota, @row, gap.post)
   shrinks = would_shrink(rota, gap, @row, gap.post)

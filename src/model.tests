@@ -276,8 +276,7 @@ test "a fill only adds shifts that the model allows and needs, and leaves its li
   cursor: u8,
 ) {
   first = cursor % world.season.next_month
-  var plan = world.rota()
-  _ = fill.rest_of_month(edit plan, world.date_of(first))
+  (plan, _) = fill.rest_of_month(world.rota(), world.date_of(first))
   filled = world.with_shifts_of(plan)
   for row, member in filled.members {
     for day, held in member.shifts {

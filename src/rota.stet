@@ -245,12 +245,6 @@ pub fn Rota.objection(self, row: Size, duty: Duty) -> Objection? {
   rules.objection(worker.person, worker.diary.duties, duty, @min_rest, @run_limits)
 }
 
-// Whether all of a person's shifts, taken together, respect every rule.
-spec fn Rota.is_lawful(self, row: Int) -> Bool {
-  0 <= row < @workers.size
-    and rules.is_lawful(@workers[row].person, @workers[row].diary.duties, @min_rest, @run_limits)
-}
-
 // Whether this is `before` with one more shift on one person's row.
 pub spec fn Rota.adds(self, before: Rota, row: Size, duty: Duty) -> Bool {
   @has_workplace_of(before)
@@ -260,8 +254,23 @@ pub spec fn Rota.adds(self, before: Rota, row: Size, duty: Duty) -> Bool {
     and @follows(before, [Change { row, day: duty.day, shift: duty.shift }])
 }
 
+// Whether every shift respects every rule, except those that were already there and broke one.
 pub spec fn Rota.does_no_harm(self, before: Rota) -> Bool {
-  every row in 0..@workers.size {
-    if before.is_lawful(row) { @is_lawful(row) }
+  @workers.size == before.workers.size and every row in 0..@workers.size {
+    every duty in @workers[row].diary.duties {
+      @is_lawful(row, duty)
+        or (before.workers[row].diary.duties.has(duty) and not before.is_lawful(row, duty))
+    }
   }
+}
+
+spec fn Rota.is_lawful(self, row: Int, duty: Duty) -> Bool {
+  0 <= row < @workers.size
+    and rules.is_lawful(
+      @workers[row].person,
+      @workers[row].diary.duties,
+      duty,
+      @min_rest,
+      @run_limits,
+    )
 }

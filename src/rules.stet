@@ -55,20 +55,18 @@ pub spec fn is_legal(
     and runs.keeps_limits(duties, duty, run_limits)
 }
 
-// Whether all of a person's shifts, taken together, respect every rule.
+// Whether `duty`, which is one of `duties`, respects every rule, given all the others.
 pub spec fn is_lawful(
   person: Person,
   duties: [Duty],
+  duty: Duty,
   min_rest: Int,
   run_limits: RunLimits,
 ) -> Bool {
-  every duty in duties {
-    keeps_leave(person, duty)
-      and keeps_rest(duties, duty, min_rest)
-      and worked_in_period(duties, person.contract.per, duty.day) <= person.contract.minutes
-      and not runs.is_past_limit(duties, duty, :days, run_limits)
-      and not runs.is_past_limit(duties, duty, :nights, run_limits)
-  }
+  keeps_leave(person, duty)
+    and keeps_rest(duties, duty, min_rest)
+    and worked_in_period(duties, person.contract.per, duty.day) <= person.contract.minutes
+    and runs.keeps_limits(duties, duty, run_limits)
 }
 
 pub fn is_on_leave(person: Person, day: Date) -> Bool {
@@ -207,8 +205,7 @@ pub fn objection(
   :long_run(try runs.made_by(duties, duty, run_limits))
 }
 
-// Taking a suggestion does no harm to the shifts around it: someone whose rota was lawful still has
-// a lawful one.
+// Taking a suggestion does no harm to the shifts around it: each that was lawful still is.
 pub proof fn a_legal_shift_does_no_harm(
   person: Person,
   duties: [Duty],
@@ -218,7 +215,14 @@ pub proof fn a_legal_shift_does_no_harm(
   run_limits: RunLimits,
 ) {
   require 0 <= at <= duties.size
-  require is_lawful(person, duties, min_rest, run_limits)
   require is_legal(person, duties, duty, min_rest, run_limits)
-  claim is_lawful(person, duties[..at] + [duty] + duties[at..], min_rest, run_limits)
+
+  spec after = duties[..at] + [duty] + duties[at..]
+  claim every other in after {
+    is_lawful(person, after, other, min_rest, run_limits)
+      or (duties.has(other) and not is_lawful(person, duties, other, min_rest, run_limits))
+  } by {
+    runs.no_run_grows_too_long(duties, after, duty, other, :days, run_limits)
+    runs.no_run_grows_too_long(duties, after, duty, other, :nights, run_limits)
+  }
 }

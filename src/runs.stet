@@ -51,12 +51,17 @@ spec fn works_on(duties: [Duty], kind: Kind, day: Int) -> Bool {
   any duty in duties { duty.day.day_number() == day and kind.counts(duty.shift) }
 }
 
+// Whether every day from `first` to `last` would be worked, if `day` were.
+spec fn is_unbroken(duties: [Duty], kind: Kind, first: Int, last: Int, day: Int) -> Bool {
+  every other in first..=last { other == day or works_on(duties, kind, other) }
+}
+
 // Whether the limit had already been reached by the day before `duty`.
 pub spec fn is_past_limit(duties: [Duty], duty: Duty, kind: Kind, limits: RunLimits) -> Bool {
   day = duty.day.day_number()
   limits.on(kind) > 0
     and kind.counts(duty.shift)
-    and every earlier in day - limits.on(kind)..day { works_on(duties, kind, earlier) }
+    and is_unbroken(duties, kind, day - limits.on(kind), day, day)
 }
 
 // Whether `duty` is part of no run that's over a limit. So in every stretch of days that has it and
@@ -65,9 +70,7 @@ pub spec fn keeps_limit(duties: [Duty], duty: Duty, kind: Kind, limits: RunLimit
   day = duty.day.day_number()
   if limits.on(kind) > 0 and kind.counts(duty.shift) {
     every first in day - limits.on(kind)..=day {
-      any other in first..=first + limits.on(kind) {
-        other != day and not works_on(duties, kind, other)
-      }
+      not is_unbroken(duties, kind, first, first + limits.on(kind), day)
     }
   }
 }
@@ -99,9 +102,24 @@ fn Span.length(self) -> Int { @last - @first + 1 }
 fn span_around(duties: [Duty], kind: Kind, day: Date) -> Span {
   proved require are_in_order(duties)
 
+  // It has no break, and it goes as far as it can.
+  claim result.first <= day.day_number() <= result.last
+  claim is_unbroken(duties, kind, result.first, result.last, day.day_number())
+  claim not works_on(duties, kind, result.first - 1) and not works_on(duties, kind, result.last + 1)
+
   var first: Int = day.day_number(), last: Int = day.day_number()
-  while is_worked(duties, kind, first - 1) { first -= 1 }
-  while is_worked(duties, kind, last + 1) { last += 1 }
+  while is_worked(duties, kind, first - 1) {
+    invariant first <= last and is_unbroken(duties, kind, first, last, day.day_number())
+
+    first -= 1
+  }
+
+  while is_worked(duties, kind, last + 1) {
+    invariant day.day_number() <= last and is_unbroken(duties, kind, first, last, day.day_number())
+
+    last += 1
+  }
+
   Span { first, last }
 }
 
@@ -115,16 +133,18 @@ pub fn passed_by(duties: [Duty], duty: Duty, limits: RunLimits) -> List<LongRun>
     result.any(run => run.kind == kind) == is_past_limit(duties, duty, kind, limits)
   }
 
-  var found = List<LongRun>()
-  for kind in Kind.all {
-    if limits.on(kind) == 0 or not kind.counts(duty.shift) { continue }
-    span = span_around(duties, kind, duty.day)
-    if duty.day.day_number() - span.first >= limits.on(kind) {
-      found.push(LongRun { kind, length: span.length() })
-    }
-  }
+  Kind.all.filter_map(kind => passed_run(duties, duty, kind, limits))
+}
 
-  found
+fn passed_run(duties: [Duty], duty: Duty, kind: Kind, limits: RunLimits) -> LongRun? {
+  proved require are_in_order(duties)
+  claim (result is not none) == is_past_limit(duties, duty, kind, limits)
+  claim if result is some(run) { run.kind == kind }
+
+  if limits.on(kind) == 0 or not kind.counts(duty.shift) { return none }
+  span = span_around(duties, kind, duty.day)
+  if duty.day.day_number() - span.first < limits.on(kind) { return none }
+  LongRun { kind, length: span.length() }
 }
 
 // Returns a run over its limit that `duty` would be part of, if it were worked as well as `duties`.
@@ -141,5 +161,64 @@ fn long_run(duties: [Duty], duty: Duty, kind: Kind, limits: RunLimits) -> LongRu
 
   if limits.on(kind) == 0 or not kind.counts(duty.shift) { return none }
   span = span_around(duties, kind, duty.day)
-  if span.length() > limits.on(kind) { LongRun { kind, length: span.length() } } else { none }
+  if span.length() <= limits.on(kind) { return none }
+
+  spec first = max(span.first, duty.day.day_number() - limits.on(kind))
+  prove is_unbroken(duties, kind, first, first + limits.on(kind), duty.day.day_number())
+  LongRun { kind, length: span.length() }
+}
+
+// Nobody is worn out unnoticed. Wherever they work one more day or night running than its limit,
+// the last of those shifts is flagged.
+pub proof fn every_long_run_is_flagged(duties: [Duty], last: Duty, limits: RunLimits) {
+  spec day = last.day.day_number()
+  claim if limits.days > 0 and every earlier in day - limits.days..day {
+    any duty in duties { duty.day.day_number() == earlier }
+  } {
+    is_past_limit(duties, last, :days, limits) and not keeps_limits(duties, last, limits)
+  }
+
+  claim if limits.nights > 0
+      and last.shift is :night
+      and every earlier in day - limits.nights..day {
+        any duty in duties { duty.day.day_number() == earlier and duty.shift is :night }
+      } {
+    is_past_limit(duties, last, :nights, limits) and not keeps_limits(duties, last, limits)
+  }
+}
+
+// A shift that keeps a limit puts no other shift in a run that's over it.
+pub proof fn no_run_grows_too_long(
+  before: [Duty],
+  after: [Duty],
+  added: Duty,
+  duty: Duty,
+  kind: Kind,
+  limits: RunLimits,
+) {
+  require every other in after { other == added or before.has(other) }
+  require keeps_limit(before, added, kind, limits)
+  claim if duty == added or (before.has(duty) and keeps_limit(before, duty, kind, limits)) {
+    keeps_limit(after, duty, kind, limits)
+  }
+
+  (day, limit) = (duty.day.day_number(), limits.on(kind))
+  prove every other: Int {
+    if works_on(after, kind, other) {
+      works_on(before, kind, other)
+        or (other == added.day.day_number() and kind.counts(added.shift))
+    }
+  }
+
+  prove if before.has(duty) and kind.counts(duty.shift) { works_on(before, kind, day) }
+  prove every first in day - limit..=day {
+    if is_unbroken(after, kind, first, first + limit, day)
+        and kind.counts(duty.shift)
+        and (duty == added or before.has(duty)) {
+      is_unbroken(before, kind, first, first + limit, day)
+        or (kind.counts(added.shift)
+          and first <= added.day.day_number() <= first + limit
+          and is_unbroken(before, kind, first, first + limit, added.day.day_number()))
+    }
+  }
 }

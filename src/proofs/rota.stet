@@ -21,13 +21,10 @@ pub proof fn giving_a_legal_shift_does_no_harm(before: Rota, after: Rota, row: S
   only_one_diary_grows(before, after, row, duty)
   worker = before.workers[row]
   prove every at in 0..=worker.diary.duties.size {
-    if before.is_lawful(row) {
-      rules.is_lawful(
-        worker.person,
-        worker.diary.duties[..at] + [duty] + worker.diary.duties[at..],
-        before.min_rest,
-        before.run_limits,
-      )
+    duties = worker.diary.duties[..at] + [duty] + worker.diary.duties[at..]
+    every other in duties {
+      rules.is_lawful(worker.person, duties, other, before.min_rest, before.run_limits)
+        or (worker.diary.duties.has(other) and not before.is_lawful(row, other))
     }
   } by {
     rules.a_legal_shift_does_no_harm(
@@ -66,4 +63,9 @@ proof fn shifts_carry_over(from: Rota, to: Rota, row: Size) {
     from.shift_on(row, duty.day) == duty.shift
       and if to.shift_on(row, duty.day) == duty.shift { to.workers[row].diary.duties.has(duty) }
   }
+}
+
+pub proof fn no_harm_in_two_steps(first: Rota, second: Rota, third: Rota) {
+  require second.does_no_harm(first), third.does_no_harm(second)
+  claim third.does_no_harm(first)
 }
