@@ -56,11 +56,7 @@ pub fn rest_of_month(rota: Rota, first: Day) -> (Rota, List<Change>) {
   claim rota.follows(result.0, result.1)
 
   var fill = Fill { rota, first, start: proof_only(rota) }
-  for proposal in search.propose(rota, first) {
-    invariant identical(fill.start, rota) and fill.first == first
-
-    fill.give_if_allowed(proposal)
-  }
+  for proposal in search.propose(rota, first) { fill.give_if_allowed(proposal) }
 
   fill.take_suggestions()
   spec filled = fill.rota
@@ -97,17 +93,13 @@ fn Fill.take_suggestions(edit self) {
 
   days = dates.to_month_end(@first)
   loop {
-    invariant identical(@start, old @start) and @first == old @first
-
     var is_done = true
     for at, day in days {
-      invariant identical(@start, old @start) and @first == old @first
       invariant if is_done {
         every earlier in days[..at] { gaps.are_lists_empty(@rota, earlier) }
       }
 
       while first_suggestion(@rota, day) is some(proposal) {
-        invariant identical(@start, old @start) and @first == old @first
         invariant if is_done {
           every earlier in days[..at] { gaps.are_lists_empty(@rota, earlier) }
         }

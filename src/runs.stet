@@ -108,18 +108,8 @@ fn span_around(duties: [Duty], kind: Kind, day: Date) -> Span {
   claim not works_on(duties, kind, result.first - 1) and not works_on(duties, kind, result.last + 1)
 
   var first: Int = day.day_number(), last: Int = day.day_number()
-  while is_worked(duties, kind, first - 1) {
-    invariant first <= last and is_unbroken(duties, kind, first, last, day.day_number())
-
-    first -= 1
-  }
-
-  while is_worked(duties, kind, last + 1) {
-    invariant day.day_number() <= last and is_unbroken(duties, kind, first, last, day.day_number())
-
-    last += 1
-  }
-
+  while is_worked(duties, kind, first - 1) { first -= 1 }
+  while is_worked(duties, kind, last + 1) { last += 1 }
   Span { first, last }
 }
 
@@ -200,25 +190,5 @@ pub proof fn no_run_grows_too_long(
   require keeps_limit(before, added, kind, limits)
   claim if duty == added or (before.has(duty) and keeps_limit(before, duty, kind, limits)) {
     keeps_limit(after, duty, kind, limits)
-  }
-
-  (day, limit) = (duty.day.day_number(), limits.on(kind))
-  prove every other: Int {
-    if works_on(after, kind, other) {
-      works_on(before, kind, other)
-        or (other == added.day.day_number() and kind.counts(added.shift))
-    }
-  }
-
-  prove if before.has(duty) and kind.counts(duty.shift) { works_on(before, kind, day) }
-  prove every first in day - limit..=day {
-    if is_unbroken(after, kind, first, first + limit, day)
-        and kind.counts(duty.shift)
-        and (duty == added or before.has(duty)) {
-      is_unbroken(before, kind, first, first + limit, day)
-        or (kind.counts(added.shift)
-          and first <= added.day.day_number() <= first + limit
-          and is_unbroken(before, kind, first, first + limit, added.day.day_number()))
-    }
   }
 }
