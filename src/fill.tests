@@ -51,6 +51,13 @@ test "someone's hours are saved for the posts that nobody else could fill" {
   expect fill_from(edit plan).starts_with("Added 8 shifts. No post is unfilled")
 }
 
+test "someone is added who makes two colleagues move over" {
+  var plan =
+    ward("Ann,a;b,8,month\nBo,b;c,8,month\nCy,a,8,month", "late,a,1,\nlate,b,1,\nlate,c,1,")
+  for row in 0..2 { plan.set(row, day("2027-02-28"), :late) }
+  expect fill_from(edit plan, "2027-02-28").starts_with("Added 1 shift. No post is unfilled")
+}
+
 test "nothing is added if nobody has the hours or the skill, or if nobody is needed" {
   var plan = ward(each("Ann,nurse,0,month", "Ann,,168,month"), "night,nurse,65535,Sun")
   expect fill_from(edit plan)
