@@ -58,7 +58,7 @@
   fill a more important gap first is listed last, with a note. Otherwise, those with the most hours
   to spare come first, and a tie keeps the order of staff.csv.
 - A fill that adds nothing leaves nothing to undo, and doesn't make the rota unsaved. Undoing one
-  takes the cursor to the first shift that it added.
+  takes the cursor to the earliest shift that it added.
 - A fill shares out hours over the whole month, counting the shifts that were there. A weekly contract
   counts as a seventh of its hours for each day, and leave doesn't lower anyone's share.
 - The cursor stops at the month's edges, so a code typed past the end replaces the last day's.

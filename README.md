@@ -1,7 +1,7 @@
 # rota
 
 Plans a month of early, late and night shifts in the terminal. It counts the cover on each shift,
-flags short rests, and lists who could legally fill a gap.
+flags short rests and long runs, and lists who could legally fill a gap. One key drafts the month.
 
     stet build
     cp -r sample tmp/ward
@@ -17,23 +17,41 @@ twenty people, and a smaller one scrolls.
     ─────────────────────────────────────────────────────
     On night       0! 4  3  3  2! 2! 2! 2! 4  3
     Short: senior -3  ·  ·  ·  · -1 -1 -1  ·  ·
-    ─────────────────────────────────────────────────────
+    ─ Limits in a row: 6 days, 4 nights ─────────────────
     Sat 6 Feb: senior is short. Enter picks someone.
     Night, 1 short. Could take it: Amara Okafor, Ben Whitlock
 
-`E!` is a short rest, `*E` falls on leave, `+E` is over the contracted hours, and `~~~` is leave. In
-the footer, `2!` is a shift of two people that has an unfilled post, and `-1` is one unfilled post.
+`E!` is a short rest, `E>` is past the limit on days or nights in a row, `*E` falls on leave, `+E` is
+over the contracted hours, and `~~~` is leave. `!` hides `>`, but the lines under the grid give both.
+In the footer, `2!` is a shift of two people that has an unfilled post, and `-1` is one unfilled post.
 
 | Key | What it does |
 |-|-|
 | `e` `l` `n` `.` | Types an early, a late, a night or a day off, and moves on |
 | Delete, Backspace | Clears this day, or the one before |
 | `p` | Repeats the pattern that you type, such as `EELLN..`, to the end of the month. Enter alone repeats the seven days from the cursor, which the box shows |
+| `f` | Fills the shortages from the cursor's day to the end of the month, for all staff |
 | Arrows, Home, End, Tab | Move. Tab goes between the staff and the footer |
 | Enter | Lists who could fill the shortage, and why others can't. Enter again gives them the shift. Page Down and Page Up scroll the reasons if they don't fit |
-| `[` `]` | Go to the previous or next month. Before your first month, type the end of the one before it, since rest and weekly hours are counted from there |
+| `[` `]` | Go to the previous or next month. Before your first month, type the end of the one before it, since rest, runs and weekly hours are counted from there |
 | `r` | Sets the minimum rest, which starts at 11 hours |
+| `d` | Sets the limits on days and on nights in a row, which start at `6 4`. Each goes up to 31, and 0 means no limit |
 | `u` `s` `?` `q` | Undo, save, help and quit |
+
+## Filling the month
+`f` only adds shifts, in empty cells, so put a day that you want kept free in leave.csv. Each shift
+keeps the person's leave, rest, hours and limits in a row, and none is spare. A notice says how many
+were added, how many posts are still unfilled, and the first day that has one. One `u` takes it all
+back. Its aims, in order, are to:
+1. fill as many posts as it can, with cover.csv's earlier skills first
+2. give people similar shares of their contracted hours
+3. share out nights and weekends
+4. give blocks of shifts rather than lone days.
+
+**It may not find the best rota.** Nobody is left on the list of any shortage, but moving shifts by
+hand might still fill another post, or be fairer. The same files, rota and cursor day always give the
+same fill. If hours are short, look over the nights: shorter shifts fill more posts, so the gaps
+gather in the longest.
 
 ## The folder
 You keep four files in it, as CSV in UTF-8. sample/ has one of each.
@@ -55,7 +73,8 @@ You can change leave.csv while the program is open, and it's read again at your 
 has a mistake or can't be read, the last good leave stays, and nobody is suggested until it's put
 right. The other three are only read at the start, so once one has changed, nobody is suggested until
 you save, quit and start again. Enter says which file it is. Any of these changes closes a list
-that's open, without giving anyone a shift. Typing, patterns, undo and saving always work.
+that's open, without giving anyone a shift. While nobody is suggested, `f` adds nothing. Typing,
+patterns, undo and saving always work.
 
 Times are in this computer's time zone, or the one in `TZ`. Saving writes rota.json, which has every
 month, and calendars/NAME.ics for each person, which a phone or a mail program can import. If the
@@ -80,7 +99,9 @@ right, and not that the program never stops with an error.
 - It's flagged for leave exactly when there's leave on a date from its start to its end.
 - It's flagged for hours exactly when it and the earlier shifts of its week or month pass the limit.
   So a week or a month has a flag exactly when its total is over.
-- The text of its cell has the marks for those flags, except that `*` hides `+`.
+- It's flagged for a run exactly when it comes after the limit on days or on nights in a row,
+  whichever month the run began in. So every run that's over a limit has a flag.
+- The text of its cell has the marks for those flags, except that `*` hides `+` and `!` hides `>`.
 
 **Cover**
 - Everyone on a shift is counted, unless it falls on their leave or overlaps an earlier one of theirs.
@@ -91,21 +112,31 @@ right, and not that the program never stops with an error.
 - A day's gaps are exactly its unfilled posts, for every shift and every skill that's required.
 
 **Suggestions**
-- Nobody is suggested for a shift that would break their leave, rest or hours limit, or for a second
-  shift on one day.
+- Nobody is suggested for a shift that would break their leave, rest or hours limit, for one that
+  would be part of a run over a limit, or for a second shift on one day.
 - Everyone else is suggested if they have the skill, or if the gap would shrink because colleagues
   could move over. Nobody else is.
 - Giving one of them the shift shrinks that gap, or else the earlier one that their note names.
   Those with such a note come last, and otherwise those with the most hours to spare come first.
 - The shift that's given from the list is legal for that person at that moment, and nothing else on
-  the rota changes. Anyone whose shifts were all within the rules still has such a rota.
+  the rota changes. Every shift that was within the rules still is.
+
+**Filling**
+- A fill changes only empty cells, from the cursor's day to the end of its month. The cursor stays.
+- Each shift that it adds keeps leave, rest, hours and both limits, given all of the person's other
+  shifts in any month. Every shift that was within the rules still is.
+- Afterwards, nobody is on the list of any shortage on those days.
+- One undo takes all of it back.
+- Once a file has been found to stop the lists, a fill changes nothing on the rota, and gives that
+  message.
 
 **Changes**
 - Typing or clearing a code sets the cell under the cursor, and no other. A pattern changes only its
   own row, from the cursor to the end of the month, and one that's refused changes nothing.
 - Every change to the shifts can be undone. Each undo puts every cell back as it was before the
   latest change that's left.
-- Any change to the shifts or the minimum rest marks the rota as unsaved, and only saving clears that.
+- Any change to the shifts, the minimum rest or the limits in a row marks the rota as unsaved, and
+  only saving clears that.
 - Taking in new leave gives each row the leave that was read for it, and closes any list that's open.
   It changes no shift, nothing that can be undone, and not whether the rota is unsaved. Nothing else
   changes the leave, so undo never brings back the old. Noticing the change is only tested.
@@ -117,14 +148,19 @@ right, and not that the program never stops with an error.
   leave, both changes of the clocks and a new year. That skills rank in the order of cover.csv is
   tested on examples. Two stray quote marks are tried in every pair of cells on different rows of a
   small example of each file.
+- **How good a fill is.** The sample's February, March and October have to be filled in full, with
+  everyone on half of their hours or more, 8 nights at most and a free weekend, and with 30 lone days
+  at most. That no added shift is spare is tested against the slow model, and on generated months.
+  Its notice, and that it's the same each time, are tested on examples. A script checks that it
+  takes under 2 seconds for the sample, and under 10 for ten times that.
 - **Changes to the files while the program is open.** That each key sees them, and that nobody is
   suggested while one has a mistake or needs a restart, is tested on generated changes and keys.
 - **Times that the clocks skip,** and that every minute of a shift is on a date that's checked for
   leave. That's tried in four zones, of which three change their clocks at midnight.
 - **The screen and the keys:** which key does what, which day Backspace clears, which gaps the cursor
-  selects, the footer's sums, the reasons why someone is ruled out, and where everything is drawn.
-  That a box takes exactly what was typed, and which codes a pattern puts in its days, are tested on
-  generated keys.
+  selects, the footer's sums, the reasons why someone is ruled out, the length that's given for a
+  run, and where everything is drawn. That a box takes exactly what was typed, and which codes a
+  pattern puts in its days, are tested on generated keys.
 - **The notices at the start,** of shifts that aren't counted, unsaved work, calendars that are out of
   date and skills that don't match, on generated folders.
 - **The calendars, and that a rota comes back as it was saved.** Both are compared with a table of
