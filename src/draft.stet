@@ -3,7 +3,6 @@
 //
 // Everyone who's added holds a post, and nobody who held one is left without. So no added shift is
 // spare.
-import arrays
 import ./cover { Post }
 import ./dates { Day }
 import ./rota { Rota }
@@ -74,11 +73,12 @@ pub fn Draft.new(rota: Rota, first: Day) -> Draft {
         none
       }
 
-      allows = arrays.map(
-        Shift.all,
-        shift => days[day] >= first
-          and (seat?.shift == shift or rota.objection(row, duties[day][Int(shift)]) is none),
-      )
+      var allows = [false; 3]
+      for at, duty in duties[day] {
+        allows[at] =
+          duty.day >= first and (seat?.shift == duty.shift or rota.objection(row, duty) is none)
+      }
+
       Cell { is_kept: kept is not none, seat, allows }
     })
 
