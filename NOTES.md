@@ -1,10 +1,10 @@
 # Notes
 
 ## Open questions about the spec
-1. **Should a fill give up posts for the sake of an earlier skill?** It aims to fill as many as it can,
-   with earlier skills first, and the two can clash when hours run out: four senior nights take about
-   as long as five nurse earlies. So a post counts for more the earlier its skill is in cover.csv, but
-   never for as much as two others.
+1. **Which shift is right, if rota.json has different ones on one day under a person's two names?**
+   That can happen if their row was planned again before `formerly` was filled in. A person has one
+   shift a day, and choosing would lose a saved one. So the program doesn't start, and says which days
+   they are and how to clear them. Otherwise the shifts under both names are put together.
 
 ## Rules that must always hold
 1. Nobody is suggested, or given a shift by a fill, against their leave, rest, hours or the limits on
@@ -30,6 +30,8 @@
 17. No shift that a fill adds is spare, and afterwards nobody is on the list of any shortage left on
     its days.
 18. The same files, rota and cursor day always give the same fill.
+19. A change of name alone changes no shift, flag, shortage or fill, and moves nobody on a list.
+20. A folder with no `formerly` column, or a blank one, works exactly as it did before there was one.
 
 ## Other rules that a user would notice
 - Contracted hours are per week or per month for each person, as a hard limit with no averaging.
@@ -57,6 +59,8 @@
 - Someone without the skill is suggested if they'd free a colleague who has it. Someone who would
   fill a more important gap first is listed last, with a note. Otherwise, those with the most hours
   to spare come first, and a tie keeps the order of staff.csv.
+- In a fill, a post counts for more the earlier its skill is in cover.csv, but never for as much as
+  two others.
 - A fill that adds nothing leaves nothing to undo, and doesn't make the rota unsaved. Undoing one
   takes the cursor to the earliest shift that it added.
 - A fill shares out hours over the whole month, counting the shifts that were there. A weekly contract
@@ -73,6 +77,9 @@
 - Names and skills match whatever their case. A mistake in a file, including leave for an unknown
   name or a line break inside a skill, a heading or an ignored column, stops the program from
   starting, and the message says where it is.
+- A name can only mean one person, so a `formerly` that's someone else's name or earlier name is a
+  mistake. One that's the person's own name, in any case, counts as blank.
+- leave.csv may use a person's name or their earlier one. Everything else shows only their name.
 - A cell that's read is refused if it has a line break and enough separators to hold a row, even if
   that's really four skills. Fewer, as in `senior;` above `nurse`, still work.
 - A skill that cover.csv only lists with 0 needed counts as named, and nobody has to have it.
@@ -85,9 +92,13 @@
 - The key that finds a list out of date only closes it, except that Ctrl-C still stops the program.
 - Shifts are saved under a person's name. Those of someone who's no longer in staff.csv are kept but
   not counted, with a notice at the start, and their calendar is left as it was.
-- A person's calendar has their shifts from every month, and is rewritten at each save. So is
-  any file from when their name was written in another case. If there's a saved rota, the start says
-  when any of those files is missing, can't be read or isn't what a save would write.
+- Shifts that were saved under an earlier name are that person's, in every month. If there are any, a
+  notice at the start gives both names. The rota isn't unsaved, and the next save has only the new name.
+- A person's calendar has their shifts from every month, and is rewritten at each save. So is any
+  file under their earlier name, or under either name in another case, but those are never created.
+  If there's a saved rota, the start says when their own file is missing, or when any of them can't be
+  read or isn't what a save would write.
+- The ids of a calendar's events go by the person's name, so they change when it does.
 - A save never overwrites a rota.json that someone else has changed. That work goes to a new
   unsaved-N.json, as does unsaved work after Ctrl-C or a closed window. The start lists those files,
   latest first, and warns that using one replaces the saved rota. Nothing merges them.
