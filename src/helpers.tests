@@ -66,6 +66,20 @@ pub fn sample() -> Workplace {
   }
 }
 
+// Returns its staff.csv with one person's name changed, and a `formerly` column.
+pub fn sample_renamed(before: Str, after: Str, formerly: Str) -> Text {
+  var text = ""
+  for at, line in sample_staff.lines() {
+    if line.strip_prefix("{before},") is some(rest) {
+      text.add("{after},{rest},{formerly}\n")
+    } else {
+      text.add(if at == 0 { "{line},formerly\n" } else { "{line},\n" })
+    }
+  }
+
+  text
+}
+
 // Some of its rows.
 pub const amara = 0
 pub const ben = 1

@@ -9,7 +9,8 @@ import ./staff { Contract, Leave, Period, Person }
 
 pub fn read_staff(text: Str) -> List<Person> {
   var people = List<Person>(), names = Set<Text>()
-  for row in sheet.rows("staff.csv", text, ["name", "skills", "hours", "per"]) {
+  rows = sheet.rows("staff.csv", text, ["name", "skills", "hours", "per"], optional: ["formerly"])
+  for row in rows {
     name = row.cell("name")
     if name.is_empty() or not is_one_line(name) {
       fail row.unexpected("name", "a name on one line")
@@ -28,7 +29,25 @@ pub fn read_staff(text: Str) -> List<Person> {
     fail sheet.Mistake { message: "staff.csv: nobody is listed" }
   }
 
+  // These come last, since one may be the name of someone further down.
+  for at, row in rows {
+    earlier_name = earlier_name_in(row) else continue
+    if not names.add(unicode.name_key(earlier_name)) {
+      fail row.unexpected("formerly", "a name that nobody else has or had")
+    }
+
+    people[at].earlier_name = earlier_name
+  }
+
   people
+}
+
+// A name that has only changed its case is still the same name.
+fn earlier_name_in(row: sheet.Row) -> Text? {
+  name = row.cell("formerly")
+  if not is_one_line(name) { fail row.unexpected("formerly", "a name on one line") }
+  if name.is_empty() or unicode.name_key(name) == unicode.name_key(row.cell("name")) { return none }
+  name
 }
 
 fn is_one_line(text: Str) -> Bool { not text.chars.any(char => char.is_unsafe_to_print()) }

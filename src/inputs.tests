@@ -2,8 +2,8 @@ import ./helpers { day, shifts_csv }
 
 const staff_headings = "name,skills,hours,per\n"
 
-fn staff_mistake(rows: Str) -> Text {
-  _ = read_staff(staff_headings + rows) catch e { return e.message }
+fn staff_mistake(rows: Str, headings: Str = staff_headings) -> Text {
+  _ = read_staff(headings + rows) catch e { return e.message }
   "no mistake"
 }
 
@@ -25,6 +25,35 @@ test "mistakes in staff.csv are refused" {
     == `staff.csv, row 2: "per" should be week or month, not "day"`
   expect staff_mistake("Ann,,,week\n").contains(`"hours" should be`)
   expect staff_mistake(each(",,1,week\n", "A\x1bn,,1,week\n")).contains(`"name" should be`)
+}
+
+const with_formerly = "name,skills,hours,per,Formerly\n"
+
+test "an earlier name is read, unless it's blank or the person's own" {
+  expect read_staff(with_formerly + "Ann,,1,week, Ann Lee ")[0].earlier_name == "Ann Lee"
+  blank = each("", " ", "Zoë", "ZOE\u{308}")
+  expect read_staff(with_formerly + "Zoë,,1,week,{blank}\nBo,,1,week,")
+    == read_staff(staff_headings + "Zoë,,1,week\nBo,,1,week")
+}
+
+test "an earlier name has to be on one line" {
+  name = each("Ann\nLee", "Ann\r\nLee", "Ann\tLee", "A\x1bn")
+  expect staff_mistake("Ann,,1,week,\"{name}\"", with_formerly)
+    .starts_with(`staff.csv, row 2: "formerly" should be a name on one line`)
+}
+
+test "an earlier name can't be one that someone else has or had" {
+  name = each("ann", "ANN LEE", "cy")
+  expect staff_mistake("Ann,,1,week,Ann Lee\nBo,,1,week,{name}\nCy,,1,week,", with_formerly)
+    == `staff.csv, row 3: "formerly" should be a name that nobody else has or had, not "`
+      + name
+      + `"`
+}
+
+test "a cell that could hold a row is refused, with or without the column of earlier names" {
+  row = "Ann,\"a,b,\nc,d\",1,week"
+  expect staff_mistake(row).contains("stray quote mark")
+  expect staff_mistake(row + ",", with_formerly) == staff_mistake(row)
 }
 
 test "skills on separate lines of a cell aren't taken for one skill" {
@@ -124,6 +153,7 @@ test "ditto marks for skills don't lose a person" {
 // Each file, with a column of notes. Every row gives one record.
 table File | lines: Str {
   staff    | "name,skills,hours,per,notes A,x,1,week, B,x,1,week,a C,,1,week, D,x,1,week,"
+  renamed  | "name,skills,hours,per,formerly,notes A,x,1,week,E, B,x,1,week,,a C,,1,week,, D,x,1,week,F,"
   leave    | "name,from,to,notes Ann,2027-02-01,, Bo,2027-02-01,,a Cy,2027-02-01,, Di,2027-02-01,,"
   cover    | "shift,skill,needed,days,notes late,w,1,Mon, late,x,1,Mon,a late,y,1,Mon, late,z,1,Mon,"
   shifts   | "shift,start,end,from,notes late,1:00,2:00,2027-02-01, late,1:00,2:00,,a early,1:00,2:00,, night,1:00,2:00,,"
@@ -140,7 +170,7 @@ fn File.cells(self, turns: Size) -> List<List<Text>> {
 fn File.count_records(self, cells: [List<Text>], separator: Str) -> Size {
   text = cells.map(row => row.join(separator)).join("\r\n")
   match self {
-    :staff => read_staff(text).size
+    :staff | :renamed => read_staff(text).size
     :cover => read_cover(text).size
     :shifts => read_shifts(text).size
     :leave => {
@@ -153,7 +183,7 @@ fn File.count_records(self, cells: [List<Text>], separator: Str) -> Size {
 
 test "two stray quote marks on different rows are refused, wherever they are" {
   (file, separator) = (each(File.all), each(",", ";", "\t", "|"))
-  cells = file.cells(each(0..5))
+  cells = file.cells(each(0..6))
   expect file.count_records(cells, separator) == 4
   width = cells[0].size
   for second in 0..cells.size * width {
@@ -164,7 +194,8 @@ test "two stray quote marks on different rows are refused, wherever they are" {
       marked[second / width][second % width] = "\""
       count = file.count_records(marked, separator) catch e {
         if row == 0 or cells[0][column] == "notes" {
-          expect e.message.starts_with("{file.name}.csv, row {row + 1}: ")
+          name = if file is :renamed { "staff" } else { file.name }
+          expect e.message.starts_with("{name}.csv, row {row + 1}: ")
           expect e.message.contains("stray quote mark")
         }
 

@@ -637,3 +637,13 @@ test "f adds nothing once a file that's only read at the start has changed" with
     expect screen_after(program, "\r") == refused
   })
 }
+
+test "a line break in an earlier name stops the program from starting" with scenarios {
+  scenarios.run(main, autostart: false, settings: [london], () => {
+    write_sample()
+    staff = helpers.sample_renamed("Ben Whitlock", "Ben Whitlock", formerly: "\"Ben\nSmith\"")
+    write_file("ward/staff.csv", staff)
+    refused = run_command("ward 2027-02")
+    expect refused.exit_code == 1 and refused.stderr.contains(`staff.csv, row 3: "formerly"`)
+  })
+}

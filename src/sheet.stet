@@ -8,14 +8,18 @@ pub data Mistake { message: Text }
 pub type Row { file: Text, number: Size, cells: Map<Text, Text> }
 
 // Returns the rows that aren't blank. Each of `columns` has to be there, so that a misspelled
-// heading can't go unnoticed, and any other column is ignored.
-pub fn rows(file: Str, text: Str, columns: [Str]) -> List<Row> {
-  read_rows(file, text, columns) catch csv.ParseError(e) { fail Mistake { message: "{file}: {e}" } }
+// heading can't go unnoticed. An `optional` one is blank if it's left out, and any other is
+// ignored.
+pub fn rows(file: Str, text: Str, columns: [Str], optional: [Str] = []) -> List<Row> {
+  read_rows(file, text, columns, optional) catch csv.ParseError(e) {
+    fail Mistake { message: "{file}: {e}" }
+  }
 }
 
-fn read_rows(file: Str, text: Str, columns: [Str]) -> List<Row> {
+fn read_rows(file: Str, text: Str, columns: [Str], optional: [Str]) -> List<Row> {
   separator = csv.guess_separator(text)
-  check_line_breaks(file, text, separator, columns)
+  wanted = columns + optional
+  check_line_breaks(file, text, separator, wanted, shortest_row: columns.size)
   var reader = csv.named_reader(text, separator)
   reader.rename_columns(column_name)
   if columns.first_where(column => not reader.names.has(column)) is some(missing) {
@@ -26,7 +30,7 @@ fn read_rows(file: Str, text: Str, columns: [Str]) -> List<Row> {
   while reader.next() {
     if reader.row.all(cell => cell.is_blank()) { continue }
     var row = Row { file, number: reader.row_number, cells: Map() }
-    for column in columns { row.cells[column] = unicode.trim(reader.get(column) else "") }
+    for column in wanted { row.cells[column] = unicode.trim(reader.get(column) else "") }
     found.push(row)
   }
 
@@ -37,14 +41,20 @@ fn column_name(heading: Str) -> Text { heading.trim().lower_ascii() }
 
 // Two stray quote marks make the rows between them part of one cell. So a cell may only run over
 // several lines if its column is read, and it has too few separators to hold a row.
-fn check_line_breaks(file: Str, text: Str, separator: csv.Separator, columns: [Str]) {
+fn check_line_breaks(
+  file: Str,
+  text: Str,
+  separator: csv.Separator,
+  columns: [Str],
+  shortest_row: Size,
+) {
   // This reader takes rows of any length, since stray marks may have changed that too.
   var reader = csv.reader(text, separator), names = List<Text>()
   while reader.next() {
     for at, cell in reader.row {
       if not cell.has('\n') and not cell.has('\r') { continue }
       is_read = names.get(at) is some(name) and columns.has(name)
-      if not is_read or cell.split(separator).count() >= columns.size {
+      if not is_read or cell.split(separator).count() >= shortest_row {
         problem = "a cell runs over several lines. Look for a stray quote mark (\")"
         fail mistake_at(file, reader.row_number, problem)
       }

@@ -12,4 +12,10 @@ pub data Contract { minutes: Minutes, per: Period }
 pub data Leave { first: Date, last: Date } where first <= last
 
 // Skills are held as `unicode.name_key` gives them, so that "Nurse" and "nurse" are one skill.
-pub data Person { name: Text, skills: List<Text>, contract: Contract, leave: List<Leave> = [] }
+pub data Person {
+  name: Text,
+  earlier_name: Text? = none,
+  skills: List<Text>,
+  contract: Contract,
+  leave: List<Leave> = [],
+}
