@@ -67,9 +67,9 @@ fn skills_in(row: sheet.Row, column: Str) -> List<Text> {
 
 // Leave for an unknown name is refused, since a misspelling would get someone suggested on leave.
 pub fn add_leave(edit people: List<Person>, text: Str) {
-  keys = people.map(person => unicode.name_key(person.name))
+  positions = staff.rows_by_name(people)
   for row in sheet.rows("leave.csv", text, ["name", "from", "to"]) {
-    at = keys.find(unicode.name_key(row.cell("name")))
+    at = positions.get(unicode.name_key(row.cell("name")))
       else fail row.unexpected("name", "someone in staff.csv")
     first = date_in(row, "from")
     last = if row.cell("to").is_empty() { first } else { date_in(row, "to") }

@@ -104,6 +104,16 @@ test "leave is a range of days, or one day" {
   ]
 }
 
+test "leave may be under either of a person's names, in any case" {
+  var people = read_staff(with_formerly + "Ann,,1,week,\nBo,,1,week,Bob")
+  add_leave(edit people, "name,from,to\nBOB,2027-02-01,\nbo,2027-02-03,")
+  expect people[0].leave.is_empty()
+  expect people[1].leave.map(leave => leave.first) == [day("2027-02-01"), day("2027-02-03")]
+
+  // A blank `formerly` isn't a name.
+  expect add_leave(edit people, "name,from,to\n,2027-02-01,") fails sheet.Mistake { .. }
+}
+
 test "mistakes in leave.csv are refused" {
   expect leave_of_bo(
     each("Bob,2027-02-01,", "Bo,2027-02-02,2027-02-01", "Bo,2027-02-29,", "Bo,,")

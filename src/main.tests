@@ -647,3 +647,23 @@ test "a line break in an earlier name stops the program from starting" with scen
     expect refused.exit_code == 1 and refused.stderr.contains(`staff.csv, row 3: "formerly"`)
   })
 }
+
+fn rename(before: Str, after: Str) {
+  write_file("ward/staff.csv", helpers.sample_renamed(before, after, formerly: before))
+}
+
+test "leave.csv may use either name, at the start and while the program is open" with scenarios {
+  scenarios.run(main, autostart: false, settings: [london], () => {
+    write_sample()
+    rename("Grace Liu", "Grace Chen")
+    expect not starts_with_notice()
+    program = start()
+    to_5_feb = "Grace Chen    {"~~~".repeat(6)}"
+    expect screen(program).contains("{to_5_feb}{" · ".repeat(7)}")
+
+    add_row("leave.csv", "Grace Chen,2027-02-10,\nGrace Liu,2027-02-11,")
+    expect screen_after(program, left).contains("{to_5_feb}{" · ".repeat(4)}~~~~~~ · ")
+    details = screen_after(program, down.repeat(helpers.grace))
+    expect details.contains("Grace Chen, Mon 1 Feb") and not details.contains("Liu")
+  })
+}

@@ -1,5 +1,6 @@
 // The people who can be put on the rota.
 import time { Date }
+import unicode
 import ./hours { Minutes }
 
 // A week runs from Monday to Sunday.
@@ -18,4 +19,16 @@ pub data Person {
   skills: List<Text>,
   contract: Contract,
   leave: List<Leave> = [],
+}
+
+// Returns each person's position, under the `unicode.name_key` of their name and of any earlier
+// one.
+pub fn rows_by_name(people: [Person]) -> Map<Text, Size> {
+  var rows = Map<Text, Size>()
+  for row, person in people {
+    rows[unicode.name_key(person.name)] = row
+    if person.earlier_name is some(name) { rows[unicode.name_key(name)] = row }
+  }
+
+  rows
 }
