@@ -230,6 +230,7 @@ fn screen_after(program: HostProcess, keys: Str) -> Text {
 
 const down = "\x1b[B"
 const left = "\x1b[D"
+const end = "\x1b[F"
 const page_down = "\x1b[6~"
 const escape = "\x1b"
 const london = "TZ=GMT0BST,M3.5.0/1,M10.5.0"
@@ -665,5 +666,45 @@ test "leave.csv may use either name, at the start and while the program is open"
     expect screen_after(program, left).contains("{to_5_feb}{" · ".repeat(4)}~~~~~~ · ")
     details = screen_after(program, down.repeat(helpers.grace))
     expect details.contains("Grace Chen, Mon 1 Feb") and not details.contains("Liu")
+  })
+}
+
+// Starts the program, types the keys, saves and quits.
+fn save_after(keys: Str) {
+  program = start()
+  press(program, keys + "s", "Saved")
+  program.type_text("q")
+  expect program.wait_for_exit(5s) == 0
+}
+
+test "rest is counted from a shift that was saved under an earlier name" with scenarios {
+  scenarios.run(main, autostart: false, settings: [london], () => {
+    write_sample()
+    save_after("{down}[{end}n")
+    staff = helpers.sample_renamed("Ben Whitlock", "Ben Hale", formerly: "ben whitlock")
+    write_file("ward/staff.csv", staff)
+    list = screen_after(start(), "\t{down}\r")
+    expect list.contains("Late: short of 1 senior") and not listed(list).has("Ben Hale")
+    expect list.lines().any(line => line.contains("Ben Hale") and line.contains("6h 45m"))
+  })
+}
+
+test "two shifts on a day under two names stop the start, until its advice is followed"
+    with scenarios {
+  scenarios.run(main, autostart: false, () => {
+    write_sample()
+    save_after("{down}ee.e")
+    write_file("ward/staff.csv", helpers.sample_staff.replace("Ben Whitlock", "Ben Hale"))
+    save_after("{down}lel")
+    with_both = read_file("ward/rota.json")
+    rename("Ben Whitlock", "Ben Hale")
+    refused = run_command("ward 2027-02")
+    expect refused.exit_code == 1 and read_file("ward/rota.json") == with_both
+    expect refused.stderr.ends_with("on Ben Hale's row, save, and fill it in again: 2027-02-01\n")
+
+    write_file("ward/staff.csv", helpers.sample_renamed("Ben Whitlock", "Ben Hale", formerly: ""))
+    save_after("{down}.")
+    rename("Ben Whitlock", "Ben Hale")
+    expect screen(start()).contains("Ben Hale       ·  E  E  L! E! · ")
   })
 }

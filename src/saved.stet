@@ -9,6 +9,8 @@ import ./pattern
 import ./rota { Rota }
 import ./runs { Limit, RunLimits }
 import ./sheet { Mistake }
+import ./shifts { Shift }
+import ./staff { Person }
 
 // Each month has a code for every day, as in "EELLN..". A month with no shifts is left out.
 pub type Months = Map<YearMonth, Text>
@@ -54,12 +56,17 @@ pub fn restore(edit plan: Rota, contents: [u8]) -> Map<Text, Months> {
   saved = json.decode_saved<Saved>(contents) catch e { fail mistake("{e}") }
   plan.min_rest = saved.min_rest_minutes
   plan.run_limits = RunLimits { days: saved.max_days_in_a_row, nights: saved.max_nights_in_a_row }
-  staff = plan.workers.map(worker => unicode.name_key(worker.person.name))
+  rows = staff.rows_by_name(plan.workers.map(worker => worker.person))
   var former_staff = Map<Text, Months>(), names = Set<Text>()
   for name, months in saved.people {
-    if not names.add(unicode.name_key(name)) { fail mistake("{name} is listed twice") }
-    if staff.find(unicode.name_key(name)) is some(row) {
-      for month, codes in months { restore_month(edit plan, row, month, codes) }
+    key = unicode.name_key(name)
+    if not names.add(key) { fail mistake("{name} is listed twice") }
+    if rows.get(key) is some(row) {
+      person = plan.workers[row].person
+      is_earlier = key != unicode.name_key(person.name)
+      shifts = shifts_in(months, owner: if is_earlier { name } else { person.name })
+      clashes = add_shifts(edit plan, row, shifts)
+      if not clashes.is_empty() { fail two_shifts_a_day(person, clashes) }
     } else if not months.is_empty() {
       former_staff[name] = months
     }
@@ -68,18 +75,48 @@ pub fn restore(edit plan: Rota, contents: [u8]) -> Map<Text, Months> {
   former_staff
 }
 
-fn restore_month(edit plan: Rota, row: Size, month: YearMonth, codes: Str) {
-  days = dates.days_of(month)
-  shifts = pattern.parse(codes) else fail wrong_codes(plan, row, month)
-  if shifts.size != days.size { fail wrong_codes(plan, row, month) }
-  for at, shift in shifts {
-    day = Day.of(days[at]) else fail mistake("{month} can't be planned")
-    plan.set(row, day, shift)
+fn shifts_in(months: Months, owner: Str) -> List<(Day, Shift)> {
+  var shifts = List<(Day, Shift)>()
+  for month, codes in months {
+    days = dates.days_of(month)
+    cells = pattern.parse(codes) else fail wrong_codes(owner, month)
+    if cells.size != days.size { fail wrong_codes(owner, month) }
+    for at, cell in cells {
+      day = Day.of(days[at]) else fail mistake("{month} can't be planned")
+      if cell is some(shift) { shifts.push((day, shift)) }
+    }
   }
+
+  shifts
 }
 
-fn wrong_codes(plan: Rota, row: Size, month: YearMonth) -> Mistake {
-  mistake("{plan.workers[row].person.name}'s {month} should have E, L, N or a dot for each day")
+// A row may already have the shifts from under the person's other name. Returns the days on which
+// it has a different one.
+fn add_shifts(edit plan: Rota, row: Size, shifts: [(Day, Shift)]) -> List<Day> {
+  var clashes = List<Day>()
+  for (day, shift) in shifts {
+    if plan.shift_on(row, day) is some(other) and other != shift {
+      clashes.push(day)
+    } else {
+      plan.set(row, day, shift)
+    }
+  }
+
+  clashes
+}
+
+fn wrong_codes(owner: Str, month: YearMonth) -> Mistake {
+  mistake("{owner}'s {month} should have E, L, N or a dot for each day")
+}
+
+// Choosing between the two would lose a saved shift, so that's left to the supervisor.
+fn two_shifts_a_day(person: Person, days: [Day]) -> Mistake {
+  earlier_name = person.earlier_name else panic("each name has one code for a day")
+  mistake(
+    "{person.name} and {earlier_name} have different shifts on the same day. Blank \"formerly\" "
+      + "in staff.csv, clear these days on {person.name}'s row, save, and fill it in again: "
+      + days.map(day => "{day}").join(", ")
+  )
 }
 
 fn mistake(problem: Str) -> Mistake { Mistake { message: "rota.json: {problem}" } }

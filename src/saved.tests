@@ -1,12 +1,11 @@
 import ./helpers { ann, day }
 import ./rota { Workplace }
-import ./shifts { Shift }
 
 type Row = Size where it < 4
 type Offset = Int where 0 <= it < 500
 
-fn restored(contents: Str) -> Rota {
-  var plan = Rota.new(helpers.workplace())
+fn restored(contents: Str, workplace: Workplace = helpers.workplace()) -> Rota {
+  var plan = Rota.new(workplace)
   _ = restore(edit plan, contents)
   plan
 }
@@ -61,4 +60,60 @@ test "a damaged file is refused" {
     file_with(`"Ann":{"9999-01":"` + month + `"}`),
   )
   expect restored(contents) fails Mistake { .. }
+}
+
+// The small workplace, where Ann has become Zia.
+fn with_ann_renamed() -> Workplace {
+  var workplace = helpers.workplace()
+  workplace.people[ann].name = "Zia"
+  workplace.people[ann].earlier_name = "ANN"
+  workplace
+}
+
+test "a change of name changes no shift in any month, and is saved as the new name alone" (
+  cells: List<(Row, Offset, Shift?)>,
+) {
+  var plan = Rota.new(helpers.workplace())
+  for (row, offset, shift) in cells {
+    plan.set(row, day("2026-12-01").plus_days(offset) else panic("that's in 2028"), shift)
+  }
+
+  before = encode(plan, Map())
+  var renamed = Rota.new(with_ann_renamed())
+  former_staff = restore(edit renamed, before)
+  expect renamed.workers.map(worker => worker.diary) == plan.workers.map(worker => worker.diary)
+  expect encode(renamed, former_staff) == before.replace(`"Ann"`, `"Zia"`)
+}
+
+// Returns a person's part of the file, with these codes from 1 February.
+fn entry(name: Str, codes: Str) -> Text { "\"{name}\":\{\"2027-02\":\"{codes.pad_end(28, '.')}\"}" }
+
+test "shifts under both names are put together, and refused if that would lose one" {
+  (earlier, later) = (each("..", "E.", ".L", "EL", "NN"), each("..", "E.", ".L", "EL", "NN"))
+  entries = [entry("Ann", earlier), entry("Zia", later)]
+  first = each(0, 1)
+  contents = file_with("{entries[first]},{entries[1 - first]}")
+  clashes =
+    [0, 1].filter(at => earlier[at] != later[at] and earlier[at] != '.' and later[at] != '.')
+  plan = restored(contents, with_ann_renamed()) catch e {
+    expect e.message.starts_with("rota.json: Zia and ANN have different shifts")
+    expect e.message.ends_with(": " + clashes.map(at => "2027-02-0{at + 1}").join(", "))
+    return
+  }
+
+  expect clashes.is_empty()
+  for at in 0..2 {
+    code = if later[at] == '.' { earlier[at] } else { later[at] }
+    expect pattern.code(plan.shift_on(ann, day("2027-02-0{at + 1}"))) == Char(code)
+  }
+}
+
+test "damaged shifts are reported under the name that they're saved under" {
+  name = each("Ann", "Zia")
+  _ = restored(file_with(entry(name, "X")), with_ann_renamed()) catch e {
+    expect e.message.starts_with("rota.json: {name}'s 2027-02 should have")
+    return
+  }
+
+  panic("it wasn't refused")
 }
