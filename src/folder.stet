@@ -3,7 +3,7 @@ import io
 import unicode
 import ./calendar
 import ./rota { Rota, Workplace }
-import ./saved { Months }
+import ./saved { Months, OtherNames, Renaming }
 import ./sources { unreadable }
 
 const lock_wait = 3s
@@ -11,6 +11,7 @@ const lock_wait = 3s
 // What a save needs to know about rota.json.
 pub type Store {
   pub readonly former_staff: Map<Text, Months>,
+  renamings: List<Renaming>,
 
   // What it may hold unless someone else has changed it. A save that fails may still have replaced
   // the file, so there can be more than one.
@@ -27,9 +28,9 @@ fn read_saved(folder: Path) -> List<u8>? {
 pub fn open(folder: Path, workplace: Workplace) -> (Rota, Store) {
   var plan = Rota.new(workplace)
   found = read_saved(folder) catch e { fail unreadable(e) }
-  contents = found else return (plan, Store { former_staff: Map(), expected: [] })
-  former_staff = saved.restore(edit plan, contents)
-  (plan, Store { former_staff, expected: [contents] })
+  contents = found else return (plan, Store { former_staff: Map(), renamings: [], expected: [] })
+  OtherNames { former_staff, renamings } = saved.restore(edit plan, contents)
+  (plan, Store { former_staff, renamings, expected: [contents] })
 }
 
 // A save never overwrites what someone else has saved since the rota was opened.
@@ -112,6 +113,7 @@ pub fn Store.set_aside(self, folder: Path, plan: Rota) -> Text {
 pub fn Store.warning(self, folder: Path, plan: Rota) -> Text {
   warnings = [
     @former_staff_warning(),
+    @renamings_warning(),
     unsaved_work_warning(folder),
     @calendars_warning(folder, plan),
     missing_skills_warning(plan),
@@ -154,6 +156,11 @@ fn unnamed_skills_warning(plan: Rota) -> Text? {
 fn Store.former_staff_warning(self) -> Text? {
   if @former_staff.is_empty() { return none }
   "Not in staff.csv, so their shifts aren't counted: {@former_staff.keys().join(", ")}"
+}
+
+fn Store.renamings_warning(self) -> Text? {
+  if @renamings.is_empty() { return none }
+  @renamings.map(name => "{name.to} has the shifts that were saved under {name.from}.").join("\n")
 }
 
 fn unsaved_work_warning(folder: Path) -> Text? {

@@ -708,3 +708,47 @@ test "two shifts on a day under two names stop the start, until its advice is fo
     expect screen(start()).contains("Ben Hale       ·  E  E  L! E! · ")
   })
 }
+
+test "a filled month is the same after a change of name, and the start gives both names"
+    with scenarios {
+  scenarios.run(main, autostart: false, settings: [london], () => {
+    write_sample()
+    save_after("f")
+    before = start()
+    rename("Ben Whitlock", "Ben Hale")
+    after = start()
+    shown = screen(after)
+    expect shown.contains("Ben Hale has the shifts that were saved under Ben Whitlock.")
+    expect shown.contains("The calendars are out of date.")
+    expect not shown.contains("aren't counted") and not shown.contains("Unsaved")
+
+    // The month is wider than the screen.
+    for keys in [down, end] {
+      row = screen_after(before, keys).lines()[2 + helpers.ben]
+      expect row.starts_with("Ben Whitlock") and row.contains("/168")
+      expect screen_after(after, keys).contains(row.replace("Whitlock", "Hale    "))
+    }
+
+    press(after, "{Key.home.bytes}f", "Added 0 shifts. No post is unfilled from 1 to 28 Feb.")
+    after.type_text("q")
+    expect after.wait_for_exit(5s) == 0
+  })
+}
+
+test "a change of name changes no flag, shortage, list or fill" with scenarios {
+  scenarios.run(main, autostart: false, settings: [london], () => {
+    write_sample()
+    add_row("leave.csv", "Ben Whitlock,2027-02-03,")
+    save_after("{down}[{end}n]{Key.home.bytes}elnnnnn")
+    keys = [down, "\r", escape, end, "\r", escape, Key.home.bytes, "f", end]
+    before = start()
+    screens = keys.map(key => screen_after(before, key))
+
+    // This name is as long, and at the other end of the alphabet.
+    rename("Ben Whitlock", "Zed Whitlock")
+    after = start()
+    for at, key in keys {
+      expect screen_after(after, key) == screens[at].replace("Ben ", "Zed ")
+    }
+  })
+}

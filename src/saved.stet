@@ -51,13 +51,23 @@ fn months_of(shifts: Diary) -> Months {
   months
 }
 
-// Puts the saved shifts on an empty rota. Returns those of anyone who's no longer on its staff.
-pub fn restore(edit plan: Rota, contents: [u8]) -> Map<Text, Months> {
+pub data Renaming { from: Text, to: Text }
+
+// What was saved under names that nobody has now.
+pub data OtherNames {
+  former_staff: Map<Text, Months> = Map(),
+
+  // The earlier names that had shifts, which have been carried over.
+  renamings: List<Renaming> = [],
+}
+
+// Puts the saved shifts on an empty rota, except those of anyone who's no longer on its staff.
+pub fn restore(edit plan: Rota, contents: [u8]) -> OtherNames {
   saved = json.decode_saved<Saved>(contents) catch e { fail mistake("{e}") }
   plan.min_rest = saved.min_rest_minutes
   plan.run_limits = RunLimits { days: saved.max_days_in_a_row, nights: saved.max_nights_in_a_row }
   rows = staff.rows_by_name(plan.workers.map(worker => worker.person))
-  var former_staff = Map<Text, Months>(), names = Set<Text>()
+  var others = OtherNames {}, names = Set<Text>()
   for name, months in saved.people {
     key = unicode.name_key(name)
     if not names.add(key) { fail mistake("{name} is listed twice") }
@@ -67,12 +77,15 @@ pub fn restore(edit plan: Rota, contents: [u8]) -> Map<Text, Months> {
       shifts = shifts_in(months, owner: if is_earlier { name } else { person.name })
       clashes = add_shifts(edit plan, row, shifts)
       if not clashes.is_empty() { fail two_shifts_a_day(person, clashes) }
+      if is_earlier and not shifts.is_empty() {
+        others.renamings.push(Renaming { from: name, to: person.name })
+      }
     } else if not months.is_empty() {
-      former_staff[name] = months
+      others.former_staff[name] = months
     }
   }
 
-  former_staff
+  others
 }
 
 fn shifts_in(months: Months, owner: Str) -> List<(Day, Shift)> {

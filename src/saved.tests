@@ -42,7 +42,7 @@ test "shifts follow a person's name, and outlast their removal from the staff" {
   plan.set(helpers.bo, day("2027-02-03"), :late)
 
   var without_ann = Rota.new(Workplace { ..everyone, people: copy everyone.people[1..] })
-  former_staff = restore(edit without_ann, encode(plan, Map()))
+  former_staff = restore(edit without_ann, encode(plan, Map())).former_staff
   expect former_staff.keys() == ["Ann"] and without_ann.shift_on(0, day("2027-02-03")) == :late
   expect restored(encode(without_ann, former_staff)).workers == plan.workers
 }
@@ -80,9 +80,11 @@ test "a change of name changes no shift in any month, and is saved as the new na
 
   before = encode(plan, Map())
   var renamed = Rota.new(with_ann_renamed())
-  former_staff = restore(edit renamed, before)
+  others = restore(edit renamed, before)
   expect renamed.workers.map(worker => worker.diary) == plan.workers.map(worker => worker.diary)
-  expect encode(renamed, former_staff) == before.replace(`"Ann"`, `"Zia"`)
+  expect encode(renamed, others.former_staff) == before.replace(`"Ann"`, `"Zia"`)
+  had_shifts = not plan.workers[ann].diary.duties.is_empty()
+  expect others.renamings == if had_shifts { [Renaming { from: "Ann", to: "Zia" }] } else { [] }
 }
 
 // Returns a person's part of the file, with these codes from 1 February.
