@@ -5,6 +5,7 @@ import ./calendar
 import ./rota { Rota, Workplace }
 import ./saved { Months, OtherNames, Renaming }
 import ./sources { unreadable }
+import ./staff { Person }
 
 const lock_wait = 3s
 
@@ -64,10 +65,14 @@ fn list_calendars(folder: Path) -> Calendars {
   found
 }
 
-// Returns a person's file, and any from when their name was in another case.
-fn Calendars.files_of(self, person: Str) -> List<Text> {
-  var names: List<Text> = @by_owner.get(unicode.name_key(person)) else []
-  names.push_unique(calendar.file_name(person))
+// Returns a person's file, and any that are there under their earlier name or in another case.
+fn Calendars.files_of(self, person: Person) -> List<Text> {
+  var names: List<Text> = @by_owner.get(unicode.name_key(person.name)) else []
+  names.push_unique(calendar.file_name(person.name))
+  if person.earlier_name is some(name) and @by_owner.get(unicode.name_key(name)) is some(files) {
+    names.extend(files)
+  }
+
   names
 }
 
@@ -85,7 +90,7 @@ fn save_calendars(folder: Path, plan: Rota) {
 
   for worker in plan.workers {
     contents = calendar.text(worker, now)
-    for name in calendars.files_of(worker.person.name) {
+    for name in calendars.files_of(worker.person) {
       io.save("{folder}/calendars/{name}", contents) catch e {
         if failure is none { failure = e }
       }
@@ -132,7 +137,7 @@ fn Store.calendars_warning(self, folder: Path, plan: Rota) -> Text? {
 fn are_calendars_current(folder: Path, plan: Rota) -> Bool {
   calendars = list_calendars(folder) catch _ { return false }
   for worker in plan.workers {
-    for name in calendars.files_of(worker.person.name) {
+    for name in calendars.files_of(worker.person) {
       contents = io.read("{folder}/calendars/{name}") catch _ { return false }
       if not calendar.is_current(worker, contents) { return false }
     }

@@ -68,8 +68,12 @@ fn open_with(staff: [Name]) -> (Rota, Store) { open_with_names(staff.map(name =>
 
 fn open_with_names(names: [Str], shifts_csv: Str = helpers.shifts_csv) -> (Rota, Store) {
   rows = names.map(name => "\"{name}\",nurse,160,month\n").join("")
+  open_with_files("name,skills,hours,per\n" + rows, shifts_csv)
+}
+
+fn open_with_files(staff_csv: Str, shifts_csv: Str = helpers.shifts_csv) -> (Rota, Store) {
   io.make_folders("ward")
-  io.save("ward/staff.csv", "name,skills,hours,per\n" + rows)
+  io.save("ward/staff.csv", staff_csv)
   io.save("ward/leave.csv", "name,from,to")
   io.save("ward/cover.csv", helpers.cover_csv)
   io.save("ward/shifts.csv", shifts_csv)
@@ -135,6 +139,50 @@ test "every file that has been a person's calendar has their shifts, however the
     expect io.list_names("ward/calendars").size == files.size + 1
     for file in files { expect saved_events(file) == expected_events([shift]) }
     expect saved_events("Zoe%2fBς.ics") == expected_events([none, :late])
+  }
+}
+
+// The first person takes a name, perhaps one of their files is deleted, and then a shift is saved.
+data Rename { to: Name, deleted: Name?, day: DayIndex, shift: Shift? }
+type Renames = List<Rename> where it.size <= 6
+
+fn open_as(name: Name, earlier: Name) -> (Rota, Store) {
+  first = "\"{name.written}\",nurse,160,month,\"{earlier.written.upper_ascii()}\""
+  open_with_files("name,skills,hours,per,formerly\n{first}\nBo,nurse,160,month,")
+}
+
+test "through any changes of name, a save writes the new calendar, and the old one if it's there" (
+  renames: Renames,
+) {
+  var earlier = Name.plain, week = List<Shift?>.filled(day_count, none)
+  var (plan, store) = open_as(earlier, earlier)
+  plan.set(1, date_of(1), :late)
+  store.save("ward", plan)
+  for step in renames {
+    if step.deleted is some(name) { io.remove("ward/calendars/{name.file}") }
+    (plan, store) = open_as(step.to, earlier)
+    is_carried_over = step.to != earlier and week.any(shift => shift is not none)
+    notice = "{step.to.written} has the shifts that were saved under {earlier.written}."
+    expect store.warning("ward", plan).contains(notice) == is_carried_over
+
+    before = calendars_on_disk()
+    plan.set(0, date_of(step.day), step.shift)
+    week[step.day] = step.shift
+    store.save("ward", plan)
+    expect saved_events(step.to.file) == expected_events(week)
+    expect saved_events("Bo.ics") == expected_events([none, :late])
+    after = calendars_on_disk()
+    for name in Name.all {
+      path = "ward/calendars/{name.file}"
+      is_written = name == step.to or (name == earlier and before.has(path))
+      expect after.get(path)
+        == if is_written { after.get("ward/calendars/{step.to.file}") } else { before.get(path) }
+    }
+
+    (plan, store) = open_as(step.to, earlier)
+    warning = store.warning("ward", plan)
+    expect not ["saved under", "counted", "out of date"].any(words => warning.contains(words))
+    earlier = step.to
   }
 }
 

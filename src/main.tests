@@ -230,6 +230,7 @@ fn screen_after(program: HostProcess, keys: Str) -> Text {
 
 const down = "\x1b[B"
 const left = "\x1b[D"
+const right = "\x1b[C"
 const end = "\x1b[F"
 const page_down = "\x1b[6~"
 const escape = "\x1b"
@@ -750,5 +751,82 @@ test "a change of name changes no flag, shortage, list or fill" with scenarios {
     for at, key in keys {
       expect screen_after(after, key) == screens[at].replace("Ben ", "Zed ")
     }
+  })
+}
+
+fn fill_and_rename_ben() {
+  write_sample()
+  save_after("f")
+  rename("Ben Whitlock", "Ben Hale")
+}
+
+fn calendar_of(name: Str) -> Text? { read_file("ward/calendars/{name}.ics") }
+
+// Returns the days in February on which a calendar has a shift.
+fn days_in(calendar: Str) -> List<Int> {
+  calendar.lines().filter_map(line => (try line.strip_prefix("DTSTART:202702"))[..2].to_int())
+}
+
+test "a save after a change of name has the new name alone, and writes both calendars"
+    with scenarios {
+  scenarios.run(main, autostart: false, settings: [london], () => {
+    fill_and_rename_ben()
+    days = days_in(calendar_of("Ben Whitlock") else panic("it was saved"))
+    save_after("{down}{right.repeat(days[0] - 1)}.")
+    expect read_file("ward/rota.json") is some(text)
+      and text.contains("Ben Hale")
+      and not text.contains("Ben Whitlock")
+    expect calendar_of("Ben Hale") is some(calendar)
+      and calendar_of("Ben Whitlock") == calendar
+      and calendar.contains("X-WR-CALNAME:Shifts for Ben Hale")
+      and days_in(calendar) == days[1..]
+    expect not starts_with_notice()
+
+    with_column = screen(start())
+    write_file("ward/staff.csv", helpers.sample_staff.replace("Ben Whitlock", "Ben Hale"))
+    expect screen(start()) == with_column
+  })
+}
+
+test "a calendar under an earlier name doesn't come back once it's deleted" with scenarios {
+  scenarios.run(main, autostart: false, settings: [london], () => {
+    fill_and_rename_ben()
+    scenarios.main_host().edit_disk(disk => {
+      expect disk.files.swap_remove("ward/calendars/Ben Whitlock.ics") is not none
+    })
+
+    save_after("")
+    expect calendar_of("Ben Hale") is not none and calendar_of("Ben Whitlock") is none
+    expect not starts_with_notice()
+  })
+}
+
+test "the start says when only the calendar under an earlier name is out of date" with scenarios {
+  scenarios.run(main, autostart: false, settings: [london], () => {
+    fill_and_rename_ben()
+    stale = calendar_of("Ben Whitlock") else panic("it was saved")
+    save_after("")
+    write_file("ward/calendars/Ben Whitlock.ics", stale)
+    expect screen(start()).contains("The calendars are out of date.")
+  })
+}
+
+test "when copies from before and after a change of name save at once, neither's work is lost"
+    with scenarios {
+  scenarios.run(main, autostart: false, () => {
+    write_sample()
+    save_after("{down}e")
+    before = start()
+    rename("Ben Whitlock", "Ben Hale")
+    programs = [before, start()]
+    programs[0].type_text("{down}{right}ls")
+    programs[1].type_text("{down}{right}ns")
+    expect becomes_true(5s, () => programs.any(program => screen(program).contains("Someone else")))
+
+    with_saved = screen(start())
+    write_file("ward/rota.json", read_file("ward/unsaved-1.json") else panic("it was set aside"))
+    both = with_saved + screen(start())
+    expect both.contains("Ben Hale       ·  E  L  · ")
+      and both.contains("Ben Hale       ·  E  N  · ")
   })
 }
