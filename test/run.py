@@ -2,7 +2,7 @@
 """Types into the built program, PROGRAM, on a pseudo-terminal, and checks the files that it saves.
 
 The rota is for twenty people with ten years of shifts, or for as many as the first argument says.
-It also times a fill of the sample, and of ten times the sample.
+Then they all change their names. It also times a fill of the sample, and of ten times the sample.
 """
 import calendar
 import contextlib
@@ -178,10 +178,28 @@ def check_files():
     assert "DTSTART:20270327T220000Z\nDTEND:20270328T050000Z" in text
 
 
+def rename_everyone():
+    before = json.loads((ward / "rota.json").read_text())["people"]
+    heading, *rows = (ward / "staff.csv").read_text().splitlines()
+    rows = [f"{row.replace('Person', 'Nurse')},{row.split(',')[0]}" for row in rows]
+    (ward / "staff.csv").write_text("\n".join([f"{heading},formerly", *rows]))
+    with running(ward, "2027-03") as keys:
+        keys("", "Nurse 0 has the shifts that were saved under Person 0.")
+        keys("s", "Saved")
+
+    after = json.loads((ward / "rota.json").read_text())["people"]
+    assert after == {name.replace("Person", "Nurse"): months for name, months in before.items()}
+    for n in range(PEOPLE):
+        text = (ward / "calendars" / f"Nurse {n}.ics").read_text()
+        assert text == (ward / "calendars" / f"Person {n}.ics").read_text()
+        assert re.findall(r"DTSTART:(.*)\nDTEND:(.*)", text) == events(after[f"Nurse {n}"]), n
+
+
 os.environ["TZ"] = LONDON
 time.tzset()
 write_workplace()
 plan_march()
 check_files()
+rename_everyone()
 assert fill_sample("once", 1, most_seconds=2) == fill_sample("again", 1, most_seconds=2)
 fill_sample("tenfold", 10, most_seconds=10)
