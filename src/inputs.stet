@@ -8,9 +8,14 @@ import ./shifts { Shift, ShiftTimes }
 import ./staff { Contract, Leave, Period, Person }
 
 pub fn read_staff(text: Str) -> List<Person> {
+  // No name means two people, so nobody can be given another's shifts, leave or calendar.
+  claim if succeeds { not result.is_empty() and staff.share_no_name(result) }
+
   var people = List<Person>(), names = Set<Text>()
   rows = sheet.rows("staff.csv", text, ["name", "skills", "hours", "per"], optional: ["formerly"])
   for row in rows {
+    invariant staff.share_no_name(people) and are_all_in(people, names)
+
     name = row.cell("name")
     if name.is_empty() or not is_one_line(name) {
       fail row.unexpected("name", "a name on one line")
@@ -31,6 +36,8 @@ pub fn read_staff(text: Str) -> List<Person> {
 
   // These come last, since one may be the name of someone further down.
   for at, row in rows {
+    invariant staff.share_no_name(people) and are_all_in(people, names)
+
     earlier_name = earlier_name_in(row) else continue
     if not names.add(unicode.name_key(earlier_name)) {
       fail row.unexpected("formerly", "a name that nobody else has or had")
@@ -40,6 +47,14 @@ pub fn read_staff(text: Str) -> List<Person> {
   }
 
   people
+}
+
+spec fn are_all_in(people: [Person], names: Set<Text>) -> Bool {
+  every person in people {
+    every key: Text {
+      if person.is_called(key) { names.has(key) }
+    }
+  }
 }
 
 // A name that has only changed its case is still the same name.

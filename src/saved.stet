@@ -106,6 +106,23 @@ fn shifts_in(months: Months, owner: Str) -> List<(Day, Shift)> {
 // A row may already have the shifts from under the person's other name. Returns the days on which
 // it has a different one.
 fn add_shifts(edit plan: Rota, row: Size, shifts: [(Day, Shift)]) -> List<Day> {
+  // Each shift is on the row afterwards, or else its day is returned.
+  claim every at in 0..shifts.size {
+    plan.shift_on(row, shifts[at].0) == shifts[at].1 or result.has(shifts[at].0)
+  }
+
+  // No shift that was there is lost or changed, and none is made up.
+  claim plan.workers.size == (old plan).workers.size
+  claim every other_row in 0..plan.workers.size {
+    every day: Day {
+      plan.shift_on(other_row, day) == (old plan).shift_on(other_row, day)
+        or (other_row == row
+          and (old plan).shift_on(row, day) is none
+          and plan.shift_on(row, day) is some(shift)
+          and shifts.has((day, shift)))
+    }
+  }
+
   var clashes = List<Day>()
   for (day, shift) in shifts {
     if plan.shift_on(row, day) is some(other) and other != shift {

@@ -21,9 +21,30 @@ pub data Person {
   leave: List<Leave> = [],
 }
 
+// `key` is a name as `unicode.name_key` gives it.
+pub spec fn Person.is_called(self, key: Str) -> Bool {
+  unicode.name_key(@name) == key or (@earlier_name is some(name) and unicode.name_key(name) == key)
+}
+
+pub spec fn share_no_name(people: [Person]) -> Bool {
+  every i in 0..people.size {
+    every j in 0..i {
+      every key: Text { not (people[i].is_called(key) and people[j].is_called(key)) }
+    }
+  }
+}
+
 // Returns each person's position, under the `unicode.name_key` of their name and of any earlier
 // one.
 pub fn rows_by_name(people: [Person]) -> Map<Text, Size> {
+  claim every key: Text {
+    if result.get(key) is some(row) {
+      row < people.size and people[row].is_called(key)
+    } else {
+      every person in people { not person.is_called(key) }
+    }
+  }
+
   var rows = Map<Text, Size>()
   for row, person in people {
     rows[unicode.name_key(person.name)] = row
