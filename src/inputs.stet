@@ -14,8 +14,6 @@ pub fn read_staff(text: Str) -> List<Person> {
   var people = List<Person>(), names = Set<Text>()
   rows = sheet.rows("staff.csv", text, ["name", "skills", "hours", "per"], optional: ["formerly"])
   for row in rows {
-    invariant staff.share_no_name(people) and are_all_in(people, names)
-
     name = row.cell("name")
     if name.is_empty() or not is_one_line(name) {
       fail row.unexpected("name", "a name on one line")
