@@ -106,9 +106,10 @@ fn shifts_in(months: Months, owner: Str) -> List<(Day, Shift)> {
 // A row may already have the shifts from under the person's other name. Returns the days on which
 // it has a different one.
 fn add_shifts(edit plan: Rota, row: Size, shifts: [(Day, Shift)]) -> List<Day> {
-  // Each shift is on the row afterwards, or else its day is returned.
+  // Each shift is on the row afterwards, or else another is there and its day is returned.
   claim every at in 0..shifts.size {
-    plan.shift_on(row, shifts[at].0) == shifts[at].1 or result.has(shifts[at].0)
+    plan.shift_on(row, shifts[at].0) is some(held)
+      and (held == shifts[at].1 or result.has(shifts[at].0))
   }
 
   // No shift that was there is lost or changed, and none is made up.
