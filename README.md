@@ -58,7 +58,7 @@ You keep four files in it, as CSV in UTF-8. sample/ has one of each.
 
 | File | Columns |
 |-|-|
-| staff.csv | `name`, `skills` (as in `senior; nurse`), `hours` (160, 37.5 or 37:30) and `per` (week or month) |
+| staff.csv | `name`, `skills` (as in `senior; nurse`), `hours` (160, 37.5 or 37:30), `per` (week or month) and, if you need it, `formerly` (an earlier name) |
 | leave.csv | `name`, `from` and `to`, as in 2027-02-15. Both days count, and a blank `to` means one day |
 | cover.csv | `shift`, `skill`, `needed` and `days` (Mon-Fri, Sat Sun, or blank for all). List the most important skill first |
 | shifts.csv | `shift`, `start`, `end` and `from`. Leave `from` blank, and add a row with a date if the times change |
@@ -84,9 +84,34 @@ rewrites them.
 A shift that's been removed is simply left out of the file, and a phone may keep it. So tell staff to
 import their file into a calendar of its own, and to replace that calendar each time.
 
+## Renaming someone
+1. Save and quit.
+2. In staff.csv, change their `name`, and put the old one in a column headed `formerly`. Leave that
+   blank for everyone else. It can't be a name that someone else has, or has as their `formerly`.
+3. Start again. Their shifts in every month are on their row, and a notice gives both names.
+4. Press `s`, which keeps the shifts under the new name and writes their calendar under it.
+
+While `formerly` is there, leave.csv may use either name, and each save rewrites their old calendar
+file too, so a link to it still works. Delete that file when nobody needs it, and it won't come back.
+If they import the file, they should replace their calendar, or they'll see each shift twice.
+
+Once you've saved, and leave.csv has only the new name, you can blank `formerly` or use it for another
+change of name. The old calendar file is then no longer kept up to date.
+
+If you saved shifts on their row before filling in `formerly`, they get those as well as the old ones.
+If the two differ on some day, the program doesn't start, and lists the days. Blank `formerly`, clear
+those days on their row, save, and fill it in again. Those days then have the old shifts.
+
 ## What's proved
 These hold for any staff and any rota, once the files have been read. They say that an answer is
 right, and not that the program never stops with an error.
+
+**Names**
+- In a staff.csv that's accepted, no name or earlier name belongs to two people.
+- Looking a name up finds the person who has or had it, and finds nobody only if there's no such person.
+- Putting one name's saved shifts on a row changes no shift that's already on the rota, and adds no
+  others. Each of them is then on the row, unless it has another that day, which is given as a clash.
+  Reading them from rota.json, and refusing to start exactly when there's a clash, are only tested.
 
 **Times**
 - A shift has the latest times in shifts.csv that apply on its day. It starts when the clocks first
@@ -166,4 +191,8 @@ right, and not that the program never stops with an error.
 - **The calendars, and that a rota comes back as it was saved.** Both are compared with a table of
   days after generated edits, saves and changes of staff. A script also checks ten years of the
   built program's calendars against the C library's times.
+- **A change of name.** That every month's shifts are carried over, the notice, and which calendars a
+  save writes are tested on generated rotas and series of names. Leave under either name, and that no
+  flag, shortage, list or fill changes, are tested on examples. A script renames everyone in the built
+  program, with ten years of shifts.
 - **Saving,** through kills, power cuts, a full disk and two copies that save at once.
