@@ -103,15 +103,16 @@ If the two differ on some day, the program doesn't start, and lists the days. Bl
 those days on their row, save, and fill it in again. Those days then have the old shifts.
 
 ## What's proved
-These hold for any staff and any rota, once the files have been read. They say that an answer is
-right, and not that the program never stops with an error.
+These hold for any staff and any rota, and go by the files as they were last read. Reading the files,
+and noticing that one has changed, are only tested. The proofs say that an answer is right, and not
+that the program never stops with an error.
 
 **Names**
 - In a staff.csv that's accepted, no name or earlier name belongs to two people.
 - Looking a name up finds the person who has or had it, and finds nobody only if there's no such person.
-- Putting one name's saved shifts on a row changes no shift that's already on the rota, and adds no
-  others. Each of them is then on the row, unless it has another that day, which is given as a clash.
-  Reading them from rota.json, and refusing to start exactly when there's a clash, are only tested.
+- Putting the shifts from a person's two names together changes none and makes none up. One is only
+  left out if they have a different shift that day. It's only tested that the program then refuses to
+  start, and that the shifts in rota.json go to the right person.
 
 **Times**
 - A shift has the latest times in shifts.csv that apply on its day. It starts when the clocks first
@@ -152,20 +153,21 @@ right, and not that the program never stops with an error.
   shifts in any month. Every shift that was within the rules still is.
 - Afterwards, nobody is on the list of any shortage on those days.
 - One undo takes all of it back.
-- Once a file has been found to stop the lists, a fill changes nothing on the rota, and gives that
-  message.
+- While nobody is suggested because a file has changed, a fill adds nothing, and says why.
 
 **Changes**
 - Typing or clearing a code sets the cell under the cursor, and no other. A pattern changes only its
   own row, from the cursor to the end of the month, and one that's refused changes nothing.
-- Every change to the shifts can be undone. Each undo puts every cell back as it was before the
-  latest change that's left.
-- Any change to the shifts, the minimum rest or the limits in a row marks the rota as unsaved, and
-  only saving clears that.
+- Every change that you've made to the shifts since the start can be undone, latest first. Each undo
+  puts every cell back as it was. Carrying shifts over from an earlier name can't be undone.
+- Any change that you make to the shifts, the minimum rest or the limits in a row marks the rota as
+  unsaved, and only saving clears that. It's only tested that a failed save leaves the mark, and that
+  `q` asks before losing your work.
 - Taking in new leave gives each row the leave that was read for it, and closes any list that's open.
   It changes no shift, nothing that can be undone, and not whether the rota is unsaved. Nothing else
-  changes the leave, so undo never brings back the old. Noticing the change is only tested.
-- Files are only written by the library's calls that save a whole file or nothing.
+  changes the leave, so undo never brings back the old.
+- Each file is written whole or not at all, taking Stet's library as given. A save writes several, so
+  one that fails may have written rota.json and only some of the calendars.
 
 ## What's only tested
 - **Reading the CSV files.** A slow model checks the whole path from them to the flags, the gaps and
