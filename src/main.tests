@@ -830,3 +830,70 @@ test "when copies from before and after a change of name save at once, neither's
       and both.contains("Ben Hale       ·  E  N  · ")
   })
 }
+
+const shifts_warning = "shifts.csv has changed"
+
+fn move_the_early() {
+  write_file("ward/shifts.csv", helpers.sample_shifts.replace("07:00", "06:00"))
+}
+
+test "a save that finds a change in shifts.csv says both" with scenarios {
+  scenarios.run(main, autostart: false, settings: [london], () => {
+    write_sample()
+    program = start()
+    press(program, "e", "Unsaved")
+    move_the_early()
+    press(program, "s", "Saved rota.json")
+    expect screen(program).contains(shifts_warning) and not screen(program).contains("Unsaved")
+  })
+}
+
+test "save and quit stays open to show a warning that it finds" with scenarios {
+  scenarios.run(main, autostart: false, settings: [london], () => {
+    write_sample()
+    program = start()
+    press(program, "eq", "save and quit")
+    move_the_early()
+    program.type_text("s")
+    expect program.wait_for_exit(5s) is none
+    expect read_file("ward/rota.json") is some(text) and text.contains("\"E...")
+    expect screen(program).contains("Saved rota.json") and screen(program).contains(shifts_warning)
+    program.type_text("q")
+    expect program.wait_for_exit(1s) == 0
+  })
+}
+
+test "nothing else keeps the program open: other ways to quit, an old warning or good leave"
+    with scenarios {
+  scenarios.run(main, autostart: false, settings: [london], () => {
+    write_sample()
+    program = start()
+    (before, file, after, exit_code) = each(
+      ("", "shifts.csv", "q", 0),
+      ("eq", "shifts.csv", "d", 0),
+      ("e", "shifts.csv", "\x03", 130),
+      ("e", "shifts.csv", "qs", 0),
+      ("eq", "leave.csv", "s", 0),
+    )
+    _ = screen_after(program, before)
+    add_row(file, "")
+    program.type_text(after)
+    expect program.wait_for_exit(5s) == exit_code
+  })
+}
+
+test "a mistake in leave.csv is shown beside the message of the key that finds it" with scenarios {
+  scenarios.run(main, autostart: false, settings: [london], () => {
+    write_sample()
+    program = start()
+    (before, key, message) = each(
+      ("", "s", "Saved rota.json"),
+      ("", "u", "There's nothing to undo."),
+      ("pE", "\r", "Left out 7 shifts because of leave."),
+    )
+    _ = screen_after(program, before)
+    add_row("leave.csv", "Amara Okafor,2027-02-01,07/02/2027")
+    press(program, key, message)
+    expect screen(program).contains("leave.csv, row 8")
+  })
+}
