@@ -433,7 +433,8 @@ test "whatever happens to the files between keys, only those free in them now ar
         expect shown.contains("read again") == (was_faulty or before.is_away != model.is_away)
       }
 
-      if folder.fault is some((file, _)) and (key is :enter or before.is_list_open) {
+      if folder.fault is some((file, _))
+          and (folder.fault != before.folder.fault or key is :enter or before.is_list_open) {
         expect shown.contains("{file.name}.csv")
       }
 

@@ -19,7 +19,8 @@ const page_down = "\x1b[6~"
 const escape = "\x1b"
 const end = "\x1b[F"
 
-type Screen { app: App, session: ui.Session }
+// Each key finds `news` in the files.
+type Screen { app: App, session: ui.Session, news: News = News {} }
 
 fn Screen.new(size: (Int, Int) = (120, 24)) -> Screen {
   app = App.new(Rota.new(helpers.workplace()), day("2027-02-01"))
@@ -30,9 +31,10 @@ fn Screen.new(size: (Int, Int) = (120, 24)) -> Screen {
 fn Screen.press(edit self, keys: Str) -> Text {
   @session.send_keys(keys)
   edit app = @app
+  news = @news
   @session
     .render((edit provider) => with ui.View = edit provider {
-      show(edit app, () => News {}, _ => SaveReport { is_saved: true, message: "Saved" })
+      show(edit app, () => news, _ => SaveReport { is_saved: true, message: "Saved" })
     })
     .text()
 }
@@ -669,4 +671,38 @@ test "any keys leave a screen that draws, and undo takes back every shift" (choi
 
   for _ in 0..40 { screen.app.undo() }
   expect screen.app.rota.workers.all(worker => worker.diary.duties.is_empty())
+}
+
+// Keys that lead to the grid, the footer and each box, with and without something to undo or save.
+const situations = ["", "e", "\t", "pE", "px", "r9", "d7 4", "\r", "?", "eq"]
+
+test "whichever key finds a warning, the screen has all of it, and the key's own message too" {
+  (size, situation) = (each((80, 16), (80, 24), (125, 35)), each(situations))
+  warnings = numbered("This is a warning about file number", each(1, 4))
+  var explorer = Screen(size)
+  _ = explorer.press(situation)
+  for event in explorer.session.active_events() {
+    var usual = Screen(size), warned = Screen(size)
+    _ = (usual.press(situation), warned.press(situation))
+    warned.news = News { obstacle: warnings.join("\n") }
+    usual.session.send_event(event)
+    warned.session.send_event(event)
+    (_, shown) = (usual.press(""), warned.press(""))
+
+    is_save_and_quit = situation == "eq" and event is :key(:char('s'), _)
+    expect warned.session.has_quit() == (usual.session.has_quit() and not is_save_and_quit)
+    if warned.session.has_quit() { continue }
+    for line in warnings { expect shown.count(line) == 1 }
+
+    // A list or a fill gives nobody a shift now, so it has no shift to tell of.
+    if warned.app.rota.workers == usual.app.rota.workers { expect shown.contains(usual.app.notice) }
+  }
+}
+
+test "a warning is in view if the key that finds it scrolls a long notice" {
+  var screen = Screen((80, 24))
+  screen.app.notice = numbered("Notice", 40).join("\n")
+  _ = screen.press(page_down.repeat(each(0, 3)))
+  screen.news = News { obstacle: numbered("Warning", each(1, 40)).join("\n") }
+  expect screen.press(each(page_down, page_up)).contains("Warning 00")
 }
