@@ -1,10 +1,7 @@
 # Notes
 
 ## Open questions about the spec
-1. **Which shift is right, if rota.json has different ones on one day under a person's two names?**
-   That can happen if their row was planned again before `formerly` was filled in. A person has one
-   shift a day, and choosing would lose a saved one. So the program doesn't start, and says which days
-   they are and how to clear them. Otherwise the shifts under both names are put together.
+None.
 
 ## Rules that must always hold
 1. Nobody is suggested, or given a shift by a fill, against their leave, rest, hours or the limits on
@@ -32,6 +29,7 @@
 18. The same files, rota and cursor day always give the same fill.
 19. A change of name alone changes no shift, flag, shortage or fill, and moves nobody on a list.
 20. A folder with no `formerly` column, or a blank one, works exactly as it did before there was one.
+21. No key's own message ever hides a warning about the supervisor's files.
 
 ## Other rules that a user would notice
 - Contracted hours are per week or per month for each person, as a hard limit with no averaging.
@@ -88,12 +86,16 @@
 - Any change to the contents of leave.csv counts, even to a note. It doesn't make the rota unsaved.
   It's read against the staff from the start, so leave for someone new holds it all up until a restart.
 - While no list can open, the footer names nobody who could take a shift either, and `f` changes
-  nothing. The reason is shown when it's first found, and again at Enter or `f`.
+  nothing. The reason is shown when it's first found, and again at Enter or `f`. That warning comes
+  above the key's own message, and is drawn over any box that's open.
+- If "save and quit" finds such a warning, it saves and stays open. It still quits if the warning has
+  been shown before, or if all that it finds is new leave with no mistake.
 - The key that finds a list out of date only closes it, except that Ctrl-C still stops the program.
 - Shifts are saved under a person's name. Those of someone who's no longer in staff.csv are kept but
   not counted, with a notice at the start, and their calendar is left as it was.
 - Shifts that were saved under an earlier name are that person's, in every month. If there are any, a
   notice at the start gives both names. The rota isn't unsaved, and the next save has only the new name.
+  Shifts under both names are put together, and if they differ on a day, the program doesn't start.
 - A person's calendar has their shifts from every month, and is rewritten at each save. So is any
   file under their earlier name, or under either name in another case, but those are never created.
   If there's a saved rota, the start says when their own file is missing, or when any of them can't be

@@ -72,9 +72,10 @@ cover.csv needs and nobody has, in case one is misspelled. These are only notice
 You can change leave.csv while the program is open, and it's read again at your next key. If it then
 has a mistake or can't be read, the last good leave stays, and nobody is suggested until it's put
 right. The other three are only read at the start, so once one has changed, nobody is suggested until
-you save, quit and start again. Enter says which file it is. Any of these changes closes a list
-that's open, without giving anyone a shift. While nobody is suggested, `f` adds nothing. Typing,
-patterns, undo and saving always work.
+you save, quit and start again. The next key says which file it is, above any message of its own, and
+Enter says so again. If that key is "save and quit", the program saves and stays open. Any of these
+changes closes a list that's open, without giving anyone a shift. While nobody is suggested, `f` adds
+nothing. Typing, patterns, undo and saving always work.
 
 Times are in this computer's time zone, or the one in `TZ`. Saving writes rota.json, which has every
 month, and calendars/NAME.ics for each person, which a phone or a mail program can import. If the

@@ -49,6 +49,9 @@ pub type App {
   pub readonly has_new_leave: Bool = false,
   pub readonly obstacle: Text? = none,
 
+  // The obstacle, if the last key found it or was stopped by it.
+  pub readonly warning: Text? = none,
+
   pub readonly has_unsaved_changes: Bool = false,
   undo_steps: List<List<Change>> = [],
 
@@ -73,6 +76,12 @@ pub type App {
 
   // Only the files change the leave, so undo never brings back the old leave.
   claim every method except [catch_up] { @rota.has_workplace_of(old @rota) }
+
+  // Nothing that a key goes on to do takes away the warning that it found.
+  claim @warning is none or @warning == @obstacle
+  claim every method except [clear_notices, catch_up] {
+    old @warning is none or @warning == old @warning
+  }
 
 // Whether each step, starting with the last, leads from `now` to the rota before it.
 spec fn leads_back(now: Rota, steps: [List<Change>], past: [Rota]) -> Bool {
@@ -171,6 +180,16 @@ pub fn App.rub_out(edit self) {
   @clear_cell()
 }
 
+// Returns the warning, if there is one, and then the key's own message.
+pub fn App.notices(self) -> Text {
+  claim result.starts_with(@warning else "") and result.ends_with(@notice)
+
+  warning = @warning else return @notice
+  if @notice.is_empty() { warning } else { "{warning}\n{@notice}" }
+}
+
+pub fn App.clear_notices(edit self) { (@warning, @notice) = (none, "") }
+
 // Takes in what has changed in the files. Returns true if that closed a list of people.
 pub fn App.catch_up(edit self, news: News) -> Bool {
   claim if news.leave is some(leave) {
@@ -186,8 +205,11 @@ pub fn App.catch_up(edit self, news: News) -> Bool {
   claim @obstacle == news.obstacle
   claim if news.leave is not none or news.obstacle is not none { @dialog is not some(:chooser(_)) }
 
+  // Each new obstacle is warned of.
+  claim if news.obstacle != old @obstacle { @warning == news.obstacle }
+
   if news.leave is some(leave) { @rota.set_leave(leave) }
-  if news.obstacle is some(message) and news.obstacle != @obstacle { @notice = message }
+  if news.obstacle != @obstacle { @warning = news.obstacle }
   (@has_new_leave, @obstacle) = (news.leave is not none, news.obstacle)
   if @dialog is not some(:chooser(_)) or (not @has_new_leave and @obstacle is none) { return false }
 
@@ -210,8 +232,8 @@ pub fn App.open_chooser(edit self) {
   claim if @obstacle is not none { @dialog == old @dialog }
 
   found = @gaps_at_cursor()
-  if @obstacle is some(message) {
-    @notice = message
+  if @obstacle is not none {
+    @warning = @obstacle
   } else if found.is_empty() {
     @notice = "There's no shortage here."
   } else {
@@ -249,11 +271,11 @@ pub fn App.fill_month(edit self) {
   claim if @obstacle is none {
     fill.leaves_empty_lists(@rota, @day)
   } else {
-    identical(@rota, old @rota) and @notice == @obstacle
+    identical(@rota, old @rota) and @warning == @obstacle
   }
 
-  if @obstacle is some(message) {
-    @notice = message
+  if @obstacle is not none {
+    @warning = @obstacle
     return
   }
 

@@ -98,7 +98,8 @@ fn show_help(edit app: App) {
 fn confirm_quit(edit app: App, write: fn(Rota) -> SaveReport) {
   ui.dialog("quit", "The rota has unsaved changes", width: :fixed(60), () => {
     if ui.is_pressed(:char('s'), help: "save and quit") {
-      if app.save(write) { ui.quit() } else { app.dialog = none }
+      // If this key has found a warning, the program stays open to show it.
+      if app.save(write) and app.warning is none { ui.quit() } else { app.dialog = none }
     }
 
     if ui.is_pressed(:char('d'), help: "discard and quit") { ui.quit() }

@@ -27,13 +27,14 @@ pub fn show(edit app: App, look: fn() -> News, write: fn(Rota) -> SaveReport) {
     })
 
     // The grid keeps half of the rows that are left, however much there is to say.
-    page_rows = show_notices(app, columns, room: max((rows - details.height - 1) / 2, 2))
+    page_rows = notice_page_rows(app, columns, room: max((rows - details.height - 1) / 2, 2))
+    if do_notices_float(app) { ui.label("") } else { show_notices(app, page_rows) }
   })
 
   ui.intercept_keys(event => {
     // A notice stays until the next key that doesn't scroll it.
-    is_scrolled = page_rows is some(rows) and scroll_notice(event, rows)
-    if not is_scrolled { app.notice.clear() }
+    is_scrolled = page_rows is some(rows) and scroll_notices(app, event, rows)
+    if not is_scrolled { app.clear_notices() }
 
     // The files are looked at before each key acts. If that closes a list, the key was meant for
     // the list, unless it stops the program.
@@ -56,6 +57,9 @@ pub fn show(edit app: App, look: fn() -> News, write: fn(Rota) -> SaveReport) {
   }
 
   dialogs.show(edit app, write)
+  if do_notices_float(app) {
+    ui.overlay(:bottom_left, width: :fill, () => show_notices(app, page_rows))
+  }
 }
 
 // They're on the line under the grid, since the headings have no room.
@@ -66,30 +70,34 @@ fn show_run_limits(rota: Rota) {
   })
 }
 
-// Returns how many rows of the notice are shown, if that isn't all of them.
-fn show_notices(app: App, columns: Size, room: Size) -> Size? {
+// A tall box would hide a warning, so the notices are then drawn over it.
+fn do_notices_float(app: App) -> Bool { app.dialog is not none and app.warning is not none }
+
+// Returns how many rows of the notices are shown, if that isn't all of them.
+fn notice_page_rows(app: App, columns: Size, room: Size) -> Size? {
+  if tui.wrap([Run { text: app.notices() }], columns).size <= room { none } else { room - 1 }
+}
+
+fn show_notices(app: App, page_rows: Size?) {
   if app.has_new_leave { ui.label("The leave was read again from leave.csv.", bold) }
-  if app.notice.is_empty() {
+  notices = app.notices()
+  if notices.is_empty() {
     if not app.has_new_leave { ui.label(key_summary, muted) }
-    return none
+    return
   }
 
-  if tui.wrap([Run { text: app.notice }], columns).size <= room {
-    ui.text(app.notice, bold)
-    return none
-  }
+  rows = page_rows else return ui.text(notices, bold)
 
-  rows = room - 1
-  ui.scroll("notice", takes_focus: false, height: :fixed(rows), () => ui.text(app.notice, bold))
+  // The text is also the name, so that a new one starts at its top.
+  ui.scroll(notices, takes_focus: false, height: :fixed(rows), () => ui.text(notices, bold))
   ui.label("Page Down and Page Up scroll these notices.", muted)
-  rows
 }
 
 // Returns false if the key isn't one that scrolls.
-fn scroll_notice(event: tui.Event, rows: Size) -> Bool {
+fn scroll_notices(app: App, event: tui.Event, rows: Size) -> Bool {
   match event {
-    :key(:page_down, :plain) => ui.scroll_by("notice", rows)
-    :key(:page_up, :plain) => ui.scroll_by("notice", -rows)
+    :key(:page_down, :plain) => ui.scroll_by(app.notices(), rows)
+    :key(:page_up, :plain) => ui.scroll_by(app.notices(), -rows)
     else => return false
   }
 

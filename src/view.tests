@@ -682,6 +682,7 @@ test "whichever key finds a warning, the screen has all of it, and the key's own
   var explorer = Screen(size)
   _ = explorer.press(situation)
   for event in explorer.session.active_events() {
+    if event is not :key(_, _) { continue }  // The program turns the mouse off.
     var usual = Screen(size), warned = Screen(size)
     _ = (usual.press(situation), warned.press(situation))
     warned.news = News { obstacle: warnings.join("\n") }
