@@ -898,3 +898,23 @@ test "a mistake in leave.csv is shown beside the message of the key that finds i
     expect screen(program).contains("leave.csv, row 8")
   })
 }
+
+test "new leave that falls on a later month's shifts is pointed out, after a restart too"
+    with scenarios {
+  scenarios.run(main, autostart: false, settings: [london], () => {
+    write_sample()
+    program = start()
+    press(program, "]{down}eee{down}{Key.home.bytes}eees", "Saved")
+    expect not screen_after(program, "[").contains("flagged")
+    add_row("leave.csv", "Carmen Ruiz,2027-03-02,\nBen Whitlock,2027-03-02,2027-03-31")
+    words = "3 later shifts are flagged. First: Ben Whitlock, Tue 2 Mar 2027"
+    expect screen_after(program, left).contains(words)
+
+    for month in ["2026-11", "2027-02", "2027-03", "2027-04"] {
+      restarted = start_command("ward {month}", has_terminal: true)
+      press(restarted, "", "Limits in a row")
+      shown = screen(restarted)
+      expect if month < "2027-03" { shown.contains(words) } else { not shown.contains("flagged") }
+    }
+  })
+}

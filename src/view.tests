@@ -707,3 +707,14 @@ test "a warning is in view if the key that finds it scrolls a long notice" {
   screen.news = News { obstacle: numbered("Warning", each(1, 40)).join("\n") }
   expect screen.press(each(page_down, page_up)).contains("Warning 00")
 }
+
+test "a run that's typed into February is pointed out for as long as March has its flags" {
+  var screen = sample_screen(helpers.amara)
+  expect not screen.press("]nnnn[").contains("flagged")
+  for keys in ["{end}{left}nn", left] {
+    shown = screen.press(keys)
+    expect shown.contains("2 later shifts are flagged. First: Amara Okafor, Wed 3 Mar 2027")
+  }
+
+  expect not screen.press("u").contains("flagged")
+}
