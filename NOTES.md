@@ -30,6 +30,7 @@ None.
 19. A change of name alone changes no shift, flag, shortage or fill, and moves nobody on a list.
 20. A folder with no `formerly` column, or a blank one, works exactly as it did before there was one.
 21. No key's own message ever hides a warning about the supervisor's files.
+22. The screen tells of flagged shifts in later months exactly when there are some.
 
 ## Other rules that a user would notice
 - Contracted hours are per week or per month for each person, as a hard limit with no averaging.

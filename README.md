@@ -25,6 +25,10 @@ twenty people, and a smaller one scrolls.
 over the contracted hours, and `~~~` is leave. `!` hides `>`, but the lines under the grid give both.
 In the footer, `2!` is a shift of two people that has an unfilled post, and `-1` is one unfilled post.
 
+While any shift after the month on show is flagged, the screen says so, as in `2 later shifts are
+flagged. First: Amara Okafor, Wed 3 Mar 2027`. A tie goes by the order of staff.csv. That's beside the
+limits in a row, or on the last line if it doesn't fit there or a box is open.
+
 | Key | What it does |
 |-|-|
 | `e` `l` `n` `.` | Types an early, a late, a night or a day off, and moves on |

@@ -125,6 +125,10 @@ pub data Flags {
   long_runs: List<LongRun>,
 }
 
+pub fn Flags.has_any(self) -> Bool {
+  @breaks_leave or @short_rest is not none or @is_over_hours or not @long_runs.is_empty()
+}
+
 pub spec fn Flags.are_right(
   self,
   person: Person,

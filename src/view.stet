@@ -5,6 +5,7 @@ import ./app { App, SaveReport }
 import ./details
 import ./dialogs
 import ./grid
+import ./later
 import ./rota { Rota }
 import ./shifts { Shift }
 import ./sources { News }
@@ -15,20 +16,34 @@ const key_summary =
 
 const bold = Style { bold: true }
 const muted = Style { dim: true }
+const alarm = Style { color: :red, bold: true }
 
 // This runs again after every key, so the state may only change inside a handler.
 pub fn show(edit app: App, look: fn() -> News, write: fn(Rota) -> SaveReport) {
+  later_flags = later.report(app.rota, app.day)
+
+  // A tall box would hide a warning or the later flags, so they're drawn over it.
+  is_over_box = app.dialog is not none and (app.warning is not none or later_flags is not none)
   var page_rows: Size? = none
   ui.with_size((columns, rows) => {
+    // Where there's room, the later flags share the line of the limits, and cost the grid no row.
+    limits = " Limits in a row: {app.rota.run_limits.words()} "
+    is_wide = tui.display_width("─{limits} {later_flags else ""}") <= columns
     ui.canvas((edit frame) => grid.draw(edit frame, app))
-    show_run_limits(app.rota)
+    show_run_limits(limits, beside: if is_wide and not is_over_box { later_flags } else { none })
     ui.column(height: :fixed(details.height), () => {
       for line in details.lines(app) { ui.label(line.text, line.style) }
     })
 
     // The grid keeps half of the rows that are left, however much there is to say.
     page_rows = notice_page_rows(app, columns, room: max((rows - details.height - 1) / 2, 2))
-    if do_notices_float(app) { ui.label("") } else { show_notices(app, page_rows) }
+    if is_over_box or (app.notices().is_empty() and not app.has_new_leave) {
+      ui.label(key_summary, muted)
+    } else {
+      show_notices(app, page_rows)
+    }
+
+    if not is_wide and later_flags is some(text) { ui.text(text, alarm) }
   })
 
   ui.intercept_keys(event => {
@@ -57,21 +72,22 @@ pub fn show(edit app: App, look: fn() -> News, write: fn(Rota) -> SaveReport) {
   }
 
   dialogs.show(edit app, write)
-  if do_notices_float(app) {
-    ui.overlay(:bottom_left, width: :fill, () => show_notices(app, page_rows))
+  if is_over_box {
+    ui.overlay(:bottom_left, width: :fill, () => {
+      show_notices(app, page_rows)
+      if later_flags is some(text) { ui.text(text, alarm) }
+    })
   }
 }
 
 // They're on the line under the grid, since the headings have no room.
-fn show_run_limits(rota: Rota) {
+fn show_run_limits(limits: Str, beside: Text?) {
   ui.canvas(height: :fixed(1), (edit frame) => {
     frame.put(0, 0, "─".repeat(frame.columns), muted)
-    frame.put(1, 0, " Limits in a row: {rota.run_limits.words()} ", muted)
+    frame.put(1, 0, limits, muted)
+    if beside is some(text) { frame.put(1 + limits.size, 0, " {text} ", alarm) }
   })
 }
-
-// A tall box would hide a warning, so the notices are then drawn over it.
-fn do_notices_float(app: App) -> Bool { app.dialog is not none and app.warning is not none }
 
 // Returns how many rows of the notices are shown, if that isn't all of them.
 fn notice_page_rows(app: App, columns: Size, room: Size) -> Size? {
@@ -81,11 +97,7 @@ fn notice_page_rows(app: App, columns: Size, room: Size) -> Size? {
 fn show_notices(app: App, page_rows: Size?) {
   if app.has_new_leave { ui.label("The leave was read again from leave.csv.", bold) }
   notices = app.notices()
-  if notices.is_empty() {
-    if not app.has_new_leave { ui.label(key_summary, muted) }
-    return
-  }
-
+  if notices.is_empty() { return }
   rows = page_rows else return ui.text(notices, bold)
 
   // The text is also the name, so that a new one starts at its top.
