@@ -2,6 +2,7 @@
 import time { Date }
 import ./dates { Day }
 import ./rota { Rota }
+import ./rules
 import ./shifts { Duty }
 
 // How many there are, and the cell of the earliest.
@@ -29,7 +30,6 @@ fn flagged_after(rota: Rota, last: Date) -> Flagged? {
 }
 
 fn flagged_on_row(rota: Rota, row: Size, last: Date) -> List<Duty> {
-  rota.workers[row].diary.duties.filter(
-    duty => last < duty.day and rota.flags_on(row, duty.day) is some(flags) and flags.has_any()
-  )
+  worker = rota.workers[row]
+  rules.flagged_after(worker.person, worker.diary.duties, last, rota.min_rest, rota.run_limits)
 }

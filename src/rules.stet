@@ -125,10 +125,6 @@ pub data Flags {
   long_runs: List<LongRun>,
 }
 
-pub fn Flags.has_any(self) -> Bool {
-  @breaks_leave or @short_rest is not none or @is_over_hours or not @long_runs.is_empty()
-}
-
 pub spec fn Flags.are_right(
   self,
   person: Person,
@@ -162,6 +158,64 @@ pub fn flags(
     is_over_hours: minutes_worked(so_far, person.contract.per, duty.day) > person.contract.minutes,
     long_runs: runs.passed_by(duties, duty, run_limits),
   }
+}
+
+pub spec fn is_flagged(
+  person: Person,
+  duties: [Duty],
+  duty: Duty,
+  min_rest: Int,
+  run_limits: RunLimits,
+) -> Bool {
+  not keeps_leave(person, duty)
+    or not keeps_rest(duties, duty, min_rest)
+    or is_over_by(person, duties, duty.day)
+    or any kind: Kind { runs.is_past_limit(duties, duty, kind, run_limits) }
+}
+
+// Returns the flagged shifts after `last`. This goes through the diary once, since `flags` goes
+// through it for each shift, and there may be years of them.
+pub fn flagged_after(
+  person: Person,
+  duties: [Duty],
+  last: Date,
+  min_rest: Minutes,
+  run_limits: RunLimits,
+) -> List<Duty> {
+  proved require runs.are_in_order(duties)
+  claim result == duties.filter(
+    duty => last < duty.day and is_flagged(person, duties, duty, min_rest, run_limits)
+  )
+
+  if (duties.last()?.day else last) <= last { return [] }
+  per = person.contract.per
+  is_by_time = is_in_time_order(duties)
+  var found = List<Duty>(), worked = 0
+  for at, duty in duties {
+    if at > 0 and not is_same_period(per, duties[at - 1].day, duty.day) { worked = 0 }
+    worked += duty.minutes()
+    if duty.day <= last { continue }
+    closest = if is_by_time { duties[max(at - 1, 0)..min(at + 2, duties.size)] } else { duties }
+    if breaks_leave(person, duty)
+        or closest.any(other => other.day != duty.day and rest_between(duty, other) < min_rest)
+        or worked > person.contract.minutes
+        or Kind.all.any(kind => runs.comes_after_limit(duties, at, kind, run_limits)) {
+      found.push(duty)
+    }
+  }
+
+  found
+}
+
+// Whether the shifts start and end in the order of their days, so that each one's shortest rest is
+// with a shift next to it. A long night that outlasts the next day's early spoils that.
+fn is_in_time_order(duties: [Duty]) -> Bool {
+  for at in 1..duties.size {
+    (before, after) = (duties[at - 1], duties[at])
+    if after.start < before.start or after.end < before.end { return false }
+  }
+
+  true
 }
 
 // No overwork goes unflagged, and there's no false alarm: a week or a month has a flagged shift

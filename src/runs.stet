@@ -137,6 +137,20 @@ fn passed_run(duties: [Duty], duty: Duty, kind: Kind, limits: RunLimits) -> Long
   LongRun { kind, length: span.length() }
 }
 
+// Whether the shift at `at` comes after the limit. It looks no further back, however long the run.
+pub fn comes_after_limit(duties: [Duty], at: Size, kind: Kind, limits: RunLimits) -> Bool {
+  proved require are_in_order(duties) and at < duties.size
+  claim result == is_past_limit(duties, duties[at], kind, limits)
+
+  day = duties[at].day.day_number()
+  for back in 0..limits.on(kind) + 1 {
+    other = duties.get(at - back) else return false
+    if not kind.counts(other.shift) or other.day.day_number() != day - back { return false }
+  }
+
+  limits.on(kind) > 0
+}
+
 // Returns a run over its limit that `duty` would be part of, if it were worked as well as `duties`.
 pub fn made_by(duties: [Duty], duty: Duty, limits: RunLimits) -> LongRun? {
   proved require are_in_order(duties)

@@ -125,6 +125,18 @@ def plan_march():
         keys("us", "Saved")
 
 
+def look_ten_years_ahead():
+    """With a minimum rest of 100 hours every shift is flagged, and a key is still quick."""
+    later = "".join(codes for n in range(PEOPLE) for codes in list(history(n).values())[1:])
+    count = len(later.replace(".", ""))
+    with running(ward, "2017-01") as keys:
+        keys("", "January")
+        keys("r100\r", f"{count:,} later shifts are flagged. First: Person 0, Wed 1 Feb 2017")
+        keys("r11\r", "is now 11h")
+        assert keys(DOWN, "Person 1, Sun") < PEOPLE / 20
+        keys("qd", "")
+
+
 def fill_sample(name, copies, most_seconds):
     """Fills February for that many times the sample's staff and cover, and returns rota.json."""
     folder = Path(name)
@@ -198,6 +210,7 @@ def rename_everyone():
 os.environ["TZ"] = LONDON
 time.tzset()
 write_workplace()
+look_ten_years_ahead()
 plan_march()
 check_files()
 rename_everyone()
