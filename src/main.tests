@@ -538,10 +538,7 @@ test "the start says when the calendars are out of date, and s rewrites them" wi
       and text.contains("DTSTART:20270202T060000Z")
     expect not starts_with_notice()
 
-    scenarios.main_host().edit_disk(disk => {
-      expect disk.files.swap_remove("ward/calendars/Ben Whitlock.ics") is not none
-    })
-
+    remove_file("calendars/Ben Whitlock.ics")
     expect screen(start()).contains("The calendars are out of date.")
   })
 }
@@ -792,10 +789,7 @@ test "a save after a change of name has the new name alone, and writes both cale
 test "a calendar under an earlier name doesn't come back once it's deleted" with scenarios {
   scenarios.run(main, autostart: false, settings: [london], () => {
     fill_and_rename_ben()
-    scenarios.main_host().edit_disk(disk => {
-      expect disk.files.swap_remove("ward/calendars/Ben Whitlock.ics") is not none
-    })
-
+    remove_file("calendars/Ben Whitlock.ics")
     save_after("")
     expect calendar_of("Ben Hale") is not none and calendar_of("Ben Whitlock") is none
     expect not starts_with_notice()
@@ -916,5 +910,35 @@ test "new leave that falls on a later month's shifts is pointed out, after a res
       shown = screen(restarted)
       expect if month < "2027-03" { shown.contains(words) } else { not shown.contains("flagged") }
     }
+  })
+}
+
+fn remove_file(name: Str) {
+  scenarios.main_host()
+    .edit_disk(disk => { expect disk.files.swap_remove("ward/{name}") is not none })
+}
+
+test "the start warns if rota.json is missing and a save would replace calendars" with scenarios {
+  scenarios.run(main, autostart: false, settings: [london], () => {
+    write_sample()
+    write_file("ward/calendars/Somebody Else.ics", "")
+    expect not starts_with_notice()
+    save_after("f")
+    contents = read_file("ward/rota.json") else panic("it was saved")
+    bens = calendar_of("Ben Whitlock")
+    remove_file("rota.json")
+    program = start()
+    shown = screen(program)
+    expect shown.contains("rota.json is missing, and saving will replace the staff's calendars.")
+    expect not shown.contains("Press s") and not shown.contains("s save")
+    program.type_text("q")
+    expect program.wait_for_exit(1s) == 0 and calendar_of("Ben Whitlock") == bens
+
+    write_file("ward/rota.json", contents)
+    expect not starts_with_notice()
+
+    remove_file("rota.json")
+    save_after("{down}e")
+    expect events_of("Ben Whitlock") == 1 and not starts_with_notice()
   })
 }
