@@ -311,6 +311,31 @@ test "the start says that the calendars are out of date exactly when a save woul
   }
 }
 
+// Bo's own calendar, in two cases and under an earlier name, and files that a save leaves alone.
+const stray_files = ["Bo.ics", "BO.ics", "bob.ics", "Somebody Else.ics", "Bo.txt", "Ann.ics/notes"]
+
+test "the start says that rota.json is missing exactly when it is, and a save would replace a file" {
+  staff = "name,skills,hours,per,formerly\nAnn,nurse,160,month,\nBo,nurse,160,month,Bob"
+  var (plan, store) = open_with_files(staff)
+  has_rota = each(false, true)
+  if has_rota { io.save("ward/rota.json", saved.encode(plan, Map())) }
+  var paths = List<Text>()
+  for name in stray_files {
+    if each(false, true) { paths.push("ward/calendars/{name}") }
+  }
+
+  for path in paths { Fs.files[path] = [0] }
+  (plan, store) = open_with_files(staff)
+  changes = Fs.changes_tried
+  warning = store.warning("ward", plan)
+  expect Fs.changes_tried == changes
+
+  store.save("ward", plan) catch e { expect e.message.contains("Ann.ics") }
+  is_any_replaced = paths.any(path => Fs.files[path] != [0])
+  expect warning.contains("rota.json is missing") == (not has_rota and is_any_replaced)
+  expect has_rota or not warning.contains("Press s")
+}
+
 const skills = ["nurse", "nruse", "first aid"]
 
 // How cover.csv names a skill.
