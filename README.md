@@ -84,7 +84,8 @@ nothing. Typing, patterns, undo and saving always work.
 Times are in this computer's time zone, or the one in `TZ`. Saving writes rota.json, which has every
 month, and calendars/NAME.ics for each person, which a phone or a mail program can import. If the
 calendars no longer match the saved rota, as after a change to shifts.csv, the start says so, and `s`
-rewrites them.
+rewrites them. If there's no rota.json, but there's a calendar that a save would replace, the start
+warns of that instead. To keep those shifts, quit without saving and put rota.json back.
 
 A shift that's been removed is simply left out of the file, and a phone may keep it. So tell staff to
 import their file into a calendar of its own, and to replace that calendar each time.

@@ -117,6 +117,7 @@ pub fn Store.set_aside(self, folder: Path, plan: Rota) -> Text {
 // Returns all that the supervisor should be told when she opens the rota, which may be nothing.
 pub fn Store.warning(self, folder: Path, plan: Rota) -> Text {
   warnings = [
+    @missing_rota_warning(folder, plan),
     @former_staff_warning(),
     @renamings_warning(),
     unsaved_work_warning(folder),
@@ -127,9 +128,30 @@ pub fn Store.warning(self, folder: Path, plan: Rota) -> Text {
   warnings.filter_map(warning => warning).join("\n")
 }
 
+fn Store.has_saved_rota(self) -> Bool { not @expected.is_empty() }
+
+// The calendars may be the last copy of its shifts.
+fn Store.missing_rota_warning(self, folder: Path, plan: Rota) -> Text? {
+  if @has_saved_rota() or not would_replace_a_calendar(folder, plan) { return none }
+  "rota.json is missing, and saving will replace the staff's calendars."
+}
+
+// A save writes each person's own file even if it can't list the folder, but it can't replace one
+// that it can't reach.
+fn would_replace_a_calendar(folder: Path, plan: Rota) -> Bool {
+  calendars = list_calendars(folder) catch _ { Calendars {} }
+  for worker in plan.workers {
+    for name in calendars.files_of(worker.person) {
+      found = io.stat("{folder}/calendars/{name}") catch _ { continue }
+      if found?.kind is some(:file) { return true }
+    }
+  }
+
+  false
+}
+
 fn Store.calendars_warning(self, folder: Path, plan: Rota) -> Text? {
-  has_saved_rota = not @expected.is_empty()
-  if not has_saved_rota or are_calendars_current(folder, plan) { return none }
+  if not @has_saved_rota() or are_calendars_current(folder, plan) { return none }
   "The calendars are out of date. Press s to rewrite them."
 }
 
