@@ -942,3 +942,36 @@ test "the start warns if rota.json is missing and a save would replace calendars
     expect events_of("Ben Whitlock") == 1 and not starts_with_notice()
   })
 }
+
+// Adds columns to one of the files, with the same cells in every row.
+fn add_columns(name: Str, headings: Str, cells: Str) {
+  contents = read_file("ward/{name}") else panic("{name} has been written")
+  lines = contents.lines()
+  rows = lines[1..].map(line => "{line},{cells}\n")
+  write_file("ward/{name}", "{lines[0]},{headings}\n{rows.join("")}")
+}
+
+test "two columns of notes may have the same heading, in all four files" with scenarios {
+  scenarios.run(main, autostart: false, settings: [london], () => {
+    write_sample()
+    for file in File.all {
+      add_columns("{file.name}.csv", "notes,Notes", "a,b")
+      expect not starts_with_notice()
+    }
+  })
+}
+
+test "a line break in either column of notes stops the start, as a second column of hours does"
+    with scenarios {
+  scenarios.run(main, autostart: false, settings: [london], () => {
+    write_sample()
+    (headings, cells, problem) = each(
+      ("notes,Notes", "\"a\nb\",c", "staff.csv, row 2: a cell runs over several lines"),
+      ("notes,Notes", "a,\"b\nc\"", "staff.csv, row 2: a cell runs over several lines"),
+      ("hours,notes", "1,b", "staff.csv: two columns have the same name, on line 1"),
+    )
+    add_columns("staff.csv", headings, cells)
+    refused = run_command("ward 2027-02")
+    expect refused.exit_code == 1 and refused.stderr.contains(problem)
+  })
+}
