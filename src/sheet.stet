@@ -100,3 +100,26 @@ test "a line break is reported at the row where its cell begins, even if the row
 
 expect rows("a.csv", each("", "b\n1\n", "a,A\n1,2\n"), ["a"]) fails Mistake { .. }
 expect rows("a.csv", each("a,b\n1,2,3\n", "a,b\n\"1,2\n"), ["a"]) fails Mistake { .. }
+
+test "ignored columns change nothing whatever their headings, and one that's read can't repeat" {
+  choices = ["notes", " Notes", "", "A ", "b", "B"]
+  var headings: List<Text> = [each(choices), each(choices), each(choices)]
+  headings.insert(each(0..4), "a")
+  names = headings.map(heading => heading.trim().lower_ascii())
+  text = "\n{headings.join(",")}\n{names.map(name => "in {name}").join(",")}"
+  if names.count(name => name == "a") > 1 or names.count(name => name == "b") > 1 {
+    expect rows("a.csv", text, ["a"], optional: ["b"]) fails Mistake {
+      message: "a.csv: two columns have the same name, on line 2",
+    }
+  } else {
+    expect rows("a.csv", text, ["a"], optional: ["b"]) is [row]
+      and row.cell("a") == "in a"
+      and row.cell("b") == if names.has("b") { "in b" } else { "" }
+  }
+}
+
+expect rows("a.csv", "a,b,notes\n\n" + each("1,2", "1,2,3,", ",", "\"1\n1\",2"), [
+  "a", "b",
+]) fails Mistake {
+  message: "a.csv: a row has a different number of cells than the header, on line 3",
+}
