@@ -67,8 +67,9 @@ You keep four files in it, as CSV in UTF-8. sample/ has one of each.
 | cover.csv | `shift`, `skill`, `needed` and `days` (Mon-Fri, Sat Sun, or blank for all). List the most important skill first |
 | shifts.csv | `shift`, `start`, `end` and `from`. Leave `from` blank, and add a row with a date if the times change |
 
-Any other column is ignored, so you can keep notes there. A note has to be on one line, and so does a
-heading, since two stray quote marks would otherwise make the rows between them part of it.
+Any other column is ignored, so you can keep notes there. Such columns may share a heading, but one
+that's read may only come once. A note has to be on one line, and so does a heading, since two stray
+quote marks would otherwise make the rows between them part of it.
 
 The start names each skill in staff.csv that cover.csv never names, with who has it, and each that
 cover.csv needs and nobody has, in case one is misspelled. These are only notices.

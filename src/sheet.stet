@@ -20,17 +20,34 @@ fn read_rows(file: Str, text: Str, columns: [Str], optional: [Str]) -> List<Row>
   separator = csv.guess_separator(text)
   wanted = columns + optional
   check_line_breaks(file, text, separator, wanted, shortest_row: columns.size)
-  var reader = csv.named_reader(text, separator)
-  reader.rename_columns(column_name)
-  if columns.first_where(column => not reader.names.has(column)) is some(missing) {
+
+  // A `named_reader` would refuse any repeated heading, even of columns that are ignored.
+  var reader = csv.reader(text, separator)
+  names: List<Text> = if reader.next() { reader.row.map(cell => column_name(cell)) } else { [] }
+  if wanted.any(column => names.count(name => name == column) > 1) {
+    fail csv.ParseError { line: reader.line, kind: :duplicate_column }
+  }
+
+  if columns.first_where(column => not names.has(column)) is some(missing) {
     fail Mistake { message: "{file}: the first row needs a column headed \"{missing}\"" }
   }
 
   var found = List<Row>()
   while reader.next() {
+    if reader.row.size != names.size {
+      fail csv.ParseError { line: reader.line, kind: :wrong_cell_count }
+    }
+
     if reader.row.all(cell => cell.is_blank()) { continue }
     var row = Row { file, number: reader.row_number, cells: Map() }
-    for column in wanted { row.cells[column] = unicode.trim(reader.get(column) else "") }
+    for column in wanted {
+      row.cells[column] = if names.find(column) is some(at) {
+        unicode.trim(reader.row[at])
+      } else {
+        ""
+      }
+    }
+
     found.push(row)
   }
 
