@@ -975,3 +975,11 @@ test "a line break in either column of notes stops the start, as a second column
     expect refused.exit_code == 1 and refused.stderr.contains(problem)
   })
 }
+
+test "a fill that ends normally leaves no unsaved file" with scenarios {
+  scenarios.run(main, autostart: false, settings: [london], () => {
+    write_sample()
+    save_after("eellf")
+    expect read_file("ward/unsaved-1.json") is none and not starts_with_notice()
+  })
+}

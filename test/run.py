@@ -2,7 +2,8 @@
 """Types into the built program, PROGRAM, on a pseudo-terminal, and checks the files that it saves.
 
 The rota is for twenty people with ten years of shifts, or for as many as the first argument says.
-Then they all change their names. It also times a fill of the sample, and of ten times the sample.
+Then they all change their names. It also times a fill of the sample, and of ten times the sample,
+and closes the window while the program is busy.
 """
 import calendar
 import contextlib
@@ -87,8 +88,8 @@ def press(terminal, output, keys, expected):
 
 
 @contextlib.contextmanager
-def running(folder, month):
-    """Starts the program, and gives `press` for its terminal. It has to quit cleanly at the end."""
+def in_window(folder, month):
+    """Starts the program, and gives it and its terminal, which hangs up when it's closed."""
     terminal, child_end = pty.openpty()
     fcntl.ioctl(child_end, termios.TIOCSWINSZ, struct.pack("HHHH", ROWS, COLUMNS, 0, 0))
     program = subprocess.Popen(
@@ -96,16 +97,25 @@ def running(folder, month):
         stdin=child_end,
         stdout=child_end,
         env={**os.environ, "TZ": LONDON, "TERM": "xterm"},
+        start_new_session=True,
+        preexec_fn=lambda: fcntl.ioctl(0, termios.TIOCSCTTY, 0),
     )
     try:
+        yield program, terminal
+    finally:
+        program.kill()
+
+
+@contextlib.contextmanager
+def running(folder, month):
+    """Starts the program, and gives `press` for its terminal. It has to quit cleanly at the end."""
+    with in_window(folder, month) as (program, terminal):
         yield functools.partial(press, terminal, bytearray())
         os.write(terminal, b"q")
         while program.poll() is None:
             if select.select([terminal], [], [], 0.1)[0]:
                 os.read(terminal, 65536)
         assert program.returncode == 0
-    finally:
-        program.kill()
 
 
 def plan_march():
@@ -137,8 +147,8 @@ def look_ten_years_ahead():
         keys("qd", "")
 
 
-def fill_sample(name, copies, most_seconds):
-    """Fills February for that many times the sample's staff and cover, and returns rota.json."""
+def copy_sample(name, copies):
+    """Makes a folder with that many times the sample's staff and cover."""
     folder = Path(name)
     folder.mkdir()
     for source in SAMPLE.glob("*.csv"):
@@ -148,12 +158,40 @@ def fill_sample(name, copies, most_seconds):
         elif source.stem == "cover":
             rows = [re.sub(r"\d+", lambda count: str(int(count[0]) * copies), row) for row in rows]
         (folder / source.name).write_text("\n".join([heading, *rows]))
+    return folder
 
+
+def fill_sample(name, copies, most_seconds):
+    """Fills February for that many times the sample, and returns rota.json."""
+    folder = copy_sample(name, copies)
     with running(folder, "2027-02") as keys:
         keys("", "February")
         assert keys("f", f"Added {300 * copies:,} shifts. No post is unfilled") < most_seconds
         keys("s", "Saved")
     return (folder / "rota.json").read_text()
+
+
+def close_window(_program, terminal):
+    os.close(terminal)
+
+
+def stop_while_busy(name, keys, stop):
+    """Types four shifts in a ward of 1,000, and then the keys, and stops the program."""
+    folder = copy_sample(name, 50)
+    with in_window(folder, "2027-02") as (program, terminal):
+        output = bytearray()
+        press(terminal, output, "", "February")
+        press(terminal, output, "eell", "E  E  L  L")
+        os.write(terminal, keys.encode())
+        time.sleep(0.2)
+        stop(program, terminal)
+        program.wait(30)
+
+    assert (folder / "unsaved-1.json").exists(), f"{name}: the work was lost"
+    kept = json.loads((folder / "unsaved-1.json").read_text())["people"]
+    assert kept["Amara Okafor 0"]["2027-02"].startswith("EELL"), f"{name}: a shift was lost"
+    with running(folder, "2027-02") as restarted:
+        restarted("", "unsaved-1.json has unsaved work")
 
 
 def events(months):
@@ -216,3 +254,4 @@ check_files()
 rename_everyone()
 assert fill_sample("once", 1, most_seconds=2) == fill_sample("again", 1, most_seconds=2)
 fill_sample("tenfold", 10, most_seconds=10)
+stop_while_busy("closed", "f", close_window)
