@@ -14,6 +14,7 @@ import os
 import pty
 import re
 import select
+import signal
 import struct
 import subprocess
 import sys
@@ -175,9 +176,17 @@ def close_window(_program, terminal):
     os.close(terminal)
 
 
-def stop_while_busy(name, keys, stop):
-    """Types four shifts in a ward of 1,000, and then the keys, and stops the program."""
-    folder = copy_sample(name, 50)
+def shut_down(kind, program, _terminal):
+    """A computer that's shutting down sends a signal, and soon kills whatever is left."""
+    program.send_signal(kind)
+    with contextlib.suppress(subprocess.TimeoutExpired):
+        program.wait(3)
+    program.kill()
+
+
+def stop_while_busy(name, keys, stop, staff=1000):
+    """Types four shifts in a large ward, and then the keys, and stops the program."""
+    folder = copy_sample(name, staff // 20)
     with in_window(folder, "2027-02") as (program, terminal):
         output = bytearray()
         press(terminal, output, "", "February")
@@ -185,7 +194,7 @@ def stop_while_busy(name, keys, stop):
         os.write(terminal, keys.encode())
         time.sleep(0.2)
         stop(program, terminal)
-        program.wait(30)
+        program.wait(120)
 
     assert (folder / "unsaved-1.json").exists(), f"{name}: the work was lost"
     kept = json.loads((folder / "unsaved-1.json").read_text())["people"]
@@ -255,3 +264,9 @@ rename_everyone()
 assert fill_sample("once", 1, most_seconds=2) == fill_sample("again", 1, most_seconds=2)
 fill_sample("tenfold", 10, most_seconds=10)
 stop_while_busy("closed", "f", close_window)
+for kind in [signal.SIGHUP, signal.SIGINT, signal.SIGQUIT, signal.SIGTERM]:
+    stop_while_busy(kind.name, "f", functools.partial(shut_down, kind))
+stop_while_busy("undo behind a fill", "fu", close_window)
+stop_while_busy("save behind a fill", "fsq", close_window)
+stop_while_busy("a key held down", DOWN * 1000, functools.partial(shut_down, signal.SIGTERM))
+stop_while_busy("a list that's slow to draw", "\r", close_window, staff=10000)
