@@ -31,6 +31,7 @@ None.
 20. A folder with no `formerly` column, or a blank one, works exactly as it did before there was one.
 21. No key's own message ever hides a warning about the supervisor's files.
 22. The screen tells of flagged shifts in later months exactly when there are some.
+23. Closing the window never loses a change that has been on the screen, if the folder can be written.
 
 ## Other rules that a user would notice
 - Contracted hours are per week or per month for each person, as a hard limit with no averaging.
@@ -105,4 +106,6 @@ None.
 - A save never overwrites a rota.json that someone else has changed. That work goes to a new
   unsaved-N.json, as does unsaved work after Ctrl-C or a closed window. The start lists those files,
   latest first, and warns that using one replaces the saved rota. Nothing merges them.
+- A closed window or a signal drops a fill that's under way, and any keys that were still waiting,
+  even `s`. Ctrl-C is a key, so it waits for the fill.
 - Years from 1 to 9998 can be planned, and a shift can need up to 65,535 people with one skill.

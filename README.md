@@ -88,6 +88,9 @@ calendars no longer match the saved rota, as after a change to shifts.csv, the s
 rewrites them. If there's no rota.json, but there's a calendar that a save would replace, the start
 warns of that instead. To keep those shifts, quit without saving and put rota.json back.
 
+If you close the window, press Ctrl-C or stop the program with a signal, your unsaved work goes to a
+new unsaved-N.json, which the next start points out. A fill that hasn't finished is left out of it.
+
 A shift that's been removed is simply left out of the file, and a phone may keep it. So tell staff to
 import their file into a calendar of its own, and to replace that calendar each time.
 

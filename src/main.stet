@@ -27,8 +27,9 @@ data Options {
 
 Options is cli.Cli { folder as "FOLDER", month as "MONTH" }
 
-// How long the program has to finish after a signal such as SIGTERM.
-const time_to_stop = 5s
+// How long the program has to finish after a signal such as SIGTERM. Running out of time would
+// lose the unsaved work.
+const time_to_stop = forever
 
 // The exit code, as a shell reports Ctrl-C.
 const interrupted: u8 = 130

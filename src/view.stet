@@ -1,4 +1,6 @@
 // What the screen shows, and what each key does.
+import cores
+import tasks
 import extra/term_ui as ui
 import extra/tui { Run, Style }
 import ./app { App, SaveReport }
@@ -20,6 +22,10 @@ const alarm = Style { color: :red, bold: true }
 
 // This runs again after every key, so the state may only change inside a handler.
 pub fn show(edit app: App, look: fn() -> News, write: fn(Rota) -> SaveReport) {
+  // Keys that are still waiting after a signal would only hold up the end, and one that was meant
+  // to undo a dropped fill would undo something else.
+  if tasks.is_canceled() { return }
+
   later_flags = later.report(app.rota, app.day)
 
   // A tall box would hide a warning or the later flags, so they're drawn over it.
@@ -60,7 +66,7 @@ pub fn show(edit app: App, look: fn() -> News, write: fn(Rota) -> SaveReport) {
   movement_keys(edit app)
   typing_keys(edit app)
   if ui.is_pressed(:enter) { app.open_chooser() }
-  if ui.is_pressed(:char('f')) { app.fill_month() }
+  if ui.is_pressed(:char('f')) { fill_month(edit app) }
   if ui.is_pressed(:char('p')) { app.open_pattern() }
   if ui.is_pressed(:char('u')) { app.undo() }
   if ui.is_pressed(:char('r')) { app.open_min_rest() }
@@ -78,6 +84,18 @@ pub fn show(edit app: App, look: fn() -> News, write: fn(Rota) -> SaveReport) {
       if later_flags is some(text) { ui.text(text, alarm) }
     })
   }
+}
+
+// A fill can be long, so it's made on another thread. A signal drops it, and leaves `app` as it
+// was.
+fn fill_month(edit app: App) {
+  filled = cores.compute(() => {
+    var draft = copy app
+    draft.fill_month()
+    draft
+  })
+
+  app = filled else return
 }
 
 // They're on the line under the grid, since the headings have no room.
