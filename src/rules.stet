@@ -151,6 +151,13 @@ pub fn flags(
   proved require runs.are_in_order(duties)
   claim result.are_right(person, duties, duty, min_rest, run_limits)
 
+  // The count for later months goes by the same rules as the cells.
+  claim is_flagged(person, duties, duty, min_rest, run_limits)
+    == (result.breaks_leave
+      or result.short_rest is not none
+      or result.is_over_hours
+      or not result.long_runs.is_empty())
+
   so_far = duties[..duties.partition_point(other => other.day <= duty.day)]
   Flags {
     breaks_leave: breaks_leave(person, duty),
@@ -170,7 +177,8 @@ pub spec fn is_flagged(
   not keeps_leave(person, duty)
     or not keeps_rest(duties, duty, min_rest)
     or is_over_by(person, duties, duty.day)
-    or any kind: Kind { runs.is_past_limit(duties, duty, kind, run_limits) }
+    or runs.is_past_limit(duties, duty, :days, run_limits)
+    or runs.is_past_limit(duties, duty, :nights, run_limits)
 }
 
 // Returns the flagged shifts after `last`. This goes through the diary once, since `flags` goes
@@ -192,14 +200,22 @@ pub fn flagged_after(
   is_by_time = is_in_time_order(duties)
   var found = List<Duty>(), worked = 0
   for at, duty in duties {
+    invariant worked
+      == if at == 0 { 0 } else { worked_in_period(duties[..at], per, duties[at - 1].day) }
+    invariant found == duties[..at].filter(
+      done => last < done.day and is_flagged(person, duties, done, min_rest, run_limits)
+    )
+
     if at > 0 and not is_same_period(per, duties[at - 1].day, duty.day) { worked = 0 }
     worked += duty.minutes()
     if duty.day <= last { continue }
-    closest = if is_by_time { duties[max(at - 1, 0)..min(at + 2, duties.size)] } else { duties }
+    prove worked == worked_in_period(duties[..at + 1], per, duty.day)
+    proof later_shifts_add_no_hours(person, duties, at)
     if breaks_leave(person, duty)
-        or closest.any(other => other.day != duty.day and rest_between(duty, other) < min_rest)
+        or has_short_rest(duties, at, min_rest, is_by_time)
         or worked > person.contract.minutes
-        or Kind.all.any(kind => runs.comes_after_limit(duties, at, kind, run_limits)) {
+        or runs.comes_after_limit(duties, at, :days, run_limits)
+        or runs.comes_after_limit(duties, at, :nights, run_limits) {
       found.push(duty)
     }
   }
@@ -207,9 +223,36 @@ pub fn flagged_after(
   found
 }
 
+proof fn later_shifts_add_no_hours(person: Person, duties: [Duty], at: Size) {
+  require runs.are_in_order(duties) and at < duties.size
+  claim is_over_by(person, duties, duties[at].day)
+    == (worked_in_period(duties[..at + 1], person.contract.per, duties[at].day)
+      > person.contract.minutes)
+}
+
 // Whether the shifts start and end in the order of their days, so that each one's shortest rest is
 // with a shift next to it. A long night that outlasts the next day's early spoils that.
+spec fn go_by_time(duties: [Duty]) -> Bool {
+  every i in 0..duties.size {
+    every j in 0..i {
+      duties[j].start <= duties[i].start and duties[j].end <= duties[i].end
+    }
+  }
+}
+
+fn has_short_rest(duties: [Duty], at: Size, min_rest: Minutes, is_by_time: Bool) -> Bool {
+  proved require runs.are_in_order(duties) and at < duties.size
+  proved require if is_by_time { go_by_time(duties) }
+  claim result == not keeps_rest(duties, duties[at], min_rest)
+
+  duty = duties[at]
+  closest = if is_by_time { duties[max(at - 1, 0)..min(at + 2, duties.size)] } else { duties }
+  closest.any(other => other.day != duty.day and rest_between(duty, other) < min_rest)
+}
+
 fn is_in_time_order(duties: [Duty]) -> Bool {
+  claim if result { go_by_time(duties) }
+
   for at in 1..duties.size {
     (before, after) = (duties[at - 1], duties[at])
     if after.start < before.start or after.end < before.end { return false }

@@ -144,6 +144,15 @@ pub fn comes_after_limit(duties: [Duty], at: Size, kind: Kind, limits: RunLimits
 
   day = duties[at].day.day_number()
   for back in 0..limits.on(kind) + 1 {
+    invariant back == 0
+      or (back <= at + 1 and duties[at - back + 1].day.day_number() == day - back + 1)
+    invariant every worked in day - back + 1..=day { works_on(duties, kind, worked) }
+    invariant back == 0 or kind.counts(duties[at].shift)
+
+    prove works_on(duties, kind, day - back)
+      == (back <= at
+        and duties[at - back].day.day_number() == day - back
+        and kind.counts(duties[at - back].shift))
     other = duties.get(at - back) else return false
     if not kind.counts(other.shift) or other.day.day_number() != day - back { return false }
   }
