@@ -95,10 +95,6 @@ fn Fill.take_suggestions(edit self) {
   loop {
     var is_done = true
     for at, day in days {
-      invariant if is_done {
-        every earlier in days[..at] { gaps.are_lists_empty(@rota, earlier) }
-      }
-
       while first_suggestion(@rota, day) is some(proposal) {
         invariant if is_done {
           every earlier in days[..at] { gaps.are_lists_empty(@rota, earlier) }

@@ -48,7 +48,6 @@ fn flagged_after(rota: Rota, last: Date) -> (Int, (Size, Day)?) {
 
   var count = 0, earliest: (Size, Day)? = none
   for row, worker in rota.workers {
-    invariant count == rota.workers[..row].sum(done => flagged_of(rota, done, last).size)
     invariant is_earliest(earliest, rota, rota.workers[..row], last)
 
     duties =

@@ -144,10 +144,7 @@ pub fn comes_after_limit(duties: [Duty], at: Size, kind: Kind, limits: RunLimits
 
   day = duties[at].day.day_number()
   for back in 0..limits.on(kind) + 1 {
-    invariant back == 0
-      or (back <= at + 1 and duties[at - back + 1].day.day_number() == day - back + 1)
     invariant every worked in day - back + 1..=day { works_on(duties, kind, worked) }
-    invariant back == 0 or kind.counts(duties[at].shift)
 
     prove works_on(duties, kind, day - back)
       == (back <= at
