@@ -88,11 +88,12 @@ calendars no longer match the saved rota, as after a change to shifts.csv, the s
 rewrites them. If there's no rota.json, but there's a calendar that a save would replace, the start
 warns of that instead. To keep those shifts, quit without saving and put rota.json back.
 
-If you close the window, press Ctrl-C or stop the program with a signal, your unsaved work goes to a
-new unsaved-N.json, which the next start points out. A fill that hasn't finished is left out of it.
-
 A shift that's been removed is simply left out of the file, and a phone may keep it. So tell staff to
 import their file into a calendar of its own, and to replace that calendar each time.
+
+If you close the window, press Ctrl-C, or stop the program with SIGHUP, SIGINT, SIGQUIT or SIGTERM,
+your unsaved work goes to a new unsaved-N.json, which the next start points out. A fill that hasn't
+finished is left out of it.
 
 ## Renaming someone
 1. Save and quit.
@@ -138,6 +139,9 @@ that the program never stops with an error.
 - It's flagged for a run exactly when it comes after the limit on days or on nights in a row,
   whichever month the run began in. So every run that's over a limit has a flag.
 - The text of its cell has the marks for those flags, except that `*` hides `+` and `!` hides `>`.
+- There's a report of later months exactly when a shift after the month on show has one of those
+  flags. They're counted exactly, and the earliest is found, with a tie going to the higher row. The
+  report's wording, and that it's on the screen, are only tested.
 
 **Cover**
 - Everyone on a shift is counted, unless it falls on their leave or overlaps an earlier one of theirs.
@@ -176,6 +180,9 @@ that the program never stops with an error.
 - Taking in new leave gives each row the leave that was read for it, and closes any list that's open.
   It changes no shift, nothing that can be undone, and not whether the rota is unsaved. Nothing else
   changes the leave, so undo never brings back the old.
+- A new reason why nobody can be suggested becomes a warning, and nothing that a key goes on to do to
+  the rota replaces it. The text of the notices has all of it, and then the key's own message. It's
+  only tested that they're on the screen, and that they stay until the next key.
 - Each file is written whole or not at all, taking Stet's library as given. A save writes several, so
   one that fails may have written rota.json and only some of the calendars.
 
@@ -184,7 +191,7 @@ that the program never stops with an error.
   the order of each list. Its generated rotas have three skills, chains of colleagues, spells of
   leave, both changes of the clocks and a new year. That skills rank in the order of cover.csv is
   tested on examples. Two stray quote marks are tried in every pair of cells on different rows of a
-  small example of each file.
+  small example of each file. Repeated headings are tried in every mix of four columns.
 - **How good a fill is.** The sample's February, March and October have to be filled in full, with
   everyone on half of their hours or more, 8 nights at most and a free weekend, and with 30 lone days
   at most. That no added shift is spare is tested against the slow model, and on generated months.
@@ -192,14 +199,18 @@ that the program never stops with an error.
   takes under 2 seconds for the sample, and under 10 for ten times that.
 - **Changes to the files while the program is open.** That each key sees them, and that nobody is
   suggested while one has a mistake or needs a restart, is tested on generated changes and keys.
+  Every key is tried with a warning, on the grid and in each box, in three sizes of window. That
+  includes "save and quit", which has to stay open.
 - **Times that the clocks skip,** and that every minute of a shift is on a date that's checked for
   leave. That's tried in four zones, of which three change their clocks at midnight.
 - **The screen and the keys:** which key does what, which day Backspace clears, which gaps the cursor
   selects, the footer's sums, the reasons why someone is ruled out, the length that's given for a
   run, and where everything is drawn. That a box takes exactly what was typed, and which codes a
-  pattern puts in its days, are tested on generated keys.
+  pattern puts in its days, are tested on generated keys. So is what's said of later months, which is
+  compared with their cells.
 - **The notices at the start,** of shifts that aren't counted, unsaved work, calendars that are out of
-  date and skills that don't match, on generated folders.
+  date and skills that don't match, on generated folders. The one of a missing rota.json is compared
+  with what a save really replaces, for every mix of six files in calendars/.
 - **The calendars, and that a rota comes back as it was saved.** Both are compared with a table of
   days after generated edits, saves and changes of staff. A script also checks ten years of the
   built program's calendars against the C library's times.
@@ -208,3 +219,6 @@ that the program never stops with an error.
   flag, shortage, list or fill changes, are tested on examples. A script renames everyone in the built
   program, with ten years of shifts.
 - **Saving,** through kills, power cuts, a full disk and two copies that save at once.
+- **Closing the window while the program is busy.** A script does that to the built program during a
+  fill for 1,000 people, with and without keys waiting, and tries each of the four signals.
+  slow/close_while_drawing.py, which is run by hand, closes it while a list for 10,000 is being drawn.
