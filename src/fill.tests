@@ -1,18 +1,17 @@
-import ./helpers { day }
-import ./inputs
-import ./pattern
-import ./rota { Workplace }
+import ./helpers { codes, day }
 import ./runs { RunLimits }
 import ./staffing
 import ./shifts { Shift }
 
 // A workplace with the sample's shifts, and these rows in staff.csv and cover.csv.
 fn ward(staff: Str, cover: Str) -> Rota {
-  Rota.new(Workplace {
-    people: inputs.read_staff("name,skills,hours,per\n{staff}"),
-    timetable: helpers.timetable(helpers.sample_shifts),
-    requirements: inputs.read_cover("shift,skill,needed,days\n{cover}"),
-  })
+  Rota.new(
+    helpers.workplace_from(
+      "name,skills,hours,per\n{staff}",
+      "shift,skill,needed,days\n{cover}",
+      shifts: helpers.sample_shifts,
+    )
+  )
 }
 
 // Fills from the date, and returns the notice.
@@ -20,11 +19,6 @@ fn fill_from(edit plan: Rota, date: Str = "2027-02-01") -> Text {
   (filled, undo) = rest_of_month(plan, day(date))
   plan = filled
   report(plan, day(date), undo.size)
-}
-
-// Returns one person's month, with a character for each day.
-fn codes(plan: Rota, row: Size, first: Str = "2027-02-01") -> Text {
-  dates.to_month_end(day(first)).map(date => "{pattern.code(plan.shift_on(row, date))}").join("")
 }
 
 test "one nurse is given all of her hours, and never more than 6 days in a row" {
@@ -72,8 +66,9 @@ test "the first and the last month that can be planned can be filled" {
   expect fill_from(edit plan, first).starts_with("Added 25 shifts. 6 posts are unfilled")
 }
 
-// The standard that the owner set for the sample's February.
-fn check_standard(plan: Rota, first: Str) {
+// A month is fit to hand out if nothing is flagged and it has 30 lone days at most, and everyone
+// has half of their hours or more, 8 nights at most and a free weekend.
+fn check_fit_to_hand_out(plan: Rota, first: Str) {
   days = dates.to_month_end(day(first))
   var lone_days = 0
   for row, worker in plan.workers {
@@ -81,7 +76,7 @@ fn check_standard(plan: Rota, first: Str) {
     contracted = contract.minutes * if contract.per is :week { 4 } else { 1 }
     expect 2 * worker.diary.duties.sum(duty => duty.minutes()) >= contracted
 
-    month = codes(plan, row, first)
+    month = codes(plan, row, day(first))
     expect month.count("N") <= 8
     expect days.any(date => date.weekday() == 6 and month[date.day - 1..].starts_with(".."))
     lone_days += month.split('.').list().count(block => block.size == 1)
@@ -99,7 +94,7 @@ test "the sample's month is fit to hand out, and so are those in which the clock
   first = each("2027-02-01", "2027-03-01", "2027-10-01")
   var plan = Rota.new(helpers.sample())
   expect fill_from(edit plan, first).contains("No post is unfilled")
-  check_standard(plan, first)
+  check_fit_to_hand_out(plan, first)
 }
 
 test "weekly and monthly contracts get like shares, counting the shifts that were there" {

@@ -74,7 +74,7 @@ test "a shift that's flagged still counts towards a run" {
   expect reasons(plan, "2027-02-13", :night) == [(ann, nights(5))]
 }
 
-test "the older reasons come before a long run" {
+test "a short rest or too many hours is given as the reason before a long run" {
   var plan = empty_rota()
   plan.run_limits.days = 3
   for date in day("2027-02-01").through(day("2027-02-03")) {

@@ -3,7 +3,8 @@ import time { Date }
 import zone
 import ./dates { Day }
 import ./inputs
-import ./rota { Workplace }
+import ./pattern
+import ./rota { Rota, Workplace }
 import ./shifts { Timetable }
 
 pub const staff_csv = """
@@ -44,11 +45,19 @@ pub fn timetable(text: Str = shifts_csv) -> Timetable {
   Timetable { times: inputs.read_shifts(text), zone: london }
 }
 
-pub fn workplace() -> Workplace {
-  var people = inputs.read_staff(staff_csv)
-  inputs.add_leave(edit people, leave_csv)
-  Workplace { people, timetable: timetable(), requirements: inputs.read_cover(cover_csv) }
+// Takes the contents of the four files.
+pub fn workplace_from(
+  staff: Str,
+  cover: Str,
+  leave: Str = "name,from,to",
+  shifts: Str = shifts_csv,
+) -> Workplace {
+  var people = inputs.read_staff(staff)
+  inputs.add_leave(edit people, leave)
+  Workplace { people, timetable: timetable(shifts), requirements: inputs.read_cover(cover) }
 }
+
+pub fn workplace() -> Workplace { workplace_from(staff_csv, cover_csv, leave_csv) }
 
 pub const sample_staff: Str = embed "../sample/staff.csv"
 pub const sample_leave: Str = embed "../sample/leave.csv"
@@ -57,13 +66,7 @@ pub const sample_shifts: Str = embed "../sample/shifts.csv"
 
 // The ward of twenty in sample/.
 pub fn sample() -> Workplace {
-  var people = inputs.read_staff(sample_staff)
-  inputs.add_leave(edit people, sample_leave)
-  Workplace {
-    people,
-    timetable: timetable(sample_shifts),
-    requirements: inputs.read_cover(sample_cover),
-  }
+  workplace_from(sample_staff, sample_cover, sample_leave, sample_shifts)
 }
 
 // Returns its staff.csv with one person's name changed, and a `formerly` column.
@@ -87,3 +90,8 @@ pub const carmen = 2
 pub const grace = 6
 
 pub fn day(text: Str) -> Day { Date.parse(text) else panic("{text} isn't a date") }
+
+// Returns one person's shifts in the month that has `date`, with a character for each day.
+pub fn codes(plan: Rota, row: Size, date: Day = day("2027-02-01")) -> Text {
+  dates.days_of(date.year_month()).map(one => "{pattern.code(plan.shift_on(row, one))}").join("")
+}

@@ -351,7 +351,7 @@ table Key | bytes: Str {
   save    | "s"
 }
 
-// What the ticket says the program holds, with the cursor on the nurses' shortage on 1 February.
+// What the program should hold, with the cursor on the nurses' shortage on 1 February.
 data Model {
   folder: Folder,
   is_away: [Bool; 3],

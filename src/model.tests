@@ -6,8 +6,7 @@ import ./draft { Draft, Seat }
 import ./fill
 import ./gaps { Effect }
 import ./helpers
-import ./inputs
-import ./rota { Rota, Workplace }
+import ./rota { Rota }
 import ./runs { Kind, LongRun, RunLimits }
 import ./shifts { Shift }
 
@@ -210,10 +209,7 @@ fn World.rota(self) -> Rota {
     times.add("\n{shift.name},{start}:00,{end},")
   }
 
-  var people = inputs.read_staff(staff)
-  inputs.add_leave(edit people, leave)
-  requirements = inputs.read_cover(cover)
-  var plan = Rota.new(Workplace { people, timetable: helpers.timetable(times), requirements })
+  var plan = Rota.new(helpers.workplace_from(staff, cover, leave, times))
   plan.min_rest = @min_rest
   plan.run_limits = RunLimits { days: @most_days, nights: @most_nights }
   for row, member in @members {

@@ -45,7 +45,7 @@ pub fn RunLimits.words(self) -> Text {
     .join(", ")
 }
 
-// The rules in the ticket's words. Only claims use these, and they give each date by its number.
+// What the limits mean. Only claims use these, and they give each date by its number.
 
 spec fn works_on(duties: [Duty], kind: Kind, day: Int) -> Bool {
   any duty in duties { duty.day.day_number() == day and kind.counts(duty.shift) }

@@ -3,9 +3,8 @@ import time
 import ./dates
 import ./helpers { day }
 import ./hours
-import ./inputs
 import ./pattern
-import ./rota { Rota, Workplace }
+import ./rota { Rota }
 
 const up = "\x1b[A"
 const down = "\x1b[B"
@@ -22,9 +21,12 @@ const end = "\x1b[F"
 // Each key finds `news` in the files.
 type Screen { app: App, session: ui.Session, news: News = News {} }
 
-fn Screen.new(size: (Int, Int) = (120, 24)) -> Screen {
-  app = App.new(Rota.new(helpers.workplace()), day("2027-02-01"))
-  Screen { app, session: ui.Session.new(size) }
+fn Screen.new(
+  size: (Int, Int) = (120, 24),
+  take plan: Rota = Rota.new(helpers.workplace()),
+  cursor: Str = "2027-02-01",
+) -> Screen {
+  Screen { app: App.new(plan, day(cursor)), session: ui.Session.new(size) }
 }
 
 // Types the keys, and returns the text that's then on the screen.
@@ -73,8 +75,7 @@ test "a narrow screen scrolls to the cursor" {
 test "a long name is shown whole if there's room" {
   var workplace = helpers.workplace()
   workplace.people[0].name = "Anastasia Featherstonehaugh"
-  var screen = Screen((140, 24))
-  screen.app = App.new(Rota.new(workplace), day("2027-02-01"))
+  var screen = Screen((140, 24), Rota.new(workplace))
   expect screen.press("").lines()[2].starts_with("Anastasia Featherstonehaugh  ·")
   screen.session.resize((80, 24))
   expect screen.press("").lines()[2].starts_with("Anastasia Fe…  ·")
@@ -103,12 +104,12 @@ const grid_keys = ["e", ".", "u", left, right, home, end, up, down, "\t", "[", "
 fn Screen.cursor(self) -> (Size, time.Date) { (@app.row, @app.day) }
 
 test "Backspace clears the code just typed, or else the month's day before, and nothing else" {
-  var plan = Rota.new(helpers.workplace()), screen = Screen((80, 24))
+  var plan = Rota.new(helpers.workplace())
   for row in 0..plan.workers.size {
     for date in five_weeks() { plan.set(row, date, :night) }
   }
 
-  screen.app = App.new(plan, day(each("2027-02-01", "2027-02-28")))
+  var screen = Screen((80, 24), plan, cursor: each("2027-02-01", "2027-02-28"))
   var typed_at: (Size, time.Date)? = none
   for key in [each(grid_keys), each(grid_keys)] {
     is_typed = key is "e" | "." and screen.app.line() is :person(_)
@@ -185,9 +186,9 @@ test "a run that began in another month and year is flagged" {
 }
 
 test "a short rest hides a long run's mark, but the details give every rule that's broken" {
-  var workplace = helpers.workplace(), screen = Screen((80, 24))
+  var workplace = helpers.workplace()
   workplace.people[helpers.ann].contract.minutes = 40 * 60
-  screen.app = App.new(Rota.new(workplace), day("2027-02-04"))
+  var screen = Screen((80, 24), Rota.new(workplace), cursor: "2027-02-04")
   text = screen.press("nnnnnnne{left}{left}")
   expect text.lines()[2].contains(" N  N  N  N  N>*N>*N!*E!")
   expect text.contains("* This shift falls on leave. + 64h of 40h this month.")
@@ -251,11 +252,9 @@ test "a shift that's covered has no list" {
 fn list_of_nurses(free: [Text], away: [Text], size: (Int, Int) = (80, 24)) -> Screen {
   staff = (away + free).map(name => "\n{name},nurse,160,month").join("")
   leave = away.map(name => "\n{name},2027-02-01,").join("")
-  var people = inputs.read_staff("name,skills,hours,per{staff}"), screen = Screen(size)
-  inputs.add_leave(edit people, "name,from,to{leave}")
-  requirements = inputs.read_cover("shift,skill,needed,days\nearly,nurse,1,")
-  plan = Rota.new(Workplace { people, timetable: helpers.timetable(), requirements })
-  screen.app = App.new(plan, day("2027-02-01"))
+  cover = "shift,skill,needed,days\nearly,nurse,1,"
+  workplace = helpers.workplace_from("name,skills,hours,per{staff}", cover, "name,from,to{leave}")
+  var screen = Screen(size, Rota.new(workplace))
   _ = screen.press("\t\r")
   screen
 }
@@ -298,11 +297,7 @@ test "every reason and name in the list can be reached, and Enter gives the shif
 }
 
 // Returns one person's month, with a character for each day.
-fn Screen.codes(self, row: Size) -> Text {
-  dates.days_of(@app.day.year_month())
-    .map(date => "{pattern.code(@app.rota.shift_on(row, date))}")
-    .join("")
-}
+fn Screen.codes(self, row: Size) -> Text { helpers.codes(@app.rota, row, @app.day) }
 
 test "p and Enter repeat the week at the cursor" {
   var screen = Screen()
@@ -348,8 +343,7 @@ test "u undoes a whole pattern, and goes back to where it was" {
 
 // Opens the sample's February, on one person's 1st.
 fn sample_screen(row: Size) -> Screen {
-  var screen = Screen((125, 35))
-  screen.app = App.new(Rota.new(helpers.sample()), day("2027-02-01"))
+  var screen = Screen((125, 35), Rota.new(helpers.sample()))
   _ = screen.press(down.repeat(row))
   screen
 }
@@ -633,9 +627,9 @@ test "a box shows and takes exactly what was typed, whatever the rota holds" (
   held: [Shift?; 35],
   visits: List<Visit>,
 ) {
-  var plan = Rota.new(helpers.workplace()), screen = Screen((80, 24))
+  var plan = Rota.new(helpers.workplace())
   for at, date in five_weeks() { plan.set(helpers.ann, date, held[at]) }
-  screen.app = App.new(plan, day("2027-02-01"))
+  var screen = Screen((80, 24), plan)
   var expected = screen.outcome()
   for visit in visits.first_items(4) {
     check_visit(edit screen, edit expected, visit)
@@ -770,7 +764,6 @@ test "the screen tells of flagged shifts in later months exactly when there are 
   is_wide: Bool,
 ) {
   var plan = Rota.new(helpers.workplace())
-  var screen = Screen(if is_wide { (125, 35) } else { (80, 20) })
   winter = day("2026-12-20").through(day("2027-03-31"))
   for block in blocks {
     for date in winter[block.start..block.start + block.length] {
@@ -778,7 +771,7 @@ test "the screen tells of flagged shifts in later months exactly when there are 
     }
   }
 
-  screen.app = App.new(plan, day("2026-12-31"))
+  var screen = Screen(if is_wide { (125, 35) } else { (80, 20) }, plan, cursor: "2026-12-31")
   for keys in [""]
       + choices.map(choice => later_keys[choice % later_keys.size])
       + ["?", escape, "\r"] {
@@ -790,12 +783,12 @@ test "the screen tells of flagged shifts in later months exactly when there are 
 }
 
 test "125 by 35 shows the sample's whole month, however much is flagged later" {
-  var plan = Rota.new(helpers.sample()), screen = Screen((125, 35))
+  var plan = Rota.new(helpers.sample())
   for row in 0..20 {
     for date in day("2027-03-10").through(day("2027-04-30")) { plan.set(row, date, :early) }
   }
 
-  screen.app = App.new(plan, day("2027-01-01"))
+  var screen = Screen((125, 35), plan, cursor: "2027-01-01")
   for keys in ["r17\r", "d0 0\r", left] {
     shown = screen.press(keys)
     expect shown.contains("1,040 later shifts are flagged. First: Amara Okafor, Wed 10 Mar 2027")
@@ -806,10 +799,10 @@ test "125 by 35 shows the sample's whole month, however much is flagged later" {
 }
 
 test "a long name or a narrow window cuts off nothing that's said of later flags" {
-  var workplace = helpers.workplace(), screen = Screen((each(40, 80, 125), 24))
+  var workplace = helpers.workplace()
   name = "Anastasia Wilhelmina Featherstonehaugh Cholmondeley"
   workplace.people[helpers.ann].name = name
-  screen.app = App.new(Rota.new(workplace), day("2027-02-10"))
+  var screen = Screen((each(40, 80, 125), 24), Rota.new(workplace), cursor: "2027-02-10")
   expect screen.press("e[")
     .words()
     .list()
