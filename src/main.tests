@@ -6,34 +6,92 @@ import server/scenarios {
 }
 import ./helpers
 import ./saved
+import ./tests/keyboard { down, end, escape, home, left, page_down, right }
 
-fn write_workplace() {
+// Runs a scene on a machine with an empty disk, whose clocks are on UTC.
+pub fn on_machine(scene: fn()) { scenarios.run(main, autostart: false, scene) }
+
+pub fn in_london(scene: fn()) {
+  scenarios.run(main, autostart: false, settings: ["TZ=GMT0BST,M3.5.0/1,M10.5.0"], scene)
+}
+
+pub fn write_workplace() {
   write_file("ward/staff.csv", helpers.staff_csv)
   write_file("ward/leave.csv", helpers.leave_csv)
   write_file("ward/cover.csv", helpers.cover_csv)
   write_file("ward/shifts.csv", helpers.shifts_csv)
 }
 
-fn screen(program: HostProcess) -> Text {
+pub fn write_sample() {
+  write_file("ward/staff.csv", helpers.sample_staff)
+  write_file("ward/leave.csv", helpers.sample_leave)
+  write_file("ward/cover.csv", helpers.sample_cover)
+  write_file("ward/shifts.csv", helpers.sample_shifts)
+}
+
+pub fn add_row(name: Str, row: Str) {
+  contents = read_file("ward/{name}") else panic("{name} has been written")
+  write_file("ward/{name}", "{contents}{row}\n")
+}
+
+pub fn remove_file(name: Str) {
+  scenarios.main_host()
+    .edit_disk(disk => { expect disk.files.swap_remove("ward/{name}") is not none })
+}
+
+pub fn events_of(name: Str) -> Int? {
+  (try read_file("ward/calendars/{name}.ics")).count("BEGIN:VEVENT")
+}
+
+pub fn calendar_of(name: Str) -> Text? { read_file("ward/calendars/{name}.ics") }
+
+pub fn screen_of(program: HostProcess) -> Text {
   var pane = tui.Pane.new(80, 24, 0)
   _ = pane.push(program.terminal_output().bytes)
   pane.frame(0).text()
 }
 
 // Types the keys, and waits for the screen to show the text.
-fn press(program: HostProcess, keys: Str, expected: Str) {
+pub fn press(program: HostProcess, keys: Str, expected: Str) {
   program.type_text(keys)
-  expect becomes_true(5s, () => screen(program).contains(expected))
+  expect becomes_true(5s, () => screen_of(program).contains(expected))
 }
 
-fn start() -> HostProcess {
+// Types the keys, and returns the screen once it has settled.
+pub fn screen_after(program: HostProcess, keys: Str) -> Text {
+  program.type_text(keys)
+  scenarios.wait(200ms)
+  screen_of(program)
+}
+
+pub fn start() -> HostProcess {
   program = start_command("ward 2027-02", has_terminal: true)
   press(program, "", "February 2027")
   program
 }
 
+// Starts the program, and returns whether it has a notice in place of the keys.
+pub fn starts_with_notice() -> Bool { not screen_of(start()).contains("? help  q quit") }
+
+// Starts the program, types the keys, saves and quits.
+pub fn save_after(keys: Str) {
+  program = start()
+  press(program, keys + "s", "Saved")
+  program.type_text("q")
+  expect program.wait_for_exit(5s) == 0
+}
+
+// Returns the names that a list of the sample's people offers, in order.
+pub fn listed(shown: Str) -> List<Text> {
+  shown.lines()
+    .filter(line => line.contains("│") and line.contains("h this ") and not line.contains("would"))
+    .map(line => line.split_text("│").list()[1].words().list()[..2].join(" "))
+}
+
+pub const list_title = "Who could fill"
+
 test "it shows the month, and q quits" with scenarios {
-  scenarios.run(main, autostart: false, () => {
+  on_machine(() => {
     write_workplace()
     program = start()
     program.type_text("q")
@@ -42,7 +100,7 @@ test "it shows the month, and q quits" with scenarios {
 }
 
 test "it says what stops it from starting" with scenarios {
-  scenarios.run(main, autostart: false, () => {
+  on_machine(() => {
     missing = run_command("ward")
     expect missing.exit_code == 1 and missing.stderr.contains("staff.csv")
 
@@ -61,28 +119,24 @@ fn anns_shifts(name: Str = "rota.json") -> Text? {
 }
 
 test "the shifts and the minimum rest are there the next time" with scenarios {
-  scenarios.run(main, autostart: false, () => {
+  on_machine(() => {
     write_workplace()
     first = start()
     first.type_text("lenr7:30\rqs")
     expect first.wait_for_exit(5s) == 0
     scenarios.power_loss()
     second = start()
-    expect screen(second).contains("Rest 7h 30m") and screen(second).contains("·  L  E  N  ·")
+    expect screen_of(second).contains("Rest 7h 30m") and screen_of(second).contains("·  L  E  N  ·")
     second.type_text("eqd")
     expect second.wait_for_exit(5s) == 0 and anns_shifts() == "LEN"
   })
 }
 
-fn events_of(name: Str) -> Int? {
-  (try read_file("ward/calendars/{name}.ics")).count("BEGIN:VEVENT")
-}
-
 test "each save writes everyone's calendar, with every month's shifts" with scenarios {
-  scenarios.run(main, autostart: false, () => {
+  on_machine(() => {
     write_workplace()
     program = start()
-    press(program, "e]l\x1b[Bns", "Saved")
+    press(program, "e]l{down}ns", "Saved")
     expect events_of("Ann") == 2 and events_of("Bo") == 1 and events_of("Di") == 0
     program.type_text("uqs")
     expect program.wait_for_exit(5s) == 0 and events_of("Ann") == 2 and events_of("Bo") == 0
@@ -90,7 +144,7 @@ test "each save writes everyone's calendar, with every month's shifts" with scen
 }
 
 test "a change of case in staff.csv leaves no calendar with old shifts" with scenarios {
-  scenarios.run(main, autostart: false, () => {
+  on_machine(() => {
     write_workplace()
     press(start(), "ns", "Saved")
     write_file("ward/staff.csv", helpers.staff_csv.replace("Ann", "ANN"))
@@ -100,7 +154,7 @@ test "a change of case in staff.csv leaves no calendar with old shifts" with sce
 }
 
 test "a calendar that can't be saved is reported, and the rest are saved" with scenarios {
-  scenarios.run(main, autostart: false, () => {
+  on_machine(() => {
     write_workplace()
     write_file("ward/calendars/Ann.ics/in the way", "")
     press(start(), "eqs", "The rota is saved, but not every calendar")
@@ -109,7 +163,7 @@ test "a calendar that can't be saved is reported, and the rest are saved" with s
 }
 
 test "a damaged rota.json is left alone" with scenarios {
-  scenarios.run(main, autostart: false, () => {
+  on_machine(() => {
     write_workplace()
     write_file("ward/rota.json", "shopping list")
     refused = run_command("ward", has_terminal: true)
@@ -118,7 +172,7 @@ test "a damaged rota.json is left alone" with scenarios {
 }
 
 test "a save that fails says so, doesn't quit and can be tried again" with scenarios {
-  scenarios.run(main, autostart: false, () => {
+  on_machine(() => {
     write_workplace()
     program = start()
     press(program, "es", "Saved")
@@ -132,26 +186,29 @@ test "a save that fails says so, doesn't quit and can be tried again" with scena
 }
 
 test "when two people save at once, one is told, and neither's work is lost" with scenarios {
-  scenarios.run(main, autostart: false, () => {
+  on_machine(() => {
     write_workplace()
     programs = [start(), start()]
     programs[0].type_text("es")
     programs[1].type_text("ns")
-    expect becomes_true(5s, () => programs.any(program => screen(program).contains("Someone else")))
+    expect becomes_true(
+      5s,
+      () => programs.any(program => screen_of(program).contains("Someone else")),
+    )
     expect (anns_shifts(), anns_shifts("unsaved-1.json")) is (some("E"), some("N"))
       | (some("N"), some("E"))
   })
 }
 
 test "unsaved work is set aside after Ctrl-C or a signal" with scenarios {
-  scenarios.run(main, autostart: false, () => {
+  on_machine(() => {
     write_workplace()
     first = start()
     first.type_text("e\x03")
     expect first.wait_for_exit(5s) == 130
 
     second = start()
-    expect screen(second).contains("unsaved-1.json has unsaved work")
+    expect screen_of(second).contains("unsaved-1.json has unsaved work")
     press(second, "n", "Unsaved")
     second.signal(each(:term, :hup))
     expect second.wait_for_exit(10s) is not none and read_file("ward/rota.json") is none
@@ -160,22 +217,22 @@ test "unsaved work is set aside after Ctrl-C or a signal" with scenarios {
 }
 
 test "shifts that aren't counted are pointed out, even if there's unsaved work too" with scenarios {
-  scenarios.run(main, autostart: false, () => {
+  on_machine(() => {
     write_workplace()
     first = start()
-    press(first, "\x1b[Bns", "Saved")
+    press(first, "{down}ns", "Saved")
     first.type_text("e\x03")
     expect first.wait_for_exit(5s) == 130
 
     write_file("ward/staff.csv", helpers.staff_csv.replace("Bo,", "Bob,"))
-    shown = screen(start())
+    shown = screen_of(start())
     expect shown.contains("their shifts aren't counted: Bo") and shown.contains("unsaved-1.json")
   })
 }
 
 test "the start offers the latest unsaved work, and says what using it would replace"
     with scenarios {
-  scenarios.run(main, autostart: false, () => {
+  on_machine(() => {
     write_workplace()
     (first, second) = (start(), start())
     press(first, "es", "Saved")
@@ -183,14 +240,14 @@ test "the start offers the latest unsaved work, and says what using it would rep
     press(second, "ns", "yours is in unsaved-2.json")
     expect anns_shifts("unsaved-2.json") == "NN"
 
-    shown = screen(start())
+    shown = screen_of(start())
     expect shown.contains("unsaved-2.json has unsaved work")
     expect shown.contains("That replaces the saved rota")
   })
 }
 
 test "a kill, a power cut or a failing disk leaves the old rota or the new one" with scenarios {
-  scenarios.run(main, autostart: false, () => {
+  on_machine(() => {
     write_workplace()
     first = start()
     first.type_text("eqs")
@@ -209,43 +266,8 @@ test "a kill, a power cut or a failing disk leaves the old rota or the new one" 
   })
 }
 
-fn write_sample() {
-  write_file("ward/staff.csv", helpers.sample_staff)
-  write_file("ward/leave.csv", helpers.sample_leave)
-  write_file("ward/cover.csv", helpers.sample_cover)
-  write_file("ward/shifts.csv", helpers.sample_shifts)
-}
-
-fn add_row(name: Str, row: Str) {
-  contents = read_file("ward/{name}") else panic("{name} has been written")
-  write_file("ward/{name}", "{contents}{row}\n")
-}
-
-// Types the keys, and returns the screen once it has settled.
-fn screen_after(program: HostProcess, keys: Str) -> Text {
-  program.type_text(keys)
-  scenarios.wait(200ms)
-  screen(program)
-}
-
-const down = "\x1b[B"
-const left = "\x1b[D"
-const right = "\x1b[C"
-const end = "\x1b[F"
-const page_down = "\x1b[6~"
-const escape = "\x1b"
-const london = "TZ=GMT0BST,M3.5.0/1,M10.5.0"
-const list_title = "Who could fill"
-
-// Returns the names that a list of the sample's people offers, in order.
-fn listed(shown: Str) -> List<Text> {
-  shown.lines()
-    .filter(line => line.contains("│") and line.contains("h this ") and not line.contains("would"))
-    .map(line => line.split_text("│").list()[1].words().list()[..2].join(" "))
-}
-
 test "leave that's added while the program is open is seen by the next key" with scenarios {
-  scenarios.run(main, autostart: false, () => {
+  on_machine(() => {
     write_sample()
     program = start()
     press(program, "{down}e", "Unsaved")
@@ -265,7 +287,7 @@ test "leave that's added while the program is open is seen by the next key" with
 }
 
 test "a list that was open when the leave changed gives nobody a shift" with scenarios {
-  scenarios.run(main, autostart: false, () => {
+  on_machine(() => {
     write_sample()
     program = start()
     press(program, "\r", "Enter gives the shift to Amara Okafor.")
@@ -279,7 +301,7 @@ test "a list that was open when the leave changed gives nobody a shift" with sce
 }
 
 test "no list opens while leave.csv has a mistake, and the last good leave stays" with scenarios {
-  scenarios.run(main, autostart: false, () => {
+  on_machine(() => {
     write_sample()
     program = start()
     add_row("leave.csv", "Nobody Known,2027-02-01,")
@@ -295,7 +317,7 @@ test "no list opens while leave.csv has a mistake, and the last good leave stays
 }
 
 test "no list opens once staff.csv has changed, until a restart" with scenarios {
-  scenarios.run(main, autostart: false, () => {
+  on_machine(() => {
     write_sample()
     program = start()
     write_file("ward/staff.csv", helpers.sample_staff)
@@ -345,8 +367,8 @@ fn Folder.write(self) {
 
 table Key | bytes: Str {
   enter   | "\r"
-  escape  | "\x1b"
-  home    | "\x1b[H"
+  escape  | keyboard.escape
+  home    | keyboard.home
   undo    | "u"
   save    | "s"
 }
@@ -412,7 +434,7 @@ type Steps = List<(Folder?, Key)> where it.size <= 12
 test "whatever happens to the files between keys, only those free in them now are offered" (
   steps: Steps,
 ) with scenarios {
-  scenarios.run(main, autostart: false, () => {
+  on_machine(() => {
     var folder = Folder { is_away: [false; 3], fault: none }
     var model = Model { folder, is_away: folder.is_away }
     folder.write()
@@ -445,7 +467,7 @@ test "whatever happens to the files between keys, only those free in them now ar
 }
 
 test "a pattern keeps clear of leave that was added while its box was open" with scenarios {
-  scenarios.run(main, autostart: false, () => {
+  on_machine(() => {
     write_sample()
     program = start()
     press(program, "{down}pe", "Repeat from")
@@ -457,7 +479,7 @@ test "a pattern keeps clear of leave that was added while its box was open" with
 }
 
 test "Enter says what the start would of leave.csv, even if staff.csv has changed" with scenarios {
-  scenarios.run(main, autostart: false, () => {
+  on_machine(() => {
     write_sample()
     program = start()
     add_row("staff.csv", "Tom New,nurse,168,month")
@@ -471,7 +493,7 @@ test "Enter says what the start would of leave.csv, even if staff.csv has change
 }
 
 test "Ctrl-C still stops the program when it finds that a list is out of date" with scenarios {
-  scenarios.run(main, autostart: false, () => {
+  on_machine(() => {
     write_sample()
     program = start()
     press(program, "\r", list_title)
@@ -483,7 +505,7 @@ test "Ctrl-C still stops the program when it finds that a list is out of date" w
 
 test "the notice of new leave can be seen when Enter opens a list as tall as the window"
     with scenarios {
-  scenarios.run(main, autostart: false, () => {
+  on_machine(() => {
     write_sample()
     for number in 0..20 { add_row("staff.csv", "Away {number},senior,168,month") }
     program = start()
@@ -494,7 +516,7 @@ test "the notice of new leave can be seen when Enter opens a list as tall as the
 }
 
 test "ditto marks in a notes column are refused, and lose no leave" with scenarios {
-  scenarios.run(main, autostart: false, () => {
+  on_machine(() => {
     write_sample()
     dittos = """
       name,from,to,notes
@@ -508,18 +530,15 @@ test "ditto marks in a notes column are refused, and lose no leave" with scenari
     expect refused.stderr.contains("stray quote mark")
 
     write_file("ward/leave.csv", dittos.replace("\"", "\"annual, agreed\""))
-    shown = screen(start())
+    shown = screen_of(start())
     expect shown.contains("Amara Okafor   · {"~~~".repeat(7)} · ")
     expect shown.contains("Grace Liu     {" · ".repeat(8)}~~~ · ")
     expect shown.contains("Hugo Martin   {" · ".repeat(12)}~~~ · ")
   })
 }
 
-// Starts the program, and returns whether it has a notice in place of the keys.
-fn starts_with_notice() -> Bool { not screen(start()).contains("? help  q quit") }
-
 test "the start says when the calendars are out of date, and s rewrites them" with scenarios {
-  scenarios.run(main, autostart: false, settings: [london], () => {
+  in_london(() => {
     write_sample()
     first = start()
     first.type_text("eelqs")
@@ -529,7 +548,7 @@ test "the start says when the calendars are out of date, and s rewrites them" wi
     amaras = "ward/calendars/Amara Okafor.ics"
     stale = read_file(amaras)
     second = start()
-    expect screen(second).contains("The calendars are out of date. Press s to rewrite them.")
+    expect screen_of(second).contains("The calendars are out of date. Press s to rewrite them.")
     expect read_file(amaras) == stale
 
     press(second, "s", "Saved")
@@ -539,27 +558,27 @@ test "the start says when the calendars are out of date, and s rewrites them" wi
     expect not starts_with_notice()
 
     remove_file("calendars/Ben Whitlock.ics")
-    expect screen(start()).contains("The calendars are out of date.")
+    expect screen_of(start()).contains("The calendars are out of date.")
   })
 }
 
 test "the start names a skill that's never needed, and one that nobody has" with scenarios {
-  scenarios.run(main, autostart: false, () => {
+  on_machine(() => {
     write_sample()
     expect not starts_with_notice()
 
     write_file("ward/staff.csv", helpers.sample_staff.replace("Grace Liu,nurse", "Grace Liu,nruse"))
     add_row("cover.csv", "night,midwife,1,")
     program = start()
-    expect screen(program).contains(`cover.csv never names "nruse" (Grace Liu).`)
-    expect screen(program).contains(`Nobody has "midwife", which cover.csv needs.`)
+    expect screen_of(program).contains(`cover.csv never names "nruse" (Grace Liu).`)
+    expect screen_of(program).contains(`Nobody has "midwife", which cover.csv needs.`)
     press(program, "e", "Amara Okafor   ·  E ")
   })
 }
 
 test "however many skills there are to name, all can be read, and the grid stays usable"
     with scenarios {
-  scenarios.run(main, autostart: false, () => {
+  on_machine(() => {
     write_sample()
     count = each(1, 15, 100)
     for number in 0..count {
@@ -586,24 +605,24 @@ test "however many skills there are to name, all can be read, and the grid stays
 }
 
 test "the limits on shifts in a row are there the next time" with scenarios {
-  scenarios.run(main, autostart: false, settings: [london], () => {
+  in_london(() => {
     write_sample()
     first = start()
     first.type_text("{down}eeeeeeeed7 4\rqs")
     expect first.wait_for_exit(5s) == 0
-    shown = screen(start())
+    shown = screen_of(start())
     expect shown.contains("Ben Whitlock   ·  E  E  E  E  E  E  E  E> · ")
     expect shown.contains("Limits in a row: 7 days, 4 nights")
   })
 }
 
 test "a rota from before there were limits opens with 6 and 4, and as it was saved" with scenarios {
-  scenarios.run(main, autostart: false, settings: [london], () => {
+  in_london(() => {
     write_sample()
     press(start(), "{down}nnnnns", "Saved")
     older = `{"min_rest_minutes":660,"people":{"Ben Whitlock":{"2027-02":"NNNNN......................."}}}`
     write_file("ward/rota.json", older)
-    shown = screen(start())
+    shown = screen_of(start())
     expect shown.contains("Limits in a row: 6 days, 4 nights")
     expect shown.contains("Ben Whitlock   ·  N  N  N  N  N> · ")
     expect not shown.contains("Unsaved") and not starts_with_notice()
@@ -611,7 +630,7 @@ test "a rota from before there were limits opens with 6 and 4, and as it was sav
 }
 
 test "f adds nothing while leave.csv has a mistake, and then goes by the new leave" with scenarios {
-  scenarios.run(main, autostart: false, settings: [london], () => {
+  in_london(() => {
     write_sample()
     program = start()
     add_row("leave.csv", "Nobody Known,2027-02-01,")
@@ -627,7 +646,7 @@ test "f adds nothing while leave.csv has a mistake, and then goes by the new lea
 }
 
 test "f adds nothing once a file that's only read at the start has changed" with scenarios {
-  scenarios.run(main, autostart: false, () => {
+  on_machine(() => {
     write_sample()
     program = start()
     name = each("staff.csv", "cover.csv", "shifts.csv")
@@ -639,7 +658,7 @@ test "f adds nothing once a file that's only read at the start has changed" with
 }
 
 test "a line break in an earlier name stops the program from starting" with scenarios {
-  scenarios.run(main, autostart: false, settings: [london], () => {
+  in_london(() => {
     write_sample()
     staff = helpers.sample_renamed("Ben Whitlock", "Ben Whitlock", formerly: "\"Ben\nSmith\"")
     write_file("ward/staff.csv", staff)
@@ -653,13 +672,13 @@ fn rename(before: Str, after: Str) {
 }
 
 test "leave.csv may use either name, at the start and while the program is open" with scenarios {
-  scenarios.run(main, autostart: false, settings: [london], () => {
+  in_london(() => {
     write_sample()
     rename("Grace Liu", "Grace Chen")
     expect not starts_with_notice()
     program = start()
     to_5_feb = "Grace Chen    {"~~~".repeat(6)}"
-    expect screen(program).contains("{to_5_feb}{" · ".repeat(7)}")
+    expect screen_of(program).contains("{to_5_feb}{" · ".repeat(7)}")
 
     add_row("leave.csv", "Grace Chen,2027-02-10,\nGrace Liu,2027-02-11,")
     expect screen_after(program, left).contains("{to_5_feb}{" · ".repeat(4)}~~~~~~ · ")
@@ -668,16 +687,8 @@ test "leave.csv may use either name, at the start and while the program is open"
   })
 }
 
-// Starts the program, types the keys, saves and quits.
-fn save_after(keys: Str) {
-  program = start()
-  press(program, keys + "s", "Saved")
-  program.type_text("q")
-  expect program.wait_for_exit(5s) == 0
-}
-
 test "rest is counted from a shift that was saved under an earlier name" with scenarios {
-  scenarios.run(main, autostart: false, settings: [london], () => {
+  in_london(() => {
     write_sample()
     save_after("{down}[{end}n")
     staff = helpers.sample_renamed("Ben Whitlock", "Ben Hale", formerly: "ben whitlock")
@@ -690,7 +701,7 @@ test "rest is counted from a shift that was saved under an earlier name" with sc
 
 test "two shifts on a day under two names stop the start, until its advice is followed"
     with scenarios {
-  scenarios.run(main, autostart: false, () => {
+  on_machine(() => {
     write_sample()
     save_after("{down}ee.e")
     write_file("ward/staff.csv", helpers.sample_staff.replace("Ben Whitlock", "Ben Hale"))
@@ -704,19 +715,19 @@ test "two shifts on a day under two names stop the start, until its advice is fo
     write_file("ward/staff.csv", helpers.sample_renamed("Ben Whitlock", "Ben Hale", formerly: ""))
     save_after("{down}.")
     rename("Ben Whitlock", "Ben Hale")
-    expect screen(start()).contains("Ben Hale       ·  E  E  L! E! · ")
+    expect screen_of(start()).contains("Ben Hale       ·  E  E  L! E! · ")
   })
 }
 
 test "a filled month is the same after a change of name, and the start gives both names"
     with scenarios {
-  scenarios.run(main, autostart: false, settings: [london], () => {
+  in_london(() => {
     write_sample()
     save_after("f")
     before = start()
     rename("Ben Whitlock", "Ben Hale")
     after = start()
-    shown = screen(after)
+    shown = screen_of(after)
     expect shown.contains("Ben Hale has the shifts that were saved under Ben Whitlock.")
     expect shown.contains("The calendars are out of date.")
     expect not shown.contains("aren't counted") and not shown.contains("Unsaved")
@@ -728,18 +739,18 @@ test "a filled month is the same after a change of name, and the start gives bot
       expect screen_after(after, keys).contains(row.replace("Whitlock", "Hale    "))
     }
 
-    press(after, "{Key.home.bytes}f", "Added 0 shifts. No post is unfilled from 1 to 28 Feb.")
+    press(after, "{home}f", "Added 0 shifts. No post is unfilled from 1 to 28 Feb.")
     after.type_text("q")
     expect after.wait_for_exit(5s) == 0
   })
 }
 
 test "a change of name changes no flag, shortage, list or fill" with scenarios {
-  scenarios.run(main, autostart: false, settings: [london], () => {
+  in_london(() => {
     write_sample()
     add_row("leave.csv", "Ben Whitlock,2027-02-03,")
-    save_after("{down}[{end}n]{Key.home.bytes}elnnnnn")
-    keys = [down, "\r", escape, end, "\r", escape, Key.home.bytes, "f", end]
+    save_after("{down}[{end}n]{home}elnnnnn")
+    keys = [down, "\r", escape, end, "\r", escape, home, "f", end]
     before = start()
     screens = keys.map(key => screen_after(before, key))
 
@@ -758,8 +769,6 @@ fn fill_and_rename_ben() {
   rename("Ben Whitlock", "Ben Hale")
 }
 
-fn calendar_of(name: Str) -> Text? { read_file("ward/calendars/{name}.ics") }
-
 // Returns the days in February on which a calendar has a shift.
 fn days_in(calendar: Str) -> List<Int> {
   calendar.lines().filter_map(line => (try line.strip_prefix("DTSTART:202702"))[..2].to_int())
@@ -767,7 +776,7 @@ fn days_in(calendar: Str) -> List<Int> {
 
 test "a save after a change of name has the new name alone, and writes both calendars"
     with scenarios {
-  scenarios.run(main, autostart: false, settings: [london], () => {
+  in_london(() => {
     fill_and_rename_ben()
     days = days_in(calendar_of("Ben Whitlock") else panic("it was saved"))
     save_after("{down}{right.repeat(days[0] - 1)}.")
@@ -780,14 +789,14 @@ test "a save after a change of name has the new name alone, and writes both cale
       and days_in(calendar) == days[1..]
     expect not starts_with_notice()
 
-    with_column = screen(start())
+    with_column = screen_of(start())
     write_file("ward/staff.csv", helpers.sample_staff.replace("Ben Whitlock", "Ben Hale"))
-    expect screen(start()) == with_column
+    expect screen_of(start()) == with_column
   })
 }
 
 test "a calendar under an earlier name doesn't come back once it's deleted" with scenarios {
-  scenarios.run(main, autostart: false, settings: [london], () => {
+  in_london(() => {
     fill_and_rename_ben()
     remove_file("calendars/Ben Whitlock.ics")
     save_after("")
@@ -797,18 +806,18 @@ test "a calendar under an earlier name doesn't come back once it's deleted" with
 }
 
 test "the start says when only the calendar under an earlier name is out of date" with scenarios {
-  scenarios.run(main, autostart: false, settings: [london], () => {
+  in_london(() => {
     fill_and_rename_ben()
     stale = calendar_of("Ben Whitlock") else panic("it was saved")
     save_after("")
     write_file("ward/calendars/Ben Whitlock.ics", stale)
-    expect screen(start()).contains("The calendars are out of date.")
+    expect screen_of(start()).contains("The calendars are out of date.")
   })
 }
 
 test "when copies from before and after a change of name save at once, neither's work is lost"
     with scenarios {
-  scenarios.run(main, autostart: false, () => {
+  on_machine(() => {
     write_sample()
     save_after("{down}e")
     before = start()
@@ -816,11 +825,14 @@ test "when copies from before and after a change of name save at once, neither's
     programs = [before, start()]
     programs[0].type_text("{down}{right}ls")
     programs[1].type_text("{down}{right}ns")
-    expect becomes_true(5s, () => programs.any(program => screen(program).contains("Someone else")))
+    expect becomes_true(
+      5s,
+      () => programs.any(program => screen_of(program).contains("Someone else")),
+    )
 
-    with_saved = screen(start())
+    with_saved = screen_of(start())
     write_file("ward/rota.json", read_file("ward/unsaved-1.json") else panic("it was set aside"))
-    both = with_saved + screen(start())
+    both = with_saved + screen_of(start())
     expect both.contains("Ben Hale       ·  E  L  · ")
       and both.contains("Ben Hale       ·  E  N  · ")
   })
@@ -833,18 +845,19 @@ fn move_the_early() {
 }
 
 test "a save that finds a change in shifts.csv says both" with scenarios {
-  scenarios.run(main, autostart: false, settings: [london], () => {
+  in_london(() => {
     write_sample()
     program = start()
     press(program, "e", "Unsaved")
     move_the_early()
     press(program, "s", "Saved rota.json")
-    expect screen(program).contains(shifts_warning) and not screen(program).contains("Unsaved")
+    expect screen_of(program).contains(shifts_warning)
+      and not screen_of(program).contains("Unsaved")
   })
 }
 
 test "save and quit stays open to show a warning that it finds" with scenarios {
-  scenarios.run(main, autostart: false, settings: [london], () => {
+  in_london(() => {
     write_sample()
     program = start()
     press(program, "eq", "save and quit")
@@ -852,7 +865,8 @@ test "save and quit stays open to show a warning that it finds" with scenarios {
     program.type_text("s")
     expect program.wait_for_exit(5s) is none
     expect read_file("ward/rota.json") is some(text) and text.contains("\"E...")
-    expect screen(program).contains("Saved rota.json") and screen(program).contains(shifts_warning)
+    expect screen_of(program).contains("Saved rota.json")
+      and screen_of(program).contains(shifts_warning)
     program.type_text("q")
     expect program.wait_for_exit(1s) == 0
   })
@@ -860,7 +874,7 @@ test "save and quit stays open to show a warning that it finds" with scenarios {
 
 test "nothing else keeps the program open: other ways to quit, an old warning or good leave"
     with scenarios {
-  scenarios.run(main, autostart: false, settings: [london], () => {
+  in_london(() => {
     write_sample()
     program = start()
     (before, file, after, exit_code) = each(
@@ -878,7 +892,7 @@ test "nothing else keeps the program open: other ways to quit, an old warning or
 }
 
 test "a mistake in leave.csv is shown beside the message of the key that finds it" with scenarios {
-  scenarios.run(main, autostart: false, settings: [london], () => {
+  in_london(() => {
     write_sample()
     program = start()
     (before, key, message) = each(
@@ -889,16 +903,16 @@ test "a mistake in leave.csv is shown beside the message of the key that finds i
     _ = screen_after(program, before)
     add_row("leave.csv", "Amara Okafor,2027-02-01,07/02/2027")
     press(program, key, message)
-    expect screen(program).contains("leave.csv, row 8")
+    expect screen_of(program).contains("leave.csv, row 8")
   })
 }
 
 test "new leave that falls on a later month's shifts is pointed out, after a restart too"
     with scenarios {
-  scenarios.run(main, autostart: false, settings: [london], () => {
+  in_london(() => {
     write_sample()
     program = start()
-    press(program, "]{down}eee{down}{Key.home.bytes}eees", "Saved")
+    press(program, "]{down}eee{down}{home}eees", "Saved")
     expect not screen_after(program, "[").contains("flagged")
     add_row("leave.csv", "Carmen Ruiz,2027-03-02,\nBen Whitlock,2027-03-02,2027-03-31")
     words = "3 later shifts are flagged. First: Ben Whitlock, Tue 2 Mar 2027"
@@ -907,19 +921,14 @@ test "new leave that falls on a later month's shifts is pointed out, after a res
     for month in ["2026-11", "2027-02", "2027-03", "2027-04"] {
       restarted = start_command("ward {month}", has_terminal: true)
       press(restarted, "", "Limits in a row")
-      shown = screen(restarted)
+      shown = screen_of(restarted)
       expect if month < "2027-03" { shown.contains(words) } else { not shown.contains("flagged") }
     }
   })
 }
 
-fn remove_file(name: Str) {
-  scenarios.main_host()
-    .edit_disk(disk => { expect disk.files.swap_remove("ward/{name}") is not none })
-}
-
 test "the start warns if rota.json is missing and a save would replace calendars" with scenarios {
-  scenarios.run(main, autostart: false, settings: [london], () => {
+  in_london(() => {
     write_sample()
     write_file("ward/calendars/Somebody Else.ics", "")
     expect not starts_with_notice()
@@ -928,7 +937,7 @@ test "the start warns if rota.json is missing and a save would replace calendars
     bens = calendar_of("Ben Whitlock")
     remove_file("rota.json")
     program = start()
-    shown = screen(program)
+    shown = screen_of(program)
     expect shown.contains("rota.json is missing, and saving will replace the staff's calendars.")
     expect not shown.contains("Press s") and not shown.contains("s save")
     program.type_text("q")
@@ -952,7 +961,7 @@ fn add_columns(name: Str, headings: Str, cells: Str) {
 }
 
 test "two columns of notes may have the same heading, in all four files" with scenarios {
-  scenarios.run(main, autostart: false, settings: [london], () => {
+  in_london(() => {
     write_sample()
     for file in File.all {
       add_columns("{file.name}.csv", "notes,Notes", "a,b")
@@ -963,7 +972,7 @@ test "two columns of notes may have the same heading, in all four files" with sc
 
 test "a line break in either column of notes stops the start, as a second column of hours does"
     with scenarios {
-  scenarios.run(main, autostart: false, settings: [london], () => {
+  in_london(() => {
     write_sample()
     (headings, cells, problem) = each(
       ("notes,Notes", "\"a\nb\",c", "staff.csv, row 2: a cell runs over several lines"),
@@ -977,7 +986,7 @@ test "a line break in either column of notes stops the start, as a second column
 }
 
 test "a fill that ends normally leaves no unsaved file" with scenarios {
-  scenarios.run(main, autostart: false, settings: [london], () => {
+  in_london(() => {
     write_sample()
     save_after("eellf")
     expect read_file("ward/unsaved-1.json") is none and not starts_with_notice()

@@ -5,23 +5,14 @@ import ./helpers { day }
 import ./hours
 import ./pattern
 import ./rota { Rota }
-
-const up = "\x1b[A"
-const down = "\x1b[B"
-const right = "\x1b[C"
-const left = "\x1b[D"
-const backspace = "\x7f"
-const delete = "\x1b[3~"
-const home = "\x1b[H"
-const page_up = "\x1b[5~"
-const page_down = "\x1b[6~"
-const escape = "\x1b"
-const end = "\x1b[F"
+import ./tests/keyboard {
+  backspace, delete, down, end, escape, home, left, page_down, page_up, right, up,
+}
 
 // Each key finds `news` in the files.
-type Screen { app: App, session: ui.Session, news: News = News {} }
+pub data Screen { app: App, session: ui.Session, news: News = News {} }
 
-fn Screen.new(
+pub fn Screen.new(
   size: (Int, Int) = (120, 24),
   take plan: Rota = Rota.new(helpers.workplace()),
   cursor: Str = "2027-02-01",
@@ -29,8 +20,15 @@ fn Screen.new(
   Screen { app: App.new(plan, day(cursor)), session: ui.Session.new(size) }
 }
 
+// Opens the sample's February, on one person's 1st.
+pub fn sample_screen(row: Size) -> Screen {
+  var screen = Screen((125, 35), Rota.new(helpers.sample()))
+  _ = screen.press(down.repeat(row))
+  screen
+}
+
 // Types the keys, and returns the text that's then on the screen.
-fn Screen.press(edit self, keys: Str) -> Text {
+pub fn Screen.press(edit self, keys: Str) -> Text {
   @session.send_keys(keys)
   edit app = @app
   news = @news
@@ -41,13 +39,20 @@ fn Screen.press(edit self, keys: Str) -> Text {
     .text()
 }
 
-fn screen_after(keys: Str) -> Text {
-  var screen = Screen()
-  screen.press(keys)
+pub fn Screen.cursor(self) -> (Size, time.Date) { (@app.row, @app.day) }
+
+// Returns one person's month, with a character for each day.
+pub fn Screen.codes(self, row: Size) -> Text { helpers.codes(@app.rota, row, @app.day) }
+
+// February, and the week of March that the seven days from its last days reach into.
+pub fn five_weeks() -> List<time.Date> { day("2027-02-01").through(day("2027-03-07")) }
+
+pub fn numbered(prefix: Str, count: Size) -> List<Text> {
+  List.filled_by(count, at => "{prefix} {at.zero_pad(2)}")
 }
 
 test "the grid has a row for each person, and starts from the end of the previous month" {
-  lines = screen_after("").lines()
+  lines = Screen().press("").lines()
   expect lines[0].starts_with("February 2027  Su Mo Tu")
   expect lines[1].starts_with("Rest 11h       31 1  2")
   expect lines[2].starts_with("Ann            ·  ·  ·")
@@ -55,14 +60,14 @@ test "the grid has a row for each person, and starts from the end of the previou
 }
 
 test "the cursor stays inside the month" {
-  expect screen_after(left + up).contains("Ann, Mon 1 Feb")
-  expect screen_after(down + right).contains("Bo, Tue 2 Feb")
-  expect screen_after(end + right).contains("Ann, Sun 28 Feb")
+  expect Screen().press(left + up).contains("Ann, Mon 1 Feb")
+  expect Screen().press(down + right).contains("Bo, Tue 2 Feb")
+  expect Screen().press(end + right).contains("Ann, Sun 28 Feb")
 }
 
 test "brackets change the month" {
-  expect screen_after("]").contains("March 2027")
-  expect screen_after("[[").contains("December 2026")
+  expect Screen().press("]").contains("March 2027")
+  expect Screen().press("[[").contains("December 2026")
 }
 
 test "a narrow screen scrolls to the cursor" {
@@ -82,7 +87,8 @@ test "a long name is shown whole if there's room" {
 }
 
 test "Backspace takes back the code that was just typed" {
-  expect screen_after("eeee{home}ll{backspace}")
+  expect Screen()
+    .press("eeee{home}ll{backspace}")
     .lines()[2]
     .starts_with("Ann            ·  L  ·  E  E  ·")
 }
@@ -100,8 +106,6 @@ test "Backspace on the 1st doesn't clear the 1st" {
 }
 
 const grid_keys = ["e", ".", "u", left, right, home, end, up, down, "\t", "[", "]"]
-
-fn Screen.cursor(self) -> (Size, time.Date) { (@app.row, @app.day) }
 
 test "Backspace clears the code just typed, or else the month's day before, and nothing else" {
   var plan = Rota.new(helpers.workplace())
@@ -137,35 +141,38 @@ test "a screen of any size can be drawn" {
 }
 
 test "shift codes are typed along a row, and a dot or a space is a day off" {
-  expect screen_after("eL. n").lines()[2].starts_with("Ann            ·  E  L  ·  ·  N  ·")
-  expect screen_after("ee{left}{left}n{delete}").lines()[2].starts_with("Ann            ·  N  ·  ·")
+  expect Screen().press("eL. n").lines()[2].starts_with("Ann            ·  E  L  ·  ·  N  ·")
+  expect Screen()
+    .press("ee{left}{left}n{delete}")
+    .lines()[2]
+    .starts_with("Ann            ·  N  ·  ·")
 }
 
 test "the previous month's last shift is shown before the 1st" {
-  expect screen_after("[{end}n]").lines()[2].starts_with("Ann            N  ·")
+  expect Screen().press("[{end}n]").lines()[2].starts_with("Ann            N  ·")
 }
 
 test "both sides of a short rest are flagged, and the cursor explains it" {
-  text = screen_after("le{left}")
+  text = Screen().press("le{left}")
   expect text.lines()[2].starts_with("Ann            ·  L! E! ·")
   expect text.contains("Ann, Tue 2 Feb: early 06:00–14:00, 8h (senior, nurse)")
   expect text.contains("! 8h of rest after the late on Mon 1 Feb. The minimum is 11h.")
 }
 
 test "a short rest from the previous month is flagged" {
-  text = screen_after("[{end}n]{home}l{left}")
+  text = Screen().press("[{end}n]{home}l{left}")
   expect text.lines()[2].starts_with("Ann            N! L! ·")
   expect text.contains("8h of rest after the night on Sun 31 Jan")
 }
 
 test "leave is shown, and a shift that falls on it is flagged" {
-  text = screen_after(right.repeat(8) + "n.e{left}")
+  text = Screen().press(right.repeat(8) + "n.e{left}")
   expect text.lines()[2].contains(" · *N ~~~*E ~~~ · ")
   expect text.contains("* This shift falls on leave.")
 }
 
 test "hours are counted against the contract" {
-  text = screen_after("{down}eeee{left}")
+  text = Screen().press("{down}eeee{left}")
   expect text.lines()[3].starts_with("Bo             ·  E  E  E +E  ·")
   expect text.lines()[3].contains("32/24 wk") and text.lines()[2].contains("0/160")
   expect text.contains("+ 32h of 24h this week.")
@@ -180,7 +187,7 @@ test "each shift of a run after the limit is flagged, and still counts as cover"
 }
 
 test "a run that began in another month and year is flagged" {
-  text = screen_after("[[{end}{left}{left}nnn]{home}nn{left}")
+  text = Screen().press("[[{end}{left}{left}nnn]{home}nn{left}")
   expect text.lines()[2].starts_with("Ann            N  N  N> · ")
   expect text.contains("> 5 nights in a row. The limit is 4.")
 }
@@ -197,7 +204,7 @@ test "a short rest hides a long run's mark, but the details give every rule that
 }
 
 test "the footer counts each shift, and each day's shortages by skill" {
-  lines = screen_after("e{down}{left}l").lines()
+  lines = Screen().press("e{down}{left}l").lines()
   expect lines[7].starts_with("On early       0! 1! 0!")
   expect lines[8].starts_with("On late        0! 1  0!")
   expect lines[10].starts_with("Short: senior -1  · -1 ")
@@ -206,19 +213,19 @@ test "the footer counts each shift, and each day's shortages by skill" {
 }
 
 test "a shift in the footer says who fills which post" {
-  text = screen_after("e{left}\t")
+  text = Screen().press("e{left}\t")
   expect text.contains("Mon 1 Feb: 1 on the early 06:00–14:00")
   expect text.contains("Posts filled: Ann (senior)") and text.contains("Short of 1 nurse, 1 carer")
 }
 
 test "nothing can be typed in the footer" {
-  expect screen_after("\te{delete}\t") == screen_after("")
+  expect Screen().press("\te{delete}\t") == Screen().press("")
 }
 
 const to_nurses = "\t" + down.repeat(4)
 
 test "selecting a shortage lists who could take it" {
-  text = screen_after("[{end}n]{home}{to_nurses}")
+  text = Screen().press("[{end}n]{home}{to_nurses}")
   expect text.contains("Early, 1 short. Could take it: Bo\n")
   expect text.contains("Late, 1 short. Could take it: Bo\n")
   expect text.contains("Night, 1 short. Could take it: Ann, Bo\n")
@@ -234,18 +241,18 @@ test "Enter opens the list, which says why the others are ruled out" {
 }
 
 test "choosing someone gives them the shift" {
-  text = screen_after("{to_nurses}\r{left}{down}\r")
+  text = Screen().press("{to_nurses}\r{left}{down}\r")
   expect text.contains("Bo takes the night on Mon 1 Feb.")
   expect text.lines()[3].starts_with("Bo             ·  N  ·")
 }
 
 test "Enter does nothing if nobody could take the shift" {
-  text = screen_after("n{down}{left}n{left}{to_nurses}\r\r")
+  text = Screen().press("n{down}{left}n{left}{to_nurses}\r\r")
   expect text.contains("Nobody could legally take it.") and text.contains("Already on the night")
 }
 
 test "a shift that's covered has no list" {
-  expect screen_after("l{left}\t{down}\r").contains("There's no shortage here.")
+  expect Screen().press("l{left}\t{down}\r").contains("There's no shortage here.")
 }
 
 // Opens the list for the only gap on 1 February, among nurses who are free and others on leave.
@@ -257,10 +264,6 @@ fn list_of_nurses(free: [Text], away: [Text], size: (Int, Int) = (80, 24)) -> Sc
   var screen = Screen(size, Rota.new(workplace))
   _ = screen.press("\t\r")
   screen
-}
-
-fn numbered(prefix: Str, count: Size) -> List<Text> {
-  List.filled_by(count, at => "{prefix} {at.zero_pad(2)}")
 }
 
 test "the reasons can be read to the end in a window that's too short for them" {
@@ -296,9 +299,6 @@ test "every reason and name in the list can be reached, and Enter gives the shif
   expect screen.press("\r").contains("{last} takes the early")
 }
 
-// Returns one person's month, with a character for each day.
-fn Screen.codes(self, row: Size) -> Text { helpers.codes(@app.rota, row, @app.day) }
-
 test "p and Enter repeat the week at the cursor" {
   var screen = Screen()
   _ = screen.press("{down}{down}eell.n{home}p\r")
@@ -307,9 +307,9 @@ test "p and Enter repeat the week at the cursor" {
 
 test "the box shows the seven days that Enter alone repeats, even past the end of the month" {
   offer = "Enter alone repeats the seven days from the cursor:"
-  expect screen_after("eell.n{home}p").contains("{offer} EELL.N. ")
-  expect screen_after("eell.n{home}{right}pN{backspace}").contains("{offer} ELL.N.. ")
-  expect screen_after("]el[{end}np").contains("{offer} NEL.... ")
+  expect Screen().press("eell.n{home}p").contains("{offer} EELL.N. ")
+  expect Screen().press("eell.n{home}{right}pN{backspace}").contains("{offer} ELL.N.. ")
+  expect Screen().press("]el[{end}np").contains("{offer} NEL.... ")
 }
 
 test "a pattern of only spaces is refused" {
@@ -339,13 +339,6 @@ test "u undoes a whole pattern, and goes back to where it was" {
   expect screen.codes(helpers.ann) == "EL" + ".".repeat(26)
   expect screen.press("uuu").contains("There's nothing to undo.")
   expect screen.codes(helpers.ann) == ".".repeat(28)
-}
-
-// Opens the sample's February, on one person's 1st.
-fn sample_screen(row: Size) -> Screen {
-  var screen = Screen((125, 35), Rota.new(helpers.sample()))
-  _ = screen.press(down.repeat(row))
-  screen
 }
 
 test "the pattern in the box's own example fills every week" {
@@ -539,9 +532,6 @@ data Visit {
   ends_with_enter: Bool,
 }
 
-// February, and the week of March that the seven days from its last days reach into.
-fn five_weeks() -> List<time.Date> { day("2027-02-01").through(day("2027-03-07")) }
-
 // What the answers can change: Ann's codes for those weeks, the minimum rest and the other limits.
 data Outcome { codes: List<Char>, min_rest: Int, run_limits: List<Int> }
 
@@ -641,7 +631,8 @@ test "a box shows and takes exactly what was typed, whatever the rota holds" (
 test "? explains the keys and the marks" {
   help = Screen((80, 24)).press("?")
   expect ["f            Fill", "d            Set", "E> too many"].all(line => help.contains(line))
-  expect screen_after("?").contains("short rest") and screen_after("?e{escape}") == screen_after("")
+  expect Screen().press("?").contains("short rest")
+    and Screen().press("?e{escape}") == Screen().press("")
 }
 
 test "q asks first if anything is unsaved" {
