@@ -39,6 +39,13 @@ pub fn remove_file(name: Str) {
     .edit_disk(disk => { expect disk.files.swap_remove("ward/{name}") is not none })
 }
 
+// Returns Ann's February in a file, up to her last shift.
+pub fn anns_shifts(name: Str = "rota.json") -> Text? {
+  found = json.decode_saved<saved.Saved>(try read_file("ward/{name}"))
+  codes = try (try found.people.get("Ann")).get(helpers.day("2027-02-01").year_month())
+  codes.trim_chars(".")
+}
+
 pub fn events_of(name: Str) -> Int? {
   (try read_file("ward/calendars/{name}.ics")).count("BEGIN:VEVENT")
 }
@@ -111,111 +118,6 @@ test "it says what stops it from starting" with scenarios {
   })
 }
 
-// Returns Ann's February in a file, up to her last shift.
-fn anns_shifts(name: Str = "rota.json") -> Text? {
-  found = json.decode_saved<saved.Saved>(try read_file("ward/{name}"))
-  codes = try (try found.people.get("Ann")).get(helpers.day("2027-02-01").year_month())
-  codes.trim_chars(".")
-}
-
-test "the shifts and the minimum rest are there the next time" with scenarios {
-  on_machine(() => {
-    write_workplace()
-    first = start()
-    first.type_text("lenr7:30\rqs")
-    expect first.wait_for_exit(5s) == 0
-    scenarios.power_loss()
-    second = start()
-    expect screen_of(second).contains("Rest 7h 30m") and screen_of(second).contains("·  L  E  N  ·")
-    second.type_text("eqd")
-    expect second.wait_for_exit(5s) == 0 and anns_shifts() == "LEN"
-  })
-}
-
-test "each save writes everyone's calendar, with every month's shifts" with scenarios {
-  on_machine(() => {
-    write_workplace()
-    program = start()
-    press(program, "e]l{down}ns", "Saved")
-    expect events_of("Ann") == 2 and events_of("Bo") == 1 and events_of("Di") == 0
-    program.type_text("uqs")
-    expect program.wait_for_exit(5s) == 0 and events_of("Ann") == 2 and events_of("Bo") == 0
-  })
-}
-
-test "a change of case in staff.csv leaves no calendar with old shifts" with scenarios {
-  on_machine(() => {
-    write_workplace()
-    press(start(), "ns", "Saved")
-    write_file("ward/staff.csv", helpers.staff_csv.replace("Ann", "ANN"))
-    press(start(), "ees", "Saved")
-    expect events_of("ANN") == 2 and events_of("Ann") == 2
-  })
-}
-
-test "a calendar that can't be saved is reported, and the rest are saved" with scenarios {
-  on_machine(() => {
-    write_workplace()
-    write_file("ward/calendars/Ann.ics/in the way", "")
-    press(start(), "eqs", "The rota is saved, but not every calendar")
-    expect anns_shifts() == "E" and events_of("Di") == 0
-  })
-}
-
-test "a damaged rota.json is left alone" with scenarios {
-  on_machine(() => {
-    write_workplace()
-    write_file("ward/rota.json", "shopping list")
-    refused = run_command("ward", has_terminal: true)
-    expect refused.exit_code == 1 and read_file("ward/rota.json") == "shopping list"
-  })
-}
-
-test "a save that fails says so, doesn't quit and can be tried again" with scenarios {
-  on_machine(() => {
-    write_workplace()
-    program = start()
-    press(program, "es", "Saved")
-    scenarios.set_disk_fault(:full, checks_next_run: false)
-    press(program, "eqs", "Not saved")
-    expect anns_shifts() == "E" and program.exit_code() is none
-    scenarios.set_disk_fault(:ok)
-    press(program, "s", "Saved")
-    expect anns_shifts() == "EE"
-  })
-}
-
-test "when two people save at once, one is told, and neither's work is lost" with scenarios {
-  on_machine(() => {
-    write_workplace()
-    programs = [start(), start()]
-    programs[0].type_text("es")
-    programs[1].type_text("ns")
-    expect becomes_true(
-      5s,
-      () => programs.any(program => screen_of(program).contains("Someone else")),
-    )
-    expect (anns_shifts(), anns_shifts("unsaved-1.json")) is (some("E"), some("N"))
-      | (some("N"), some("E"))
-  })
-}
-
-test "unsaved work is set aside after Ctrl-C or a signal" with scenarios {
-  on_machine(() => {
-    write_workplace()
-    first = start()
-    first.type_text("e\x03")
-    expect first.wait_for_exit(5s) == 130
-
-    second = start()
-    expect screen_of(second).contains("unsaved-1.json has unsaved work")
-    press(second, "n", "Unsaved")
-    second.signal(each(:term, :hup))
-    expect second.wait_for_exit(10s) is not none and read_file("ward/rota.json") is none
-    expect anns_shifts("unsaved-1.json") == "E" and anns_shifts("unsaved-2.json") == "N"
-  })
-}
-
 test "shifts that aren't counted are pointed out, even if there's unsaved work too" with scenarios {
   on_machine(() => {
     write_workplace()
@@ -227,42 +129,6 @@ test "shifts that aren't counted are pointed out, even if there's unsaved work t
     write_file("ward/staff.csv", helpers.staff_csv.replace("Bo,", "Bob,"))
     shown = screen_of(start())
     expect shown.contains("their shifts aren't counted: Bo") and shown.contains("unsaved-1.json")
-  })
-}
-
-test "the start offers the latest unsaved work, and says what using it would replace"
-    with scenarios {
-  on_machine(() => {
-    write_workplace()
-    (first, second) = (start(), start())
-    press(first, "es", "Saved")
-    press(second, "ns", "yours is in unsaved-1.json")
-    press(second, "ns", "yours is in unsaved-2.json")
-    expect anns_shifts("unsaved-2.json") == "NN"
-
-    shown = screen_of(start())
-    expect shown.contains("unsaved-2.json has unsaved work")
-    expect shown.contains("That replaces the saved rota")
-  })
-}
-
-test "a kill, a power cut or a failing disk leaves the old rota or the new one" with scenarios {
-  on_machine(() => {
-    write_workplace()
-    first = start()
-    first.type_text("eqs")
-    expect first.wait_for_exit(5s) == 0
-
-    second = start()
-    press(second, "ln", "Unsaved")
-    exit_code = simulate(() => {
-      second.type_text("qs")
-      second.wait_for_exit(30s)
-    })
-
-    scenarios.power_loss()
-    expect anns_shifts() == "LN" or (exit_code != 0 and anns_shifts() == "E")
-    expect events_of("Ann") == 2 or (exit_code != 0 and events_of("Ann") == 1)
   })
 }
 
@@ -537,31 +403,6 @@ test "ditto marks in a notes column are refused, and lose no leave" with scenari
   })
 }
 
-test "the start says when the calendars are out of date, and s rewrites them" with scenarios {
-  in_london(() => {
-    write_sample()
-    first = start()
-    first.type_text("eelqs")
-    expect first.wait_for_exit(5s) == 0 and not starts_with_notice()
-
-    add_row("shifts.csv", "early,06:00,14:00,2027-02-02")
-    amaras = "ward/calendars/Amara Okafor.ics"
-    stale = read_file(amaras)
-    second = start()
-    expect screen_of(second).contains("The calendars are out of date. Press s to rewrite them.")
-    expect read_file(amaras) == stale
-
-    press(second, "s", "Saved")
-    expect read_file(amaras) is some(text)
-      and text.contains("DTSTART:20270201T070000Z")
-      and text.contains("DTSTART:20270202T060000Z")
-    expect not starts_with_notice()
-
-    remove_file("calendars/Ben Whitlock.ics")
-    expect screen_of(start()).contains("The calendars are out of date.")
-  })
-}
-
 test "the start names a skill that's never needed, and one that nobody has" with scenarios {
   on_machine(() => {
     write_sample()
@@ -601,31 +442,6 @@ test "however many skills there are to name, all can be read, and the grid stays
 
     typed = screen_after(program, "e")
     expect typed.contains("Amara Okafor   ·  E ") and typed.contains("? help  q quit")
-  })
-}
-
-test "the limits on shifts in a row are there the next time" with scenarios {
-  in_london(() => {
-    write_sample()
-    first = start()
-    first.type_text("{down}eeeeeeeed7 4\rqs")
-    expect first.wait_for_exit(5s) == 0
-    shown = screen_of(start())
-    expect shown.contains("Ben Whitlock   ·  E  E  E  E  E  E  E  E> · ")
-    expect shown.contains("Limits in a row: 7 days, 4 nights")
-  })
-}
-
-test "a rota from before there were limits opens with 6 and 4, and as it was saved" with scenarios {
-  in_london(() => {
-    write_sample()
-    press(start(), "{down}nnnnns", "Saved")
-    older = `{"min_rest_minutes":660,"people":{"Ben Whitlock":{"2027-02":"NNNNN......................."}}}`
-    write_file("ward/rota.json", older)
-    shown = screen_of(start())
-    expect shown.contains("Limits in a row: 6 days, 4 nights")
-    expect shown.contains("Ben Whitlock   ·  N  N  N  N  N> · ")
-    expect not shown.contains("Unsaved") and not starts_with_notice()
   })
 }
 
@@ -927,31 +743,6 @@ test "new leave that falls on a later month's shifts is pointed out, after a res
   })
 }
 
-test "the start warns if rota.json is missing and a save would replace calendars" with scenarios {
-  in_london(() => {
-    write_sample()
-    write_file("ward/calendars/Somebody Else.ics", "")
-    expect not starts_with_notice()
-    save_after("f")
-    contents = read_file("ward/rota.json") else panic("it was saved")
-    bens = calendar_of("Ben Whitlock")
-    remove_file("rota.json")
-    program = start()
-    shown = screen_of(program)
-    expect shown.contains("rota.json is missing, and saving will replace the staff's calendars.")
-    expect not shown.contains("Press s") and not shown.contains("s save")
-    program.type_text("q")
-    expect program.wait_for_exit(1s) == 0 and calendar_of("Ben Whitlock") == bens
-
-    write_file("ward/rota.json", contents)
-    expect not starts_with_notice()
-
-    remove_file("rota.json")
-    save_after("{down}e")
-    expect events_of("Ben Whitlock") == 1 and not starts_with_notice()
-  })
-}
-
 // Adds columns to one of the files, with the same cells in every row.
 fn add_columns(name: Str, headings: Str, cells: Str) {
   contents = read_file("ward/{name}") else panic("{name} has been written")
@@ -982,13 +773,5 @@ test "a line break in either column of notes stops the start, as a second column
     add_columns("staff.csv", headings, cells)
     refused = run_command("ward 2027-02")
     expect refused.exit_code == 1 and refused.stderr.contains(problem)
-  })
-}
-
-test "a fill that ends normally leaves no unsaved file" with scenarios {
-  in_london(() => {
-    write_sample()
-    save_after("eellf")
-    expect read_file("ward/unsaved-1.json") is none and not starts_with_notice()
   })
 }

@@ -4,7 +4,6 @@ import ./dates
 import ./helpers { day }
 import ./hours
 import ./pattern
-import ./rota { Rota }
 import ./tests/keyboard {
   backspace, delete, down, end, escape, home, left, page_down, page_up, right, up,
 }
@@ -633,16 +632,6 @@ test "? explains the keys and the marks" {
   expect ["f            Fill", "d            Set", "E> too many"].all(line => help.contains(line))
   expect Screen().press("?").contains("short rest")
     and Screen().press("?e{escape}") == Screen().press("")
-}
-
-test "q asks first if anything is unsaved" {
-  var screen = Screen()
-  expect screen.press(each("e", "r9\r", "d7 4\r", "esu") + "q")
-    .contains("The rota has unsaved changes")
-  expect screen.press(escape).contains("Unsaved") and not screen.session.has_quit()
-  expect not screen.press("s").contains("Unsaved")
-  _ = screen.press("q")
-  expect screen.session.has_quit()
 }
 
 test "any keys leave a screen that draws, and undo takes back every shift" (choices: List<u8>) {
