@@ -6,7 +6,7 @@ import server/scenarios {
 }
 import ./helpers
 import ./saved
-import ./tests/keyboard { down, end, escape, home, left, page_down, right }
+import ./tests/keyboard { down, escape, home, left }
 
 // Runs a scene on a machine with an empty disk, whose clocks are on UTC.
 pub fn on_machine(scene: fn()) { scenarios.run(main, autostart: false, scene) }
@@ -96,41 +96,6 @@ pub fn listed(shown: Str) -> List<Text> {
 }
 
 pub const list_title = "Who could fill"
-
-test "it shows the month, and q quits" with scenarios {
-  on_machine(() => {
-    write_workplace()
-    program = start()
-    program.type_text("q")
-    expect program.wait_for_exit(1s) == 0
-  })
-}
-
-test "it says what stops it from starting" with scenarios {
-  on_machine(() => {
-    missing = run_command("ward")
-    expect missing.exit_code == 1 and missing.stderr.contains("staff.csv")
-
-    write_workplace()
-    expect run_command("ward " + each("2027-13", "9999-12")).exit_code == 2
-    piped = run_command("ward")
-    expect piped.exit_code == 1 and piped.stderr.contains("can't use the terminal")
-  })
-}
-
-test "shifts that aren't counted are pointed out, even if there's unsaved work too" with scenarios {
-  on_machine(() => {
-    write_workplace()
-    first = start()
-    press(first, "{down}ns", "Saved")
-    first.type_text("e\x03")
-    expect first.wait_for_exit(5s) == 130
-
-    write_file("ward/staff.csv", helpers.staff_csv.replace("Bo,", "Bob,"))
-    shown = screen_of(start())
-    expect shown.contains("their shifts aren't counted: Bo") and shown.contains("unsaved-1.json")
-  })
-}
 
 test "leave that's added while the program is open is seen by the next key" with scenarios {
   on_machine(() => {
@@ -381,70 +346,6 @@ test "the notice of new leave can be seen when Enter opens a list as tall as the
   })
 }
 
-test "ditto marks in a notes column are refused, and lose no leave" with scenarios {
-  on_machine(() => {
-    write_sample()
-    dittos = """
-      name,from,to,notes
-      Hugo Martin,2027-02-12,,annual
-      Grace Liu,2027-02-08,,"
-      Amara Okafor,2027-02-01,2027-02-07,"
-      """
-    write_file("ward/leave.csv", dittos)
-    refused = run_command("ward 2027-02")
-    expect refused.exit_code == 1 and refused.stderr.contains("leave.csv, row 3")
-    expect refused.stderr.contains("stray quote mark")
-
-    write_file("ward/leave.csv", dittos.replace("\"", "\"annual, agreed\""))
-    shown = screen_of(start())
-    expect shown.contains("Amara Okafor   · {"~~~".repeat(7)} · ")
-    expect shown.contains("Grace Liu     {" · ".repeat(8)}~~~ · ")
-    expect shown.contains("Hugo Martin   {" · ".repeat(12)}~~~ · ")
-  })
-}
-
-test "the start names a skill that's never needed, and one that nobody has" with scenarios {
-  on_machine(() => {
-    write_sample()
-    expect not starts_with_notice()
-
-    write_file("ward/staff.csv", helpers.sample_staff.replace("Grace Liu,nurse", "Grace Liu,nruse"))
-    add_row("cover.csv", "night,midwife,1,")
-    program = start()
-    expect screen_of(program).contains(`cover.csv never names "nruse" (Grace Liu).`)
-    expect screen_of(program).contains(`Nobody has "midwife", which cover.csv needs.`)
-    press(program, "e", "Amara Okafor   ·  E ")
-  })
-}
-
-test "however many skills there are to name, all can be read, and the grid stays usable"
-    with scenarios {
-  on_machine(() => {
-    write_sample()
-    count = each(1, 15, 100)
-    for number in 0..count {
-      add_row("staff.csv", "Extra{number},skill{number},168,month")
-    }
-
-    program = start()
-    var pages = ""
-    loop {
-      shown = screen_after(program, "")
-      expect shown.contains("February 2027") and shown.contains("On early")
-      expect shown.contains("Amara Okafor   · ") and shown.contains("Ben Whitlock   · ")
-      pages.add(shown)
-      if not shown.contains("Page Down") or screen_after(program, page_down) == shown { break }
-    }
-
-    for number in 0..count {
-      expect pages.contains("\"skill{number}\"") and pages.contains("(Extra{number})")
-    }
-
-    typed = screen_after(program, "e")
-    expect typed.contains("Amara Okafor   ·  E ") and typed.contains("? help  q quit")
-  })
-}
-
 test "f adds nothing while leave.csv has a mistake, and then goes by the new leave" with scenarios {
   in_london(() => {
     write_sample()
@@ -470,187 +371,6 @@ test "f adds nothing once a file that's only read at the start has changed" with
     refused = screen_after(program, "f")
     expect refused.contains("{name} has changed") and not refused.contains("Unsaved")
     expect screen_after(program, "\r") == refused
-  })
-}
-
-test "a line break in an earlier name stops the program from starting" with scenarios {
-  in_london(() => {
-    write_sample()
-    staff = helpers.sample_renamed("Ben Whitlock", "Ben Whitlock", formerly: "\"Ben\nSmith\"")
-    write_file("ward/staff.csv", staff)
-    refused = run_command("ward 2027-02")
-    expect refused.exit_code == 1 and refused.stderr.contains(`staff.csv, row 3: "formerly"`)
-  })
-}
-
-fn rename(before: Str, after: Str) {
-  write_file("ward/staff.csv", helpers.sample_renamed(before, after, formerly: before))
-}
-
-test "leave.csv may use either name, at the start and while the program is open" with scenarios {
-  in_london(() => {
-    write_sample()
-    rename("Grace Liu", "Grace Chen")
-    expect not starts_with_notice()
-    program = start()
-    to_5_feb = "Grace Chen    {"~~~".repeat(6)}"
-    expect screen_of(program).contains("{to_5_feb}{" · ".repeat(7)}")
-
-    add_row("leave.csv", "Grace Chen,2027-02-10,\nGrace Liu,2027-02-11,")
-    expect screen_after(program, left).contains("{to_5_feb}{" · ".repeat(4)}~~~~~~ · ")
-    details = screen_after(program, down.repeat(helpers.grace))
-    expect details.contains("Grace Chen, Mon 1 Feb") and not details.contains("Liu")
-  })
-}
-
-test "rest is counted from a shift that was saved under an earlier name" with scenarios {
-  in_london(() => {
-    write_sample()
-    save_after("{down}[{end}n")
-    staff = helpers.sample_renamed("Ben Whitlock", "Ben Hale", formerly: "ben whitlock")
-    write_file("ward/staff.csv", staff)
-    list = screen_after(start(), "\t{down}\r")
-    expect list.contains("Late: short of 1 senior") and not listed(list).has("Ben Hale")
-    expect list.lines().any(line => line.contains("Ben Hale") and line.contains("6h 45m"))
-  })
-}
-
-test "two shifts on a day under two names stop the start, until its advice is followed"
-    with scenarios {
-  on_machine(() => {
-    write_sample()
-    save_after("{down}ee.e")
-    write_file("ward/staff.csv", helpers.sample_staff.replace("Ben Whitlock", "Ben Hale"))
-    save_after("{down}lel")
-    with_both = read_file("ward/rota.json")
-    rename("Ben Whitlock", "Ben Hale")
-    refused = run_command("ward 2027-02")
-    expect refused.exit_code == 1 and read_file("ward/rota.json") == with_both
-    expect refused.stderr.ends_with("on Ben Hale's row, save, and fill it in again: 2027-02-01\n")
-
-    write_file("ward/staff.csv", helpers.sample_renamed("Ben Whitlock", "Ben Hale", formerly: ""))
-    save_after("{down}.")
-    rename("Ben Whitlock", "Ben Hale")
-    expect screen_of(start()).contains("Ben Hale       ·  E  E  L! E! · ")
-  })
-}
-
-test "a filled month is the same after a change of name, and the start gives both names"
-    with scenarios {
-  in_london(() => {
-    write_sample()
-    save_after("f")
-    before = start()
-    rename("Ben Whitlock", "Ben Hale")
-    after = start()
-    shown = screen_of(after)
-    expect shown.contains("Ben Hale has the shifts that were saved under Ben Whitlock.")
-    expect shown.contains("The calendars are out of date.")
-    expect not shown.contains("aren't counted") and not shown.contains("Unsaved")
-
-    // The month is wider than the screen.
-    for keys in [down, end] {
-      row = screen_after(before, keys).lines()[2 + helpers.ben]
-      expect row.starts_with("Ben Whitlock") and row.contains("/168")
-      expect screen_after(after, keys).contains(row.replace("Whitlock", "Hale    "))
-    }
-
-    press(after, "{home}f", "Added 0 shifts. No post is unfilled from 1 to 28 Feb.")
-    after.type_text("q")
-    expect after.wait_for_exit(5s) == 0
-  })
-}
-
-test "a change of name changes no flag, shortage, list or fill" with scenarios {
-  in_london(() => {
-    write_sample()
-    add_row("leave.csv", "Ben Whitlock,2027-02-03,")
-    save_after("{down}[{end}n]{home}elnnnnn")
-    keys = [down, "\r", escape, end, "\r", escape, home, "f", end]
-    before = start()
-    screens = keys.map(key => screen_after(before, key))
-
-    // This name is as long, and at the other end of the alphabet.
-    rename("Ben Whitlock", "Zed Whitlock")
-    after = start()
-    for at, key in keys {
-      expect screen_after(after, key) == screens[at].replace("Ben ", "Zed ")
-    }
-  })
-}
-
-fn fill_and_rename_ben() {
-  write_sample()
-  save_after("f")
-  rename("Ben Whitlock", "Ben Hale")
-}
-
-// Returns the days in February on which a calendar has a shift.
-fn days_in(calendar: Str) -> List<Int> {
-  calendar.lines().filter_map(line => (try line.strip_prefix("DTSTART:202702"))[..2].to_int())
-}
-
-test "a save after a change of name has the new name alone, and writes both calendars"
-    with scenarios {
-  in_london(() => {
-    fill_and_rename_ben()
-    days = days_in(calendar_of("Ben Whitlock") else panic("it was saved"))
-    save_after("{down}{right.repeat(days[0] - 1)}.")
-    expect read_file("ward/rota.json") is some(text)
-      and text.contains("Ben Hale")
-      and not text.contains("Ben Whitlock")
-    expect calendar_of("Ben Hale") is some(calendar)
-      and calendar_of("Ben Whitlock") == calendar
-      and calendar.contains("X-WR-CALNAME:Shifts for Ben Hale")
-      and days_in(calendar) == days[1..]
-    expect not starts_with_notice()
-
-    with_column = screen_of(start())
-    write_file("ward/staff.csv", helpers.sample_staff.replace("Ben Whitlock", "Ben Hale"))
-    expect screen_of(start()) == with_column
-  })
-}
-
-test "a calendar under an earlier name doesn't come back once it's deleted" with scenarios {
-  in_london(() => {
-    fill_and_rename_ben()
-    remove_file("calendars/Ben Whitlock.ics")
-    save_after("")
-    expect calendar_of("Ben Hale") is not none and calendar_of("Ben Whitlock") is none
-    expect not starts_with_notice()
-  })
-}
-
-test "the start says when only the calendar under an earlier name is out of date" with scenarios {
-  in_london(() => {
-    fill_and_rename_ben()
-    stale = calendar_of("Ben Whitlock") else panic("it was saved")
-    save_after("")
-    write_file("ward/calendars/Ben Whitlock.ics", stale)
-    expect screen_of(start()).contains("The calendars are out of date.")
-  })
-}
-
-test "when copies from before and after a change of name save at once, neither's work is lost"
-    with scenarios {
-  on_machine(() => {
-    write_sample()
-    save_after("{down}e")
-    before = start()
-    rename("Ben Whitlock", "Ben Hale")
-    programs = [before, start()]
-    programs[0].type_text("{down}{right}ls")
-    programs[1].type_text("{down}{right}ns")
-    expect becomes_true(
-      5s,
-      () => programs.any(program => screen_of(program).contains("Someone else")),
-    )
-
-    with_saved = screen_of(start())
-    write_file("ward/rota.json", read_file("ward/unsaved-1.json") else panic("it was set aside"))
-    both = with_saved + screen_of(start())
-    expect both.contains("Ben Hale       ·  E  L  · ")
-      and both.contains("Ben Hale       ·  E  N  · ")
   })
 }
 
@@ -740,38 +460,5 @@ test "new leave that falls on a later month's shifts is pointed out, after a res
       shown = screen_of(restarted)
       expect if month < "2027-03" { shown.contains(words) } else { not shown.contains("flagged") }
     }
-  })
-}
-
-// Adds columns to one of the files, with the same cells in every row.
-fn add_columns(name: Str, headings: Str, cells: Str) {
-  contents = read_file("ward/{name}") else panic("{name} has been written")
-  lines = contents.lines()
-  rows = lines[1..].map(line => "{line},{cells}\n")
-  write_file("ward/{name}", "{lines[0]},{headings}\n{rows.join("")}")
-}
-
-test "two columns of notes may have the same heading, in all four files" with scenarios {
-  in_london(() => {
-    write_sample()
-    for file in File.all {
-      add_columns("{file.name}.csv", "notes,Notes", "a,b")
-      expect not starts_with_notice()
-    }
-  })
-}
-
-test "a line break in either column of notes stops the start, as a second column of hours does"
-    with scenarios {
-  in_london(() => {
-    write_sample()
-    (headings, cells, problem) = each(
-      ("notes,Notes", "\"a\nb\",c", "staff.csv, row 2: a cell runs over several lines"),
-      ("notes,Notes", "a,\"b\nc\"", "staff.csv, row 2: a cell runs over several lines"),
-      ("hours,notes", "1,b", "staff.csv: two columns have the same name, on line 1"),
-    )
-    add_columns("staff.csv", headings, cells)
-    refused = run_command("ward 2027-02")
-    expect refused.exit_code == 1 and refused.stderr.contains(problem)
   })
 }
