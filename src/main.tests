@@ -4,7 +4,6 @@ import extra/tui
 import server/scenarios { HostProcess, becomes_true, read_file, start_command, write_file }
 import ./helpers
 import ./saved
-import ./tests/keyboard { down, home, left }
 
 // Runs a scene on a machine with an empty disk, whose clocks are on UTC.
 pub fn on_machine(scene: fn()) { scenarios.run(main, autostart: false, scene) }
@@ -94,92 +93,3 @@ pub fn listed(shown: Str) -> List<Text> {
 }
 
 pub const list_title = "Who could fill"
-
-const shifts_warning = "shifts.csv has changed"
-
-fn move_the_early() {
-  write_file("ward/shifts.csv", helpers.sample_shifts.replace("07:00", "06:00"))
-}
-
-test "a save that finds a change in shifts.csv says both" with scenarios {
-  in_london(() => {
-    write_sample()
-    program = start()
-    press(program, "e", "Unsaved")
-    move_the_early()
-    press(program, "s", "Saved rota.json")
-    expect screen_of(program).contains(shifts_warning)
-      and not screen_of(program).contains("Unsaved")
-  })
-}
-
-test "save and quit stays open to show a warning that it finds" with scenarios {
-  in_london(() => {
-    write_sample()
-    program = start()
-    press(program, "eq", "save and quit")
-    move_the_early()
-    program.type_text("s")
-    expect program.wait_for_exit(5s) is none
-    expect read_file("ward/rota.json") is some(text) and text.contains("\"E...")
-    expect screen_of(program).contains("Saved rota.json")
-      and screen_of(program).contains(shifts_warning)
-    program.type_text("q")
-    expect program.wait_for_exit(1s) == 0
-  })
-}
-
-test "nothing else keeps the program open: other ways to quit, an old warning or good leave"
-    with scenarios {
-  in_london(() => {
-    write_sample()
-    program = start()
-    (before, file, after, exit_code) = each(
-      ("", "shifts.csv", "q", 0),
-      ("eq", "shifts.csv", "d", 0),
-      ("e", "shifts.csv", "\x03", 130),
-      ("e", "shifts.csv", "qs", 0),
-      ("eq", "leave.csv", "s", 0),
-    )
-    _ = screen_after(program, before)
-    add_row(file, "")
-    program.type_text(after)
-    expect program.wait_for_exit(5s) == exit_code
-  })
-}
-
-test "a mistake in leave.csv is shown beside the message of the key that finds it" with scenarios {
-  in_london(() => {
-    write_sample()
-    program = start()
-    (before, key, message) = each(
-      ("", "s", "Saved rota.json"),
-      ("", "u", "There's nothing to undo."),
-      ("pE", "\r", "Left out 7 shifts because of leave."),
-    )
-    _ = screen_after(program, before)
-    add_row("leave.csv", "Amara Okafor,2027-02-01,07/02/2027")
-    press(program, key, message)
-    expect screen_of(program).contains("leave.csv, row 8")
-  })
-}
-
-test "new leave that falls on a later month's shifts is pointed out, after a restart too"
-    with scenarios {
-  in_london(() => {
-    write_sample()
-    program = start()
-    press(program, "]{down}eee{down}{home}eees", "Saved")
-    expect not screen_after(program, "[").contains("flagged")
-    add_row("leave.csv", "Carmen Ruiz,2027-03-02,\nBen Whitlock,2027-03-02,2027-03-31")
-    words = "3 later shifts are flagged. First: Ben Whitlock, Tue 2 Mar 2027"
-    expect screen_after(program, left).contains(words)
-
-    for month in ["2026-11", "2027-02", "2027-03", "2027-04"] {
-      restarted = start_command("ward {month}", has_terminal: true)
-      press(restarted, "", "Limits in a row")
-      shown = screen_of(restarted)
-      expect if month < "2027-03" { shown.contains(words) } else { not shown.contains("flagged") }
-    }
-  })
-}

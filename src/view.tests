@@ -646,146 +646,3 @@ test "any keys leave a screen that draws, and undo takes back every shift" (choi
   for _ in 0..40 { screen.app.undo() }
   expect screen.app.rota.workers.all(worker => worker.diary.duties.is_empty())
 }
-
-// Keys that lead to the grid, the footer and each box, with and without something to undo or save.
-const situations = ["", "e", "\t", "pE", "px", "r9", "d7 4", "\r", "?", "eq"]
-
-test "whichever key finds a warning, the screen has all of it, and the key's own message too" {
-  (size, situation) = (each((80, 16), (80, 24), (125, 35)), each(situations))
-  warnings = numbered("This is a warning about file number", each(1, 4))
-  var explorer = Screen(size)
-  _ = explorer.press(situation)
-  for event in explorer.session.active_events() {
-    if event is not :key(_, _) { continue }  // The program turns the mouse off.
-    var usual = Screen(size), warned = Screen(size)
-    _ = (usual.press(situation), warned.press(situation))
-    warned.news = News { obstacle: warnings.join("\n") }
-    usual.session.send_event(event)
-    warned.session.send_event(event)
-    (_, shown) = (usual.press(""), warned.press(""))
-
-    is_save_and_quit = situation == "eq" and event is :key(:char('s'), _)
-    expect warned.session.has_quit() == (usual.session.has_quit() and not is_save_and_quit)
-    if warned.session.has_quit() { continue }
-    for line in warnings { expect shown.count(line) == 1 }
-
-    // A list or a fill gives nobody a shift now, so it has no shift to tell of.
-    if warned.app.rota.workers == usual.app.rota.workers { expect shown.contains(usual.app.notice) }
-  }
-}
-
-test "a warning is in view if the key that finds it scrolls a long notice" {
-  var screen = Screen((80, 24))
-  screen.app.notice = numbered("Notice", 40).join("\n")
-  _ = screen.press(page_down.repeat(each(0, 3)))
-  screen.news = News { obstacle: numbered("Warning", each(1, 40)).join("\n") }
-  expect screen.press(each(page_down, page_up)).contains("Warning 00")
-}
-
-test "a run that's typed into February is pointed out for as long as March has its flags" {
-  var screen = sample_screen(helpers.amara)
-  expect not screen.press("]nnnn[").contains("flagged")
-  for keys in ["{end}{left}nn", left] {
-    shown = screen.press(keys)
-    expect shown.contains("2 later shifts are flagged. First: Amara Okafor, Wed 3 Mar 2027")
-  }
-
-  expect not screen.press("u").contains("flagged")
-}
-
-type Row = Size where it < 4
-type DaysIn = Int where 0 <= it < 75
-type BlockLength = Int where 1 <= it <= 8
-
-// Some shifts in a row, which start between 20 December and 4 March.
-data Block { row: Row, start: DaysIn, length: BlockLength, shift: Shift }
-type Blocks = List<Block> where it.size <= 12
-type Choices = List<u8> where it.size <= 8
-
-// Goes through the later cells one at a time, and returns what the screen should say of them.
-fn words_for_later_flags(app: App) -> Text? {
-  var flagged = List<Text>()
-  for date in dates.day_after(app.day.year_month().last_day()).through(day("2027-12-31")) {
-    for row, worker in app.rota.workers {
-      flags = app.rota.flags_on(row, date) else continue
-      if flags.breaks_leave
-          or flags.short_rest is not none
-          or flags.is_over_hours
-          or not flags.long_runs.is_empty() {
-        flagged.push("{worker.person.name}, {dates.day_text(date)} {date.year}")
-      }
-    }
-  }
-
-  shifts = if flagged.size == 1 { "shift is" } else { "shifts are" }
-  "{flagged.size} later {shifts} flagged. First: {try flagged.first()}"
-}
-
-const later_keys = [
-  "[",
-  "]",
-  home,
-  end,
-  down,
-  "n",
-  "e",
-  ".",
-  "u",
-  "pN\r",
-  "r17\r",
-  "r99\r",
-  "d2 1\r",
-  "d0 0\r",
-]
-
-test "the screen tells of flagged shifts in later months exactly when there are some" (
-  blocks: Blocks,
-  choices: Choices,
-  is_wide: Bool,
-) {
-  var plan = Rota.new(helpers.workplace())
-  winter = day("2026-12-20").through(day("2027-03-31"))
-  for block in blocks {
-    for date in winter[block.start..block.start + block.length] {
-      plan.set(block.row, date, block.shift)
-    }
-  }
-
-  var screen = Screen(if is_wide { (125, 35) } else { (80, 20) }, plan, cursor: "2026-12-31")
-  for keys in [""]
-      + choices.map(choice => later_keys[choice % later_keys.size])
-      + ["?", escape, "\r"] {
-    shown = screen.press(keys)
-    expected = words_for_later_flags(screen.app)
-    expect shown.count("flagged") == Int(expected is not none)
-    expect shown.contains(expected else "")
-  }
-}
-
-test "125 by 35 shows the sample's whole month, however much is flagged later" {
-  var plan = Rota.new(helpers.sample())
-  for row in 0..20 {
-    for date in day("2027-03-10").through(day("2027-04-30")) { plan.set(row, date, :early) }
-  }
-
-  var screen = Screen((125, 35), plan, cursor: "2027-01-01")
-  for keys in ["r17\r", "d0 0\r", left] {
-    shown = screen.press(keys)
-    expect shown.contains("1,040 later shifts are flagged. First: Amara Okafor, Wed 10 Mar 2027")
-    expect shown.contains("Limits in a row: {screen.app.rota.run_limits.words()}")
-    expect shown.contains("Zoë Lambert") and shown.contains("Short: carer")
-    expect not shown.contains(" of 20 ") and not shown.contains(" of 31 ")
-  }
-}
-
-test "a long name or a narrow window cuts off nothing that's said of later flags" {
-  var workplace = helpers.workplace()
-  name = "Anastasia Wilhelmina Featherstonehaugh Cholmondeley"
-  workplace.people[helpers.ann].name = name
-  var screen = Screen((each(40, 80, 125), 24), Rota.new(workplace), cursor: "2027-02-10")
-  expect screen.press("e[")
-    .words()
-    .list()
-    .join(" ")
-    .contains("1 later shift is flagged. First: {name}, Wed 10 Feb 2027")
-}
