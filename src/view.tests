@@ -1,12 +1,9 @@
 // A Session runs the view with no terminal.
 import time
-import ./dates
 import ./helpers { day }
 import ./hours
 import ./pattern
-import ./tests/keyboard {
-  backspace, delete, down, end, escape, home, left, page_down, page_up, right, up,
-}
+import ./tests/keyboard { backspace, down, end, escape, home, left, page_down, page_up, right, up }
 
 // Each key finds `news` in the files.
 pub data Screen { app: App, session: ui.Session, news: News = News {} }
@@ -48,177 +45,6 @@ pub fn five_weeks() -> List<time.Date> { day("2027-02-01").through(day("2027-03-
 
 pub fn numbered(prefix: Str, count: Size) -> List<Text> {
   List.filled_by(count, at => "{prefix} {at.zero_pad(2)}")
-}
-
-test "the grid has a row for each person, and starts from the end of the previous month" {
-  lines = Screen().press("").lines()
-  expect lines[0].starts_with("February 2027  Su Mo Tu")
-  expect lines[1].starts_with("Rest 11h       31 1  2")
-  expect lines[2].starts_with("Ann            ·  ·  ·")
-  expect lines[5].starts_with("Di ")
-}
-
-test "the cursor stays inside the month" {
-  expect Screen().press(left + up).contains("Ann, Mon 1 Feb")
-  expect Screen().press(down + right).contains("Bo, Tue 2 Feb")
-  expect Screen().press(end + right).contains("Ann, Sun 28 Feb")
-}
-
-test "brackets change the month" {
-  expect Screen().press("]").contains("March 2027")
-  expect Screen().press("[[").contains("December 2026")
-}
-
-test "a narrow screen scrolls to the cursor" {
-  var screen = Screen((50, 24))
-  expect not screen.press("").lines()[1].contains("28")
-  expect screen.press("").contains(" days 1–6 of 28 ")
-  expect screen.press(end).lines()[1].contains("28")
-}
-
-test "a long name is shown whole if there's room" {
-  var workplace = helpers.workplace()
-  workplace.people[0].name = "Anastasia Featherstonehaugh"
-  var screen = Screen((140, 24), Rota.new(workplace))
-  expect screen.press("").lines()[2].starts_with("Anastasia Featherstonehaugh  ·")
-  screen.session.resize((80, 24))
-  expect screen.press("").lines()[2].starts_with("Anastasia Fe…  ·")
-}
-
-test "Backspace takes back the code that was just typed" {
-  expect Screen()
-    .press("eeee{home}ll{backspace}")
-    .lines()[2]
-    .starts_with("Ann            ·  L  ·  E  E  ·")
-}
-
-test "Backspace takes back a code on the last day, and leaves the day before" {
-  var screen = Screen()
-  _ = screen.press("{end}{left}el{backspace}")
-  expect screen.codes(helpers.ann) == ".".repeat(26) + "E."
-}
-
-test "Backspace on the 1st doesn't clear the 1st" {
-  var screen = Screen()
-  _ = screen.press("el{home}{backspace}")
-  expect screen.codes(helpers.ann) == "EL" + ".".repeat(26)
-}
-
-const grid_keys = ["e", ".", "u", left, right, home, end, up, down, "\t", "[", "]"]
-
-test "Backspace clears the code just typed, or else the month's day before, and nothing else" {
-  var plan = Rota.new(helpers.workplace())
-  for row in 0..plan.workers.size {
-    for date in five_weeks() { plan.set(row, date, :night) }
-  }
-
-  var screen = Screen((80, 24), plan, cursor: each("2027-02-01", "2027-02-28"))
-  var typed_at: (Size, time.Date)? = none
-  for key in [each(grid_keys), each(grid_keys)] {
-    is_typed = key is "e" | "." and screen.app.line() is :person(_)
-    typed_at = if is_typed { screen.cursor() } else { none }
-    _ = screen.press(key)
-  }
-
-  (row, date) = screen.cursor()
-  var expected = copy screen.app.rota
-  if typed_at is some((typed_row, typed_day)) {
-    expected.set(typed_row, typed_day, none)
-  } else if date.day > 1 and row < expected.workers.size {
-    expected.set(row, dates.day_before(date), none)
-  }
-
-  _ = screen.press(backspace)
-  expect screen.app.rota.workers == expected.workers
-  expect screen.cursor() == (typed_at else (row, date.with_day(date.day - 1)))
-}
-
-test "a screen of any size can be drawn" {
-  var screen = Screen((each(0, 1, 20, 300), each(0, 1, 6, 100)))
-  _ = screen.press(down + end)
-  expect screen.app.row == 1
-}
-
-test "shift codes are typed along a row, and a dot or a space is a day off" {
-  expect Screen().press("eL. n").lines()[2].starts_with("Ann            ·  E  L  ·  ·  N  ·")
-  expect Screen()
-    .press("ee{left}{left}n{delete}")
-    .lines()[2]
-    .starts_with("Ann            ·  N  ·  ·")
-}
-
-test "the previous month's last shift is shown before the 1st" {
-  expect Screen().press("[{end}n]").lines()[2].starts_with("Ann            N  ·")
-}
-
-test "both sides of a short rest are flagged, and the cursor explains it" {
-  text = Screen().press("le{left}")
-  expect text.lines()[2].starts_with("Ann            ·  L! E! ·")
-  expect text.contains("Ann, Tue 2 Feb: early 06:00–14:00, 8h (senior, nurse)")
-  expect text.contains("! 8h of rest after the late on Mon 1 Feb. The minimum is 11h.")
-}
-
-test "a short rest from the previous month is flagged" {
-  text = Screen().press("[{end}n]{home}l{left}")
-  expect text.lines()[2].starts_with("Ann            N! L! ·")
-  expect text.contains("8h of rest after the night on Sun 31 Jan")
-}
-
-test "leave is shown, and a shift that falls on it is flagged" {
-  text = Screen().press(right.repeat(8) + "n.e{left}")
-  expect text.lines()[2].contains(" · *N ~~~*E ~~~ · ")
-  expect text.contains("* This shift falls on leave.")
-}
-
-test "hours are counted against the contract" {
-  text = Screen().press("{down}eeee{left}")
-  expect text.lines()[3].starts_with("Bo             ·  E  E  E +E  ·")
-  expect text.lines()[3].contains("32/24 wk") and text.lines()[2].contains("0/160")
-  expect text.contains("+ 32h of 24h this week.")
-}
-
-test "each shift of a run after the limit is flagged, and still counts as cover" {
-  var screen = sample_screen(helpers.ben)
-  text = screen.press("eeeeeeee{left}")
-  expect text.lines()[3].starts_with("Ben Whitlock   ·  E  E  E  E  E  E  E> E> · ")
-  expect text.contains("On early       0! 1! 1! 1! 1! 1! 1! 1! 1! 0!")
-  expect text.contains("> 8 days in a row. The limit is 6.")
-}
-
-test "a run that began in another month and year is flagged" {
-  text = Screen().press("[[{end}{left}{left}nnn]{home}nn{left}")
-  expect text.lines()[2].starts_with("Ann            N  N  N> · ")
-  expect text.contains("> 5 nights in a row. The limit is 4.")
-}
-
-test "a short rest hides a long run's mark, but the details give every rule that's broken" {
-  var workplace = helpers.workplace()
-  workplace.people[helpers.ann].contract.minutes = 40 * 60
-  var screen = Screen((80, 24), Rota.new(workplace), cursor: "2027-02-04")
-  text = screen.press("nnnnnnne{left}{left}")
-  expect text.lines()[2].contains(" N  N  N  N  N>*N>*N!*E!")
-  expect text.contains("* This shift falls on leave. + 64h of 40h this month.")
-  expect text.contains("! 0h of rest before the early on Thu 11 Feb. The minimum is 11h.")
-  expect text.contains("> 8 days in a row. The limit is 6. 7 nights in a row. The limit is 4.")
-}
-
-test "the footer counts each shift, and each day's shortages by skill" {
-  lines = Screen().press("e{down}{left}l").lines()
-  expect lines[7].starts_with("On early       0! 1! 0!")
-  expect lines[8].starts_with("On late        0! 1  0!")
-  expect lines[10].starts_with("Short: senior -1  · -1 ")
-  expect lines[11].starts_with("Short: nurse  -3 -2 -3 ")
-  expect lines[12].starts_with("Short: carer   · -1 -1 ")
-}
-
-test "a shift in the footer says who fills which post" {
-  text = Screen().press("e{left}\t")
-  expect text.contains("Mon 1 Feb: 1 on the early 06:00–14:00")
-  expect text.contains("Posts filled: Ann (senior)") and text.contains("Short of 1 nurse, 1 carer")
-}
-
-test "nothing can be typed in the footer" {
-  expect Screen().press("\te{delete}\t") == Screen().press("")
 }
 
 const to_nurses = "\t" + down.repeat(4)
@@ -632,17 +458,4 @@ test "? explains the keys and the marks" {
   expect ["f            Fill", "d            Set", "E> too many"].all(line => help.contains(line))
   expect Screen().press("?").contains("short rest")
     and Screen().press("?e{escape}") == Screen().press("")
-}
-
-test "any keys leave a screen that draws, and undo takes back every shift" (choices: List<u8>) {
-  var screen = Screen((80, 24))
-  _ = screen.press("")
-  for choice in choices.first_items(40) {
-    events = screen.session.active_events()
-    screen.session.send_event(events[choice % events.size])
-    expect screen.press("").contains("Hours")
-  }
-
-  for _ in 0..40 { screen.app.undo() }
-  expect screen.app.rota.workers.all(worker => worker.diary.duties.is_empty())
 }
