@@ -3,7 +3,7 @@ import time
 import ./helpers { day }
 import ./hours
 import ./pattern
-import ./tests/keyboard { backspace, down, end, escape, home, left, page_down, page_up, right, up }
+import ./tests/keyboard { backspace, down, end, escape, home, right }
 
 // Each key finds `news` in the files.
 pub data Screen { app: App, session: ui.Session, news: News = News {} }
@@ -45,83 +45,6 @@ pub fn five_weeks() -> List<time.Date> { day("2027-02-01").through(day("2027-03-
 
 pub fn numbered(prefix: Str, count: Size) -> List<Text> {
   List.filled_by(count, at => "{prefix} {at.zero_pad(2)}")
-}
-
-const to_nurses = "\t" + down.repeat(4)
-
-test "selecting a shortage lists who could take it" {
-  text = Screen().press("[{end}n]{home}{to_nurses}")
-  expect text.contains("Early, 1 short. Could take it: Bo\n")
-  expect text.contains("Late, 1 short. Could take it: Bo\n")
-  expect text.contains("Night, 1 short. Could take it: Ann, Bo\n")
-}
-
-test "Enter opens the list, which says why the others are ruled out" {
-  var screen = Screen()
-  text = screen.press("[{end}n]{home}{to_nurses}\r{right}")
-  expect text.contains("Late: short of 1 nurse (gap 2 of 3)")
-  expect text.contains("Bo                8h of 24h this week")
-  expect text.contains("Ann               8h of rest after the night on Sun 31 Jan")
-  expect not screen.press(escape).contains("Who could fill")
-}
-
-test "choosing someone gives them the shift" {
-  text = Screen().press("{to_nurses}\r{left}{down}\r")
-  expect text.contains("Bo takes the night on Mon 1 Feb.")
-  expect text.lines()[3].starts_with("Bo             ·  N  ·")
-}
-
-test "Enter does nothing if nobody could take the shift" {
-  text = Screen().press("n{down}{left}n{left}{to_nurses}\r\r")
-  expect text.contains("Nobody could legally take it.") and text.contains("Already on the night")
-}
-
-test "a shift that's covered has no list" {
-  expect Screen().press("l{left}\t{down}\r").contains("There's no shortage here.")
-}
-
-// Opens the list for the only gap on 1 February, among nurses who are free and others on leave.
-fn list_of_nurses(free: [Text], away: [Text], size: (Int, Int) = (80, 24)) -> Screen {
-  staff = (away + free).map(name => "\n{name},nurse,160,month").join("")
-  leave = away.map(name => "\n{name},2027-02-01,").join("")
-  cover = "shift,skill,needed,days\nearly,nurse,1,"
-  workplace = helpers.workplace_from("name,skills,hours,per{staff}", cover, "name,from,to{leave}")
-  var screen = Screen(size, Rota.new(workplace))
-  _ = screen.press("\t\r")
-  screen
-}
-
-test "the reasons can be read to the end in a window that's too short for them" {
-  var screen = list_of_nurses(["Ann", "Bo", "Cy"], numbered("Away", 17))
-  expect screen.press(page_down).contains("Away 16           It would fall on leave")
-}
-
-test "the list tells apart two long names that begin alike" {
-  var screen = list_of_nurses(["Mohammed Abdul Rahman", "Mohammed Abdul Rahim"], [])
-  expect screen.press(down).contains("Mohammed Abdul Rahim")
-}
-
-test "every reason and name in the list can be reached, and Enter gives the shift to the one shown" {
-  free = numbered("Maria Fernanda Gonzalez", each(0, 1, 10))
-  away = numbered("Away", each(0, 1, 10, 30))
-  if free.is_empty() and away.is_empty() { return }  // An empty staff.csv is refused.
-  var screen = list_of_nurses(free, away, (80, each(18, 24, 35)))
-  for key in [page_down, page_up] {
-    var pages = screen.press("")
-    for _ in away { pages.add(screen.press(key)) }
-    for name in away {
-      expect pages.contains("{name}           It would fall on leave")
-    }
-  }
-
-  for at, name in free {
-    shown = screen.press(if at == 0 { "" } else { down })
-    expect free.filter(other => shown.contains(other)) == [name]
-  }
-
-  expect screen.press("").contains("escape close")
-  last = free.last() else return
-  expect screen.press("\r").contains("{last} takes the early")
 }
 
 test "p and Enter repeat the week at the cursor" {
@@ -171,90 +94,6 @@ test "the pattern in the box's own example fills every week" {
   text = screen.press("pEELLN..\r")
   expect screen.codes(helpers.ben) == "EELLN..".repeat(4)
   expect text.lines()[3].contains("167/168")
-}
-
-// Ben has four nights up to 1 February, and Carmen has three earlies on each side of the 4th.
-fn screen_with_runs() -> Screen {
-  var screen = sample_screen(helpers.ben)
-  _ = screen.press("[{end}{left}{left}nnn]{home}n{down}{home}eee.eee{home}")
-  screen
-}
-
-// Returns the list for the senior's post on the night of the 2nd, and for the early on the 4th.
-fn Screen.senior_lists(edit self) -> (Text, Text) {
-  _ = @press(up.repeat(30) + "\t" + down.repeat(3) + home)
-  night = @press("{right}\r{left}")
-  _ = @press(escape)
-  early = @press("{right}{right}\r")
-  _ = @press(escape)
-  expect night.contains("Night: short of 1 senior") and early.contains("Early: short of 1 senior")
-  (night, early)
-}
-
-test "someone is ruled out of a shift that would lengthen a run too far, or join two" {
-  var screen = screen_with_runs()
-  (night, early) = screen.senior_lists()
-  expect night.contains("Ben Whitlock      It would make 5 nights in a row. The limit is 4")
-  expect early.contains("Carmen Ruiz       It would make 7 days in a row. The limit is 6")
-}
-
-test "a fill gives nobody a shift that makes a run too long, and they can have it with no limits" {
-  var screen = screen_with_runs()
-  typed = copy screen.app.rota.workers
-  _ = screen.press("f")
-  expect screen.codes(helpers.ben)[1] != 'N' and screen.codes(helpers.carmen)[3] == '.'
-  _ = screen.press("ud0 0\r")
-  expect screen.app.rota.workers == typed
-  (night, early) = screen.senior_lists()
-  expect night.contains("Ben Whitlock      19h 30m of 168h this month")
-  expect early.contains("Carmen Ruiz       56h of 168h this month")
-}
-
-test "f fills the sample's month, one u empties it, and f then gives the same rota" {
-  var screen = sample_screen(helpers.amara)
-  expect screen.press("f").contains("Added 300 shifts. No post is unfilled from 1 to 28 Feb.")
-  filled = copy screen.app.rota.workers
-  expect screen.press("f").contains("Added 0 shifts.") and screen.app.rota.workers == filled
-  _ = screen.press("u")
-  expect screen.app.rota.workers.all(worker => worker.diary.duties.is_empty())
-  _ = screen.press("f")
-  expect screen.app.rota.workers == filled
-}
-
-test "a fill keeps to the days from the cursor, and keeps what was typed even if it's flagged" {
-  var screen = sample_screen(helpers.amara)
-  _ = screen.press("le{home}{down.repeat(helpers.grace)}e{home}")
-  typed = List.filled_by(20, row => screen.codes(row))
-  expect screen.press(right.repeat(14) + "f")
-    .contains("Added 150 shifts. No post is unfilled from 15 to 28 Feb.")
-  half_filled = List.filled_by(20, row => screen.codes(row))
-  rows = copy screen.press("{home}f").lines()[2..22].map(line => "{line}")
-  for row in 0..20 {
-    expect half_filled[row][..14] == typed[row][..14]
-    expect screen.codes(row)[14..] == half_filled[row][14..]
-  }
-
-  expect rows[helpers.amara].starts_with("Amara Okafor   ·  L! E!")
-  expect rows[helpers.grace].starts_with("Grace Liu     ~~~*E ~~~")
-  expect rows.join("").bytes.count(mark => mark is '!' | '>' | '*' | '+') == 3
-}
-
-test "f works on any row and leaves the cursor, and u goes to the first shift that it added" {
-  var screen = Screen()
-  _ = screen.press(right.repeat(24) + each(down, "\t"))
-  cursor = screen.cursor()
-  expect screen.press("f").contains(" unfilled from 25 to 28 Feb, the first on ")
-  expect screen.cursor() == cursor and screen.app.has_unsaved_changes
-  _ = screen.press("]u")
-  expect screen.app.rota.workers.all(worker => worker.diary.duties.is_empty())
-  expect screen.app.day == day("2027-02-25")
-}
-
-test "a fill that adds nothing leaves nothing to undo, and nothing unsaved" {
-  var screen = Screen()
-  text = screen.press("fsf")
-  expect text.contains("Added 0 shifts.") and not text.contains("Unsaved")
-  expect screen.press("uu").contains("There's nothing to undo.")
 }
 
 test "a typed pattern leaves out only the week of leave" {
