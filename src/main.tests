@@ -49,8 +49,9 @@ pub fn events_of(name: Str) -> Int? {
 
 pub fn calendar_of(name: Str) -> Text? { read_file("ward/calendars/{name}.ics") }
 
-pub fn screen_of(program: HostProcess) -> Text {
-  var pane = tui.Pane.new(80, 24, 0)
+// A program's window is 80 by 24 unless a test has resized it.
+pub fn screen_of(program: HostProcess, size: (Int, Int) = (80, 24)) -> Text {
+  var pane = tui.Pane.new(size.0, size.1, 0)
   _ = pane.push(program.terminal_output().bytes)
   pane.frame(0).text()
 }

@@ -17,6 +17,18 @@ test "a short rest from the previous month is flagged" {
   expect text.contains("8h of rest after the night on Sun 31 Jan")
 }
 
+test "a shift that overlaps the night before is flagged, and isn't counted as cover" {
+  var screen = sample_screen(helpers.amara)
+  text = screen.press("ne{left}")
+  expect text.lines()[2].starts_with("Amara Okafor   ·  N! E! · ")
+  expect text.contains("! Overlaps the night on Mon 1 Feb by 0h 15m. The minimum is 11h.")
+
+  footer = screen.press("\t")
+  expect footer.contains("Tue 2 Feb: 0 on the early 07:00–15:00, 8h")
+  expect footer.contains("Posts filled: none")
+  expect footer.contains("Short of 1 senior, 1 nurse, 2 carer")
+}
+
 test "leave is shown, and a shift that falls on it is flagged" {
   text = Screen().press(right.repeat(8) + "n.e{left}")
   expect text.lines()[2].contains(" · *N ~~~*E ~~~ · ")

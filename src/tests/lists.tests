@@ -17,6 +17,11 @@ fn list_of_nurses(free: [Text], away: [Text], size: (Int, Int) = (80, 24)) -> Sc
   screen
 }
 
+// Returns the lines of the box that's open, without its border.
+fn lines_in_box(shown: Str) -> List<Text> {
+  shown.lines().filter_map(line => "{(try line.split_text("│").get(1)).trim()}")
+}
+
 // Ben has four nights up to 1 February, and Carmen has three earlies on each side of the 4th.
 fn screen_with_runs() -> Screen {
   var screen = sample_screen(helpers.ben)
@@ -49,6 +54,34 @@ test "Enter opens the list, which says why the others are ruled out" {
   expect text.contains("Bo                8h of 24h this week")
   expect text.contains("Ann               8h of rest after the night on Sun 31 Jan")
   expect not screen.press(escape).contains("Who could fill")
+}
+
+test "those who'd fill a more important gap first come last, with a note" {
+  lines = lines_in_box(sample_screen(helpers.amara).press("{to_nurses}\r"))
+  expect lines[0].starts_with("Early: short of 1 nurse")
+  expect lines.filter(line => line.contains("h this ")) == [
+    "Hugo Martin       8h of 168h this month",
+    "Imogen Shaw       8h of 168h this month",
+    "Keisha Brown      8h of 120h this month",
+    "Jonas Weber       8h of 40h this week",
+    "Amara Okafor      8h of 168h this month, fills senior first",
+    "Ben Whitlock      8h of 168h this month, fills senior first",
+    "Carmen Ruiz       8h of 168h this month, fills senior first",
+    "Dev Patel         8h of 168h this month, fills senior first",
+  ]
+}
+
+test "someone without the skill has a note that they'd free a colleague" {
+  var screen = sample_screen(helpers.amara)
+  text = screen.press("e{left}{to_nurses}\r")
+  expect text.contains("Early: short of 1 nurse")
+  expect text.contains("Amara Okafor      Already on the early")
+
+  // The list is longer than its box.
+  pages = text + screen.press(down.repeat(10))
+  expect pages.contains("Elin Berg         8h of 168h this month, frees a colleague")
+  expect pages.contains("Farid Haddad      8h of 40h this week, frees a colleague")
+  expect not pages.contains("fills senior first")
 }
 
 test "choosing someone gives them the shift" {

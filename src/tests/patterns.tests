@@ -1,7 +1,7 @@
 // Repeating a pattern to the end of the month.
 import ../helpers
 import ../view { Screen, sample_screen }
-import ./keyboard { backspace, down, end, escape, home, right }
+import ./keyboard { backspace, down, end, escape, home, page_down, page_up, right }
 
 test "the pattern in the box's own example fills every week" {
   var screen = sample_screen(helpers.ben)
@@ -97,4 +97,13 @@ test "Escape changes nothing, and the next p starts afresh" {
   expect screen.codes(helpers.ben) == "EL" + ".".repeat(26)
   _ = screen.press("p\r")
   expect screen.codes(helpers.ben) == "EL.....".repeat(4)
+}
+
+test "p opens no box in the footer, and the month can still be changed" {
+  var screen = sample_screen(helpers.amara)
+  text = screen.press("\tp")
+  expect text.contains("Move to a person's row first.")
+  expect screen.app.dialog is none and not text.contains("Unsaved")
+  expect screen.press(page_down).starts_with("March 2027")
+  expect screen.press(page_up + page_up).starts_with("January 2027")
 }

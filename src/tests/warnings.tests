@@ -4,7 +4,7 @@ import ../helpers
 import ../main { add_row, in_london, press, screen_after, screen_of, start, write_sample }
 import ../sources { News }
 import ../view { Screen, numbered }
-import ./keyboard { page_down, page_up }
+import ./keyboard { down, page_down, page_up, right }
 
 const shifts_warning = "shifts.csv has changed"
 
@@ -40,6 +40,26 @@ test "a mistake in leave.csv is shown beside the message of the key that finds i
     add_row("leave.csv", "Amara Okafor,2027-02-01,07/02/2027")
     press(program, key, message)
     expect screen_of(program).contains("leave.csv, row 8")
+  })
+}
+
+test "a warning goes at the next key, but the details still name nobody" with scenarios {
+  in_london(() => {
+    write_sample()
+    program = start()
+    program.resize(125, 35)
+    _ = screen_after(program, "\t" + down.repeat(3))
+    move_the_early()
+    _ = screen_after(program, right + right)
+    shown = screen_of(program, (125, 35))
+    expect not shown.contains(shifts_warning)
+    expect shown.contains("""
+      Wed 3 Feb: senior is short. Enter says why nobody is suggested.
+      Early, 1 short.
+      Late, 1 short.
+      Night, 1 short.
+
+      """)
   })
 }
 
