@@ -1,6 +1,6 @@
 // The lines below the grid, which explain the cell under the cursor.
 import time { TimeOfDay }
-import extra/tui { Run, Style }
+import extra/tui { Run }
 import ./app { App }
 import ./cover { Post }
 import ./dates { Day }
@@ -11,11 +11,12 @@ import ./rules { Rest }
 import ./runs { LongRun }
 import ./shifts { Shift }
 import ./staffing
+import ./styles
 
 // A cell needs a heading, and a line for each of the three shifts, or for up to three marks.
 pub const height = 4
 
-fn warning(take text: Text) -> Run { Run { text, style: Style { color: :red } } }
+fn problem(take text: Text) -> Run { Run { text, style: styles.problem } }
 
 pub fn lines(app: App) -> List<Run> {
   match app.line() {
@@ -41,7 +42,7 @@ fn of_shift(rota: Rota, shift: Shift, day: Day) -> List<Run> {
   [
     Run { text: "{dates.day_text(day)}: {found.head_count} on the {shift_text(rota, day, shift)}" },
     Run { text: "Posts filled: {list_or(filled, "none")}" },
-    if short.is_empty() { Run { text: "Covered" } } else { warning("Short of {short.join(", ")}") },
+    if short.is_empty() { Run { text: "Covered" } } else { problem("Short of {short.join(", ")}") },
   ]
 }
 
@@ -58,7 +59,7 @@ fn of_skill(rota: Rota, post: Post, day: Day, can_suggest: Bool) -> List<Run> {
 
     names = gaps.suggestions(rota, gap).map(found => rota.workers[found.row].person.name)
     text = "{gap.shift.title}, {gap.short} short. Could take it: {list_or(names, "nobody")}"
-    lines.push(if names.is_empty() { warning(text) } else { Run { text } })
+    lines.push(if names.is_empty() { problem(text) } else { Run { text } })
   }
 
   lines
@@ -81,20 +82,20 @@ fn of_person(rota: Rota, row: Size, day: Day) -> List<Run> {
   skills = list_or(person.skills, "no skills")
   var lines: List<Run> = [Run { text: "{person.name}, {dates.day_text(day)}: {plan} ({skills})" }]
   flags = rota.flags_on(row, day) else return lines
-  if flags.breaks_leave { lines.push(warning("* This shift falls on leave.")) }
+  if flags.breaks_leave { lines.push(problem("* This shift falls on leave.")) }
   if flags.short_rest is some(rest) {
-    lines.push(warning("! {rest_text(rest, day)}. The minimum is {hours.words(rota.min_rest)}."))
+    lines.push(problem("! {rest_text(rest, day)}. The minimum is {hours.words(rota.min_rest)}."))
   }
 
   if flags.is_over_hours {
     // The two shortest share a line if all four rules are broken.
     text = "+ {hours_text(rota, row, day, 0)}."
     is_crowded = lines.size == height - 1 and not flags.long_runs.is_empty()
-    if is_crowded { lines[1].text.add(" {text}") } else { lines.push(warning(text)) }
+    if is_crowded { lines[1].text.add(" {text}") } else { lines.push(problem(text)) }
   }
 
   long_runs = flags.long_runs.map(run => "{run_text(rota, run)}.")
-  if not long_runs.is_empty() { lines.push(warning("> {long_runs.join(" ")}")) }
+  if not long_runs.is_empty() { lines.push(problem("> {long_runs.join(" ")}")) }
   lines
 }
 

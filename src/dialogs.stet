@@ -1,6 +1,6 @@
 // The boxes that open over the grid.
 import extra/term_ui as ui
-import extra/tui { Style }
+import extra/tui
 import ./app { App, Chooser, Entry, SaveReport }
 import ./dates
 import ./details
@@ -8,14 +8,13 @@ import ./gaps { Gap, Suggestion }
 import ./hours
 import ./rota { Rota }
 import ./rules { Objection }
+import ./styles { muted, problem }
 
 const name_width = 18
 const max_list_height = 8
 
 // The border, the gap, two rules, who Enter picks and the keys.
 const chooser_other_rows = 7
-
-const muted = Style { dim: true }
 
 pub fn show(edit app: App, write: fn(Rota) -> SaveReport) {
   match app.dialog else return {
@@ -40,7 +39,7 @@ fn ask(edit app: App, title: Str, hint: Str, edit entry: Entry, accept: fn(edit 
       if accept(edit app, entry.text) { app.dialog = none } else { entry.is_refused = true }
     }
 
-    ui.text(hint, if entry.is_refused { Style { color: :red } } else { muted })
+    ui.text(hint, if entry.is_refused { problem } else { muted })
     close_at_escape(edit app)
   })
 }
@@ -132,7 +131,7 @@ fn choose_person(edit app: App, chooser: Chooser) {
       ui.label("Enter gives the shift to {app.rota.workers[chosen.row].person.name}.")
       if ui.is_pressed(:enter) { app.fill_gap(gap, chosen.row) }
     } else {
-      ui.label("Nobody could legally take it.", Style { color: :red })
+      ui.label("Nobody could legally take it.", problem)
     }
 
     ui.separator()

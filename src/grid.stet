@@ -7,14 +7,12 @@ import ./hours
 import ./rules
 import ./shifts { Shift }
 import ./staffing { Staffing }
+import ./styles { alarm, bold, muted, problem }
 
 const min_label_width = 14
 const cell_width = 3
 const hours_width = 15
 const heading_height = 2
-
-const muted = Style { dim: true }
-const alarm = Style { color: :red, bold: true }
 
 // A day that's on the screen, where its cells start, and how each of its shifts is covered.
 data Column { date: Date, left: Int, shifts: List<Staffing> }
@@ -90,12 +88,10 @@ fn visible_columns(app: App, width: Int) -> List<Column> {
 }
 
 fn draw_headings(edit frame: Frame, app: App, columns: [Column]) {
-  frame.put(0, 0, dates.month_text(app.day), Style { bold: true })
+  frame.put(0, 0, dates.month_text(app.day), bold)
   frame.put(0, 1, "Rest {hours.words(app.rota.min_rest)}", muted)
   frame.put(hours_left(columns), 1, "Hours", muted)
-  if app.has_unsaved_changes {
-    frame.put(hours_left(columns), 0, "Unsaved", Style { bold: true })
-  }
+  if app.has_unsaved_changes { frame.put(hours_left(columns), 0, "Unsaved", bold) }
 
   for column in columns {
     style = Style {
@@ -197,7 +193,7 @@ fn marks(flags: rules.Flags) -> (Char, Char)? {
 
 fn head_count_cell(shift: Staffing) -> (Text, Style) {
   count = two_digits(shift.head_count).pad_start(2)
-  if shift.is_short() { ("{count}!", Style { color: :red }) } else { ("{count} ", Style {}) }
+  if shift.is_short() { ("{count}!", problem) } else { ("{count} ", Style {}) }
 }
 
 fn shortage_cell(shortage: Size) -> (Text, Style) {

@@ -2,7 +2,7 @@
 import cores
 import tasks
 import extra/term_ui as ui
-import extra/tui { Run, Style }
+import extra/tui { Run }
 import ./app { App, SaveReport }
 import ./details
 import ./dialogs
@@ -11,14 +11,11 @@ import ./later
 import ./rota { Rota }
 import ./shifts { Shift }
 import ./sources { News }
+import ./styles { alarm, bold, muted }
 
 // This fits on one line of 80 columns, so that the grid doesn't move when a notice replaces it.
 const key_summary =
   "e l n . type  Enter f fill  p pattern  u undo  r d rules  s save  ? help  q quit"
-
-const bold = Style { bold: true }
-const muted = Style { dim: true }
-const alarm = Style { color: :red, bold: true }
 
 // This runs again after every key, so the state may only change inside a handler.
 pub fn show(edit app: App, look: fn() -> News, write: fn(Rota) -> SaveReport) {
