@@ -5,6 +5,7 @@ import ./dates { Day }
 import ./fill
 import ./gaps { Gap }
 import ./hours
+import ./notices { Notices }
 import ./pattern
 import ./rota { Change, Rota }
 import ./runs
@@ -42,15 +43,9 @@ pub type App {
   is_held_at_end: Bool = false,
   pub dialog: Dialog? = none,
 
-  // What the last key did, if the grid doesn't make that plain.
-  pub notice: Text = "",
-
-  // What was found in the files at the last key. Nobody is suggested while there's an obstacle.
-  pub readonly has_new_leave: Bool = false,
+  // Why nobody can be suggested. It lasts as long as its cause in the files, unlike the notices.
   pub readonly obstacle: Text? = none,
-
-  // The obstacle, if the last key found it or was stopped by it.
-  pub readonly warning: Text? = none,
+  pub readonly notices: Notices,
 
   pub readonly has_unsaved_changes: Bool = false,
   undo_steps: List<List<Change>> = [],
@@ -78,9 +73,9 @@ pub type App {
   claim every method except [catch_up] { @rota.has_workplace_of(old @rota) }
 
   // Nothing that a key goes on to do takes away the warning that it found.
-  claim @warning is none or @warning == @obstacle
+  claim @notices.warning is none or @notices.warning == @obstacle
   claim every method except [clear_notices, catch_up] {
-    old @warning is none or @warning == old @warning
+    old @notices.warning is none or @notices.warning == old @notices.warning
   }
 
 // Whether each step, starting with the last, leads from `now` to the rota before it.
@@ -89,7 +84,10 @@ spec fn leads_back(now: Rota, steps: [List<Change>], past: [Rota]) -> Bool {
     and every at in 0..past.size { past[at].follows(past.get(at + 1) else now, steps[at]) }
 }
 
-pub fn App.new(take rota: Rota, day: Day) -> App { App { rota, day } }
+// `message` is shown until the first key.
+pub fn App.new(take rota: Rota, day: Day, take message: Text = "") -> App {
+  App { rota, day, notices: Notices { message } }
+}
 
 pub fn App.row_count(self) -> Size { @rota.workers.size + Shift.all.size + @rota.skills.size }
 
@@ -141,7 +139,7 @@ pub fn App.undo(edit self) {
   claim @rota.has_limits_of(old @rota)
 
   some(step) = @undo_steps.pop() else {
-    @notice = "There's nothing to undo."
+    @notices.message = "There's nothing to undo."
     return
   }
 
@@ -180,15 +178,7 @@ pub fn App.rub_out(edit self) {
   @clear_cell()
 }
 
-// Returns the warning, if there is one, and then the key's own message.
-pub fn App.notices(self) -> Text {
-  claim result.starts_with(@warning else "") and result.ends_with(@notice)
-
-  warning = @warning else return @notice
-  if @notice.is_empty() { warning } else { "{warning}\n{@notice}" }
-}
-
-pub fn App.clear_notices(edit self) { (@warning, @notice) = (none, "") }
+pub fn App.clear_notices(edit self) { @notices = Notices {} }
 
 // Takes in what has changed in the files. Returns true if that closed a list of people.
 pub fn App.catch_up(edit self, news: News) -> Bool {
@@ -206,16 +196,15 @@ pub fn App.catch_up(edit self, news: News) -> Bool {
   claim if news.leave is not none or news.obstacle is not none { @dialog is not some(:chooser(_)) }
 
   // Each new obstacle is warned of.
-  claim if news.obstacle != old @obstacle { @warning == news.obstacle }
+  claim if news.obstacle != old @obstacle { @notices.warning == news.obstacle }
 
   if news.leave is some(leave) { @rota.set_leave(leave) }
-  if news.obstacle != @obstacle { @warning = news.obstacle }
-  (@has_new_leave, @obstacle) = (news.leave is not none, news.obstacle)
-  if @dialog is not some(:chooser(_)) or (not @has_new_leave and @obstacle is none) { return false }
+  if news.obstacle != @obstacle { @notices.warning = news.obstacle }
+  (@notices.has_new_leave, @obstacle) = (news.leave is not none, news.obstacle)
+  if @dialog is not some(:chooser(_)) or (news.leave is none and @obstacle is none) { return false }
 
   @dialog = none
-  if not @notice.is_empty() { @notice.add("\n") }
-  @notice.add("So the list was closed, and nobody was given a shift.")
+  @notices.message = "So the list was closed, and nobody was given a shift."
   true
 }
 
@@ -233,9 +222,9 @@ pub fn App.open_chooser(edit self) {
 
   found = @gaps_at_cursor()
   if @obstacle is not none {
-    @warning = @obstacle
+    @notices.warning = @obstacle
   } else if found.is_empty() {
-    @notice = "There's no shortage here."
+    @notices.message = "There's no shortage here."
   } else {
     @dialog = :chooser(Chooser { gaps: found })
   }
@@ -261,7 +250,7 @@ pub fn App.fill_gap(edit self, gap: Gap, row: Size) {
 
   @dialog = none
   name = @rota.workers[row].person.name
-  @notice = "{name} takes the {gap.shift.name} on {dates.day_text(gap.day)}."
+  @notices.message = "{name} takes the {gap.shift.name} on {dates.day_text(gap.day)}."
 }
 
 // Fills the shortages from the cursor's day, as one change.
@@ -271,16 +260,16 @@ pub fn App.fill_month(edit self) {
   claim if @obstacle is none {
     fill.leaves_empty_lists(@rota, @day)
   } else {
-    identical(@rota, old @rota) and @warning == @obstacle
+    identical(@rota, old @rota) and @notices.warning == @obstacle
   }
 
   if @obstacle is not none {
-    @warning = @obstacle
+    @notices.warning = @obstacle
     return
   }
 
   (filled, step) = fill.rest_of_month(@rota, @day)
-  @notice = fill.report(filled, @day, added: step.size)
+  @notices.message = fill.report(filled, @day, added: step.size)
   spec before = @rota
   @rota = filled
   if step.is_empty() { return }
@@ -293,7 +282,7 @@ pub fn App.open_pattern(edit self) {
   if @line() is :person(_) {
     @dialog = :pattern(Entry {})
   } else {
-    @notice = "Move to a person's row first."
+    @notices.message = "Move to a person's row first."
   }
 }
 
@@ -318,7 +307,8 @@ pub fn App.repeat_pattern(edit self, typed: Str) -> Bool {
   repeated = pattern.repeat(@rota, @pattern_row(), @day, pattern.parse(codes) else return false)
   @change(repeated.changes)
   if repeated.shifts_left_out > 0 {
-    @notice = "Left out {repeated.shifts_left_out.with_noun("shift", "shifts")} because of leave."
+    @notices.message =
+      "Left out {repeated.shifts_left_out.with_noun("shift", "shifts")} because of leave."
   }
 
   true
@@ -330,7 +320,7 @@ pub fn App.open_min_rest(edit self) { @dialog = :min_rest(Entry {}) }
 pub fn App.set_min_rest(edit self, text: Str) -> Bool {
   @rota.min_rest = hours.parse(text.trim()) else return false
   @has_unsaved_changes = true
-  @notice = "The minimum rest is now {hours.words(@rota.min_rest)}."
+  @notices.message = "The minimum rest is now {hours.words(@rota.min_rest)}."
   true
 }
 
@@ -340,7 +330,7 @@ pub fn App.open_run_limits(edit self) { @dialog = :run_limits(Entry {}) }
 pub fn App.set_run_limits(edit self, text: Str) -> Bool {
   @rota.run_limits = runs.parse(text) else return false
   @has_unsaved_changes = true
-  @notice = "The limits in a row are now: {@rota.run_limits.words()}."
+  @notices.message = "The limits in a row are now: {@rota.run_limits.words()}."
   true
 }
 
@@ -351,7 +341,7 @@ pub fn App.save(edit self, write: fn(Rota) -> SaveReport) -> Bool {
   claim result or @has_unsaved_changes == old @has_unsaved_changes
 
   report = write(@rota)
-  @notice = report.message
+  @notices.message = report.message
   if report.is_saved { @has_unsaved_changes = false }
   report.is_saved
 }

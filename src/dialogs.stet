@@ -98,7 +98,7 @@ fn confirm_quit(edit app: App, write: fn(Rota) -> SaveReport) {
   ui.dialog("quit", "The rota has unsaved changes", width: :fixed(60), () => {
     if ui.is_pressed(:char('s'), help: "save and quit") {
       // If this key has found a warning, the program stays open to show it.
-      if app.save(write) and app.warning is none { ui.quit() } else { app.dialog = none }
+      if app.save(write) and app.notices.warning is none { ui.quit() } else { app.dialog = none }
     }
 
     if ui.is_pressed(:char('d'), help: "discard and quit") { ui.quit() }
@@ -108,9 +108,7 @@ fn confirm_quit(edit app: App, write: fn(Rota) -> SaveReport) {
 
 // The box is as tall as its contents. In a shorter window, the reasons give way, and scroll.
 fn choose_person(edit app: App, chooser: Chooser) {
-  // A tall box hides the notices.
-  news = if app.has_new_leave { " The leave was read again." } else { "" }
-  title = "Who could fill a gap on {dates.day_text(app.day)}?{news}"
+  title = app.notices.in_title("Who could fill a gap on {dates.day_text(app.day)}?")
   gap = chooser.gaps[chooser.tab]
   ruled_out = gaps.ruled_out(app.rota, gap)
   list_height = min(gaps.suggestions(app.rota, gap).size, max_list_height)

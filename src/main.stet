@@ -39,7 +39,8 @@ type State { app: App, store: Store, sources: Sources }
 fn open(path: Path, clocks: zone.Zone, first_day: Day) -> State {
   (workplace, files) = sources.read_workplace(path, clocks)
   (plan, store) = folder.open(path, workplace)
-  State { app: App.new(plan, first_day), store, sources: files }
+  message = store.warning(path, plan)
+  State { app: App.new(plan, first_day, message), store, sources: files }
 }
 
 fn save(edit store: Store, path: Path, plan: Rota) -> SaveReport {
@@ -90,7 +91,6 @@ fn main() -> u8 {
     return io.report(1, "rota: {system.unquoted_line(e.message)}")
   }
 
-  state.app.notice = state.store.warning(path, state.app.rota)
   ending = run_on_screen(edit state, path) catch e {
     return io.report(1, "rota: can't use the terminal: {e}")
   }

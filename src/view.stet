@@ -26,7 +26,8 @@ pub fn show(edit app: App, look: fn() -> News, write: fn(Rota) -> SaveReport) {
   later_flags = later.report(app.rota, app.day)
 
   // A tall box would hide a warning or the later flags, so they're drawn over it.
-  is_over_box = app.dialog is not none and (app.warning is not none or later_flags is not none)
+  is_over_box =
+    app.dialog is not none and (app.notices.warning is not none or later_flags is not none)
   var page_rows: Size? = none
   ui.with_size((columns, rows) => {
     // Where there's room, the later flags share the line of the limits, and cost the grid no row.
@@ -40,7 +41,7 @@ pub fn show(edit app: App, look: fn() -> News, write: fn(Rota) -> SaveReport) {
 
     // The grid keeps half of the rows that are left, however much there is to say.
     page_rows = notice_page_rows(app, columns, room: max((rows - details.height - 1) / 2, 2))
-    if is_over_box or (app.notices().is_empty() and not app.has_new_leave) {
+    if is_over_box or app.notices.is_empty() {
       ui.label(key_summary, muted)
     } else {
       show_notices(app, page_rows)
@@ -106,12 +107,12 @@ fn show_run_limits(limits: Str, beside: Text?) {
 
 // Returns how many rows of the notices are shown, if that isn't all of them.
 fn notice_page_rows(app: App, columns: Size, room: Size) -> Size? {
-  if tui.wrap([Run { text: app.notices() }], columns).size <= room { none } else { room - 1 }
+  if tui.wrap([Run { text: app.notices.text() }], columns).size <= room { none } else { room - 1 }
 }
 
 fn show_notices(app: App, page_rows: Size?) {
-  if app.has_new_leave { ui.label("The leave was read again from leave.csv.", bold) }
-  notices = app.notices()
+  if app.notices.heading() is some(heading) { ui.label(heading, bold) }
+  notices = app.notices.text()
   if notices.is_empty() { return }
   rows = page_rows else return ui.text(notices, bold)
 
@@ -123,8 +124,8 @@ fn show_notices(app: App, page_rows: Size?) {
 // Returns false if the key isn't one that scrolls.
 fn scroll_notices(app: App, event: tui.Event, rows: Size) -> Bool {
   match event {
-    :key(:page_down, :plain) => ui.scroll_by(app.notices(), rows)
-    :key(:page_up, :plain) => ui.scroll_by(app.notices(), -rows)
+    :key(:page_down, :plain) => ui.scroll_by(app.notices.text(), rows)
+    :key(:page_up, :plain) => ui.scroll_by(app.notices.text(), -rows)
     else => return false
   }
 

@@ -10,8 +10,9 @@ pub fn Screen.new(
   size: (Int, Int) = (120, 24),
   take plan: Rota = Rota.new(helpers.workplace()),
   cursor: Str = "2027-02-01",
+  message: Str = "",
 ) -> Screen {
-  Screen { app: App.new(plan, day(cursor)), session: ui.Session.new(size) }
+  Screen { app: App.new(plan, day(cursor), message), session: ui.Session.new(size) }
 }
 
 // Opens the sample's February, on one person's 1st.

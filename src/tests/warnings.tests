@@ -118,13 +118,14 @@ test "whichever key finds a warning, the screen has all of it, and the key's own
     for line in warnings { expect shown.count(line) == 1 }
 
     // A list or a fill gives nobody a shift now, so it has no shift to tell of.
-    if warned.app.rota.workers == usual.app.rota.workers { expect shown.contains(usual.app.notice) }
+    if warned.app.rota.workers == usual.app.rota.workers {
+      expect shown.contains(usual.app.notices.message)
+    }
   }
 }
 
 test "a warning is in view if the key that finds it scrolls a long notice" {
-  var screen = Screen((80, 24))
-  screen.app.notice = numbered("Notice", 40).join("\n")
+  var screen = Screen((80, 24), message: numbered("Notice", 40).join("\n"))
   _ = screen.press(page_down.repeat(each(0, 3)))
   screen.news = News { obstacle: numbered("Warning", each(1, 40)).join("\n") }
   expect screen.press(each(page_down, page_up)).contains("Warning 00")
