@@ -1,11 +1,9 @@
 // Reads and writes the files that the program keeps in the workplace's folder.
 import io
-import unicode
-import ./calendar
+import ./calendar_files
 import ./rota { Rota, Workplace }
 import ./saved { Months, OtherNames, Renaming }
 import ./sources { unreadable }
-import ./staff { Person }
 
 const lock_wait = 3s
 
@@ -47,58 +45,11 @@ pub fn Store.save(edit self, folder: Path, plan: Rota) {
     @expected.push_unique(contents)
     io.save("{folder}/rota.json", contents)
     @expected = [contents]
-    save_calendars(folder, plan)
+    calendar_files.save(folder, plan) catch e {
+      fail NotSaved { message: "The rota is saved, but not every calendar: {e.unquoted()}" }
+    }
   } catch io.Error(e) {
     fail NotSaved { message: "Not saved: {e.unquoted()}" }
-  }
-}
-
-// The files in calendars/, under the names that `calendar.owner_of` gives.
-type Calendars { by_owner: Map<Text, List<Text>> = Map() }
-
-fn list_calendars(folder: Path) -> Calendars {
-  var found = Calendars {}
-  for name in io.list_names("{folder}/calendars") {
-    if calendar.owner_of(name) is some(owner) { found.by_owner.get_or_insert(owner, []).push(name) }
-  }
-
-  found
-}
-
-// Returns a person's file, and any that are there under their earlier name or in another case.
-fn Calendars.files_of(self, person: Person) -> List<Text> {
-  var names: List<Text> = @by_owner.get(unicode.name_key(person.name)) else []
-  names.push_unique(calendar.file_name(person.name))
-  if person.earlier_name is some(name) and @by_owner.get(unicode.name_key(name)) is some(files) {
-    names.extend(files)
-  }
-
-  names
-}
-
-// Everyone gets one, even with no shifts, so that none is left showing a shift that was removed.
-// One that can't be saved doesn't hold up the others.
-fn save_calendars(folder: Path, plan: Rota) {
-  now = Clock.now()
-  var failure: io.Error? = none, calendars = Calendars {}
-  {
-    io.make_folders("{folder}/calendars")
-    calendars = list_calendars(folder)
-  } catch e {
-    failure = e
-  }
-
-  for worker in plan.workers {
-    contents = calendar.text(worker, now)
-    for name in calendars.files_of(worker.person) {
-      io.save("{folder}/calendars/{name}", contents) catch e {
-        if failure is none { failure = e }
-      }
-    }
-  }
-
-  if failure is some(e) {
-    fail NotSaved { message: "The rota is saved, but not every calendar: {e.unquoted()}" }
   }
 }
 
@@ -132,40 +83,13 @@ fn Store.has_saved_rota(self) -> Bool { not @expected.is_empty() }
 
 // The calendars may be the last copy of its shifts.
 fn Store.missing_rota_warning(self, folder: Path, plan: Rota) -> Text? {
-  if @has_saved_rota() or not would_replace_a_calendar(folder, plan) { return none }
+  if @has_saved_rota() or not calendar_files.would_replace_any(folder, plan) { return none }
   "rota.json is missing, and saving will replace the staff's calendars."
 }
 
-// A save writes each person's own file even if it can't list the folder, but it can't replace one
-// that it can't reach.
-fn would_replace_a_calendar(folder: Path, plan: Rota) -> Bool {
-  calendars = list_calendars(folder) catch _ { Calendars {} }
-  for worker in plan.workers {
-    for name in calendars.files_of(worker.person) {
-      found = io.stat("{folder}/calendars/{name}") catch _ { continue }
-      if found?.kind is some(:file) { return true }
-    }
-  }
-
-  false
-}
-
 fn Store.calendars_warning(self, folder: Path, plan: Rota) -> Text? {
-  if not @has_saved_rota() or are_calendars_current(folder, plan) { return none }
+  if not @has_saved_rota() or calendar_files.are_current(folder, plan) { return none }
   "The calendars are out of date. Press s to rewrite them."
-}
-
-// One that can't be read is no more fit to send out than one that's missing.
-fn are_calendars_current(folder: Path, plan: Rota) -> Bool {
-  calendars = list_calendars(folder) catch _ { return false }
-  for worker in plan.workers {
-    for name in calendars.files_of(worker.person) {
-      contents = io.read("{folder}/calendars/{name}") catch _ { return false }
-      if not calendar.is_current(worker, contents) { return false }
-    }
-  }
-
-  true
 }
 
 fn missing_skills_warning(plan: Rota) -> Text? {

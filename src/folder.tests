@@ -1,6 +1,7 @@
 // Plans, saves and opens a folder again and again, and compares its files with a table of days.
 import system { FakeDisk }
 import tasks
+import ./calendar
 import ./dates { Day }
 import ./helpers
 import ./shifts { Shift }
