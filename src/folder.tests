@@ -5,6 +5,7 @@ import ./calendar
 import ./dates { Day }
 import ./helpers
 import ./shifts { Shift }
+import ./start_message
 
 with Fs, Disk, FileInfo, FileControl = FakeDisk.new()
 
@@ -164,7 +165,7 @@ test "through any changes of name, a save writes the new calendar, and the old o
     (plan, store) = open_as(step.to, earlier)
     is_carried_over = step.to != earlier and week.any(shift => shift is not none)
     notice = "{step.to.written} has the shifts that were saved under {earlier.written}."
-    expect store.warning("ward", plan).contains(notice) == is_carried_over
+    expect start_message.text("ward", plan, store).contains(notice) == is_carried_over
 
     before = calendars_on_disk()
     plan.set(0, date_of(step.day), step.shift)
@@ -181,8 +182,8 @@ test "through any changes of name, a save writes the new calendar, and the old o
     }
 
     (plan, store) = open_as(step.to, earlier)
-    warning = store.warning("ward", plan)
-    expect not ["saved under", "counted", "out of date"].any(words => warning.contains(words))
+    message = start_message.text("ward", plan, store)
+    expect not ["saved under", "counted", "out of date"].any(words => message.contains(words))
     earlier = step.to
   }
 }
@@ -207,13 +208,13 @@ test "the start names everyone whose shifts aren't counted, whatever else there 
   leavers = Name.all[1..].filter(name => has_left[Int(name) - 1])
   (restored, reopened) = open_with(Name.all.filter(name => not leavers.has(name)))
   if not can_list_folder { Fs.denied = ["ward"] }
-  warning = reopened.warning("ward", restored)
+  message = start_message.text("ward", restored, reopened)
   for name in Name.all[1..] {
-    expect warning.contains(name.written) == (leavers.has(name) and has_shift[Int(name)])
+    expect message.contains(name.written) == (leavers.has(name) and has_shift[Int(name)])
   }
 
-  expect warning.contains("can't read") == not can_list_folder
-  expect warning.contains("unsaved work") == (can_list_folder and set_aside_count > 0)
+  expect message.contains("can't read") == not can_list_folder
+  expect message.contains("unsaved work") == (can_list_folder and set_aside_count > 0)
 }
 
 // `discard` removes one of the files that were set aside, which frees its number.
@@ -237,10 +238,10 @@ test "the start lists all unsaved work, latest first, and warns if using it woul
     }
   }
 
-  warning = store.warning("ward", plan)
-  named = warning.words().filter(word => word.starts_with("unsaved-"))
+  message = start_message.text("ward", plan, store)
+  named = message.words().filter(word => word.starts_with("unsaved-"))
   expect named.map(word => "{word.trim_chars(ascii_set(".,"))}") == latest_first
-  expect warning.contains("replaces the saved rota")
+  expect message.contains("replaces the saved rota")
     == (happenings.has(:save) and not latest_first.is_empty())
 }
 
@@ -274,7 +275,7 @@ test "the start says that the calendars are out of date exactly when a save woul
 ) {
   var spelling = Spelling.usual, has_colleague = true, shifts: Text = helpers.shifts_csv
   var (plan, store) = open_with_names([spelling.written, "Bo"])
-  expect not store.warning("ward", plan).contains("out of date")
+  expect not start_message.text("ward", plan, store).contains("out of date")
   for mishap in [Mishap.save(:early)] + mishaps {
     _ = tasks.sleep(1m)
     files = calendars_on_disk().keys()
@@ -300,7 +301,7 @@ test "the start says that the calendars are out of date exactly when a save woul
     staff = names[..if has_colleague { 2 } else { 1 }]
     (plan, store) = open_with_names(staff, shifts)
     (on_disk, changes) = (copy Fs.files, Fs.changes_tried)
-    is_said = store.warning("ward", plan).contains("out of date")
+    is_said = start_message.text("ward", plan, store).contains("out of date")
     expect Fs.changes_tried == changes
 
     // A save is tried, and then taken back.
@@ -328,13 +329,13 @@ test "the start says that rota.json is missing exactly when it is, and a save wo
   for path in paths { Fs.files[path] = [0] }
   (plan, store) = open_with_files(staff)
   changes = Fs.changes_tried
-  warning = store.warning("ward", plan)
+  message = start_message.text("ward", plan, store)
   expect Fs.changes_tried == changes
 
   store.save("ward", plan) catch e { expect e.message.contains("Ann.ics") }
   is_any_replaced = paths.any(path => Fs.files[path] != [0])
-  expect warning.contains("rota.json is missing") == (not has_rota and is_any_replaced)
-  expect has_rota or not warning.contains("Press s")
+  expect message.contains("rota.json is missing") == (not has_rota and is_any_replaced)
+  expect has_rota or not message.contains("Press s")
 }
 
 const skills = ["nurse", "nruse", "first aid"]
@@ -362,10 +363,10 @@ test "the start names exactly the skills that one file has and the other lacks" 
   io.save("ward/staff.csv", staff)
   io.save("ward/cover.csv", cover)
   (plan, store) = open("ward", sources.read_workplace("ward", helpers.timetable().zone).0)
-  warnings = store.warning("ward", plan).lines()
+  lines = start_message.text("ward", plan, store).lines()
   for at, skill in skills {
     holders = [0, 1].filter(row => holds[row][at]).map(row => names[row])
-    said = warnings.filter(line => line.contains(skill))
+    said = lines.filter(line => line.contains(skill))
     if demands[at] is :unnamed and not holders.is_empty() {
       expect said is [line]
         and line.starts_with("cover.csv never names")

@@ -14,6 +14,7 @@ import ./dates { Day }
 import ./folder { Store }
 import ./rota { Rota }
 import ./sources { Sources }
+import ./start_message
 import ./view
 
 // A file is only ever written whole, so a save that fails can't leave part of one.
@@ -39,7 +40,7 @@ type State { app: App, store: Store, sources: Sources }
 fn open(path: Path, clocks: zone.Zone, first_day: Day) -> State {
   (workplace, files) = sources.read_workplace(path, clocks)
   (plan, store) = folder.open(path, workplace)
-  message = store.warning(path, plan)
+  message = start_message.text(path, plan, store)
   State { app: App.new(plan, first_day, message), store, sources: files }
 }
 
