@@ -11,74 +11,95 @@ pub type Row { file: Text, number: Size, cells: Map<Text, Text> }
 // heading can't go unnoticed. An `optional` one is blank if it's left out, and any other is
 // ignored.
 pub fn rows(file: Str, text: Str, columns: [Str], optional: [Str] = []) -> List<Row> {
-  read_rows(file, text, columns, optional) catch csv.ParseError(e) {
-    fail Mistake { message: "{file}: {e}" }
-  }
+  sheet = read(file, text, Columns { required: columns, all: columns + optional })
+  sheet.check_headings()
+  sheet.check_lengths()
+  sheet.records.filter_map(record => sheet.row_of(record))
 }
 
-fn read_rows(file: Str, text: Str, columns: [Str], optional: [Str]) -> List<Row> {
+// The columns that are read.
+data Columns { required: [Str], all: List<Str> }
+
+// A row as it's written. `line` counts the line breaks inside earlier cells, and `number` doesn't.
+data Record { cells: List<Text>, number: Size, line: Size }
+
+// A file's first row, in lower case, and the rows below it.
+type Sheet {
+  file: Str,
+  columns: Columns,
+  headings: List<Text> = [],
+  headings_line: Size = 1,
+  records: List<Record> = [],
+}
+
+// Line breaks are checked first, since stray quote marks may have changed the headings or the
+// lengths too. So this can't use a `named_reader`, which would also refuse a repeated heading on
+// columns that are ignored.
+fn read(file: Str, text: Str, take columns: Columns) -> Sheet {
   separator = csv.guess_separator(text)
-  wanted = columns + optional
-  check_line_breaks(file, text, separator, wanted, shortest_row: columns.size)
-
-  // A `named_reader` would refuse any repeated heading, even of columns that are ignored.
-  var reader = csv.reader(text, separator)
-  names: List<Text> = if reader.next() { reader.row.map(cell => column_name(cell)) } else { [] }
-  if wanted.any(column => names.count(name => name == column) > 1) {
-    fail csv.ParseError { line: reader.line, kind: :duplicate_column }
-  }
-
-  if columns.first_where(column => not names.has(column)) is some(missing) {
-    fail Mistake { message: "{file}: the first row needs a column headed \"{missing}\"" }
-  }
-
-  var found = List<Row>()
-  while reader.next() {
-    if reader.row.size != names.size {
-      fail csv.ParseError { line: reader.line, kind: :wrong_cell_count }
+  var reader = csv.reader(text, separator), sheet = Sheet { file, columns }
+  while reader.next() catch e { fail not_a_table(file, e.kind, e.line) } {
+    record = Record { cells: reader.row, number: reader.row_number, line: reader.line }
+    sheet.check_line_breaks(record, separator)
+    if sheet.headings.is_empty() {
+      sheet.headings = record.cells.map(heading => heading.trim().lower_ascii())
+      sheet.headings_line = record.line
+    } else {
+      sheet.records.push(record)
     }
-
-    if reader.row.all(cell => cell.is_blank()) { continue }
-    var row = Row { file, number: reader.row_number, cells: Map() }
-    for column in wanted {
-      row.cells[column] = if names.find(column) is some(at) {
-        unicode.trim(reader.row[at])
-      } else {
-        ""
-      }
-    }
-
-    found.push(row)
   }
 
-  found
+  sheet
 }
-
-fn column_name(heading: Str) -> Text { heading.trim().lower_ascii() }
 
 // Two stray quote marks make the rows between them part of one cell. So a cell may only run over
 // several lines if its column is read, and it has too few separators to hold a row.
-fn check_line_breaks(
-  file: Str,
-  text: Str,
-  separator: csv.Separator,
-  columns: [Str],
-  shortest_row: Size,
-) {
-  // This reader takes rows of any length, since stray marks may have changed that too.
-  var reader = csv.reader(text, separator), names = List<Text>()
-  while reader.next() {
-    for at, cell in reader.row {
-      if not cell.has('\n') and not cell.has('\r') { continue }
-      is_read = names.get(at) is some(name) and columns.has(name)
-      if not is_read or cell.split(separator).count() >= shortest_row {
-        problem = "a cell runs over several lines. Look for a stray quote mark (\")"
-        fail mistake_at(file, reader.row_number, problem)
-      }
+fn Sheet.check_line_breaks(self, record: Record, separator: csv.Separator) {
+  for at, cell in record.cells {
+    if not cell.has('\n') and not cell.has('\r') { continue }
+    is_read = @headings.get(at) is some(name) and @columns.all.has(name)
+    if not is_read or cell.split(separator).count() >= @columns.required.size {
+      problem = "a cell runs over several lines. Look for a stray quote mark (\")"
+      fail mistake_at(@file, record.number, problem)
     }
-
-    if names.is_empty() { names = reader.row.map(heading => column_name(heading)) }
   }
+}
+
+fn Sheet.check_headings(self) {
+  if @columns.all.any(column => @headings.count(name => name == column) > 1) {
+    fail not_a_table(@file, :duplicate_column, @headings_line)
+  }
+
+  if @columns.required.first_where(column => not @headings.has(column)) is some(missing) {
+    fail Mistake { message: "{@file}: the first row needs a column headed \"{missing}\"" }
+  }
+}
+
+fn Sheet.check_lengths(self) {
+  if @records.first_where(record => record.cells.size != @headings.size) is some(uneven) {
+    fail not_a_table(@file, :wrong_cell_count, uneven.line)
+  }
+}
+
+// Returns none if it's blank.
+fn Sheet.row_of(self, record: Record) -> Row? {
+  if record.cells.all(cell => cell.is_blank()) { return none }
+  var row = Row { file: @file, number: record.number, cells: Map() }
+  for column in @columns.all {
+    row.cells[column] = if @headings.find(column) is some(at) {
+      unicode.trim(record.cells[at])
+    } else {
+      ""
+    }
+  }
+
+  row
+}
+
+// A mistake in the form of the file is told in the csv library's words, whether the library or
+// this module found it, so that they all read alike.
+fn not_a_table(file: Str, kind: csv.ErrorKind, line: Size) -> Mistake {
+  Mistake { message: "{file}: {csv.ParseError { line, kind }}" }
 }
 
 fn mistake_at(file: Str, row_number: Size, problem: Str) -> Mistake {
@@ -139,4 +160,14 @@ expect rows("a.csv", "a,b,notes\n\n" + each("1,2", "1,2,3,", ",", "\"1\n1\",2"),
   "a", "b",
 ]) fails Mistake {
   message: "a.csv: a row has a different number of cells than the header, on line 3",
+}
+
+test "a line break or a bad quote mark is reported before the headings, and they before a length" {
+  (text, message) = each(
+    ("b,b\n1\n\"2\n\"\n\"", "a.csv, row 3: a cell runs over several lines"),
+    ("a,a\n1\n2\"", "on line 3"),
+    ("b,b\n1", "two columns have the same name, on line 1"),
+    ("b,c\n1", "needs a column headed \"a\""),
+  )
+  expect rows("a.csv", text, ["a"], optional: ["b"]) fails e and e.message.contains(message)
 }
