@@ -298,7 +298,7 @@ pub fn App.repeat_pattern(edit self, typed: Str) -> Bool {
   // It only changes the cursor's row, from the cursor to the end of the month.
   claim every row in 0..@rota.workers.size {
     every day: Date {
-      (result and row == old @row and pattern.is_rest_of_month(old @day, day))
+      (result and row == old @row and dates.is_rest_of_month(old @day, day))
         or @rota.shift_on(row, day) == (old @rota).shift_on(row, day)
     }
   }

@@ -11,18 +11,17 @@ pub fn day_after(day: Day) -> Date { day.plus_days(1) else panic("year 9999 can'
 
 pub fn days_of(month: YearMonth) -> List<Date> { month.first_day().through(month.last_day()) }
 
+pub spec fn is_rest_of_month(first: Day, day: Date) -> Bool {
+  day.year == first.year and day.month == first.month and day.day >= first.day
+}
+
 pub fn to_month_end(first: Day) -> List<Day> {
-  claim every day: Day {
-    result.has(day)
-      == (day.year == first.year and day.month == first.month and day.day >= first.day)
-  }
+  claim every day: Day { result.has(day) == is_rest_of_month(first, day) }
 
   count = first.year_month().last_day().day - first.day + 1
   days: List<Day> = List.filled_by(count, at => first.with_day(first.day + at))
   prove every day: Day {
-    if day.year == first.year and day.month == first.month and day.day >= first.day {
-      days[day.day - first.day] == day
-    }
+    if is_rest_of_month(first, day) { days[day.day - first.day] == day }
   }
 
   days

@@ -2,7 +2,6 @@
 import time { Date }
 import ./dates { Day }
 import ./gaps
-import ./pattern
 import ./rota { Change, Rota }
 import ./search { Proposal }
 import ./shifts { Shift }
@@ -14,14 +13,14 @@ pub spec fn only_adds(before: Rota, after: Rota, first: Day) -> Bool {
     and every row in 0..after.workers.size {
       every day: Date {
         after.shift_on(row, day) == before.shift_on(row, day)
-          or (before.shift_on(row, day) is none and pattern.is_rest_of_month(first, day))
+          or (before.shift_on(row, day) is none and dates.is_rest_of_month(first, day))
       }
     }
 }
 
 pub spec fn leaves_empty_lists(rota: Rota, first: Day) -> Bool {
   every day: Day {
-    if pattern.is_rest_of_month(first, day) { gaps.are_lists_empty(rota, day) }
+    if dates.is_rest_of_month(first, day) { gaps.are_lists_empty(rota, day) }
   }
 }
 

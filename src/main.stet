@@ -55,12 +55,12 @@ fn save(edit store: Store, path: Path, plan: Rota) -> SaveReport {
 // Takes over the terminal, runs the view until it ends, and then puts the terminal back.
 fn run_on_screen(edit state: State, path: Path) -> ui.Ending {
   (ending, received) = terminal.full_screen(time_to_stop, screen => with ScreenIo = screen.io() {
-    ui.run(edit state, ui.Options { uses_mouse: false }, (edit draft, edit provider) => {
+    ui.run(edit state, ui.Options { uses_mouse: false }, (edit current, edit provider) => {
       with ui.View = edit provider {
         view.show(
-          edit draft.app,
-          look: () => draft.sources.look_again(path),
-          write: plan => save(edit draft.store, path, plan),
+          edit current.app,
+          look: () => current.sources.look_again(path),
+          write: plan => save(edit current.store, path, plan),
         )
       }
     })

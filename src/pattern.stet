@@ -1,5 +1,4 @@
 // A run of shift codes, such as EELLN.., that's repeated to the end of a month.
-import time { Date }
 import ./dates { Day }
 import ./rota { Change, Rota }
 import ./rules
@@ -32,16 +31,14 @@ pub fn week_from(plan: Rota, row: Size, first: Day) -> Text {
 
 pub data Repeat { changes: List<Change> = [], shifts_left_out: Size = 0 }
 
-pub spec fn is_rest_of_month(first: Day, day: Date) -> Bool {
-  day.year == first.year and day.month == first.month and day.day >= first.day
-}
-
 // A shift that would fall on leave becomes a day off, and the pattern keeps its place.
 pub fn repeat(plan: Rota, row: Size, first: Day, days: Pattern) -> Repeat {
-  claim every change in result.changes { change.row == row and is_rest_of_month(first, change.day) }
+  claim every change in result.changes {
+    change.row == row and dates.is_rest_of_month(first, change.day)
+  }
 
   var repeated = Repeat {}
-  for at, day in first.through(first.year_month().last_day()) {
+  for at, day in dates.to_month_end(first) {
     var shift = days[at % days.size]
     if shift is some(chosen)
         and rules.breaks_leave(plan.workers[row].person, plan.timetable.duty(day, chosen)) {

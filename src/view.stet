@@ -77,11 +77,11 @@ fn command_keys(edit app: App, write: fn(Rota) -> SaveReport) {
 // A fill can be long, so it's made on another thread. A signal drops it, and leaves `app` as it
 // was.
 fn fill_month(edit app: App) {
-  filled = cores.compute(() => {
-    var draft = copy app
-    draft.fill_month()
-    draft
+  finished = cores.compute(() => {
+    var filled = copy app
+    filled.fill_month()
+    filled
   })
 
-  app = filled else return
+  app = finished else return
 }
