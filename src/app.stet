@@ -120,15 +120,20 @@ pub fn App.move_months(edit self, months: Int) {
   if @day.plus_months(months) is some(date) and Day.of(date) is some(day) { @move_to(@row, day) }
 }
 
-fn App.change(edit self, changes: [Change]) {
-  claim @rota.follows(old @rota, changes) and @rota.has_limits_of(old @rota)
-
+// Makes one change that can be undone. `make` edits the shifts, and returns what takes that back.
+fn App.change_by(edit self, make: fn(edit Rota) -> List<Change>) {
   spec before = @rota
-  step = @rota.apply(changes)
+  step = make(edit @rota)
   if step.is_empty() { return }
   @past = proof_only(@past + [before])
   @undo_steps.push(step)
   @has_unsaved_changes = true
+}
+
+fn App.change(edit self, changes: [Change]) {
+  claim @rota.follows(old @rota, changes) and @rota.has_limits_of(old @rota)
+
+  @change_by((edit plan) => plan.apply(changes))
 }
 
 // The cursor goes to what was undone, which may be in another month.
@@ -240,14 +245,7 @@ pub fn App.fill_gap(edit self, gap: Gap, row: Size) {
   // No shift that was within the rules is put outside them.
   claim @rota.does_no_harm(old @rota)
 
-  spec before = @rota
-  @change([Change { row, day: gap.day, shift: gap.shift }])
-  prove every duty in @rota.workers[row].diary.duties {
-    if duty.day == gap.day { @rota.does_no_harm(before) }
-  } by {
-    rota.giving_a_legal_shift_does_no_harm(before, @rota, row, duty)
-  }
-
+  @change_by((edit plan) => [plan.give(row, gap.day, gap.shift)])
   @dialog = none
   name = @rota.workers[row].person.name
   @notices.message = "{name} takes the {gap.shift.name} on {dates.day_text(gap.day)}."
@@ -268,14 +266,15 @@ pub fn App.fill_month(edit self) {
     return
   }
 
-  (filled, step) = fill.rest_of_month(@rota, @day)
-  @notices.message = fill.report(filled, @day, added: step.size)
-  spec before = @rota
-  @rota = filled
-  if step.is_empty() { return }
-  @past = proof_only(@past + [before])
-  @undo_steps.push(step)
-  @has_unsaved_changes = true
+  first = @day
+  var added: Size = 0
+  @change_by((edit plan) => {
+    (filled, step) = fill.rest_of_month(plan, first)
+    (plan, added) = (filled, step.size)
+    step
+  })
+
+  @notices.message = fill.report(@rota, first, added)
 }
 
 pub fn App.open_pattern(edit self) {

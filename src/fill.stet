@@ -73,15 +73,8 @@ fn Fill.give_if_allowed(edit self, proposal: Proposal) {
   if not is_in_range or @rota.objection(row, duty) is not none { return }
 
   spec before = @rota
-  @rota.set(row, day, shift)
-  prove every given in @rota.workers[row].diary.duties {
-    if given.day == day { @rota.does_no_harm(before) }
-  } by {
-    rota.giving_a_legal_shift_does_no_harm(before, @rota, row, given)
-  }
-
+  @undo.push(@rota.give(row, day, shift))
   proof rota.no_harm_in_two_steps(@start, before, @rota)
-  @undo.push(Change { row, day, shift: none })
 }
 
 // Gives each gap to the first person on its list, until every list is empty. That finds what the

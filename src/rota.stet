@@ -245,6 +245,27 @@ pub fn Rota.objection(self, row: Size, duty: Duty) -> Objection? {
   rules.objection(worker.person, worker.diary.duties, duty, @min_rest, @run_limits)
 }
 
+// Gives someone a shift, and returns the change that would undo that.
+pub fn Rota.give(edit self, row: Size, day: Day, shift: Shift) -> Change {
+  claim result == Change { row, day, shift: (old self).shift_on(row, day) }
+
+  // If they may work it, no shift that was within the rules is put outside them.
+  claim if (old self).may_work(row, (old self).timetable.duty(day, shift)) {
+    @adds(old self, row, (old self).timetable.duty(day, shift)) and @does_no_harm(old self)
+  }
+
+  spec before = self
+  undo = Change { row, day, shift: @shift_on(row, day) }
+  @set(row, day, shift)
+  prove every given in @workers[row].diary.duties {
+    if given.day == day and before.may_work(row, given) { @does_no_harm(before) }
+  } by {
+    giving_a_legal_shift_does_no_harm(before, self, row, given)
+  }
+
+  undo
+}
+
 // Whether this is `before` with one more shift on one person's row.
 pub spec fn Rota.adds(self, before: Rota, row: Size, duty: Duty) -> Bool {
   @has_workplace_of(before)

@@ -14,7 +14,7 @@ proof fn first_change_comes_first(first: Change, rest: [Change]) {
   if rest.size > 0 { first_change_comes_first(first, rest[..rest.size - 1]) }
 }
 
-pub proof fn giving_a_legal_shift_does_no_harm(before: Rota, after: Rota, row: Size, duty: Duty) {
+proof fn giving_a_legal_shift_does_no_harm(before: Rota, after: Rota, row: Size, duty: Duty) {
   require before.may_work(row, duty), after.adds(before, row, duty)
   claim after.does_no_harm(before)
 
