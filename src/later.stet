@@ -50,8 +50,7 @@ fn flagged_after(rota: Rota, last: Date) -> (Int, (Size, Day)?) {
   for row, worker in rota.workers {
     invariant is_earliest(earliest, rota, rota.workers[..row], last)
 
-    duties =
-      rules.flagged_after(worker.person, worker.diary.duties, last, rota.min_rest, rota.run_limits)
+    duties = rules.flagged_after(worker.person, worker.diary, last, rota.min_rest, rota.run_limits)
     prove duties == flagged_of(rota, worker, last)
     count += duties.size
     first = duties.min_by(duty => duty.day) else continue

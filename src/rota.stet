@@ -209,7 +209,7 @@ pub fn Rota.flags_on(self, row: Size, day: Date) -> Flags? {
   }
 
   worker = @workers[row]
-  rules.flags(worker.person, worker.diary.duties, try worker.diary.on(day), @min_rest, @run_limits)
+  rules.flags(worker.person, worker.diary, try worker.diary.on(day), @min_rest, @run_limits)
 }
 
 // Returns the time that a person works in their contract's week or month that has `day`.
@@ -242,7 +242,7 @@ pub fn Rota.objection(self, row: Size, duty: Duty) -> Objection? {
   claim (result is none) == @may_work(row, duty)
 
   worker = @workers[row]
-  rules.objection(worker.person, worker.diary.duties, duty, @min_rest, @run_limits)
+  rules.objection(worker.person, worker.diary, duty, @min_rest, @run_limits)
 }
 
 // Gives someone a shift, and returns the change that would undo that.

@@ -1,5 +1,6 @@
 // The workplace's rules on leave, rest, hours and shifts in a row, as they apply to one person.
 import time { Date }
+import ./diary { Diary }
 import ./hours { Minutes }
 import ./runs { Kind, LongRun, RunLimits }
 import ./shifts { Duty, Shift }
@@ -143,27 +144,26 @@ pub spec fn Flags.are_right(
 
 pub fn flags(
   person: Person,
-  duties: [Duty],
+  diary: Diary,
   duty: Duty,
   min_rest: Minutes,
   run_limits: RunLimits,
 ) -> Flags {
-  proved require runs.are_in_order(duties)
-  claim result.are_right(person, duties, duty, min_rest, run_limits)
+  claim result.are_right(person, diary.duties, duty, min_rest, run_limits)
 
   // The count for later months goes by the same rules as the cells.
-  claim is_flagged(person, duties, duty, min_rest, run_limits)
+  claim is_flagged(person, diary.duties, duty, min_rest, run_limits)
     == (result.breaks_leave
       or result.short_rest is not none
       or result.is_over_hours
       or not result.long_runs.is_empty())
 
-  so_far = duties[..duties.partition_point(other => other.day <= duty.day)]
+  so_far = diary.duties[..diary.duties.partition_point(other => other.day <= duty.day)]
   Flags {
     breaks_leave: breaks_leave(person, duty),
-    short_rest: short_rest(duties, duty, min_rest),
+    short_rest: short_rest(diary.duties, duty, min_rest),
     is_over_hours: minutes_worked(so_far, person.contract.per, duty.day) > person.contract.minutes,
-    long_runs: runs.passed_by(duties, duty, run_limits),
+    long_runs: runs.flagged_runs(diary, duty, run_limits),
   }
 }
 
@@ -185,37 +185,41 @@ pub spec fn is_flagged(
 // through it for each shift, and there may be years of them.
 pub fn flagged_after(
   person: Person,
-  duties: [Duty],
+  diary: Diary,
   last: Date,
   min_rest: Minutes,
   run_limits: RunLimits,
 ) -> List<Duty> {
-  proved require runs.are_in_order(duties)
-  claim result == duties.filter(
-    duty => last < duty.day and is_flagged(person, duties, duty, min_rest, run_limits)
+  claim result == diary.duties.filter(
+    duty => last < duty.day and is_flagged(person, diary.duties, duty, min_rest, run_limits)
   )
 
-  if (duties.last()?.day else last) <= last { return [] }
+  if (diary.duties.last()?.day else last) <= last { return [] }
   per = person.contract.per
-  is_by_time = is_in_time_order(duties)
+  is_by_time = is_in_time_order(diary.duties)
   var found = List<Duty>(), worked = 0
-  for at, duty in duties {
+  for at, duty in diary.duties {
     invariant worked
-      == if at == 0 { 0 } else { worked_in_period(duties[..at], per, duties[at - 1].day) }
-    invariant found == duties[..at].filter(
-      done => last < done.day and is_flagged(person, duties, done, min_rest, run_limits)
+      == if at == 0 {
+        0
+      } else {
+        worked_in_period(diary.duties[..at], per, diary.duties[at - 1].day)
+      }
+
+    invariant found == diary.duties[..at].filter(
+      done => last < done.day and is_flagged(person, diary.duties, done, min_rest, run_limits)
     )
 
-    if at > 0 and not is_same_period(per, duties[at - 1].day, duty.day) { worked = 0 }
+    if at > 0 and not is_same_period(per, diary.duties[at - 1].day, duty.day) { worked = 0 }
     worked += duty.minutes()
     if duty.day <= last { continue }
-    prove worked == worked_in_period(duties[..at + 1], per, duty.day)
-    proof later_shifts_add_no_hours(person, duties, at)
+    prove worked == worked_in_period(diary.duties[..at + 1], per, duty.day)
+    proof later_shifts_add_no_hours(person, diary, at)
     if breaks_leave(person, duty)
-        or has_short_rest(duties, at, min_rest, is_by_time)
+        or has_short_rest(diary, at, min_rest, is_by_time)
         or worked > person.contract.minutes
-        or runs.comes_after_limit(duties, at, :days, run_limits)
-        or runs.comes_after_limit(duties, at, :nights, run_limits) {
+        or Kind.days.is_flagged_at(diary, at, run_limits)
+        or Kind.nights.is_flagged_at(diary, at, run_limits) {
       found.push(duty)
     }
   }
@@ -223,10 +227,10 @@ pub fn flagged_after(
   found
 }
 
-proof fn later_shifts_add_no_hours(person: Person, duties: [Duty], at: Size) {
-  require runs.are_in_order(duties) and at < duties.size
-  claim is_over_by(person, duties, duties[at].day)
-    == (worked_in_period(duties[..at + 1], person.contract.per, duties[at].day)
+proof fn later_shifts_add_no_hours(person: Person, diary: Diary, at: Size) {
+  require at < diary.duties.size
+  claim is_over_by(person, diary.duties, diary.duties[at].day)
+    == (worked_in_period(diary.duties[..at + 1], person.contract.per, diary.duties[at].day)
       > person.contract.minutes)
 }
 
@@ -240,13 +244,18 @@ spec fn go_by_time(duties: [Duty]) -> Bool {
   }
 }
 
-fn has_short_rest(duties: [Duty], at: Size, min_rest: Minutes, is_by_time: Bool) -> Bool {
-  proved require runs.are_in_order(duties) and at < duties.size
-  proved require if is_by_time { go_by_time(duties) }
-  claim result == not keeps_rest(duties, duties[at], min_rest)
+fn has_short_rest(diary: Diary, at: Size, min_rest: Minutes, is_by_time: Bool) -> Bool {
+  proved require at < diary.duties.size
+  proved require if is_by_time { go_by_time(diary.duties) }
+  claim result == not keeps_rest(diary.duties, diary.duties[at], min_rest)
 
-  duty = duties[at]
-  closest = if is_by_time { duties[max(at - 1, 0)..min(at + 2, duties.size)] } else { duties }
+  duty = diary.duties[at]
+  closest = if is_by_time {
+    diary.duties[max(at - 1, 0)..min(at + 2, diary.duties.size)]
+  } else {
+    diary.duties
+  }
+
   closest.any(other => other.day != duty.day and rest_between(duty, other) < min_rest)
 }
 
@@ -287,23 +296,22 @@ pub type Objection =
 
 pub fn objection(
   person: Person,
-  duties: [Duty],
+  diary: Diary,
   duty: Duty,
   min_rest: Minutes,
   run_limits: RunLimits,
 ) -> Objection? {
-  proved require runs.are_in_order(duties)
-  claim (result is none) == is_legal(person, duties, duty, min_rest, run_limits)
+  claim (result is none) == is_legal(person, diary.duties, duty, min_rest, run_limits)
 
-  if duties.first_where(other => other.day == duty.day) is some(other) {
+  if diary.duties.first_where(other => other.day == duty.day) is some(other) {
     return :already_working(other.shift)
   }
 
   if breaks_leave(person, duty) { return :on_leave }
-  if short_rest(duties, duty, min_rest) is some(rest) { return :short_rest(rest) }
-  total = minutes_worked(duties, person.contract.per, duty.day) + duty.minutes()
+  if short_rest(diary.duties, duty, min_rest) is some(rest) { return :short_rest(rest) }
+  total = minutes_worked(diary.duties, person.contract.per, duty.day) + duty.minutes()
   if total > person.contract.minutes { return :over_hours }
-  :long_run(try runs.made_by(duties, duty, run_limits))
+  :long_run(try runs.first_overlong_run_if_added(diary, duty, run_limits))
 }
 
 // Taking a suggestion does no harm to the shifts around it: each that was lawful still is.

@@ -7,6 +7,12 @@ import ./staff { Contract, Leave }
 
 fn duty(date: Str, shift: Shift) -> Duty { timetable().duty(day(date), shift) }
 
+fn diary_of(duties: [Duty]) -> Diary {
+  var shifts = Diary.new()
+  for one in duties { shifts.put(one) }
+  shifts
+}
+
 const ann = Person { name: "Ann", skills: [], contract: Contract { minutes: 16 * 60, per: :week } }
 
 test "a rest of exactly the minimum is enough, and a minute less isn't" {
@@ -93,8 +99,9 @@ test "a week runs from Monday to Sunday, across the end of a month" {
 
 test "hours are flagged from the shift that passes the limit" {
   duties = [1, 2, 3, 4, 8].map(number => duty("2027-02-0{number}", :early))
-  expect duties.map(each_duty => flags(ann, duties, each_duty, 0, RunLimits {}).is_over_hours)
-    == [false, false, true, true, false]
+  expect duties.map(
+    each_duty => flags(ann, diary_of(duties), each_duty, 0, RunLimits {}).is_over_hours
+  ) == [false, false, true, true, false]
 }
 
 type HalfHours = Int where 0 <= it < 48
@@ -125,8 +132,8 @@ test "one pass finds the later shifts that have flags, whatever the shifts' time
   person = Person { ..ann, contract: Contract { minutes: limit * 60, per }, leave }
   (last, limits) = (autumn[days_shown], RunLimits { days, nights })
   no_flags = Flags { breaks_leave: false, short_rest: none, is_over_hours: false, long_runs: [] }
-  expect flagged_after(person, duties, last, min_rest, limits) == duties.filter(
-    one => last < one.day and flags(person, duties, one, min_rest, limits) != no_flags
+  expect flagged_after(person, diary_of(duties), last, min_rest, limits) == duties.filter(
+    one => last < one.day and flags(person, diary_of(duties), one, min_rest, limits) != no_flags
   )
 }
 
@@ -137,5 +144,5 @@ test "a later shift's short rest is found, even if it's from the shift before th
     duty("2027-02-28", :early),
     duty("2027-03-01", :early),
   ]
-  expect flagged_after(ann, duties, day("2027-02-28"), 660, RunLimits {}) == [duties[2]]
+  expect flagged_after(ann, diary_of(duties), day("2027-02-28"), 660, RunLimits {}) == [duties[2]]
 }

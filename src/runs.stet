@@ -1,6 +1,7 @@
 // The limits on shifts in a row. A run is consecutive dates on which a person starts a shift, or a
 // night, whichever months they're in.
 import time { Date }
+import ./diary { Diary }
 import ./shifts { Duty, Shift }
 
 pub table Kind | noun: Str {
@@ -79,18 +80,11 @@ pub spec fn keeps_limits(duties: [Duty], duty: Duty, limits: RunLimits) -> Bool 
   keeps_limit(duties, duty, :days, limits) and keeps_limit(duties, duty, :nights, limits)
 }
 
-pub spec fn are_in_order(duties: [Duty]) -> Bool {
-  every i in 0..duties.size {
-    every j in 0..i { duties[j].day < duties[i].day }
-  }
-}
+fn is_worked(diary: Diary, kind: Kind, day: Int) -> Bool {
+  claim result == works_on(diary.duties, kind, day)
 
-fn is_worked(duties: [Duty], kind: Kind, day: Int) -> Bool {
-  proved require are_in_order(duties)
-  claim result == works_on(duties, kind, day)
-
-  at = duties.partition_point(duty => duty.day.day_number() < day)
-  duties.get(at) is some(duty) and duty.day.day_number() == day and kind.counts(duty.shift)
+  at = diary.duties.partition_point(duty => duty.day.day_number() < day)
+  diary.duties.get(at) is some(duty) and duty.day.day_number() == day and kind.counts(duty.shift)
 }
 
 // The numbers of a run's first and last days.
@@ -99,83 +93,83 @@ data Span { first: Int, last: Int }
 fn Span.length(self) -> Int { @last - @first + 1 }
 
 // Returns the run that `day` is in, or would be in if it were worked.
-fn span_around(duties: [Duty], kind: Kind, day: Date) -> Span {
-  proved require are_in_order(duties)
-
+fn span_around(diary: Diary, kind: Kind, day: Date) -> Span {
   // It has no break, and it goes as far as it can.
   claim result.first <= day.day_number() <= result.last
-  claim is_unbroken(duties, kind, result.first, result.last, day.day_number())
-  claim not works_on(duties, kind, result.first - 1) and not works_on(duties, kind, result.last + 1)
+  claim is_unbroken(diary.duties, kind, result.first, result.last, day.day_number())
+  claim not works_on(diary.duties, kind, result.first - 1)
+    and not works_on(diary.duties, kind, result.last + 1)
 
   var first: Int = day.day_number(), last: Int = day.day_number()
-  while is_worked(duties, kind, first - 1) { first -= 1 }
-  while is_worked(duties, kind, last + 1) { last += 1 }
+  while is_worked(diary, kind, first - 1) { first -= 1 }
+  while is_worked(diary, kind, last + 1) { last += 1 }
   Span { first, last }
 }
 
 // A run that's over its limit, and its whole length.
 pub data LongRun { kind: Kind, length: Int }
 
-// Returns the runs in which `duty` comes after the limit.
-pub fn passed_by(duties: [Duty], duty: Duty, limits: RunLimits) -> List<LongRun> {
-  proved require are_in_order(duties)
+// A shift on the rota is only flagged if it comes after the limit. Returns the runs, of days and of
+// nights, in which `duty` does.
+pub fn flagged_runs(diary: Diary, duty: Duty, limits: RunLimits) -> List<LongRun> {
   claim every kind: Kind {
-    result.any(run => run.kind == kind) == is_past_limit(duties, duty, kind, limits)
+    result.any(run => run.kind == kind) == is_past_limit(diary.duties, duty, kind, limits)
   }
 
-  Kind.all.filter_map(kind => passed_run(duties, duty, kind, limits))
+  Kind.all.filter_map(kind => kind.flagged_run(diary, duty, limits))
 }
 
-fn passed_run(duties: [Duty], duty: Duty, kind: Kind, limits: RunLimits) -> LongRun? {
-  proved require are_in_order(duties)
-  claim (result is not none) == is_past_limit(duties, duty, kind, limits)
-  claim if result is some(run) { run.kind == kind }
+fn Kind.flagged_run(self, diary: Diary, duty: Duty, limits: RunLimits) -> LongRun? {
+  claim (result is not none) == is_past_limit(diary.duties, duty, self, limits)
+  claim if result is some(run) { run.kind == self }
 
-  if limits.on(kind) == 0 or not kind.counts(duty.shift) { return none }
-  span = span_around(duties, kind, duty.day)
-  if duty.day.day_number() - span.first < limits.on(kind) { return none }
-  LongRun { kind, length: span.length() }
+  if limits.on(self) == 0 or not @counts(duty.shift) { return none }
+  span = span_around(diary, self, duty.day)
+  if duty.day.day_number() - span.first < limits.on(self) { return none }
+  LongRun { kind: self, length: span.length() }
 }
 
-// Whether the shift at `at` comes after the limit. It looks no further back, however long the run.
-pub fn comes_after_limit(duties: [Duty], at: Size, kind: Kind, limits: RunLimits) -> Bool {
-  proved require are_in_order(duties) and at < duties.size
-  claim result == is_past_limit(duties, duties[at], kind, limits)
+// Whether `flagged_run` would find one for the diary's shift at `at`. It doesn't measure the run,
+// so it's quick however long that is.
+pub fn Kind.is_flagged_at(self, diary: Diary, at: Size, limits: RunLimits) -> Bool {
+  proved require at < diary.duties.size
+  claim result == is_past_limit(diary.duties, diary.duties[at], self, limits)
 
+  duties = diary.duties
   day = duties[at].day.day_number()
-  for back in 0..limits.on(kind) + 1 {
-    invariant every worked in day - back + 1..=day { works_on(duties, kind, worked) }
+  for back in 0..limits.on(self) + 1 {
+    invariant every worked in day - back + 1..=day { works_on(duties, self, worked) }
 
-    prove works_on(duties, kind, day - back)
+    prove works_on(duties, self, day - back)
       == (back <= at
         and duties[at - back].day.day_number() == day - back
-        and kind.counts(duties[at - back].shift))
+        and @counts(duties[at - back].shift))
     other = duties.get(at - back) else return false
-    if not kind.counts(other.shift) or other.day.day_number() != day - back { return false }
+    if not @counts(other.shift) or other.day.day_number() != day - back { return false }
   }
 
-  limits.on(kind) > 0
+  limits.on(self) > 0
 }
 
-// Returns a run over its limit that `duty` would be part of, if it were worked as well as `duties`.
-pub fn made_by(duties: [Duty], duty: Duty, limits: RunLimits) -> LongRun? {
-  proved require are_in_order(duties)
-  claim (result is none) == keeps_limits(duties, duty, limits)
+// A shift can't be added anywhere in a run that would then be over its limit, even at its start.
+// Returns such a run for `duty`, of days if there's one of each kind.
+pub fn first_overlong_run_if_added(diary: Diary, duty: Duty, limits: RunLimits) -> LongRun? {
+  claim (result is none) == keeps_limits(diary.duties, duty, limits)
 
-  long_run(duties, duty, :days, limits) else long_run(duties, duty, :nights, limits)
+  Kind.days.overlong_run_if_added(diary, duty, limits)
+    else Kind.nights.overlong_run_if_added(diary, duty, limits)
 }
 
-fn long_run(duties: [Duty], duty: Duty, kind: Kind, limits: RunLimits) -> LongRun? {
-  proved require are_in_order(duties)
-  claim (result is none) == keeps_limit(duties, duty, kind, limits)
+fn Kind.overlong_run_if_added(self, diary: Diary, duty: Duty, limits: RunLimits) -> LongRun? {
+  claim (result is none) == keeps_limit(diary.duties, duty, self, limits)
 
-  if limits.on(kind) == 0 or not kind.counts(duty.shift) { return none }
-  span = span_around(duties, kind, duty.day)
-  if span.length() <= limits.on(kind) { return none }
+  if limits.on(self) == 0 or not @counts(duty.shift) { return none }
+  span = span_around(diary, self, duty.day)
+  if span.length() <= limits.on(self) { return none }
 
-  spec first = max(span.first, duty.day.day_number() - limits.on(kind))
-  prove is_unbroken(duties, kind, first, first + limits.on(kind), duty.day.day_number())
-  LongRun { kind, length: span.length() }
+  spec first = max(span.first, duty.day.day_number() - limits.on(self))
+  prove is_unbroken(diary.duties, self, first, first + limits.on(self), duty.day.day_number())
+  LongRun { kind: self, length: span.length() }
 }
 
 // Nobody is worn out unnoticed. Wherever they work one more day or night running than its limit,
