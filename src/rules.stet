@@ -90,7 +90,7 @@ pub fn shortest_rest(duties: [Duty], duty: Duty) -> Rest? {
   Rest { minutes: rest_between(duty, other), other }
 }
 
-fn rest_between(a: Duty, b: Duty) -> Int { max(a.start - b.end, b.start - a.end) }
+pub fn rest_between(a: Duty, b: Duty) -> Int { max(a.start - b.end, b.start - a.end) }
 
 pub fn short_rest(duties: [Duty], duty: Duty, min_rest: Minutes) -> Rest? {
   claim (result is none) == keeps_rest(duties, duty, min_rest)
@@ -98,7 +98,7 @@ pub fn short_rest(duties: [Duty], duty: Duty, min_rest: Minutes) -> Rest? {
   if shortest_rest(duties, duty) is some(rest) and rest.minutes < min_rest { rest } else { none }
 }
 
-fn is_same_period(per: Period, a: Date, b: Date) -> Bool {
+pub fn is_same_period(per: Period, a: Date, b: Date) -> Bool {
   claim result == share_period(per, a, b)
 
   match per {
@@ -142,6 +142,20 @@ pub spec fn Flags.are_right(
     }
 }
 
+pub spec fn is_flagged(
+  person: Person,
+  duties: [Duty],
+  duty: Duty,
+  min_rest: Int,
+  run_limits: RunLimits,
+) -> Bool {
+  not keeps_leave(person, duty)
+    or not keeps_rest(duties, duty, min_rest)
+    or is_over_by(person, duties, duty.day)
+    or runs.is_past_limit(duties, duty, :days, run_limits)
+    or runs.is_past_limit(duties, duty, :nights, run_limits)
+}
+
 pub fn flags(
   person: Person,
   diary: Diary,
@@ -165,109 +179,6 @@ pub fn flags(
     is_over_hours: minutes_worked(so_far, person.contract.per, duty.day) > person.contract.minutes,
     long_runs: runs.flagged_runs(diary, duty, run_limits),
   }
-}
-
-pub spec fn is_flagged(
-  person: Person,
-  duties: [Duty],
-  duty: Duty,
-  min_rest: Int,
-  run_limits: RunLimits,
-) -> Bool {
-  not keeps_leave(person, duty)
-    or not keeps_rest(duties, duty, min_rest)
-    or is_over_by(person, duties, duty.day)
-    or runs.is_past_limit(duties, duty, :days, run_limits)
-    or runs.is_past_limit(duties, duty, :nights, run_limits)
-}
-
-// Returns the flagged shifts after `last`. This goes through the diary once, since `flags` goes
-// through it for each shift, and there may be years of them.
-pub fn flagged_after(
-  person: Person,
-  diary: Diary,
-  last: Date,
-  min_rest: Minutes,
-  run_limits: RunLimits,
-) -> List<Duty> {
-  claim result == diary.duties.filter(
-    duty => last < duty.day and is_flagged(person, diary.duties, duty, min_rest, run_limits)
-  )
-
-  if (diary.duties.last()?.day else last) <= last { return [] }
-  per = person.contract.per
-  is_by_time = is_in_time_order(diary.duties)
-  var found = List<Duty>(), worked = 0
-  for at, duty in diary.duties {
-    invariant worked
-      == if at == 0 {
-        0
-      } else {
-        worked_in_period(diary.duties[..at], per, diary.duties[at - 1].day)
-      }
-
-    invariant found == diary.duties[..at].filter(
-      done => last < done.day and is_flagged(person, diary.duties, done, min_rest, run_limits)
-    )
-
-    if at > 0 and not is_same_period(per, diary.duties[at - 1].day, duty.day) { worked = 0 }
-    worked += duty.minutes()
-    if duty.day <= last { continue }
-    prove worked == worked_in_period(diary.duties[..at + 1], per, duty.day)
-    proof later_shifts_add_no_hours(person, diary, at)
-    if breaks_leave(person, duty)
-        or has_short_rest(diary, at, min_rest, is_by_time)
-        or worked > person.contract.minutes
-        or Kind.days.is_flagged_at(diary, at, run_limits)
-        or Kind.nights.is_flagged_at(diary, at, run_limits) {
-      found.push(duty)
-    }
-  }
-
-  found
-}
-
-proof fn later_shifts_add_no_hours(person: Person, diary: Diary, at: Size) {
-  require at < diary.duties.size
-  claim is_over_by(person, diary.duties, diary.duties[at].day)
-    == (worked_in_period(diary.duties[..at + 1], person.contract.per, diary.duties[at].day)
-      > person.contract.minutes)
-}
-
-// Whether the shifts start and end in the order of their days, so that each one's shortest rest is
-// with a shift next to it. A long night that outlasts the next day's early spoils that.
-spec fn go_by_time(duties: [Duty]) -> Bool {
-  every i in 0..duties.size {
-    every j in 0..i {
-      duties[j].start <= duties[i].start and duties[j].end <= duties[i].end
-    }
-  }
-}
-
-fn has_short_rest(diary: Diary, at: Size, min_rest: Minutes, is_by_time: Bool) -> Bool {
-  proved require at < diary.duties.size
-  proved require if is_by_time { go_by_time(diary.duties) }
-  claim result == not keeps_rest(diary.duties, diary.duties[at], min_rest)
-
-  duty = diary.duties[at]
-  closest = if is_by_time {
-    diary.duties[max(at - 1, 0)..min(at + 2, diary.duties.size)]
-  } else {
-    diary.duties
-  }
-
-  closest.any(other => other.day != duty.day and rest_between(duty, other) < min_rest)
-}
-
-fn is_in_time_order(duties: [Duty]) -> Bool {
-  claim if result { go_by_time(duties) }
-
-  for at in 1..duties.size {
-    (before, after) = (duties[at - 1], duties[at])
-    if after.start < before.start or after.end < before.end { return false }
-  }
-
-  true
 }
 
 // No overwork goes unflagged, and there's no false alarm: a week or a month has a flagged shift

@@ -5,15 +5,19 @@ import ./helpers { day, shifts_csv, timetable }
 import ./shifts { Shift, ShiftTimes, Timetable }
 import ./staff { Contract, Leave }
 
-fn duty(date: Str, shift: Shift) -> Duty { timetable().duty(day(date), shift) }
+pub fn duty(date: Str, shift: Shift) -> Duty { timetable().duty(day(date), shift) }
 
-fn diary_of(duties: [Duty]) -> Diary {
+pub fn diary_of(duties: [Duty]) -> Diary {
   var shifts = Diary.new()
   for one in duties { shifts.put(one) }
   shifts
 }
 
-const ann = Person { name: "Ann", skills: [], contract: Contract { minutes: 16 * 60, per: :week } }
+pub const ann = Person {
+  name: "Ann",
+  skills: [],
+  contract: Contract { minutes: 16 * 60, per: :week },
+}
 
 test "a rest of exactly the minimum is enough, and a minute less isn't" {
   late = duty("2027-02-01", :late)
@@ -57,7 +61,7 @@ table Place | rule: Str                         | spring: Str  | autumn: Str {
 // Half hours since midnight.
 const awkward_times = [0, 1, 2, 3, 4, 16, 44, 46, 47]
 
-fn half_hour(count: Int) -> TimeOfDay { TimeOfDay.from_ms_since_midnight(count * 30 * 60_000) }
+pub fn half_hour(count: Int) -> TimeOfDay { TimeOfDay.from_ms_since_midnight(count * 30 * 60_000) }
 
 test "a shift breaks leave exactly when some minute of it is on a day of leave" {
   place = each(Place.all)
@@ -102,47 +106,4 @@ test "hours are flagged from the shift that passes the limit" {
   expect duties.map(
     each_duty => flags(ann, diary_of(duties), each_duty, 0, RunLimits {}).is_over_hours
   ) == [false, false, true, true, false]
-}
-
-type HalfHours = Int where 0 <= it < 48
-type Hours = Int where 0 <= it <= 200
-type RestMinutes = Int where 0 <= it <= 3000
-type FewDays = Int where 0 <= it <= 7
-
-test "one pass finds the later shifts that have flags, whatever the shifts' times" (
-  clock: [(HalfHours, HalfHours); 3],
-  planned: [Shift?; 20],
-  limit: Hours,
-  per: Period,
-  min_rest: RestMinutes,
-  days: FewDays,
-  nights: FewDays,
-  days_shown: FewDays,
-) {
-  times = Shift.all.map(shift => {
-    (start, end) = clock[Int(shift)]
-    ShiftTimes { shift, from: none, start: half_hour(start), end: half_hour(end) }
-  })
-
-  clocks = Timetable { ..timetable(), times }
-  autumn = day("2027-10-22").through(day("2027-11-10"))
-  var duties = List<Duty>()
-  for at, shift in planned { duties.push(clocks.duty(autumn[at], shift else continue)) }
-  leave: List<Leave> = [Leave { first: autumn[15], last: autumn[15] }]
-  person = Person { ..ann, contract: Contract { minutes: limit * 60, per }, leave }
-  (last, limits) = (autumn[days_shown], RunLimits { days, nights })
-  no_flags = Flags { breaks_leave: false, short_rest: none, is_over_hours: false, long_runs: [] }
-  expect flagged_after(person, diary_of(duties), last, min_rest, limits) == duties.filter(
-    one => last < one.day and flags(person, diary_of(duties), one, min_rest, limits) != no_flags
-  )
-}
-
-test "a later shift's short rest is found, even if it's from the shift before the last" {
-  long_night = timetable(shifts_csv.replace("22:00,06:00", "22:00,22:00"))
-  duties = [
-    long_night.duty(day("2027-02-27"), :night),
-    duty("2027-02-28", :early),
-    duty("2027-03-01", :early),
-  ]
-  expect flagged_after(ann, diary_of(duties), day("2027-02-28"), 660, RunLimits {}) == [duties[2]]
 }
