@@ -1,24 +1,17 @@
 // Finds the flagged shifts in the months after the one that's on the screen.
 import time { Date }
 import ./dates { Day }
-import ./diary { Diary }
-import ./hours { Minutes }
 import ./rota { Rota, Worker }
-import ./rules
-import ./runs { Kind, RunLimits }
+import ./rules { Schedule }
+import ./runs { Kind }
 import ./shifts { Duty }
-import ./staff { Person }
-
-spec fn is_flagged(rota: Rota, worker: Worker, duty: Duty) -> Bool {
-  rules.is_flagged(worker.person, worker.diary.duties, duty, rota.min_rest, rota.run_limits)
-}
 
 // Says what's flagged after the month of `shown`, if anything is.
 pub fn report(rota: Rota, shown: Day) -> Text? {
   claim (result is none) == every worker in rota.workers {
     every duty in worker.diary.duties {
       (duty.day.year, duty.day.month) <= (shown.year, shown.month)
-        or not is_flagged(rota, worker, duty)
+        or not rota.schedule_of(worker).is_flagged(duty)
     }
   }
 
@@ -29,7 +22,7 @@ pub fn report(rota: Rota, shown: Day) -> Text? {
 }
 
 spec fn flagged_of(rota: Rota, worker: Worker, last: Date) -> [Duty] {
-  worker.diary.duties.filter(duty => last < duty.day and is_flagged(rota, worker, duty))
+  worker.diary.duties.filter(duty => last < duty.day and rota.schedule_of(worker).is_flagged(duty))
 }
 
 // Whether the cell has one of the workers' flagged shifts, and no other is on an earlier day, or
@@ -54,7 +47,7 @@ fn count_and_earliest(rota: Rota, last: Date) -> (Int, (Size, Day)?) {
   for row, worker in rota.workers {
     invariant is_earliest(earliest, rota, rota.workers[..row], last)
 
-    duties = flagged_duties(worker.person, worker.diary, last, rota.min_rest, rota.run_limits)
+    duties = flagged_duties(rota.schedule_of(worker), last)
     prove duties == flagged_of(rota, worker, last)
     count += duties.size
     first = duties.min_by(duty => duty.day) else continue
@@ -66,44 +59,36 @@ fn count_and_earliest(rota: Rota, last: Date) -> (Int, (Size, Day)?) {
 }
 
 // Returns one person's flagged shifts after `last`. This goes through the diary once, since
-// `rules.flags` goes through it for each shift, and there may be years of them.
-fn flagged_duties(
-  person: Person,
-  diary: Diary,
-  last: Date,
-  min_rest: Minutes,
-  run_limits: RunLimits,
-) -> List<Duty> {
-  claim result == diary.duties.filter(
-    duty => last < duty.day and rules.is_flagged(person, diary.duties, duty, min_rest, run_limits)
-  )
+// `Schedule.flags` goes through it for each shift, and there may be years of them.
+fn flagged_duties(schedule: Schedule, last: Date) -> List<Duty> {
+  claim result
+    == schedule.diary.duties.filter(duty => last < duty.day and schedule.is_flagged(duty))
 
-  if (diary.duties.last()?.day else last) <= last { return [] }
-  per = person.contract.per
-  is_by_time = is_in_time_order(diary.duties)
+  duties = schedule.diary.duties
+  if (duties.last()?.day else last) <= last { return [] }
+  per = schedule.person.contract.per
+  is_by_time = is_in_time_order(duties)
   var found = List<Duty>(), worked = 0
-  for at, duty in diary.duties {
+  for at, duty in duties {
     invariant worked
       == if at == 0 {
         0
       } else {
-        rules.worked_in_period(diary.duties[..at], per, diary.duties[at - 1].day)
+        rules.worked_in_period(duties[..at], per, duties[at - 1].day)
       }
 
-    invariant found == diary.duties[..at].filter(
-      done => last < done.day and rules.is_flagged(person, diary.duties, done, min_rest, run_limits)
-    )
+    invariant found == duties[..at].filter(done => last < done.day and schedule.is_flagged(done))
 
-    if at > 0 and not rules.is_same_period(per, diary.duties[at - 1].day, duty.day) { worked = 0 }
+    if at > 0 and not rules.is_same_period(per, duties[at - 1].day, duty.day) { worked = 0 }
     worked += duty.minutes()
     if duty.day <= last { continue }
-    prove worked == rules.worked_in_period(diary.duties[..at + 1], per, duty.day)
-    proof later_shifts_add_no_hours(person, diary, at)
-    if rules.breaks_leave(person, duty)
-        or has_short_rest(diary, at, min_rest, is_by_time)
-        or worked > person.contract.minutes
-        or Kind.days.is_flagged_at(diary, at, run_limits)
-        or Kind.nights.is_flagged_at(diary, at, run_limits) {
+    prove worked == rules.worked_in_period(duties[..at + 1], per, duty.day)
+    proof later_shifts_add_no_hours(schedule, at)
+    if rules.breaks_leave(schedule.person, duty)
+        or has_short_rest(schedule, at, is_by_time)
+        or worked > schedule.person.contract.minutes
+        or Kind.days.is_flagged_at(schedule.diary, at, schedule.run_limits)
+        or Kind.nights.is_flagged_at(schedule.diary, at, schedule.run_limits) {
       found.push(duty)
     }
   }
@@ -132,24 +117,25 @@ fn is_in_time_order(duties: [Duty]) -> Bool {
   true
 }
 
-fn has_short_rest(diary: Diary, at: Size, min_rest: Minutes, is_by_time: Bool) -> Bool {
-  proved require at < diary.duties.size
-  proved require if is_by_time { go_by_time(diary.duties) }
-  claim result == not rules.keeps_rest(diary.duties, diary.duties[at], min_rest)
+fn has_short_rest(schedule: Schedule, at: Size, is_by_time: Bool) -> Bool {
+  proved require at < schedule.diary.duties.size
+  proved require if is_by_time { go_by_time(schedule.diary.duties) }
+  claim result
+    == not rules.keeps_rest(schedule.diary.duties, schedule.diary.duties[at], schedule.min_rest)
 
-  duty = diary.duties[at]
-  closest = if is_by_time {
-    diary.duties[max(at - 1, 0)..min(at + 2, diary.duties.size)]
-  } else {
-    diary.duties
-  }
-
-  closest.any(other => other.day != duty.day and rules.rest_between(duty, other) < min_rest)
+  duties = schedule.diary.duties
+  duty = duties[at]
+  closest = if is_by_time { duties[max(at - 1, 0)..min(at + 2, duties.size)] } else { duties }
+  closest.any(
+    other => other.day != duty.day and rules.rest_between(duty, other) < schedule.min_rest
+  )
 }
 
-proof fn later_shifts_add_no_hours(person: Person, diary: Diary, at: Size) {
-  require at < diary.duties.size
-  claim rules.is_over_by(person, diary.duties, diary.duties[at].day)
-    == (rules.worked_in_period(diary.duties[..at + 1], person.contract.per, diary.duties[at].day)
-      > person.contract.minutes)
+proof fn later_shifts_add_no_hours(schedule: Schedule, at: Size) {
+  require at < schedule.diary.duties.size
+
+  spec duties = schedule.diary.duties
+  spec contract = schedule.person.contract
+  claim rules.is_over_by(schedule.person, duties, duties[at].day)
+    == (rules.worked_in_period(duties[..at + 1], contract.per, duties[at].day) > contract.minutes)
 }

@@ -1,7 +1,8 @@
 import ./helpers { day, shifts_csv, timetable }
 import ./rules { Flags, ann, diary_of, duty, half_hour }
+import ./runs { RunLimits }
 import ./shifts { Shift, ShiftTimes, Timetable }
-import ./staff { Contract, Leave, Period }
+import ./staff { Contract, Leave, Period, Person }
 
 type HalfHours = Int where 0 <= it < 48
 type Hours = Int where 0 <= it <= 200
@@ -29,12 +30,11 @@ test "one pass finds the later shifts that have flags, whatever the shifts' time
   for at, shift in planned { duties.push(clocks.duty(autumn[at], shift else continue)) }
   leave: List<Leave> = [Leave { first: autumn[15], last: autumn[15] }]
   person = Person { ..ann, contract: Contract { minutes: limit * 60, per }, leave }
-  (last, limits) = (autumn[days_shown], RunLimits { days, nights })
+  (last, diary) = (autumn[days_shown], diary_of(duties))
+  schedule = Schedule { person, diary, min_rest, run_limits: RunLimits { days, nights } }
   no_flags = Flags { breaks_leave: false, short_rest: none, is_over_hours: false, long_runs: [] }
-  expect flagged_duties(person, diary_of(duties), last, min_rest, limits) == duties.filter(
-    one => last < one.day
-      and rules.flags(person, diary_of(duties), one, min_rest, limits) != no_flags
-  )
+  expect flagged_duties(schedule, last)
+    == duties.filter(one => last < one.day and schedule.flags(one) != no_flags)
 }
 
 test "a later shift's short rest is found, even if it's from the shift before the last" {
@@ -44,5 +44,7 @@ test "a later shift's short rest is found, even if it's from the shift before th
     duty("2027-02-28", :early),
     duty("2027-03-01", :early),
   ]
-  expect flagged_duties(ann, diary_of(duties), day("2027-02-28"), 660, RunLimits {}) == [duties[2]]
+  diary = diary_of(duties)
+  schedule = Schedule { person: ann, diary, min_rest: 660, run_limits: RunLimits {} }
+  expect flagged_duties(schedule, day("2027-02-28")) == [duties[2]]
 }

@@ -6,7 +6,7 @@ import time { Date }
 import ./dates { Day }
 import ./diary { Diary }
 import ./hours { Minutes }
-import ./rules { Flags, Objection }
+import ./rules { Flags, Objection, Schedule }
 import ./runs { RunLimits }
 import ./shifts { Duty, Shift, Timetable }
 import ./staff { Leave, Person }
@@ -192,24 +192,30 @@ pub fn Rota.apply(edit self, changes: [Change]) -> List<Change> {
   undo.reversed()
 }
 
+pub fn Rota.schedule_of(self, worker: Worker) -> Schedule {
+  // The claims on the rules use this too, so it has to be right.
+  claim result.person == worker.person and result.diary == worker.diary
+  claim result.min_rest == @min_rest and result.run_limits == @run_limits
+
+  Schedule {
+    person: worker.person,
+    diary: worker.diary,
+    min_rest: @min_rest,
+    run_limits: @run_limits,
+  }
+}
+
 // Returns none on a day off.
 pub fn Rota.flags_on(self, row: Size, day: Date) -> Flags? {
   claim (result is none) == (@shift_on(row, day) is none)
   claim every duty in @workers[row].diary.duties {
     if duty.day == day {
-      result is some(flags)
-        and flags.are_right(
-          @workers[row].person,
-          @workers[row].diary.duties,
-          duty,
-          @min_rest,
-          @run_limits,
-        )
+      result is some(flags) and flags.are_right(@schedule_of(@workers[row]), duty)
     }
   }
 
   worker = @workers[row]
-  rules.flags(worker.person, worker.diary, try worker.diary.on(day), @min_rest, @run_limits)
+  @schedule_of(worker).flags(try worker.diary.on(day))
 }
 
 // Returns the time that a person works in their contract's week or month that has `day`.
@@ -228,21 +234,13 @@ pub fn Rota.minutes_to_spare(self, row: Size, day: Date) -> Int {
 }
 
 pub spec fn Rota.may_work(self, row: Int, duty: Duty) -> Bool {
-  0 <= row < @workers.size
-    and rules.is_legal(
-      @workers[row].person,
-      @workers[row].diary.duties,
-      duty,
-      @min_rest,
-      @run_limits,
-    )
+  0 <= row < @workers.size and @schedule_of(@workers[row]).is_legal(duty)
 }
 
 pub fn Rota.objection(self, row: Size, duty: Duty) -> Objection? {
   claim (result is none) == @may_work(row, duty)
 
-  worker = @workers[row]
-  rules.objection(worker.person, worker.diary, duty, @min_rest, @run_limits)
+  @schedule_of(@workers[row]).objection(duty)
 }
 
 // Gives someone a shift, and returns the change that would undo that.
@@ -286,12 +284,5 @@ pub spec fn Rota.does_no_harm(self, before: Rota) -> Bool {
 }
 
 spec fn Rota.is_lawful(self, row: Int, duty: Duty) -> Bool {
-  0 <= row < @workers.size
-    and rules.is_lawful(
-      @workers[row].person,
-      @workers[row].diary.duties,
-      duty,
-      @min_rest,
-      @run_limits,
-    )
+  0 <= row < @workers.size and @schedule_of(@workers[row]).is_lawful(duty)
 }

@@ -6,6 +6,14 @@ import ./runs { Kind, LongRun, RunLimits }
 import ./shifts { Duty, Shift }
 import ./staff { Period, Person }
 
+// One person's shifts, with all that the rules judge them by.
+pub data Schedule {
+  person: read Person,
+  diary: read Diary,
+  min_rest: Minutes,
+  run_limits: RunLimits,
+}
+
 // The rules in the spec's words. Only claims use these, and the code below is proved against them.
 
 pub spec fn keeps_leave(person: Person, duty: Duty) -> Bool {
@@ -40,34 +48,22 @@ pub spec fn is_over_by(person: Person, duties: [Duty], day: Date) -> Bool {
   }) > person.contract.minutes
 }
 
-// Whether the person may work `duty` as well as `duties`.
-pub spec fn is_legal(
-  person: Person,
-  duties: [Duty],
-  duty: Duty,
-  min_rest: Int,
-  run_limits: RunLimits,
-) -> Bool {
-  (every other in duties { other.day != duty.day })
-    and keeps_leave(person, duty)
-    and keeps_rest(duties, duty, min_rest)
-    and worked_in_period(duties, person.contract.per, duty.day) + duty.end - duty.start
-      <= person.contract.minutes
-    and runs.keeps_limits(duties, duty, run_limits)
+// Whether the person may work `duty` as well as their other shifts.
+pub spec fn Schedule.is_legal(self, duty: Duty) -> Bool {
+  (every other in @diary.duties { other.day != duty.day })
+    and keeps_leave(@person, duty)
+    and keeps_rest(@diary.duties, duty, @min_rest)
+    and worked_in_period(@diary.duties, @person.contract.per, duty.day) + duty.end - duty.start
+      <= @person.contract.minutes
+    and runs.keeps_limits(@diary.duties, duty, @run_limits)
 }
 
-// Whether `duty`, which is one of `duties`, respects every rule, given all the others.
-pub spec fn is_lawful(
-  person: Person,
-  duties: [Duty],
-  duty: Duty,
-  min_rest: Int,
-  run_limits: RunLimits,
-) -> Bool {
-  keeps_leave(person, duty)
-    and keeps_rest(duties, duty, min_rest)
-    and worked_in_period(duties, person.contract.per, duty.day) <= person.contract.minutes
-    and runs.keeps_limits(duties, duty, run_limits)
+// Whether `duty`, which is one of their shifts, respects every rule, given all the others.
+pub spec fn Schedule.is_lawful(self, duty: Duty) -> Bool {
+  keeps_leave(@person, duty)
+    and keeps_rest(@diary.duties, duty, @min_rest)
+    and worked_in_period(@diary.duties, @person.contract.per, duty.day) <= @person.contract.minutes
+    and runs.keeps_limits(@diary.duties, duty, @run_limits)
 }
 
 pub fn is_on_leave(person: Person, day: Date) -> Bool {
@@ -126,58 +122,43 @@ pub data Flags {
   long_runs: List<LongRun>,
 }
 
-pub spec fn Flags.are_right(
-  self,
-  person: Person,
-  duties: [Duty],
-  duty: Duty,
-  min_rest: Int,
-  run_limits: RunLimits,
-) -> Bool {
-  @breaks_leave == not keeps_leave(person, duty)
-    and (@short_rest is none) == keeps_rest(duties, duty, min_rest)
-    and @is_over_hours == is_over_by(person, duties, duty.day)
+pub spec fn Flags.are_right(self, schedule: Schedule, duty: Duty) -> Bool {
+  duties = schedule.diary.duties
+  @breaks_leave == not keeps_leave(schedule.person, duty)
+    and (@short_rest is none) == keeps_rest(duties, duty, schedule.min_rest)
+    and @is_over_hours == is_over_by(schedule.person, duties, duty.day)
     and every kind: Kind {
-      @long_runs.any(run => run.kind == kind) == runs.is_past_limit(duties, duty, kind, run_limits)
+      @long_runs.any(run => run.kind == kind)
+        == runs.is_past_limit(duties, duty, kind, schedule.run_limits)
     }
 }
 
-pub spec fn is_flagged(
-  person: Person,
-  duties: [Duty],
-  duty: Duty,
-  min_rest: Int,
-  run_limits: RunLimits,
-) -> Bool {
-  not keeps_leave(person, duty)
-    or not keeps_rest(duties, duty, min_rest)
-    or is_over_by(person, duties, duty.day)
-    or runs.is_past_limit(duties, duty, :days, run_limits)
-    or runs.is_past_limit(duties, duty, :nights, run_limits)
+pub spec fn Schedule.is_flagged(self, duty: Duty) -> Bool {
+  not keeps_leave(@person, duty)
+    or not keeps_rest(@diary.duties, duty, @min_rest)
+    or is_over_by(@person, @diary.duties, duty.day)
+    or runs.is_past_limit(@diary.duties, duty, :days, @run_limits)
+    or runs.is_past_limit(@diary.duties, duty, :nights, @run_limits)
 }
 
-pub fn flags(
-  person: Person,
-  diary: Diary,
-  duty: Duty,
-  min_rest: Minutes,
-  run_limits: RunLimits,
-) -> Flags {
-  claim result.are_right(person, diary.duties, duty, min_rest, run_limits)
+pub fn Schedule.flags(self, duty: Duty) -> Flags {
+  claim result.are_right(self, duty)
 
   // The count for later months goes by the same rules as the cells.
-  claim is_flagged(person, diary.duties, duty, min_rest, run_limits)
+  claim @is_flagged(duty)
     == (result.breaks_leave
       or result.short_rest is not none
       or result.is_over_hours
       or not result.long_runs.is_empty())
 
-  so_far = diary.duties[..diary.duties.partition_point(other => other.day <= duty.day)]
+  duties = @diary.duties
+  so_far = duties[..duties.partition_point(other => other.day <= duty.day)]
   Flags {
-    breaks_leave: breaks_leave(person, duty),
-    short_rest: short_rest(diary.duties, duty, min_rest),
-    is_over_hours: minutes_worked(so_far, person.contract.per, duty.day) > person.contract.minutes,
-    long_runs: runs.flagged_runs(diary, duty, run_limits),
+    breaks_leave: breaks_leave(@person, duty),
+    short_rest: short_rest(duties, duty, @min_rest),
+    is_over_hours: minutes_worked(so_far, @person.contract.per, duty.day)
+      > @person.contract.minutes,
+    long_runs: runs.flagged_runs(@diary, duty, @run_limits),
   }
 }
 
@@ -205,44 +186,34 @@ pub type Objection =
   | over_hours
   | long_run(LongRun)
 
-pub fn objection(
-  person: Person,
-  diary: Diary,
-  duty: Duty,
-  min_rest: Minutes,
-  run_limits: RunLimits,
-) -> Objection? {
-  claim (result is none) == is_legal(person, diary.duties, duty, min_rest, run_limits)
+pub fn Schedule.objection(self, duty: Duty) -> Objection? {
+  claim (result is none) == @is_legal(duty)
 
-  if diary.duties.first_where(other => other.day == duty.day) is some(other) {
+  duties = @diary.duties
+  if duties.first_where(other => other.day == duty.day) is some(other) {
     return :already_working(other.shift)
   }
 
-  if breaks_leave(person, duty) { return :on_leave }
-  if short_rest(diary.duties, duty, min_rest) is some(rest) { return :short_rest(rest) }
-  total = minutes_worked(diary.duties, person.contract.per, duty.day) + duty.minutes()
-  if total > person.contract.minutes { return :over_hours }
-  :long_run(try runs.first_overlong_run_if_added(diary, duty, run_limits))
+  if breaks_leave(@person, duty) { return :on_leave }
+  if short_rest(duties, duty, @min_rest) is some(rest) { return :short_rest(rest) }
+  total = minutes_worked(duties, @person.contract.per, duty.day) + duty.minutes()
+  if total > @person.contract.minutes { return :over_hours }
+  :long_run(try runs.first_overlong_run_if_added(@diary, duty, @run_limits))
 }
 
 // Taking a suggestion does no harm to the shifts around it: each that was lawful still is.
-pub proof fn a_legal_shift_does_no_harm(
-  person: Person,
-  duties: [Duty],
-  duty: Duty,
-  at: Int,
-  min_rest: Int,
-  run_limits: RunLimits,
-) {
-  require 0 <= at <= duties.size
-  require is_legal(person, duties, duty, min_rest, run_limits)
+pub proof fn a_legal_shift_does_no_harm(before: Schedule, after: Schedule, duty: Duty, at: Int) {
+  require before.is_legal(duty), 0 <= at <= before.diary.duties.size
+  require after.diary.duties == before.diary.duties[..at] + [duty] + before.diary.duties[at..]
+  require after.person == before.person
+  require after.min_rest == before.min_rest, after.run_limits == before.run_limits
 
-  spec after = duties[..at] + [duty] + duties[at..]
-  claim every other in after {
-    is_lawful(person, after, other, min_rest, run_limits)
-      or (duties.has(other) and not is_lawful(person, duties, other, min_rest, run_limits))
+  spec was = before.diary.duties
+  spec now = after.diary.duties
+  claim every other in now {
+    after.is_lawful(other) or (was.has(other) and not before.is_lawful(other))
   } by {
-    runs.no_run_grows_too_long(duties, after, duty, other, :days, run_limits)
-    runs.no_run_grows_too_long(duties, after, duty, other, :nights, run_limits)
+    runs.no_run_grows_too_long(was, now, duty, other, :days, before.run_limits)
+    runs.no_run_grows_too_long(was, now, duty, other, :nights, before.run_limits)
   }
 }

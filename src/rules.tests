@@ -103,7 +103,7 @@ test "a week runs from Monday to Sunday, across the end of a month" {
 
 test "hours are flagged from the shift that passes the limit" {
   duties = [1, 2, 3, 4, 8].map(number => duty("2027-02-0{number}", :early))
-  expect duties.map(
-    each_duty => flags(ann, diary_of(duties), each_duty, 0, RunLimits {}).is_over_hours
-  ) == [false, false, true, true, false]
+  diary = diary_of(duties)
+  schedule = Schedule { person: ann, diary, min_rest: 0, run_limits: RunLimits {} }
+  expect duties.map(one => schedule.flags(one).is_over_hours) == [false, false, true, true, false]
 }

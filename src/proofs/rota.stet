@@ -19,17 +19,15 @@ proof fn giving_a_legal_shift_does_no_harm(before: Rota, after: Rota, row: Size,
   claim after.does_no_harm(before)
 
   only_one_diary_grows(before, after, row, duty)
-  worker = before.workers[row]
-  prove every at in 0..=worker.diary.duties.size {
-    duties = worker.diary.duties[..at] + [duty] + worker.diary.duties[at..]
-    every other in duties {
-      rules.is_lawful(worker.person, duties, other, before.min_rest, before.run_limits)
-        or (worker.diary.duties.has(other) and not before.is_lawful(row, other))
+  (was, now) = (before.schedule_of(before.workers[row]), after.schedule_of(after.workers[row]))
+  prove every at in 0..=was.diary.duties.size {
+    if now.diary.duties == was.diary.duties[..at] + [duty] + was.diary.duties[at..] {
+      every other in now.diary.duties {
+        now.is_lawful(other) or (was.diary.duties.has(other) and not was.is_lawful(other))
+      }
     }
   } by {
-    rules.a_legal_shift_does_no_harm(
-      worker.person, worker.diary.duties, duty, at, before.min_rest, before.run_limits,
-    )
+    rules.a_legal_shift_does_no_harm(was, now, duty, at)
   }
 }
 
