@@ -13,15 +13,12 @@ pub type Row { file: Text, number: Size, cells: Map<Text, Text> }
 pub fn rows(file: Str, text: Str, columns: [Str], optional: [Str] = []) -> List<Row> {
   sheet = read(file, text, Columns { required: columns, all: columns + optional })
   sheet.check_headings()
-  sheet.check_lengths()
-  sheet.records.filter_map(record => sheet.row_of(record))
+  if sheet.first_uneven_line is some(line) { fail not_a_table(file, :wrong_cell_count, line) }
+  sheet.rows
 }
 
 // The columns that are read.
 data Columns { required: [Str], all: List<Str> }
-
-// A row as it's written. `line` counts the line breaks inside earlier cells, and `number` doesn't.
-data Record { cells: List<Text>, number: Size, line: Size }
 
 // A file's first row, in lower case, and the rows below it.
 type Sheet {
@@ -29,23 +26,27 @@ type Sheet {
   columns: Columns,
   headings: List<Text> = [],
   headings_line: Size = 1,
-  records: List<Record> = [],
+  rows: List<Row> = [],
+
+  // Where a row first has more or fewer cells than there are headings.
+  first_uneven_line: Size? = none,
 }
 
-// Line breaks are checked first, since stray quote marks may have changed the headings or the
-// lengths too. So this can't use a `named_reader`, which would also refuse a repeated heading on
-// columns that are ignored.
+// Leaves the headings and the rows' lengths to be judged afterwards, since a stray quote mark
+// anywhere in the file is reported first. A `named_reader` would refuse them at once, and would
+// refuse a repeated heading even on columns that are ignored.
 fn read(file: Str, text: Str, take columns: Columns) -> Sheet {
   separator = csv.guess_separator(text)
   var reader = csv.reader(text, separator), sheet = Sheet { file, columns }
   while reader.next() catch e { fail not_a_table(file, e.kind, e.line) } {
-    record = Record { cells: reader.row, number: reader.row_number, line: reader.line }
-    sheet.check_line_breaks(record, separator)
+    sheet.check_line_breaks(reader.row, reader.row_number, separator)
     if sheet.headings.is_empty() {
-      sheet.headings = record.cells.map(heading => heading.trim().lower_ascii())
-      sheet.headings_line = record.line
-    } else {
-      sheet.records.push(record)
+      sheet.headings = reader.row.map(heading => heading.trim().lower_ascii())
+      sheet.headings_line = reader.line
+    } else if reader.row.size == sheet.headings.size {
+      sheet.add_row(reader.row, reader.row_number)
+    } else if sheet.first_uneven_line is none {
+      sheet.first_uneven_line = reader.line
     }
   }
 
@@ -54,15 +55,29 @@ fn read(file: Str, text: Str, take columns: Columns) -> Sheet {
 
 // Two stray quote marks make the rows between them part of one cell. So a cell may only run over
 // several lines if its column is read, and it has too few separators to hold a row.
-fn Sheet.check_line_breaks(self, record: Record, separator: csv.Separator) {
-  for at, cell in record.cells {
+fn Sheet.check_line_breaks(self, cells: [Text], row_number: Size, separator: csv.Separator) {
+  for at, cell in cells {
     if not cell.has('\n') and not cell.has('\r') { continue }
     is_read = @headings.get(at) is some(name) and @columns.all.has(name)
     if not is_read or cell.split(separator).count() >= @columns.required.size {
       problem = "a cell runs over several lines. Look for a stray quote mark (\")"
-      fail mistake_at(@file, record.number, problem)
+      fail mistake_at(@file, row_number, problem)
     }
   }
+}
+
+fn Sheet.add_row(edit self, cells: [Text], number: Size) {
+  if cells.all(cell => cell.is_blank()) { return }
+  var row = Row { file: @file, number, cells: Map() }
+  for column in @columns.all {
+    row.cells[column] = if @headings.find(column) is some(at) {
+      unicode.trim(cells[at])
+    } else {
+      ""
+    }
+  }
+
+  @rows.push(row)
 }
 
 fn Sheet.check_headings(self) {
@@ -73,27 +88,6 @@ fn Sheet.check_headings(self) {
   if @columns.required.first_where(column => not @headings.has(column)) is some(missing) {
     fail Mistake { message: "{@file}: the first row needs a column headed \"{missing}\"" }
   }
-}
-
-fn Sheet.check_lengths(self) {
-  if @records.first_where(record => record.cells.size != @headings.size) is some(uneven) {
-    fail not_a_table(@file, :wrong_cell_count, uneven.line)
-  }
-}
-
-// Returns none if it's blank.
-fn Sheet.row_of(self, record: Record) -> Row? {
-  if record.cells.all(cell => cell.is_blank()) { return none }
-  var row = Row { file: @file, number: record.number, cells: Map() }
-  for column in @columns.all {
-    row.cells[column] = if @headings.find(column) is some(at) {
-      unicode.trim(record.cells[at])
-    } else {
-      ""
-    }
-  }
-
-  row
 }
 
 // A mistake in the form of the file is told in the csv library's words, whether the library or
