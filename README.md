@@ -1,224 +1,232 @@
 # rota
 
-Plans a month of early, late and night shifts in the terminal. It counts the cover on each shift,
-flags short rests and long runs, and lists who could legally fill a gap. One key drafts the month.
+This is a terminal program for a supervisor who plans a month of early, late and night shifts. It
+shows a grid of staff against days, counts the cover on each shift, and flags any shift that breaks
+someone's leave, rest, hours or limits on shifts in a row. It lists who could legally fill each gap,
+and one key fills the rest of the month. It saves the rota, and a calendar for each person.
+
+## Try it
+These commands build the program, and open February 2027 for a sample ward of twenty people.
 
     stet build
     cp -r sample tmp/ward
     tmp/main tmp/ward 2027-02
 
-Leave out the month to open this one. A window of 125 by 35 shows a whole month for the sample's
-twenty people, and a smaller one scrolls.
+The cursor starts on Amara Okafor's 1 February. Type `l` and `e` to give her a late and then an
+early, and press Left. In a window of 80 by 24, you'll see this. One of 125 by 35 shows the whole
+month.
 
-    February 2027  Su Mo Tu We Th Fr Sa Su Mo Tu Unsaved
-    Rest 11h       31 1  2  3  4  5  6  7  8  9  Hours
-    Grace Liu     ~~~~~~~~~~~~~~~~~~ ·  ·  E  E  96/168
-    Jonas Weber    ·  ·  ·  L  L! E! ·  E  ·  ·  32/40 wk
-    ─────────────────────────────────────────────────────
-    On night       0! 4  3  3  2! 2! 2! 2! 4  3
-    Short: senior -3  ·  ·  ·  · -1 -1 -1  ·  ·
-    ─ Limits in a row: 6 days, 4 nights ─────────────────
-    Sat 6 Feb: senior is short. Enter picks someone.
-    Night, 1 short. Could take it: Amara Okafor, Ben Whitlock
+    February 2027  Su Mo Tu We Th Fr Sa Su Mo Tu We Th Fr Sa Su Mo Tu Unsaved
+    Rest 11h       31 1  2  3  4  5  6  7  8  9  10 11 12 13 14 15 16 Hours
+    Amara Okafor   ·  L! E! ·  ·  ·  ·  ·  ·  ·  ·  ·  ·  ·  · ~~~~~~ 16/168
+    Ben Whitlock   ·  ·  ·  ·  ·  ·  ·  ·  ·  ·  ·  ·  ·  ·  ·  ·  ·  0/168
+    Carmen Ruiz    ·  ·  ·  ·  ·  ·  ·  ·  ·  ·  ·  ·  ·  ·  ·  ·  ·  0/168
+    Dev Patel      ·  ·  ·  ·  ·  ·  ·  ·  ·  ·  ·  ·  ·  ·  ·  ·  ·  0/168
+    Elin Berg      ·  ·  ·  ·  ·  ·  ·  ·  ·  ·  ·  ·  ·  ·  ·  ·  ·  0/168
+    Farid Haddad   ·  ·  ·  ·  ·  ·  ·  ·  ·  ·  ·  ·  ·  ·  ·  ·  ·  0/40 wk
+    Grace Liu     ~~~~~~~~~~~~~~~~~~ ·  ·  ·  ·  ·  ·  ·  ·  ·  ·  ·  0/168
+    Hugo Martin    ·  ·  ·  ·  ·  ·  ·  ·  ·  ·  ·  · ~~~ ·  ·  ·  ·  0/168
+    Imogen Shaw    ·  ·  ·  ·  ·  ·  ·  ·  ·  ·  ·  ·  ·  ·  ·  ·  ·  0/168
+    ─ staff 1–9 of 20  days 1–16 of 28 ─────────────────────────────────────────────
+    On early       0! 0! 1! 0! 0! 0! 0! 0! 0! 0! 0! 0! 0! 0! 0! 0! 0!
+    On late        0! 1! 0! 0! 0! 0! 0! 0! 0! 0! 0! 0! 0! 0! 0! 0! 0!
+    On night       0! 0! 0! 0! 0! 0! 0! 0! 0! 0! 0! 0! 0! 0! 0! 0! 0!
+    Short: senior -3 -2 -2 -3 -3 -3 -3 -3 -3 -3 -3 -3 -3 -3 -3 -3 -3
+    Short: nurse  -3 -3 -3 -3 -3 -3 -3 -3 -3 -3 -3 -3 -3 -3 -3 -3 -3
+    Short: carer  -4 -5 -5 -5 -5 -5 -4 -4 -5 -5 -5 -5 -5 -4 -4 -5 -5
+    ─ Limits in a row: 6 days, 4 nights ────────────────────────────────────────────
+    Amara Okafor, Tue 2 Feb: early 07:00–15:00, 8h (senior, nurse)
+    ! 9h of rest after the late on Mon 1 Feb. The minimum is 11h.
 
-`E!` is a short rest, `E>` is past the limit on days or nights in a row, `*E` falls on leave, `+E` is
-over the contracted hours, and `~~~` is leave. `!` hides `>`, but the lines under the grid give both.
-In the footer, `2!` is a shift of two people that has an unfilled post, and `-1` is one unfilled post.
 
-While any shift after the month on show is flagged, the screen says so, as in `2 later shifts are
-flagged. First: Amara Okafor, Wed 3 Mar 2027`. A tie goes by the order of staff.csv. That's beside the
-limits in a row, or on the last line if it doesn't fit there or a box is open.
+    e l n . type  Enter f fill  p pattern  u undo  r d rules  s save  ? help  q quit
 
+Her two shifts are too close together, so both have a `!`, and the lines under the grid say why. The
+footer counts the people on each shift, and the posts that are still unfilled for each skill. Now go
+on:
+1. Press `u` twice, to undo both shifts.
+2. Press `p`, type `EELLN..` and press Enter. That pattern is repeated to the end of her month, and
+   the screen says "Left out 5 shifts because of leave."
+3. Press Enter to see who could fill the day's first gap, and Enter again to choose the first of
+   them. The screen says "Ben Whitlock takes the early on Mon 1 Feb."
+4. Press `f` to fill the rest. It says "Added 284 shifts. No post is unfilled from 1 to 28 Feb."
+5. Press `s` to save, and `q` to quit. The calendars are in tmp/ward/calendars/.
+
+## Planning a month
+### 1. Describe the workplace
+Make a folder with these four files, as CSV in UTF-8. sample/ has one of each to copy.
+
+| File | Columns |
+|-|-|
+| staff.csv | `name`, `skills` (as in `senior; nurse`), `hours` (160, 37.5 or 37:30) and `per` (week or month). |
+| leave.csv | `name`, `from` and `to`, as in 2027-02-15. Both days count, and a blank `to` means one day. |
+| cover.csv | `shift`, `skill`, `needed` and `days` (Mon-Fri, Sat Sun, or blank for all). List the most important skill first, since its posts are filled first. |
+| shifts.csv | `shift`, `start`, `end` and `from`. Leave `from` blank, and add a row with a date if the times change. |
+
+Times are in this computer's time zone, or the one in `TZ`. Any other column is ignored, so you can
+keep notes there. Keep each note and each heading on one line. Only ignored columns may share a
+heading.
+
+### 2. Open the month and set the rules
+Run `tmp/main FOLDER MONTH`, or leave out the month to open this one. Read any notice at the bottom
+of the screen. In case a skill is misspelled, it names each that cover.csv never mentions, with who
+has it, and each that cover.csv needs and nobody has.
+
+Press `r` to set the minimum rest, which starts at 11 hours. Press `d` to set the limits on days and
+on nights in a row, which start at `6 4`. Each of those goes up to 31, and 0 means no limit.
+
+Rest, runs and weekly hours are counted across months. So before your first month, press `[`, type
+the last shifts of the month before it, and press `]` to come back.
+
+### 3. Type the shifts that you already know
 | Key | What it does |
 |-|-|
-| `e` `l` `n` `.` | Types an early, a late, a night or a day off, and moves on |
-| Delete, Backspace | Clears this day, or the one before |
-| `p` | Repeats the pattern that you type, such as `EELLN..`, to the end of the month. Enter alone repeats the seven days from the cursor, which the box shows |
-| `f` | Fills the shortages from the cursor's day to the end of the month, for all staff |
-| Arrows, Home, End, Tab | Move. Tab goes between the staff and the footer |
-| Enter | Lists who could fill the shortage, and why others can't. Enter again gives them the shift. Page Down and Page Up scroll the reasons if they don't fit |
-| `[` `]` | Go to the previous or next month. Before your first month, type the end of the one before it, since rest, runs and weekly hours are counted from there |
-| `r` | Sets the minimum rest, which starts at 11 hours |
-| `d` | Sets the limits on days and on nights in a row, which start at `6 4`. Each goes up to 31, and 0 means no limit |
-| `u` `s` `?` `q` | Undo, save, help and quit |
+| `e` `l` `n` `.` | Types an early, a late, a night or a day off, and moves on. |
+| Delete, Backspace | Clears this day, or the one before. |
+| `p` | Replaces the rest of this row's month with a pattern that you type, such as `EELLN..`. Enter alone repeats the seven days from the cursor, which the box shows. |
+| Arrows, Home, End, Tab | Move the cursor. Tab goes between the staff and the footer. |
+| `[` `]` | Go to the previous or the next month. |
+| `u` `?` | Undo a change to the shifts, and show help. |
 
-## Filling the month
-`f` only adds shifts, in empty cells, so put a day that you want kept free in leave.csv. Each shift
-keeps the person's leave, rest, hours and limits in a row, and none is spare. A notice says how many
-were added, how many posts are still unfilled, and the first day that has one. One `u` takes it all
-back. Its aims, in order, are to:
+You may type a shift that breaks a rule, and it's then flagged.
+
+| Mark | What it means |
+|-|-|
+| `E!` | The rest before or after this shift is too short. |
+| `E>` | It's past the limit on days or nights in a row. |
+| `*E` | It falls on leave, which is shown as `~~~`. |
+| `+E` | It passes the contracted hours, or comes after the shift that did. |
+| `2!` | In the footer, this shift has two people and an unfilled post. |
+| `-1` | In the footer, one post for this skill is unfilled. |
+
+`!` hides `>` and `*` hides `+`, but the lines under the grid give every reason. If shifts in later
+months are flagged, the screen counts them and names the earliest.
+
+### 4. Fill the gaps
+To choose someone yourself, move to a shortage and press Enter. The list shows who could take the
+shift, including anyone who would free a colleague to fill the post, and Enter gives it to the one
+you select. Below it are the reasons why others can't, which Page Down and Page Up scroll.
+
+To fill every shortage from the cursor's day to the end of the month, press `f`. It only adds
+shifts, in empty cells, so put a day that you want kept free in leave.csv. A notice says how many
+shifts were added, how many posts are still unfilled, and the first day that has one. One `u` takes
+it all back. Its aims, in order, are to:
 1. fill as many posts as it can, with cover.csv's earlier skills first
 2. give people similar shares of their contracted hours
 3. share out nights and weekends
 4. give blocks of shifts rather than lone days.
 
 **It may not find the best rota.** Nobody is left on the list of any shortage, but moving shifts by
-hand might still fill another post, or be fairer. The same files, rota and cursor day always give the
-same fill. If hours are short, look over the nights: shorter shifts fill more posts, so the gaps
-gather in the longest.
+hand might still fill another post, or be fairer. If hours are short, look over the nights. Shorter
+shifts fill more posts, so the gaps gather in the longest.
 
-## The folder
-You keep four files in it, as CSV in UTF-8. sample/ has one of each.
+### 5. Save, and hand out the calendars
+Press `s` to save, and `q` to quit. Each save writes rota.json, which has every month, and rewrites
+calendars/NAME.ics for each person, which a phone or a mail program can import. A shift that's been
+removed is simply left out of that file, and a phone may keep it. So tell staff to import their file
+into a calendar of its own, and to replace that calendar each time.
 
-| File | Columns |
-|-|-|
-| staff.csv | `name`, `skills` (as in `senior; nurse`), `hours` (160, 37.5 or 37:30), `per` (week or month) and, if you need it, `formerly` (an earlier name) |
-| leave.csv | `name`, `from` and `to`, as in 2027-02-15. Both days count, and a blank `to` means one day |
-| cover.csv | `shift`, `skill`, `needed` and `days` (Mon-Fri, Sat Sun, or blank for all). List the most important skill first |
-| shifts.csv | `shift`, `start`, `end` and `from`. Leave `from` blank, and add a row with a date if the times change |
+## When things change
+### Editing the files while the program is open
+leave.csv is read again at your next key. If it then has a mistake or can't be read, the last good
+leave stays, and nobody is suggested until it's put right. The other three files are only read at
+the start, so once one has changed, nobody is suggested until you save, quit and start again.
 
-Any other column is ignored, so you can keep notes there. Such columns may share a heading, but one
-that's read may only come once. A note has to be on one line, and so does a heading, since two stray
-quote marks would otherwise make the rows between them part of it.
+While nobody is suggested, `f` adds nothing, but typing, patterns, undo and saving still work. The
+key that finds the trouble shows a warning above its own message, and Enter or `f` shows it again.
+If that key is "save and quit", the program saves and stays open. Any change to the files closes a
+list that's open, without giving anyone a shift.
 
-The start names each skill in staff.csv that cover.csv never names, with who has it, and each that
-cover.csv needs and nobody has, in case one is misspelled. These are only notices.
-
-You can change leave.csv while the program is open, and it's read again at your next key. If it then
-has a mistake or can't be read, the last good leave stays, and nobody is suggested until it's put
-right. The other three are only read at the start, so once one has changed, nobody is suggested until
-you save, quit and start again. The next key says which file it is, above any message of its own, and
-Enter says so again. If that key is "save and quit", the program saves and stays open. Any of these
-changes closes a list that's open, without giving anyone a shift. While nobody is suggested, `f` adds
-nothing. Typing, patterns, undo and saving always work.
-
-Times are in this computer's time zone, or the one in `TZ`. Saving writes rota.json, which has every
-month, and calendars/NAME.ics for each person, which a phone or a mail program can import. If the
-calendars no longer match the saved rota, as after a change to shifts.csv, the start says so, and `s`
-rewrites them. If there's no rota.json, but there's a calendar that a save would replace, the start
-warns of that instead. To keep those shifts, quit without saving and put rota.json back.
-
-A shift that's been removed is simply left out of the file, and a phone may keep it. So tell staff to
-import their file into a calendar of its own, and to replace that calendar each time.
-
+### Unsaved work, and calendars that are out of date
 If you close the window, press Ctrl-C, or stop the program with SIGHUP, SIGINT, SIGQUIT or SIGTERM,
-your unsaved work goes to a new unsaved-N.json, which the next start points out. A fill that hasn't
-finished is left out of it.
+your unsaved work goes to a new unsaved-N.json, and the next start says how to use it. A fill that
+hasn't finished is left out.
 
-## Renaming someone
+If the calendars no longer match the saved rota, as after a change to shifts.csv, the start says so,
+and `s` rewrites them. If rota.json is missing and a save would replace a calendar, the start warns
+of that instead. To keep those shifts, quit without saving and put rota.json back.
+
+### Renaming someone
 1. Save and quit.
 2. In staff.csv, change their `name`, and put the old one in a column headed `formerly`. Leave that
    blank for everyone else. It can't be a name that someone else has, or has as their `formerly`.
 3. Start again. Their shifts in every month are on their row, and a notice gives both names.
-4. Press `s`, which keeps the shifts under the new name and writes their calendar under it.
+4. Check that notice, and press `s`, which saves their shifts and their calendar under the new name.
 
 While `formerly` is there, leave.csv may use either name, and each save rewrites their old calendar
-file too, so a link to it still works. Delete that file when nobody needs it, and it won't come back.
-If they import the file, they should replace their calendar, or they'll see each shift twice.
+file too. Delete that file when nobody needs it, and it won't come back. They should replace the
+calendar on their phone, or they'll see each shift twice. Once you've saved, and leave.csv has only
+the new name, you can blank `formerly` or use it again. The old file is then no longer kept up to
+date.
 
-Once you've saved, and leave.csv has only the new name, you can blank `formerly` or use it for another
-change of name. The old calendar file is then no longer kept up to date.
+If shifts were saved under both names, they're put together. If those differ on some day, the
+program doesn't start, and it lists the days and says how to clear them.
 
-If you saved shifts on their row before filling in `formerly`, they get those as well as the old ones.
-If the two differ on some day, the program doesn't start, and lists the days. Blank `formerly`, clear
-those days on their row, save, and fill it in again. Those days then have the old shifts.
+## Known limits
+- A calendar that's a symbolic link isn't rewritten, and each save reports that.
+- The Turkish dotted and dotless i don't match across cases, so `Yılmaz` and `YILMAZ` are different
+  names.
+- In a window of 15 rows or fewer, the reasons under a full list can't be read.
+- `formerly` on the wrong row gives the shifts to that person for good at the next save, so read the
+  notice first.
+- The calendar of someone who's taken out of staff.csv keeps its shifts.
 
 ## What's proved
-These hold for any staff and any rota, and go by the files as they were last read. Reading the files,
-and noticing that one has changed, are only tested. The proofs say that an answer is right, and not
-that the program never stops with an error.
+Stet's prover shows that these hold for any staff and any rota, going by the files as they were last
+read. The proofs say that an answer is right, and not that the program never stops with an error.
 
-**Names**
-- In a staff.csv that's accepted, no name or earlier name belongs to two people.
-- Looking a name up finds the person who has or had it, and finds nobody only if there's no such person.
-- Putting the shifts from a person's two names together changes none and makes none up. One is only
-  left out if they have a different shift that day. It's only tested that the program then refuses to
-  start, and that the shifts in rota.json go to the right person.
-
-**Times**
-- A shift has the latest times in shifts.csv that apply on its day. It starts when the clocks first
-  show its start, and ends when they last show its end. That takes the time zone's rules as given,
-  and leaves out a time that the clocks skip, and an end in the year 9999.
-- Every shift on the rota has those times, and so has the shift that people are suggested for.
-
-**Flags**
-- A shift is flagged for a short rest exactly when it has one, whichever month the other shift is in.
-- It's flagged for leave exactly when there's leave on a date from its start to its end.
-- It's flagged for hours exactly when it and the earlier shifts of its week or month pass the limit.
-  So a week or a month has a flag exactly when its total is over.
-- It's flagged for a run exactly when it comes after the limit on days or on nights in a row,
-  whichever month the run began in. So every run that's over a limit has a flag.
-- The text of its cell has the marks for those flags, except that `*` hides `+` and `!` hides `>`.
-- There's a report of later months exactly when a shift after the month on show has one of those
-  flags. They're counted exactly, and the earliest is found, with a tie going to the higher row. The
-  report's wording, and that it's on the screen, are only tested.
-
-**Cover**
-- Everyone on a shift is counted, unless it falls on their leave or overlaps an earlier one of theirs.
-- Each of them holds one post at most, and has the skill for it. Nobody holds posts on two shifts
-  that overlap.
-- No other way of sharing them out fills more posts. Nor does any fill more for the first skill, or
-  for the first two together, and so on. A shift isn't short if they could cover it between them.
-- A day's gaps are exactly its unfilled posts, for every shift and every skill that's required.
-
-**Suggestions**
-- Nobody is suggested for a shift that would break their leave, rest or hours limit, for one that
-  would be part of a run over a limit, or for a second shift on one day.
-- Everyone else is suggested if they have the skill, or if the gap would shrink because colleagues
-  could move over. Nobody else is.
-- Giving one of them the shift shrinks that gap, or else the earlier one that their note names.
-  Those with such a note come last, and otherwise those with the most hours to spare come first.
-- The shift that's given from the list is legal for that person at that moment, and nothing else on
-  the rota changes. Every shift that was within the rules still is.
-
-**Filling**
-- A fill changes only empty cells, from the cursor's day to the end of its month. The cursor stays.
-- Each shift that it adds keeps leave, rest, hours and both limits, given all of the person's other
-  shifts in any month. Every shift that was within the rules still is.
-- Afterwards, nobody is on the list of any shortage on those days.
-- One undo takes all of it back.
-- While nobody is suggested because a file has changed, a fill adds nothing, and says why.
-
-**Changes**
-- Typing or clearing a code sets the cell under the cursor, and no other. A pattern changes only its
-  own row, from the cursor to the end of the month, and one that's refused changes nothing.
-- Every change that you've made to the shifts since the start can be undone, latest first. Each undo
-  puts every cell back as it was. Carrying shifts over from an earlier name can't be undone.
-- Any change that you make to the shifts, the minimum rest or the limits in a row marks the rota as
-  unsaved, and only saving clears that. It's only tested that a failed save leaves the mark, and that
-  `q` asks before losing your work.
-- Taking in new leave gives each row the leave that was read for it, and closes any list that's open.
-  It changes no shift, nothing that can be undone, and not whether the rota is unsaved. Nothing else
-  changes the leave, so undo never brings back the old.
-- A new reason why nobody can be suggested becomes a warning, and nothing that a key goes on to do to
-  the rota replaces it. The text of the notices has all of it, and then the key's own message. It's
-  only tested that they're on the screen, and that they stay until the next key.
-- Each file is written whole or not at all, taking Stet's library as given. A save writes several, so
-  one that fails may have written rota.json and only some of the calendars.
+- **Suggestions.** Nobody is suggested against their leave, rest, hours or limits in a row, or for a
+  second shift on one day. Everyone else is suggested exactly if they have the skill or would shrink
+  the gap by freeing a colleague. Those who'd fill a more important gap first come last, and
+  otherwise those with the most hours to spare come first. The shift that's given is legal at that
+  moment, changes no other cell, and shrinks the gap or the one that their note names.
+- **Cover.** Everyone on a shift is counted, unless it falls on their leave or overlaps an earlier
+  shift of theirs. Each holds at most one post at a time, and has the skill for it. No other way of
+  sharing them out fills more posts, or more for the first skill, or the first two together, and so
+  on. A day's gaps are exactly its unfilled posts.
+- **Flags.** A shift is flagged exactly when it has a short rest, falls on a date of leave, or is
+  past the limit on hours or on shifts in a row, whichever months the other shifts are in. Its cell
+  has the marks for those flags, unless one hides another. The count of flagged shifts in later
+  months is exact, and the earliest is found, with a tie going to the higher row.
+- **Filling.** A fill changes only empty cells, from the cursor's day to the end of its month, and
+  adds only shifts that keep every rule. Afterwards, nobody is on the list of any shortage on those
+  days. After a fill or a choice from a list, every shift that was within the rules still is. While
+  a changed file stops suggestions, a fill adds nothing.
+- **Changes.** Typing sets only the cell under the cursor, and a pattern changes only the rest of
+  its row's month. Every change that you've made to the shifts since the start can be undone, latest
+  first, and each undo puts every cell back. Any change that you make to the shifts, the minimum
+  rest or the limits marks the rota as unsaved, and only saving clears that.
+- **New leave and warnings.** Taking in new leave closes any open list, and changes no shift,
+  nothing that can be undone, and not whether the rota is unsaved. Undo never brings back the old
+  leave. A new reason why nobody can be suggested becomes a warning, which the key's own message
+  doesn't replace.
+- **Times.** A shift has the latest times in shifts.csv that apply on its day. It starts when the
+  clocks first show its start, and ends when they last show its end. That takes the time zone's
+  rules as given, and leaves out a time that the clocks skip, and an end in the year 9999.
+- **Names.** No name or earlier name in an accepted staff.csv belongs to two people, and looking one
+  up finds its owner. Putting together the shifts from a person's two names changes none and makes
+  none up, and only leaves one out if they have a different shift that day.
+- **Files.** Each file is written whole or not at all, taking Stet's library as given. A save writes
+  several, so one that fails may have written rota.json and only some of the calendars.
 
 ## What's only tested
-- **Reading the CSV files.** A slow model checks the whole path from them to the flags, the gaps and
-  the order of each list. Its generated rotas have three skills, chains of colleagues, spells of
-  leave, both changes of the clocks and a new year. That skills rank in the order of cover.csv is
-  tested on examples. Two stray quote marks are tried in every pair of cells on different rows of a
-  small example of each file. Repeated headings are tried in every mix of four columns.
-- **How good a fill is.** The sample's February, March and October have to be filled in full, with
-  everyone on half of their hours or more, 8 nights at most and a free weekend, and with 30 lone days
-  at most. That no added shift is spare is tested against the slow model, and on generated months.
-  Its notice, and that it's the same each time, are tested on examples. A script checks that it
-  takes under 2 seconds for the sample, and under 10 for ten times that.
-- **Changes to the files while the program is open.** That each key sees them, and that nobody is
-  suggested while one has a mistake or needs a restart, is tested on generated changes and keys.
-  Every key is tried with a warning, on the grid and in each box, in three sizes of window. That
-  includes "save and quit", which has to stay open.
-- **Times that the clocks skip,** and that every minute of a shift is on a date that's checked for
-  leave. That's tried in four zones, of which three change their clocks at midnight.
-- **The screen and the keys:** which key does what, which day Backspace clears, which gaps the cursor
-  selects, the footer's sums, the reasons why someone is ruled out, the length that's given for a
-  run, and where everything is drawn. That a box takes exactly what was typed, and which codes a
-  pattern puts in its days, are tested on generated keys. So is what's said of later months, which is
-  compared with their cells.
-- **The notices at the start,** of shifts that aren't counted, unsaved work, calendars that are out of
-  date and skills that don't match, on generated folders. The one of a missing rota.json is compared
-  with what a save really replaces, for every mix of six files in calendars/.
-- **The calendars, and that a rota comes back as it was saved.** Both are compared with a table of
-  days after generated edits, saves and changes of staff. A script also checks ten years of the
-  built program's calendars against the C library's times.
-- **A change of name.** That every month's shifts are carried over, the notice, and which calendars a
-  save writes are tested on generated rotas and series of names. Leave under either name, and that no
-  flag, shortage, list or fill changes, are tested on examples. A script renames everyone in the built
-  program, with ten years of shifts.
-- **Saving,** through kills, power cuts, a full disk and two copies that save at once.
-- **Closing the window while the program is busy.** A script does that to the built program during a
-  fill for 1,000 people, with and without keys waiting, and tries each of the four signals.
-  slow/close_while_drawing.py, which is run by hand, closes it while a list for 10,000 is being drawn.
+- **Reading the CSV files** is tested on examples, and against a slow model that goes from generated
+  files to the flags, the gaps and each list. Noticing that a file has changed is tested on
+  generated changes.
+- **The screen and the keys** are tested on examples and on generated keys. That covers which key
+  does what, what a box takes, which codes a pattern puts in its days, the footer's sums, the
+  reasons why someone is ruled out, and the wording and drawing of every notice and warning.
+- **How good a fill is** is tested on three of the sample's months, which have to be filled in full
+  and shared out fairly. It's also only tested that no added shift is spare, that a fill is the same
+  each time, and that it takes under 2 seconds for the sample and under 10 for ten times that.
+- **Saving** is tested through kills, power cuts, a full disk and two copies that save at once. It's
+  only tested that a rota comes back as it was saved, that the calendars are right, that a failed
+  save leaves the rota marked as unsaved, and that `q` asks before losing work.
+- **The start's notices and changes of name** are tested on generated folders and on examples. That
+  includes giving the saved shifts to the right person, and refusing to start if two names clash.
+- **Times that the clocks skip,** and that every minute of a shift is checked for leave, are tested
+  in four time zones.
+- **Closing the window while the program is busy** is tested on the built program, for 1,000 people.
+
+`stet prove` checks the proofs, and `stet test --scripts` runs the tests.
+slow/close_while_drawing.py is run by hand, and closes the window on a ward of 10,000.
