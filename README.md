@@ -42,8 +42,7 @@ month.
     e l n . type  Enter f fill  p pattern  u undo  r d rules  s save  ? help  q quit
 
 Her two shifts are too close together, so both have a `!`, and the lines under the grid say why. The
-footer counts the people on each shift, and the posts that are still unfilled for each skill. Now go
-on:
+footer counts the people on each shift, and the posts that are still unfilled for each skill. Next:
 1. Press `u` twice, to undo both shifts.
 2. Press `p`, type `EELLN..` and press Enter. That pattern is repeated to the end of her month, and
    the screen says "Left out 5 shifts because of leave."
@@ -215,7 +214,7 @@ read. The proofs say that an answer is right, and not that the program never sto
   generated changes.
 - **The screen and the keys** are tested on examples and on generated keys. That covers which key
   does what, what a box takes, which codes a pattern puts in its days, the footer's sums, the
-  reasons why someone is ruled out, and the wording and drawing of every notice and warning.
+  reasons why someone is ruled out, and the wording and drawing of notices and warnings.
 - **How good a fill is** is tested on three of the sample's months, which have to be filled in full
   and shared out fairly. It's also only tested that no added shift is spare, that a fill is the same
   each time, and that it takes under 2 seconds for the sample and under 10 for ten times that.
